@@ -1,0 +1,37 @@
+fn read_from(chunks: Chunks, start: Int) -> List<u8> {
+  var bytes = List<u8>()
+  while start + bytes.size < chunks.end() {
+    bytes.extend(chunks.slice(start + bytes.size, chunks.end()))
+  }
+
+  bytes
+}
+
+test "pieces share a chunk, and a slice stops where its chunk does" {
+  var chunks = Chunks.new(4)
+  for piece in ["a", "bc", "defghij"] { chunks.add(piece) }
+  expect chunks.slice(0, 10) == "abcd" and chunks.slice(5, 10) == "fgh"
+  expect chunks.slice(5, 7) == "fg" and chunks.slice(8, 10) == "ij"
+}
+
+type ChunkSize = Int where 1 <= it <= 6
+type Step = add(List<u8>) | drop(u8)
+
+test "it keeps what wasn't dropped, and under a chunk more" (size: ChunkSize, steps: List<Step>) {
+  var chunks = Chunks.new(size), all = List<u8>(), start = 0
+  for step in steps {
+    match step {
+      :add(bytes) => {
+        chunks.add(bytes)
+        all.extend(bytes)
+      }
+      :drop(count) => {
+        start = min(start + count, all.size)
+        chunks.drop_before(start)
+      }
+    }
+
+    expect chunks.end() == all.size and read_from(chunks, start) == all[start..]
+    expect chunks.held() < all.size - start + size
+  }
+}

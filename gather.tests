@@ -7,8 +7,17 @@ fn Queue.send(edit self, text: Str) {
   @finish()
 }
 
+fn Queue.all_free(edit self) -> List<B> {
+  var buffers = List<B>()
+  while @next_free() is some(buffer) { buffers.push(buffer) }
+  buffers
+}
+
+// Buffers of four bytes or more are borrowed.
+fn small_queue() -> Queue<Text> { Queue<Text>.new(Options { copy_below: 4 }) }
+
 test "short pieces go out as one slice, even from several messages" {
-  var queue = Queue.new()
+  var queue = Queue<Text>.new()
   queue.add_copy("a: ")
   queue.send("1;")
   queue.send("b: 2;")
@@ -16,7 +25,7 @@ test "short pieces go out as one slice, even from several messages" {
 }
 
 test "a write resumes where the last one stopped" {
-  var queue = Queue.new(Options { chunk_size: 4 })
+  var queue = Queue<Text>.new(Options { chunk_size: 4 })
   queue.send("abcdefghij")
   queue.advance(0)
   expect queue.offer() == ["abcd", "efgh", "ij"]
@@ -27,14 +36,14 @@ test "a write resumes where the last one stopped" {
 }
 
 test "an offer keeps to both limits" {
-  var queue = Queue.new(Options { chunk_size: 4 })
+  var queue = Queue<Text>.new(Options { chunk_size: 4 })
   queue.send("abcdefghij")
   expect queue.offer(2) == ["abcd", "efgh"] and queue.offer(2, 5) == ["abcd", "e"]
   expect queue.offer(0).is_empty() and queue.offer(2, 0).is_empty()
 }
 
 test "a message isn't offered until it's finished" {
-  var queue = Queue.new()
+  var queue = Queue<Text>.new()
   queue.send("one")
   queue.add_copy("tw")
   expect queue.offer() == ["one"]
@@ -45,7 +54,7 @@ test "a message isn't offered until it's finished" {
 }
 
 test "an impossible count is refused, and changes nothing" {
-  var queue = Queue.new()
+  var queue = Queue<Text>.new()
   queue.send("abc")
   queue.add_copy("unfinished")
   count = each(Int.min_value(), -1, 4, Int.max_value())
@@ -54,3 +63,51 @@ test "an impossible count is refused, and changes nothing" {
 }
 
 expect "{BadCount { count: 4, available: 3 }}" == "a write can't have accepted 4 of 3 bytes"
+
+test "a buffer is copied below the limit, and borrowed from it on" {
+  var queue = small_queue()
+  for piece in ["<", "abc", "", "ABCD", "EFGHI", ">"] { queue.add(piece) }
+  queue.finish()
+  expect queue.offer() == ["<abc", "ABCD", "EFGHI", ">"] and queue.chunks.end() == 5
+  expect queue.all_free() == ["<", "abc", "", ">"]
+}
+
+test "a borrowed buffer is free after its last byte, and only once" {
+  var queue = small_queue()
+  queue.add_copy("<")
+  queue.add("BODY")
+  queue.send(">")
+  queue.advance(4)
+  expect queue.offer() == ["Y", ">"] and queue.next_free() is none
+  queue.advance(1)
+  expect queue.offer() == [">"] and queue.all_free() == ["BODY"]
+  queue.advance(1)
+  expect queue.next_free() is none
+}
+
+test "two queues send one Frozen buffer, each at its own pace" {
+  page: Frozen<List<u8>> = Frozen.of(copy "PAGE".bytes)
+  var fast = Queue<Frozen<List<u8>>>.new(Options { copy_below: 1 })
+  var slow = Queue<Frozen<List<u8>>>.new(Options { copy_below: 1 })
+  fast.add(page)
+  fast.finish()
+  slow.add(page)
+  slow.finish()
+  fast.advance(4)
+  slow.advance(1)
+  expect fast.all_free() == [page] and slow.next_free() is none and slow.offer() == ["AGE"]
+}
+
+data View { bytes: [u8] }
+
+View is Buffer {
+  fn contents(self) -> [u8] { @bytes }
+}
+
+test "a buffer can be a view of bytes that outlive the queue" {
+  file: Text = "0123456789"
+  var queue = Queue<View>.new(Options { copy_below: 1 })
+  queue.add(View { bytes: file.bytes[2..6] })
+  queue.finish()
+  expect queue.offer() == ["2345"]
+}

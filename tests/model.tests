@@ -1,0 +1,150 @@
+// Runs the queue beside a plain version, which is written from SPEC.md and shares none of its code.
+import gather { Buffer, Options, Queue }
+import random
+
+// The plain version keeps each unsent byte, with its message and the buffer that it's borrowed
+// from.
+data Cell { byte: u8, message: Int, buffer: Int? }
+
+type Plain {
+  cells: List<Cell> = [],
+  // Messages are numbered from 0, so this is also the number of the one that's being built.
+  finished: Int = 0,
+}
+
+fn Plain.waiting(self) -> List<Cell> { @cells.filter(cell => cell.message < @finished) }
+
+fn Plain.needs(self, buffer: Int) -> Bool { @cells.any(cell => cell.buffer == buffer) }
+
+// It can't be copied, so the queue has to return the very one that it was given.
+unique type Numbered { number: Int, bytes: List<u8> }
+
+Numbered is Buffer {
+  fn contents(self) -> [u8] { @bytes }
+}
+
+type Small = Int where 0 <= it <= 12
+type Limit = Int where 1 <= it <= 8
+
+type Step = add_copy(Small) | add(Small) | finish | offer(Small, Small?) | advance(Small)
+
+type Pair {
+  queue: Queue<Numbered>,
+  plain: Plain = Plain {},
+  copy_below: Int,
+  // The buffers that the queue hasn't returned, and what each held.
+  lent: Map<Int, List<u8>> = Map(),
+  pieces_made: Int = 0,
+  next_byte: u8 = 0,
+}
+
+fn Pair.new(copy_below: Int, chunk_size: Int) -> Pair {
+  Pair { queue: Queue<Numbered>.new(Options { copy_below, chunk_size }), copy_below }
+}
+
+// Makes bytes that differ from their neighbors, and queues them in the plain version.
+fn Pair.make_piece(edit self, size: Int, buffer: Int?) -> List<u8> {
+  var bytes = List<u8>()
+  for _ in 0..size {
+    @next_byte = @next_byte +% 1
+    bytes.push(@next_byte)
+    @plain.cells.push(Cell { byte: @next_byte, message: @plain.finished, buffer })
+  }
+
+  @pieces_made += 1
+  bytes
+}
+
+fn Pair.run(edit self, step: Step) {
+  match step {
+    :add_copy(size) => {
+      bytes = @make_piece(size, none)
+      @queue.add_copy(bytes)
+    }
+    :add(size) => {
+      number = @pieces_made
+      bytes = @make_piece(size, if size >= @copy_below { number } else { none })
+      @lent[number] = bytes
+      @queue.add(Numbered { number, bytes })
+    }
+    :finish => {
+      @queue.finish()
+      @plain.finished += 1
+    }
+    :offer(max_slices, max_bytes) => @check_offer(max_slices, max_bytes)
+    :advance(count) => @advance(count)
+  }
+
+  expect @queue.size == @plain.waiting().size and @queue.is_empty() == @plain.waiting().is_empty()
+  @check_offer(1 << 20, none)
+  @check_free()
+}
+
+fn Pair.advance(edit self, count: Int) {
+  if count > @plain.waiting().size {
+    expect @queue.advance(count) fails gather.BadCount { .. }
+    return
+  }
+
+  @queue.advance(count)
+  @plain.cells.remove_range(0, count)
+}
+
+fn Pair.check_offer(self, max_slices: Size, max_bytes: Size?) {
+  waiting = @plain.waiting()
+  allowed = waiting.first_items(max_bytes else waiting.size)
+  slices = @queue.slices(max_slices, max_bytes)
+  var at = 0
+  for slice in slices {
+    expect 0 < slice.size <= allowed.size - at
+    cells = allowed[at..at + slice.size]
+    expect slice == cells.map(cell => cell.byte)
+    at += slice.size
+
+    // A borrowed buffer has one slice, all to itself.
+    buffer = cells[0].buffer
+    expect cells.all(cell => cell.buffer == buffer)
+    expect buffer is none or at == allowed.size or allowed[at].buffer != buffer
+  }
+
+  expect slices.size <= max_slices
+  expect slices.size == max_slices or at == allowed.size
+}
+
+// Each buffer comes back intact, once, and exactly when no unsent byte is in it.
+fn Pair.check_free(edit self) {
+  while @queue.next_free() is some(buffer) {
+    expect @lent.swap_remove(buffer.number) == buffer.bytes
+    expect not @plain.needs(buffer.number)
+  }
+
+  for number, _ in @lent { expect @plain.needs(number) }
+}
+
+fn Pair.drain(edit self) {
+  @run(:finish)
+  while not @queue.is_empty() { @run(:advance(min(@queue.size, 12))) }
+  expect @lent.is_empty()
+}
+
+test "it agrees with the plain version" (copy_below: Limit, chunk_size: Limit, steps: List<Step>) {
+  var pair = Pair(copy_below, chunk_size)
+  for step in steps { pair.run(step) }
+  pair.drain()
+}
+
+// Generated lists are short. These runs are long, and some of their connections can't keep up.
+test "it agrees over a long run" (seed: u32, copy_below: Limit, chunk_size: Limit, pace: Small) {
+  var pair = Pair(copy_below, chunk_size), rng = random.new(seed)
+  for _ in 0..30 {
+    for _ in 0..rng.below(4) {
+      pair.run(if rng.below(2) == 0 { :add(rng.below(9)) } else { :add_copy(rng.below(5)) })
+    }
+
+    if rng.below(4) > 0 { pair.run(:finish) }
+    pair.run(:offer(rng.below(5), rng.below(13)))
+    pair.run(:advance(rng.below(pace + 1)))
+  }
+
+  pair.drain()
+}

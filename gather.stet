@@ -3,6 +3,7 @@
 pub module
 
 import ./chunks { Chunks }
+import ./holes { Hole, Holes, Mark }
 
 // Something that holds bytes, which the queue can keep until it has written them. A `List<u8>` and
 // a Text are buffers, and so is a Frozen buffer, which many queues can send at once.
@@ -41,21 +42,32 @@ BadCount is Shown {
   fn text(self) -> Text { "a write can't have accepted {@count} of {@available} bytes" }
 }
 
-// A place in the stream, given by the numbers of copied bytes and of loans that come before it.
-data Mark { copied: Int = 0, loans: Int = 0 }
+// Names a message, for `cancel`. Nothing ties it to its queue, so use it only with that one.
+pub type MessageId { number: Int }
 
-// A borrowed buffer, which is written once `after_copied` copied bytes have gone before it.
-type Loan<B: Buffer> { after_copied: Int, buffer: B }
+pub MessageId is Equal
+
+// A message ends where the next one starts.
+data Message { number: Int, start: Mark }
+
+// A borrowed buffer, which is written once `after_copied` copied bytes have gone before it. The
+// buffer is none if its message was canceled.
+type Loan<B: Buffer> { after_copied: Int, buffer: B? }
 
 // It's unique because a copy of it would copy every body, and report each one free a second time.
 pub unique type Queue<B: Buffer> {
   // How many bytes of finished messages are waiting to be written.
   pub readonly size: Int = 0,
   copy_below: Int,
-  // The stream is the copied bytes, with each loan put in at its place.
+  // The stream is the copied bytes, with each loan put in at its place, less the holes.
   chunks: Chunks,
   loans: Deque<Loan<B>> = Deque(),
-  // Where the next write starts. If a loan is there, `loan_sent` of its bytes have gone already.
+  holes: Holes = Holes.new(),
+  // The messages that the front hasn't entered, in order, including canceled ones.
+  messages: Deque<Message> = Deque(),
+  next_number: Int = 0,
+  // Where the next write starts, which is never in a hole. If a loan is there, `loan_sent` of its
+  // bytes have gone already.
   front: Mark = Mark {},
   loan_sent: Int = 0,
   // Where the draft starts, which is the message that's still being built, and its borrowed bytes.
@@ -92,19 +104,28 @@ pub fn Queue.add(edit self, take buffer: B) {
 }
 
 // Makes a message of the pieces added since the last call. Only now can they be written.
-pub fn Queue.finish(edit self) {
+pub fn Queue.finish(edit self) -> ignorable MessageId {
+  number = @next_number
+  @next_number += 1
   end = @end()
+  if end != @draft { @messages.push_back(Message { number, start: @draft }) }
   @size += end.copied - @draft.copied + @draft_borrowed
   @draft = end
   @draft_borrowed = 0
+  MessageId { number }
 }
 
 // Returns the next bytes to write, as much of them as fits both limits. No slice is empty.
 pub fn Queue.slices(self, max_slices: Size, max_bytes: Size? = none) -> List<[u8]> {
   var slices = List<[u8]>(), left = min(@size, max_bytes else @size)
-  var at = @front, loan_sent = @loan_sent
+  var at = @front, loan_sent = @loan_sent, hole = @holes.first()
   while left > 0 and slices.size < max_slices {
-    copied = @copied_before_loan(at, left)
+    if hole is some(reached) and reached.start == at {
+      at = copy reached.end
+      hole = @holes.first_from(at)
+    }
+
+    copied = @copied_run(at, hole, left)
     if copied > 0 {
       slice = @chunks.slice(at.copied, at.copied + copied)
       slices.push(slice)
@@ -126,18 +147,46 @@ pub fn Queue.slices(self, max_slices: Size, max_bytes: Size? = none) -> List<[u8
 pub fn Queue.advance(edit self, count: Int) fails BadCount {
   if not 0 <= count <= @size { fail BadCount { count, available: @size } }
   @size -= count
-  var left = count
+  var left = count, hole = @holes.first()
   while left > 0 {
-    copied = @copied_before_loan(@front, left)
+    copied = @copied_run(@front, hole, left)
     if copied > 0 {
       @front.copied += copied
       left -= copied
     } else {
       left -= @advance_in_loan(left)
     }
+
+    if hole is some(reached) and reached.start == @front {
+      @skip_first_hole(reached)
+      hole = @holes.first()
+    }
   }
 
-  @chunks.drop_before(@front.copied)
+  @drop_passed()
+}
+
+// Takes a message out of the queue, and frees its buffers. It returns false, and changes nothing,
+// if any of the message has been sent, if it was canceled before, or if it has no bytes.
+//
+// The queue learns of a write from `advance`, so don't cancel between a write and its `advance`.
+pub fn Queue.cancel(edit self, id: MessageId) -> Bool {
+  index = @find_message(id.number) else return false
+  hole = Hole { start: @messages[index].start, end: @messages.get(index + 1)?.start else @draft }
+  if not @holes.add(hole) { return false }
+  @size -= hole.end.copied - hole.start.copied
+  for number in hole.start.loans..hole.end.loans {
+    buffer = @loans[number - @front.loans].buffer.take() else panic("a message is canceled once")
+    @size -= buffer.contents().size
+    @free.push_back(buffer)
+  }
+
+  if @holes.first() is some(first) and first.start == @front {
+    @skip_first_hole(first)
+    @drop_passed()
+  }
+
+  true
 }
 
 // Returns a buffer that the queue has finished with, in the order that they became free. The queue
@@ -148,12 +197,31 @@ fn Queue.end(self) -> Mark {
   Mark { copied: @chunks.end(), loans: @front.loans + @loans.size }
 }
 
-fn Queue.loan_bytes(self, number: Int) -> [u8] { @loans[number - @front.loans].buffer.contents() }
+fn Queue.find_message(self, number: Int) -> Int? {
+  var low = 0, high = @messages.size
+  while low < high {
+    middle = low + (high - low) / 2
+    if @messages[middle].number < number { low = middle + 1 } else { high = middle }
+  }
 
-// How many copied bytes come between `at` and the next loan, up to `limit`.
-fn Queue.copied_before_loan(self, at: Mark, limit: Int) -> Int {
-  loan = @loans.get(at.loans - @front.loans) else return limit
-  min(loan.after_copied - at.copied, limit)
+  if @messages.get(low)?.number == number { low } else { none }
+}
+
+fn Queue.loan_bytes(self, number: Int) -> [u8] {
+  buffer = @loans[number - @front.loans].buffer else panic("a canceled loan is in a hole")
+  buffer.contents()
+}
+
+// How many copied bytes come between `at` and the next loan or hole, up to `limit`. If there are
+// none, and `at` isn't the start of the hole, then a loan comes next.
+fn Queue.copied_run(self, at: Mark, next_hole: Hole?, limit: Int) -> Int {
+  var count = limit
+  if next_hole is some(hole) { count = min(count, hole.start.copied - at.copied) }
+  if @loans.get(at.loans - @front.loans) is some(loan) {
+    count = min(count, loan.after_copied - at.copied)
+  }
+
+  count
 }
 
 // Passes up to `limit` bytes of the loan at the front, and returns how many. The last one frees it.
@@ -165,8 +233,23 @@ fn Queue.advance_in_loan(edit self, limit: Int) -> Int {
   }
 
   loan = @loans.pop_front() else panic("a loan is at the front")
-  @free.push_back(loan.buffer)
+  @free.push_back(take loan.buffer else panic("a canceled loan is in a hole"))
   @front.loans += 1
   @loan_sent = 0
   unsent
+}
+
+fn Queue.skip_first_hole(edit self, hole: Hole) {
+  @holes.remove_first()
+  for _ in hole.start.loans..hole.end.loans { _ = @loans.pop_front() }
+  @front = hole.end
+}
+
+// Drops the chunks that are behind the front, and the messages that it's too late to cancel.
+fn Queue.drop_passed(edit self) {
+  @chunks.drop_before(@front.copied)
+  first_untouched = @front.rank() + Int(@loan_sent > 0)
+  while @messages.first() is some(message) and message.start.rank() < first_untouched {
+    @messages.pop_front()
+  }
 }

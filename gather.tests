@@ -2,7 +2,7 @@ fn Queue.offer(self, max_slices: Size = 99, max_bytes: Size? = none) -> List<Tex
   @slices(max_slices, max_bytes).map(slice => slice.utf8_lossy())
 }
 
-fn Queue.send(edit self, text: Str) {
+fn Queue.send(edit self, text: Str) -> ignorable MessageId {
   @add_copy(text)
   @finish()
 }
@@ -110,4 +110,48 @@ test "a buffer can be a view of bytes that outlive the queue" {
   queue.add(View { bytes: file.bytes[2..6] })
   queue.finish()
   expect queue.offer() == ["2345"]
+}
+
+test "a canceled message is left out, even from the middle of a chunk" {
+  var queue = Queue<Text>.new()
+  ids = ["one ", "two ", "three"].map(text => queue.send(text))
+  expect queue.cancel(ids[1])
+  expect queue.offer() == ["one ", "three"] and queue.size == 9
+  expect not queue.cancel(ids[1])
+  queue.advance(5)
+  expect queue.offer() == ["hree"]
+}
+
+test "one sent byte makes it too late to cancel, whether it was copied or borrowed" {
+  var queue = small_queue()
+  queue.send("x")
+  piece = each("abc", "BODY")
+  queue.add(piece)
+  id = queue.finish()
+  sent = each(0, 1)
+  queue.advance(1 + sent)
+  expect queue.cancel(id) == (sent == 0)
+  expect queue.offer().join("") == if sent == 0 { "" } else { piece[1..] }
+}
+
+test "canceling frees a message's buffers at once, and not again later" {
+  var queue = small_queue()
+  queue.add("FIRST")
+  queue.finish()
+  queue.add("SECOND")
+  queue.add("THIRD")
+  expect queue.cancel(queue.finish())
+  expect queue.all_free() == ["SECOND", "THIRD"]
+  queue.send("!")
+  queue.advance(6)
+  expect queue.all_free() == ["FIRST"] and queue.is_empty()
+}
+
+test "an old id, or an empty message's, cancels nothing" {
+  var queue = small_queue()
+  sent = queue.send("a")
+  queue.advance(1)
+  empty = queue.finish()
+  queue.send("b")
+  expect not queue.cancel(sent) and not queue.cancel(empty) and queue.offer() == ["b"]
 }

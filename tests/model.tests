@@ -1,5 +1,5 @@
 // Runs the queue beside a plain version, which is written from SPEC.md and shares none of its code.
-import gather { Buffer, Options, Queue }
+import gather { Buffer, MessageId, Options, Queue }
 import random
 
 // The plain version keeps each unsent byte, with its message and the buffer that it's borrowed
@@ -10,11 +10,24 @@ type Plain {
   cells: List<Cell> = [],
   // Messages are numbered from 0, so this is also the number of the one that's being built.
   finished: Int = 0,
+  // The messages that have had a byte sent.
+  started: Set<Int> = Set(),
 }
 
 fn Plain.waiting(self) -> List<Cell> { @cells.filter(cell => cell.message < @finished) }
 
 fn Plain.needs(self, buffer: Int) -> Bool { @cells.any(cell => cell.buffer == buffer) }
+
+fn Plain.advance(edit self, count: Int) {
+  for cell in @cells[..count] { @started.add(cell.message) }
+  @cells.remove_range(0, count)
+}
+
+fn Plain.cancel(edit self, message: Int) -> Bool {
+  if @started.has(message) or not @cells.any(cell => cell.message == message) { return false }
+  @cells.retain(cell => cell.message != message)
+  true
+}
 
 // It can't be copied, so the queue has to return the very one that it was given.
 unique type Numbered { number: Int, bytes: List<u8> }
@@ -26,7 +39,13 @@ Numbered is Buffer {
 type Small = Int where 0 <= it <= 12
 type Limit = Int where 1 <= it <= 8
 
-type Step = add_copy(Small) | add(Small) | finish | offer(Small, Small?) | advance(Small)
+type Step =
+  | add_copy(Small)
+  | add(Small)
+  | finish
+  | offer(Small, Small?)
+  | advance(Small)
+  | cancel(Small)
 
 type Pair {
   queue: Queue<Numbered>,
@@ -34,6 +53,7 @@ type Pair {
   copy_below: Int,
   // The buffers that the queue hasn't returned, and what each held.
   lent: Map<Int, List<u8>> = Map(),
+  ids: List<MessageId> = [],
   pieces_made: Int = 0,
   next_byte: u8 = 0,
 }
@@ -68,11 +88,15 @@ fn Pair.run(edit self, step: Step) {
       @queue.add(Numbered { number, bytes })
     }
     :finish => {
-      @queue.finish()
+      @ids.push(@queue.finish())
       @plain.finished += 1
     }
     :offer(max_slices, max_bytes) => @check_offer(max_slices, max_bytes)
     :advance(count) => @advance(count)
+    :cancel(age) => if age < @ids.size {
+      message = @ids.size - 1 - age
+      expect @queue.cancel(@ids[message]) == @plain.cancel(message)
+    }
   }
 
   expect @queue.size == @plain.waiting().size and @queue.is_empty() == @plain.waiting().is_empty()
@@ -87,7 +111,7 @@ fn Pair.advance(edit self, count: Int) {
   }
 
   @queue.advance(count)
-  @plain.cells.remove_range(0, count)
+  @plain.advance(count)
 }
 
 fn Pair.check_offer(self, max_slices: Size, max_bytes: Size?) {
@@ -142,6 +166,7 @@ test "it agrees over a long run" (seed: u32, copy_below: Limit, chunk_size: Limi
     }
 
     if rng.below(4) > 0 { pair.run(:finish) }
+    for _ in 0..rng.below(4) { pair.run(:cancel(rng.below(13))) }
     pair.run(:offer(rng.below(5), rng.below(13)))
     pair.run(:advance(rng.below(pace + 1)))
   }

@@ -45,6 +45,16 @@ fn Chunks.add_across(edit self, bytes: [u8]) {
   }
 }
 
+// Adds the bytes that `other` has from `start` up to `stop`.
+pub fn Chunks.add_from(edit self, other: Chunks, start: Int, stop: Int) {
+  var at = start
+  while at < stop {
+    slice = other.slice(at, stop)
+    @add(slice)
+    at += slice.size
+  }
+}
+
 // Returns the bytes from `start` up to `stop`, or up to the end of their chunk if that comes first.
 pub fn Chunks.slice(self, start: Int, stop: Int) -> [u8] {
   if start >= @tail_start { return @tail[start - @tail_start..stop - @tail_start] }

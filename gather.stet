@@ -50,6 +50,9 @@ pub MessageId is Equal
 // A message ends where the next one starts.
 data Message { number: Int, start: Mark }
 
+// About how many bytes a Message or a Loan takes.
+const record_size = 32
+
 // A borrowed buffer, which is written once `after_copied` copied bytes have gone before it. The
 // buffer is none if its message was canceled.
 type Loan<B: Buffer> { after_copied: Int, buffer: B? }
@@ -63,6 +66,8 @@ pub unique type Queue<B: Buffer> {
   chunks: Chunks,
   loans: Deque<Loan<B>> = Deque(),
   holes: Holes = Holes.new(),
+  // At least the memory that the holes tie up, as `footprint` counts it.
+  wasted: Int = 0,
   // The messages that the front hasn't entered, in order, including canceled ones.
   messages: Deque<Message> = Deque(),
   next_number: Int = 0,
@@ -186,6 +191,12 @@ pub fn Queue.cancel(edit self, id: MessageId) -> Bool {
     @drop_passed()
   }
 
+  // The front never reaches the holes if the connection has stalled, so they're reclaimed here.
+  // Waiting until they're half of the memory keeps the average cost of a cancel low.
+  @wasted += hole.end.copied - hole.start.copied
+  @wasted += record_size * (1 + hole.end.loans - hole.start.loans)
+  if @holes.first() is none { @wasted = 0 }
+  if @wasted > @chunks.chunk_size and @wasted > @footprint() / 2 { @close_holes() }
   true
 }
 
@@ -240,7 +251,7 @@ fn Queue.advance_in_loan(edit self, limit: Int) -> Int {
 }
 
 fn Queue.skip_first_hole(edit self, hole: Hole) {
-  @holes.remove_first()
+  _ = @holes.pop_first()
   for _ in hole.start.loans..hole.end.loans { _ = @loans.pop_front() }
   @front = hole.end
 }
@@ -251,5 +262,49 @@ fn Queue.drop_passed(edit self) {
   first_untouched = @front.rank() + Int(@loan_sent > 0)
   while @messages.first() is some(message) and message.start.rank() < first_untouched {
     @messages.pop_front()
+  }
+}
+
+// About how many bytes of its own the queue is using, which leaves out the borrowed ones.
+fn Queue.footprint(self) -> Int {
+  @chunks.held() + record_size * (@messages.size + @loans.size)
+}
+
+// Builds the stream again without its holes. Copied bytes are copied once more, but loans only
+// move.
+fn Queue.close_holes(edit self) {
+  var from = @front
+  end = @end()
+  chunks = replace(edit @chunks, Chunks.new(@chunks.chunk_size))
+  var loans = replace(edit @loans, Deque()), messages = replace(edit @messages, Deque())
+  @front = Mark {}
+  @wasted = 0
+
+  // Each pass keeps the part before a hole, and drops the hole. The last has an empty one at the
+  // end.
+  loop {
+    hole = @holes.pop_first() else Hole { start: end, end }
+    to = @end()
+    @chunks.add_from(chunks, from.copied, hole.start.copied)
+    for number in from.loans..hole.end.loans {
+      var loan = loans.pop_front() else panic("a mark counts the loans before it")
+      loan.after_copied += to.copied - from.copied
+      if number < hole.start.loans { @loans.push_back(loan) }
+    }
+
+    while messages.first() is some(message) and message.start.rank() < hole.end.rank() {
+      if message.start.rank() < hole.start.rank() {
+        @messages.push_back(Message { ..message, start: message.start.moved(from, to) })
+      }
+
+      messages.pop_front()
+    }
+
+    if hole.start == end {
+      @draft = @draft.moved(from, to)
+      return
+    }
+
+    from = hole.end
   }
 }

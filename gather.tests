@@ -155,3 +155,34 @@ test "an old id, or an empty message's, cancels nothing" {
   queue.send("b")
   expect not queue.cancel(sent) and not queue.cancel(empty) and queue.offer() == ["b"]
 }
+
+test "a stalled connection's memory doesn't grow as its updates are replaced" {
+  var queue = Queue<Text>.new(Options { copy_below: 4, chunk_size: 256 })
+  queue.add("STALLED")
+  queue.finish()
+  queue.advance(2)
+  var latest = [queue.send("a"), queue.send("b")]
+  for round in 0..2000 {
+    // The new update is still a draft when the old one is canceled.
+    queue.add_copy("<{round}>")
+    queue.add("BODY")
+    expect queue.cancel(latest[round % 2])
+    latest[round % 2] = queue.finish()
+    expect queue.all_free().size == Int(round >= 2)
+    expect queue.chunks.held() < 100 and queue.messages.size < 10 and queue.loans.size < 10
+  }
+
+  expect queue.offer() == ["ALLED", "<1998>", "BODY", "<1999>", "BODY"]
+}
+
+test "memory doesn't grow with what's been sent, even if the queue never empties" {
+  var queue = Queue<Text>.new(Options { copy_below: 4, chunk_size: 16 })
+  queue.send("lag")
+  for _ in 0..2000 {
+    queue.add("BODY")
+    queue.send("tail")
+    queue.advance(8)
+    expect queue.all_free().size == 1
+    expect queue.chunks.held() < 20 and queue.messages.is_empty() and queue.loans.is_empty()
+  }
+}

@@ -9,6 +9,11 @@ pub data Mark { copied: Int = 0, loans: Int = 0 }
 // Neither count falls along the stream, so their sum puts marks in order.
 pub fn Mark.rank(self) -> Int { @copied + @loans }
 
+// Where this mark will be once the stream has been moved so that `from` is at `to`.
+pub fn Mark.moved(self, from: Mark, to: Mark) -> Mark {
+  Mark { copied: @copied - from.copied + to.copied, loans: @loans - from.loans + to.loans }
+}
+
 pub data Hole { start: Mark, end: Mark }
 
 pub type Holes { by_start: SortedMap<Int, Hole> = SortedMap.new() }
@@ -17,7 +22,7 @@ pub fn Holes.new() -> Holes { Holes {} }
 
 pub fn Holes.first(self) -> Hole? { (try @by_start.first()).value }
 
-pub fn Holes.remove_first(edit self) { _ = @by_start.pop_first() }
+pub fn Holes.pop_first(edit self) -> Hole? { (try @by_start.pop_first()).value }
 
 // Returns the first hole that starts at `mark` or later.
 pub fn Holes.first_from(self, mark: Mark) -> Hole? {

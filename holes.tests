@@ -8,6 +8,5 @@ test "holes that touch are joined, and none is added twice" {
   expect holes.add(hole(2, 4))
   expect not holes.add(hole(2, 4)) and not holes.add(hole(7, 9))
   expect holes.first() == hole(0, 6) and holes.first_from(Mark { copied: 6 }) == hole(7, 9)
-  holes.remove_first()
-  expect holes.first() == hole(7, 9)
+  expect holes.pop_first() == hole(0, 6) and holes.first() == hole(7, 9)
 }

@@ -171,6 +171,24 @@ pub fn Queue.advance(edit self, count: Int) fails BadCount {
   @drop_passed()
 }
 
+// Makes one write: it offers slices to `send`, advances by the number of bytes that `send` says
+// were accepted, and returns that number. `send` isn't called if there's nothing to offer. If
+// `send` fails, or returns a count that's impossible for the offer, the queue stays as it was.
+pub fn Queue.write<B: Buffer, E>(
+  edit self,
+  max_slices: Size,
+  max_bytes: Size? = none,
+  send: fn([[u8]]) -> Int fails E,
+) -> ignorable Int fails E | BadCount {
+  slices = @slices(max_slices, max_bytes)
+  if slices.is_empty() { return 0 }
+  offered = slices.sum(slice => slice.size)
+  count = send(slices)
+  if not 0 <= count <= offered { fail BadCount { count, available: offered } }
+  @advance(count)
+  count
+}
+
 // Takes a message out of the queue, and frees its buffers. It returns false, and changes nothing,
 // if any of the message has been sent, if it was canceled before, or if it has no bytes.
 //
@@ -203,6 +221,17 @@ pub fn Queue.cancel(edit self, id: MessageId) -> Bool {
 // Returns a buffer that the queue has finished with, in the order that they became free. The queue
 // holds each one until it's returned, so call this until it returns none.
 pub fn Queue.next_free(edit self) -> B? { @free.pop_front() }
+
+// Gives up on whatever wasn't written, as when the connection has closed, and returns every buffer
+// that `next_free` hasn't. Just dropping the queue drops those buffers too.
+pub fn Queue.close(take self) -> List<B> {
+  var buffers = (take @free).into_list()
+  while @loans.pop_front() is some(loan) {
+    if take loan.buffer is some(buffer) { buffers.push(buffer) }
+  }
+
+  buffers
+}
 
 fn Queue.end(self) -> Mark {
   Mark { copied: @chunks.end(), loans: @front.loans + @loans.size }

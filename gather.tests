@@ -186,3 +186,44 @@ test "memory doesn't grow with what's been sent, even if the queue never empties
     expect queue.chunks.held() < 20 and queue.messages.is_empty() and queue.loans.is_empty()
   }
 }
+
+test "write advances by what the connection accepted" {
+  var queue = small_queue(), wire = List<u8>()
+  queue.add_copy("<")
+  queue.add("BODY")
+  queue.send(">")
+  accepted = queue.write(2, slices => {
+    wire.extend(concat(slices)[..3])
+    3
+  })
+
+  expect accepted == 3 and wire == "<BO" and queue.offer() == ["DY", ">"]
+}
+
+data Reset {}
+
+test "a write that fails, or accepts more than it was offered, changes nothing" {
+  var queue = small_queue()
+  queue.send("abcdef")
+  expect queue.write(9, _ => { fail Reset {} }) fails Reset {}
+  expect queue.write(9, 2, _ => each(-1, 3)) fails BadCount { available: 2, .. }
+  expect queue.offer() == ["abcdef"]
+}
+
+test "write doesn't call the connection with nothing" {
+  var queue = small_queue()
+  expect queue.write(9, _ => { fail Reset {} }) == 0
+}
+
+test "closing returns the buffers that are free, partly sent, waiting or in the draft" {
+  var queue = small_queue()
+  ids = ["SENT", "PARTLY", "CANCELED", "WAITING"].map(text => {
+    queue.add(text)
+    queue.finish()
+  })
+
+  queue.add("DRAFT")
+  queue.advance(5)
+  expect queue.cancel(ids[2])
+  expect queue.close() == ["SENT", "CANCELED", "PARTLY", "WAITING", "DRAFT"]
+}

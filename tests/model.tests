@@ -45,6 +45,7 @@ type Step =
   | finish
   | offer(Small, Small?)
   | advance(Small)
+  | write(Small, Small)
   | cancel(Small)
 
 type Pair {
@@ -93,6 +94,7 @@ fn Pair.run(edit self, step: Step) {
     }
     :offer(max_slices, max_bytes) => @check_offer(max_slices, max_bytes)
     :advance(count) => @advance(count)
+    :write(max_slices, room) => @write(max_slices, room)
     :cancel(age) => if age < @ids.size {
       message = @ids.size - 1 - age
       expect @queue.cancel(@ids[message]) == @plain.cancel(message)
@@ -111,6 +113,19 @@ fn Pair.advance(edit self, count: Int) {
   }
 
   @queue.advance(count)
+  @plain.advance(count)
+}
+
+fn Pair.write(edit self, max_slices: Size, room: Size) {
+  var wire = List<u8>()
+  count = @queue.write(max_slices, slices => {
+    expect slices.size <= max_slices
+    wire.extend(concat(slices).first_items(room))
+    wire.size
+  })
+
+  expect wire == @plain.waiting()[..count].map(cell => cell.byte)
+  expect count >= min(min(max_slices, room), @plain.waiting().size)
   @plain.advance(count)
 }
 
@@ -155,6 +170,13 @@ test "it agrees with the plain version" (copy_below: Limit, chunk_size: Limit, s
   var pair = Pair(copy_below, chunk_size)
   for step in steps { pair.run(step) }
   pair.drain()
+}
+
+test "closing returns just the buffers that are still lent" (limit: Limit, steps: List<Step>) {
+  var pair = Pair(limit, 4)
+  for step in steps { pair.run(step) }
+  numbers = (take pair.queue).close().map(buffer => buffer.number)
+  expect numbers.sorted() == pair.lent.keys().sorted()
 }
 
 // Generated lists are short. These runs are long, and some of their connections can't keep up.

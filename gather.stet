@@ -238,13 +238,17 @@ fn Queue.end(self) -> Mark {
 }
 
 fn Queue.find_message(self, number: Int) -> Int? {
-  var low = 0, high = @messages.size
+  // Numbers rise by at least one, so the two ends narrow the search. With no gaps, they settle it.
+  from_first = number - (try @messages.first()).number
+  from_last = (try @messages.last()).number - number
+  if from_first < 0 or from_last < 0 { return none }
+  var low = max(@messages.size - 1 - from_last, 0), high = min(from_first, @messages.size - 1)
   while low < high {
     middle = low + (high - low) / 2
     if @messages[middle].number < number { low = middle + 1 } else { high = middle }
   }
 
-  if @messages.get(low)?.number == number { low } else { none }
+  if @messages[low].number == number { low } else { none }
 }
 
 fn Queue.loan_bytes(self, number: Int) -> [u8] {

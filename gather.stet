@@ -60,7 +60,7 @@ type Loan<B: Buffer> { after_copied: Int, buffer: B? }
 // It's unique because a copy of it would copy every body, and report each one free a second time.
 pub unique type Queue<B: Buffer> {
   // How many bytes of finished messages are waiting to be written.
-  pub readonly size: Int = 0,
+  pub readonly size: Size = 0,
   copy_below: Int,
   // The stream is the copied bytes, with each loan put in at its place, less the holes.
   chunks: Chunks,
@@ -98,6 +98,14 @@ pub inline fn Queue.add_copy(edit self, bytes: [u8]) { @chunks.add(bytes) }
 // Call it as `queue.add(take body)`. Without `take`, a body that you use again is copied by the
 // call.
 pub fn Queue.add(edit self, take buffer: B) {
+  // None of a long buffer is copied, and it isn't free yet.
+  claim if (old buffer).contents().size >= old @copy_below {
+    identical(@chunks, old @chunks)
+      and identical(@free, old @free)
+      and @loans.size == old @loans.size + 1
+      and identical(@loans[@loans.size - 1].buffer, some(old buffer))
+  }
+
   size = buffer.contents().size
   if size < @copy_below {
     @chunks.add(buffer.contents())
@@ -110,6 +118,8 @@ pub fn Queue.add(edit self, take buffer: B) {
 
 // Makes a message of the pieces added since the last call. Only now can they be written.
 pub fn Queue.finish(edit self) -> ignorable MessageId {
+  tested claim @waiting().starts_with((old self).waiting()) and @waiting().size == @size
+
   number = @next_number
   @next_number += 1
   end = @end()
@@ -122,6 +132,13 @@ pub fn Queue.finish(edit self) -> ignorable MessageId {
 
 // Returns the next bytes to write, as much of them as fits both limits. No slice is empty.
 pub fn Queue.slices(self, max_slices: Size, max_bytes: Size? = none) -> List<[u8]> {
+  claim result.size <= max_slices
+  claim if max_bytes is some(limit) { result.sum(slice => slice.size) <= limit }
+
+  // It only leaves waiting bytes out to keep to a limit.
+  claim result.size == max_slices
+    or result.sum(slice => slice.size) == min(@size, max_bytes else @size)
+
   var slices = List<[u8]>(), left = min(@size, max_bytes else @size)
   var at = @front, loan_sent = @loan_sent, hole = @holes.first()
   while left > 0 and slices.size < max_slices {
@@ -150,6 +167,10 @@ pub fn Queue.slices(self, max_slices: Size, max_bytes: Size? = none) -> List<[u8
 
 // Records that a write accepted the first `count` bytes. If it fails, nothing has changed.
 pub fn Queue.advance(edit self, count: Int) fails BadCount {
+  claim fails == not 0 <= count <= old @size
+  claim if succeeds { @size == old @size - count } else { identical(self, old self) }
+  tested claim if succeeds { @waiting() == (old self).waiting()[count..] }
+
   if not 0 <= count <= @size { fail BadCount { count, available: @size } }
   @size -= count
   var left = count, hole = @holes.first()
@@ -180,6 +201,8 @@ pub fn Queue.write<B: Buffer, E>(
   max_bytes: Size? = none,
   send: fn([[u8]]) -> Int fails E,
 ) -> ignorable Int fails E | BadCount {
+  claim if succeeds { @size == old @size - result } else { identical(self, old self) }
+
   slices = @slices(max_slices, max_bytes)
   if slices.is_empty() { return 0 }
   offered = slices.sum(slice => slice.size)
@@ -194,6 +217,9 @@ pub fn Queue.write<B: Buffer, E>(
 //
 // The queue learns of a write from `advance`, so don't cancel between a write and its `advance`.
 pub fn Queue.cancel(edit self, id: MessageId) -> Bool {
+  claim result or identical(self, old self)
+  tested claim @waiting().size == @size and result == (@size < old @size)
+
   index = @find_message(id.number) else return false
   hole = Hole { start: @messages[index].start, end: @messages.get(index + 1)?.start else @draft }
   if not @holes.add(hole) { return false }
@@ -232,6 +258,9 @@ pub fn Queue.close(take self) -> List<B> {
 
   buffers
 }
+
+// Every byte that's waiting to be written, for the claims above.
+spec fn Queue.waiting(self) -> [u8] { concat(@slices(@size)) }
 
 fn Queue.end(self) -> Mark {
   Mark { copied: @chunks.end(), loans: @front.loans + @loans.size }

@@ -1,0 +1,85 @@
+// Runs the built queue at a real size, and watches the process's peak memory.
+import gather { Queue }
+import unix
+
+const mebibyte = 1 << 20
+
+fn check(holds: Bool, what: Str) {
+  if not holds { panic("expected that {what}") }
+}
+
+fn peak_memory() -> Int {
+  :ok(_, _, bytes) = Process.resource_usage() else panic("can't read the peak memory")
+  bytes
+}
+
+// Without reclaiming, these would hold about 700 MB.
+fn replace_updates_while_stalled() {
+  var queue = Queue<List<u8>>.new()
+  update = List.filled(100, u8('u'))
+  queue.add_copy("stalled")
+  queue.finish()
+  queue.advance(1)
+  var latest = [queue.finish(), queue.finish()]
+  for round in 0..5_000_000 {
+    queue.add_copy(update)
+    id = queue.finish()
+    check(queue.cancel(latest[round % 2]) == (round >= 2), "an unsent update can be canceled")
+    latest[round % 2] = id
+  }
+
+  check(queue.size == 206, "two updates are left")
+  check(peak_memory() < 32 * mebibyte, "canceled messages don't hold memory")
+}
+
+fn send_a_huge_body() {
+  size = 512 * mebibyte
+  var queue = Queue<List<u8>>.new(), written = 0
+  queue.add_copy("<")
+  queue.add(List.filled_by(size, at => u8((at + 1) % 251)))
+  queue.finish()
+  while not queue.is_empty() {
+    check(queue.next_free() is none, "the body isn't free before its last byte")
+    written += queue.write(8, slices => {
+      check(written == 0 or slices[0][0] == u8(written % 251), "a write resumes at the right byte")
+      min(slices.sum(slice => slice.size), 1460)
+    })
+  }
+
+  check(written == size + 1 and queue.next_free()?.size == size, "the body comes back")
+  check(peak_memory() < size + 32 * mebibyte, "the body isn't copied")
+}
+
+// Each write is offered a chunk or two, so it mustn't take longer for what's queued behind them.
+fn drain_a_long_backlog() {
+  var queue = Queue<List<u8>>.new(), written = 0
+  ids = List.filled_by(2_000_000, n => {
+    queue.add_copy(u32(n).le_bytes())
+    queue.finish()
+  })
+
+  for n in reverse 0..ids.size {
+    if n % 4 != 0 {
+      check(queue.cancel(ids[n]), "an unsent message can be canceled")
+    }
+  }
+
+  while not queue.is_empty() {
+    written += queue.write(2, slices => {
+      check(
+        concat(slices.map(slice => slice.first_items(4))).le32(0) == u32(written),
+        "it's in order",
+      )
+      4
+    })
+  }
+
+  check(written == 2_000_000, "a quarter of the messages are written")
+}
+
+// The peak only rises, so the smallest limit comes first.
+fn main() {
+  replace_updates_while_stalled()
+  drain_a_long_backlog()
+  send_a_huge_body()
+}

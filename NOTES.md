@@ -11,5 +11,19 @@
 2. My peer never gets part of a canceled message: once a byte of it is sent, I can't cancel it.
 3. I get each buffer back once, and never while the queue still has a byte of it to send.
 4. My large bodies are never copied.
-5. A write is never offered more than I allowed, and is offered something if a message is waiting.
-6. The queue's memory follows what's waiting, however much I've sent or canceled before.
+5. A write is never offered more than I allowed, and is offered something if a message is waiting
+   and my limits aren't 0.
+6. The queue's memory follows the most that I've had waiting at once, however much I've sent or
+   canceled in all.
+
+## Other rules
+- A short buffer is free as soon as it's added, and a canceled message's buffers as it's canceled.
+  So buffers come back in the order that they became free, and not the order that they were added.
+- A buffer that's added twice, as a Frozen one can be, comes back twice.
+- An empty message counts as sent at once, so `cancel` returns false for it. It also returns false
+  for a message that was canceled before.
+- To give up on a message that's half built, finish it and cancel it.
+- No slice is empty, and `write` doesn't call `send` when it has nothing to offer.
+- If `send` fails, nothing counts as sent. A `send` that got some bytes out has to return that count.
+- `advance` can only check a count against all that's waiting. `write` checks it against the offer.
+- A queue that's dropped without `close` drops the buffers that it holds, and reports none.

@@ -1,4 +1,86 @@
 # gather
 
-An outgoing byte queue that copies small pieces together, borrows large ones and resumes exactly
-where a partial write stopped. SPEC.md describes it.
+An outgoing byte queue for a connection that accepts only some bytes at a time. It copies short
+pieces together into shared chunks, writes long ones from where they lie, resumes exactly where a
+partial write stopped, and gives each buffer back when it's done with it.
+
+Add it to your project with `stet add PATH/TO/THIS/FOLDER local/gather`.
+
+```stet
+import local/gather { Queue }
+
+fn main() {
+  var queue = Queue<List<u8>>.new()
+  body = List.filled(5000, u8('x'))
+
+  queue.add_copy("HTTP/1.1 200 OK\r\nContent-Length: {body.size}\r\n\r\n")
+  queue.add(take body)
+  queue.finish()
+
+  queue.add_copy("never mind")
+  second = queue.finish()
+  Console.print("canceled: {queue.cancel(second)}")
+
+  while not queue.is_empty() {
+    // Write the slices to your connection here, and return how many bytes it accepted.
+    sent = queue.write(16, slices => min(slices.sum(slice => slice.size), 3000))
+    Console.print("sent {sent}")
+    while queue.next_free() is some(buffer) { Console.print("{buffer.size} bytes are free") }
+  }
+}
+```
+
+It prints `canceled: true`, `sent 3000`, `sent 2041` and `5000 bytes are free`. When a real socket
+accepts 0 bytes, wait until it has room before you write again. demo/main.stet is a longer example,
+and test/socket.stet writes to a real socket.
+
+| Call | What it does |
+|-|-|
+| `Queue<B>.new(options)` | Makes a queue for buffers of type B. `Options` has `copy_below` (512) and `chunk_size` (16 KiB). |
+| `add_copy(bytes)` | Copies a piece of any size into the message that's being built. |
+| `add(take buffer)` | Adds a buffer to it. One shorter than `copy_below` is copied, and any other is borrowed. |
+| `finish()` | Ends the message, so that it can be written, and returns its id. |
+| `cancel(id)` | Removes the message if none of it has been sent, and returns whether it did. |
+| `write(max_slices, max_bytes, send)` | Offers slices to `send`, and advances by the count that it returns. `max_bytes` is optional. |
+| `slices(max_slices, max_bytes)`, `advance(count)` | The two halves of `write`. An impossible count fails with `BadCount`. |
+| `next_free()` | Returns a buffer that the queue is done with. Call it until it returns none. |
+| `size`, `is_empty()` | How many bytes are waiting. The queue has no limit, so slow your producer by this. |
+| `close()` | Drops what's unwritten, and returns every buffer that hasn't come back. |
+
+A buffer can be a `List<u8>`, a `Text`, or a `Frozen` of either, which lets many queues send one body.
+To tag a buffer with its pool, or to send a part of one, give your own type the `Buffer` trait.
+
+Three things are up to you:
+- Write the `take` in `add(take body)`. Without it, Stet copies a body that you use again.
+- Don't cancel between a write and its `advance`, since the queue doesn't yet know what was sent.
+  With `write`, you can't.
+- Use an id only with the queue that returned it. In another, it names a different message.
+
+## Speed
+A write's work depends on what it's offered and accepts, and not on the backlog behind that. On one
+machine, bench/main.stet measured these times for the queue alone, with no system calls:
+
+| A reply of three short headers, and | Time for each reply |
+|-|-|
+| no body, one reply to a write | 31 ns |
+| no body, 16 replies to a write | 11 ns |
+| a 4 KiB body | 30 ns, where copying into one list takes 80 |
+| a 1 MiB body | 30 ns, where copying into one list takes 59,000 |
+| no body, a million queued and 3 in 4 canceled at random | 900 ns |
+
+## What's proved, and what's tested
+Proved, for buffers of `List<u8>` and calls that return:
+- `slices` keeps to both limits, and unless it runs out of slices, it offers as many bytes as `size`
+  and `max_bytes` allow.
+- `advance` refuses just the counts that are negative or over `size`, and lowers `size` by any other.
+- An `advance` or a `cancel` that's refused changes nothing.
+- `add` stores a long buffer as it is, puts none of it in the chunks, and doesn't free it.
+
+Only tested, against a plain list of bytes (tests/model.tests):
+- The bytes written are exactly the uncanceled messages, in order, and `size` counts those waiting.
+- A message can be canceled only if none of it has been sent.
+- Each buffer comes back once, as soon as the queue has finished with its last byte.
+- A long buffer is offered as a slice of its own.
+
+test/large.stet checks by peak memory that a 512 MiB body isn't copied, and that canceled messages
+don't pile up on a stalled connection. Indexes and sums that aren't proved are checked at run time.

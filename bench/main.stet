@@ -61,6 +61,7 @@ fn flat_replies(count: Int, body_size: Int) -> Int {
       out.extend(body)
     }
 
+    // Reading the list keeps the compiler from dropping the copies.
     total += out.size + out[total % out.size] - out[(total + 1) % out.size]
     out.clear()
   }

@@ -1,8 +1,6 @@
 // The store for bytes that the queue copies. It's one long stream, kept in chunks of equal size, so
 // a byte never moves as more are added. A position counts the bytes that were added before it.
 
-import hint
-
 pub type Chunks {
   pub readonly chunk_size: Int,
   full: Deque<List<u8>> = Deque(),
@@ -30,7 +28,6 @@ pub inline fn Chunks.add(edit self, bytes: [u8]) {
 }
 
 fn Chunks.add_across(edit self, bytes: [u8]) {
-  hint.no_inline()
   var rest = bytes
   while not rest.is_empty() {
     if @tail.size == @chunk_size {

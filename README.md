@@ -57,16 +57,16 @@ Three things are up to you:
 - Use an id only with the queue that returned it. In another, it names a different message.
 
 ## Speed
-A write's work depends on what it's offered and accepts, and not on the backlog behind that. On one
-machine, bench/main.stet measured these times for the queue alone, with no system calls:
+A write's work depends on what it's offered and what it passes, and not on the backlog behind that.
+On one machine, bench/main.stet measured about these times for the queue alone, with no system calls:
 
 | A reply of three short headers, and | Time for each reply |
 |-|-|
-| no body, one reply to a write | 31 ns |
-| no body, 16 replies to a write | 11 ns |
-| a 4 KiB body | 30 ns, where copying into one list takes 80 |
-| a 1 MiB body | 30 ns, where copying into one list takes 59,000 |
-| no body, a million queued and 3 in 4 canceled at random | 900 ns |
+| no body, one reply to a write | 40 ns |
+| no body, 16 replies to a write | 11 ns, where copying into one list takes 2 |
+| a 4 KiB body | 32 ns, where copying into one list takes 80 |
+| a 1 MiB body | 32 ns, where copying into one list takes 60,000 |
+| no body, a million queued and 3 in 4 canceled at random | 1,100 ns |
 
 ## What's proved, and what's tested
 Proved, for buffers of `List<u8>` and calls that return:

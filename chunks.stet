@@ -1,11 +1,19 @@
 // The store for bytes that the queue copies. It's one long stream, kept in chunks of equal size, so
 // a byte never moves as more are added. A position counts the bytes that were added before it.
 
+import ./copies { copy_medium, copy_short, medium_size, short_size }
+
+const small_tail = 256
+
 pub type Chunks {
   pub readonly chunk_size: Int,
   full: Deque<List<u8>> = Deque(),
-  // The chunk that's being filled, which comes after the full ones.
+  // The chunk that's being filled, which comes after the full ones. Only its first `used` bytes are
+  // in the stream, and the rest are room for more.
   tail: List<u8> = [],
+  used: Size = 0,
+  // About the most that the tail has held lately, which decides how much room a new one gets.
+  usual: Size = 0,
   // The positions where the oldest chunk and the tail begin.
   first_start: Int = 0,
   tail_start: Int = 0,
@@ -18,28 +26,46 @@ pub fn Chunks.new(chunk_size: Int) -> Chunks {
 }
 
 // The position that the next byte will have.
-pub fn Chunks.end(self) -> Int { @tail_start + @tail.size }
+pub fn Chunks.end(self) -> Int { @tail_start + @used }
 
 // How many bytes are in memory, including any that are only kept because their chunk is.
 pub fn Chunks.held(self) -> Int { @end() - @first_start }
 
 pub inline fn Chunks.add(edit self, bytes: [u8]) {
-  if bytes.size <= @chunk_size - @tail.size { @tail.extend(bytes) } else { @add_across(bytes) }
+  if 4 <= bytes.size <= short_size and @used + short_size <= @tail.size {
+    copy_short(edit @tail[@used..@used + short_size], bytes)
+    @used += bytes.size
+  } else if short_size < bytes.size <= medium_size and @used + bytes.size <= @tail.size {
+    copy_medium(edit @tail[@used..@used + bytes.size], bytes)
+    @used += bytes.size
+  } else {
+    @add_any(bytes)
+  }
 }
 
-fn Chunks.add_across(edit self, bytes: [u8]) {
+fn Chunks.add_any(edit self, bytes: [u8]) {
   var rest = bytes
   while not rest.is_empty() {
-    if @tail.size == @chunk_size {
-      @full.push_back(@tail.take())
-      @tail_start += @chunk_size
-      @tail.reserve_exact(@chunk_size)
-    }
-
-    count = min(rest.size, @chunk_size - @tail.size)
-    @tail.extend(rest[..count])
+    if rest.size > @tail.size - @used { @make_room(rest.size) }
+    count = min(rest.size, @tail.size - @used)
+    @tail[@used..@used + count].copy_from(rest[..count])
+    @used += count
     rest = rest[count..]
   }
+}
+
+// Makes room for `count` more bytes, or for as many of them as fit in one chunk.
+fn Chunks.make_room(edit self, count: Size) {
+  var size = max(2 * @tail.size, max(@used + count, max(@usual, small_tail)))
+  if @used == @chunk_size {
+    @full.push_back(@tail.take())
+    @tail_start += @chunk_size
+    @used = 0
+  }
+
+  size = min(size.round_up(small_tail), @chunk_size)
+  @tail.reserve_exact(size - @tail.size)
+  @tail.grow_to(size, 0)
 }
 
 // Adds the bytes that `other` has from `start` up to `stop`.
@@ -67,9 +93,11 @@ pub fn Chunks.drop_before(edit self, position: Int) {
     @first_start += @chunk_size
   }
 
-  // A queue that keeps emptying then reuses the same memory, which is still in the cache.
+  // The next queue to need a tail gets this one from the allocator, while it's still in the cache.
   if position == @end() {
-    @tail.clear()
+    if @used > 0 { @usual = max(@used + short_size, @usual - @usual / 16) }
+    if @tail.size > small_tail { @tail = [] }
+    @used = 0
     @first_start = position
     @tail_start = position
   }

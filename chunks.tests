@@ -35,3 +35,13 @@ test "it keeps what wasn't dropped, and under a chunk more" (size: ChunkSize, st
     expect chunks.held() < all.size - start + size
   }
 }
+
+test "a piece of each size is copied whole, wherever it falls in the tail" {
+  bytes = List.filled_by(600, at => u8(1 + at % 251))
+  before = bytes[..each(0, 1, 207, 209, 255, 513)]
+  for size in 0..bytes.size {
+    var chunks = Chunks.new(1024)
+    for piece in [before, bytes[..size], bytes[..size]] { chunks.add(piece) }
+    expect read_from(chunks, 0) == concat([before, bytes[..size], bytes[..size]])
+  }
+}

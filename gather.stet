@@ -99,7 +99,7 @@ pub inline fn Queue.add_copy(edit self, bytes: [u8]) { @chunks.add(bytes) }
 // call.
 pub fn Queue.add(edit self, take buffer: B) {
   // None of a long buffer is copied, and it isn't free yet.
-  claim if (old buffer).contents().size >= old @copy_below {
+  tested claim if (old buffer).contents().size >= old @copy_below {
     identical(@chunks, old @chunks)
       and identical(@free, old @free)
       and @loans.size == old @loans.size + 1
@@ -132,11 +132,11 @@ pub fn Queue.finish(edit self) -> ignorable MessageId {
 
 // Returns the next bytes to write, as much of them as fits both limits. No slice is empty.
 pub fn Queue.slices(self, max_slices: Size, max_bytes: Size? = none) -> List<[u8]> {
-  claim result.size <= max_slices
-  claim if max_bytes is some(limit) { result.sum(slice => slice.size) <= limit }
+  tested claim result.size <= max_slices
+  tested claim if max_bytes is some(limit) { result.sum(slice => slice.size) <= limit }
 
   // It only leaves waiting bytes out to keep to a limit.
-  claim result.size == max_slices
+  tested claim result.size == max_slices
     or result.sum(slice => slice.size) == min(@size, max_bytes else @size)
 
   var slices = List<[u8]>(), left = min(@size, max_bytes else @size)
@@ -167,8 +167,8 @@ pub fn Queue.slices(self, max_slices: Size, max_bytes: Size? = none) -> List<[u8
 
 // Records that a write accepted the first `count` bytes. If it fails, nothing has changed.
 pub fn Queue.advance(edit self, count: Int) fails BadCount {
-  claim fails == not 0 <= count <= old @size
-  claim if succeeds { @size == old @size - count } else { identical(self, old self) }
+  tested claim fails == not 0 <= count <= old @size
+  tested claim if succeeds { @size == old @size - count } else { identical(self, old self) }
   tested claim if succeeds { @waiting() == (old self).waiting()[count..] }
 
   if not 0 <= count <= @size { fail BadCount { count, available: @size } }
@@ -201,7 +201,7 @@ pub fn Queue.write<B: Buffer, E>(
   max_bytes: Size? = none,
   send: fn([[u8]]) -> Int fails E,
 ) -> ignorable Int fails E | BadCount {
-  claim if succeeds { @size == old @size - result } else { identical(self, old self) }
+  tested claim if succeeds { @size == old @size - result } else { identical(self, old self) }
 
   slices = @slices(max_slices, max_bytes)
   if slices.is_empty() { return 0 }
@@ -217,7 +217,7 @@ pub fn Queue.write<B: Buffer, E>(
 //
 // The queue learns of a write from `advance`, so don't cancel between a write and its `advance`.
 pub fn Queue.cancel(edit self, id: MessageId) -> Bool {
-  claim result or identical(self, old self)
+  tested claim result or identical(self, old self)
   tested claim @waiting().size == @size and result == (@size < old @size)
 
   index = @find_message(id.number) else return false

@@ -25,6 +25,12 @@ pub fn Chunks.new(chunk_size: Int) -> Chunks {
   Chunks { chunk_size }
 }
 
+pub spec fn Chunks.is_valid(self) -> Bool {
+  @full.all(chunk => chunk.size == @chunk_size)
+    and @tail_start == @first_start + @full.size * @chunk_size
+    and @used <= @tail.size <= @chunk_size
+}
+
 // The position that the next byte will have.
 pub fn Chunks.end(self) -> Int { @tail_start + @used }
 

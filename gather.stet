@@ -3,7 +3,7 @@
 pub module
 
 import ./chunks { Chunks }
-import ./holes { Hole, Holes, Mark }
+import ./messages { Hole, Mark, Messages, Span }
 
 // Something that holds bytes, which the queue can keep until it has written them. A `List<u8>` and
 // a Text are buffers, and so is a Frozen buffer, which many queues can send at once.
@@ -43,14 +43,11 @@ BadCount is Shown {
 }
 
 // Names a message, for `cancel`. Nothing ties it to its queue, so use it only with that one.
-pub type MessageId { number: Int }
+pub type MessageId { number: Size }
 
 pub MessageId is Equal
 
-// A message ends where the next one starts.
-data Message { number: Int, start: Mark }
-
-// About how many bytes a Message or a Loan takes.
+// About how many bytes it takes to keep track of a message or a loan.
 const record_size = 32
 
 // A borrowed buffer, which is written once `after_copied` copied bytes have gone before it. The
@@ -65,24 +62,22 @@ pub unique type Queue<B: Buffer> {
   // The stream is the copied bytes, with each loan put in at its place, less the holes.
   chunks: Chunks,
   loans: Deque<Loan<B>> = Deque(),
-  holes: Holes = Holes.new(),
-  // At least the memory that the holes tie up, as `footprint` counts it.
+  messages: Messages = Messages.new(),
+  // At least the memory that the holes tie up, as `is_mostly_holes` counts it.
   wasted: Int = 0,
-  // The messages that the front hasn't entered, in order, including canceled ones.
-  messages: Deque<Message> = Deque(),
-  next_number: Int = 0,
   // Where the next write starts, which is never in a hole. If a loan is there, `loan_sent` of its
   // bytes have gone already.
   front: Mark = Mark {},
   loan_sent: Int = 0,
-  // Where the draft starts, which is the message that's still being built, and its borrowed bytes.
-  draft: Mark = Mark {},
+  // The borrowed bytes of the draft, which is the message that's still being built.
   draft_borrowed: Int = 0,
   // The buffers that `next_free` has yet to return.
   free: Deque<B> = Deque(),
 }
 
 pub fn Queue.new(options: Options = Options {}) -> Queue<B> {
+  tested claim result.is_valid()
+
   Queue { copy_below: options.copy_below, chunks: Chunks.new(options.chunk_size) }
 }
 
@@ -90,7 +85,11 @@ pub fn Queue.new(options: Options = Options {}) -> Queue<B> {
 pub fn Queue.is_empty(self) -> Bool { @size == 0 }
 
 // Copies a piece of any size onto the end of the message that's being built.
-pub inline fn Queue.add_copy(edit self, bytes: [u8]) { @chunks.add(bytes) }
+pub inline fn Queue.add_copy(edit self, bytes: [u8]) {
+  tested claim if (old self).is_valid() { @is_valid() }
+
+  @chunks.add(bytes)
+}
 
 // Puts a buffer on the end of the message that's being built, and keeps it until `next_free` gives
 // it back. A short one is copied, and is free at once. A long one is written from where it lies.
@@ -98,6 +97,8 @@ pub inline fn Queue.add_copy(edit self, bytes: [u8]) { @chunks.add(bytes) }
 // Call it as `queue.add(take body)`. Without `take`, a body that you use again is copied by the
 // call.
 pub fn Queue.add(edit self, take buffer: B) {
+  tested claim if (old self).is_valid() { @is_valid() }
+
   // None of a long buffer is copied, and it isn't free yet.
   tested claim if (old buffer).contents().size >= old @copy_below {
     identical(@chunks, old @chunks)
@@ -117,17 +118,16 @@ pub fn Queue.add(edit self, take buffer: B) {
 }
 
 // Makes a message of the pieces added since the last call. Only now can they be written.
-pub fn Queue.finish(edit self) -> ignorable MessageId {
-  tested claim @waiting().starts_with((old self).waiting()) and @waiting().size == @size
+pub inline fn Queue.finish(edit self) -> ignorable MessageId {
+  tested claim if (old self).is_valid() { @is_valid() }
+  tested claim if (old self).is_valid() {
+    @waiting().starts_with((old self).waiting()) and @waiting().size == @size
+  }
 
-  number = @next_number
-  @next_number += 1
   end = @end()
-  if end != @draft { @messages.push_back(Message { number, start: @draft }) }
-  @size += end.copied - @draft.copied + @draft_borrowed
-  @draft = end
+  @size += end.copied - @messages.end.copied + @draft_borrowed
   @draft_borrowed = 0
-  MessageId { number }
+  MessageId { number: @messages.add(end) }
 }
 
 // Returns the next bytes to write, as much of them as fits both limits. No slice is empty.
@@ -140,11 +140,11 @@ pub fn Queue.slices(self, max_slices: Size, max_bytes: Size? = none) -> List<[u8
     or result.sum(slice => slice.size) == min(@size, max_bytes else @size)
 
   var slices = List<[u8]>(), left = min(@size, max_bytes else @size)
-  var at = @front, loan_sent = @loan_sent, hole = @holes.first()
+  var at = @front, loan_sent = @loan_sent, hole = @messages.first_hole()
   while left > 0 and slices.size < max_slices {
     if hole is some(reached) and reached.start == at {
       at = copy reached.end
-      hole = @holes.first_from(at)
+      hole = @messages.hole_after(reached)
     }
 
     copied = @copied_run(at, hole, left)
@@ -167,13 +167,14 @@ pub fn Queue.slices(self, max_slices: Size, max_bytes: Size? = none) -> List<[u8
 
 // Records that a write accepted the first `count` bytes. If it fails, nothing has changed.
 pub fn Queue.advance(edit self, count: Int) fails BadCount {
+  tested claim if (old self).is_valid() { @is_valid() }
   tested claim fails == not 0 <= count <= old @size
   tested claim if succeeds { @size == old @size - count } else { identical(self, old self) }
-  tested claim if succeeds { @waiting() == (old self).waiting()[count..] }
+  tested claim if succeeds and (old self).is_valid() { @waiting() == (old self).waiting()[count..] }
 
   if not 0 <= count <= @size { fail BadCount { count, available: @size } }
   @size -= count
-  var left = count, hole = @holes.first()
+  var left = count, hole = @messages.first_hole()
   while left > 0 {
     copied = @copied_run(@front, hole, left)
     if copied > 0 {
@@ -185,7 +186,7 @@ pub fn Queue.advance(edit self, count: Int) fails BadCount {
 
     if hole is some(reached) and reached.start == @front {
       @skip_first_hole(reached)
-      hole = @holes.first()
+      hole = @messages.first_hole()
     }
   }
 
@@ -217,30 +218,30 @@ pub fn Queue.write<B: Buffer, E>(
 //
 // The queue learns of a write from `advance`, so don't cancel between a write and its `advance`.
 pub fn Queue.cancel(edit self, id: MessageId) -> Bool {
+  tested claim if (old self).is_valid() { @is_valid() }
   tested claim result or identical(self, old self)
-  tested claim @waiting().size == @size and result == (@size < old @size)
+  tested claim if (old self).is_valid() {
+    @waiting().size == @size and result == (@size < old @size)
+  }
 
-  index = @find_message(id.number) else return false
-  hole = Hole { start: @messages[index].start, end: @messages.get(index + 1)?.start else @draft }
-  if not @holes.add(hole) { return false }
-  @size -= hole.end.copied - hole.start.copied
-  for number in hole.start.loans..hole.end.loans {
+  span = @messages.cancel(id.number, @untouched()) else return false
+  @size -= span.end.copied - span.start.copied
+  for number in span.start.loans..span.end.loans {
     buffer = @loans[number - @front.loans].buffer.take() else panic("a message is canceled once")
     @size -= buffer.contents().size
     @free.push_back(buffer)
   }
 
-  if @holes.first() is some(first) and first.start == @front {
-    @skip_first_hole(first)
+  @wasted += span.end.copied - span.start.copied
+  @wasted += record_size * (1 + span.end.loans - span.start.loans)
+  if span.start == @front {
+    @skip_first_hole(@messages.first_hole() else panic("the message made a hole"))
     @drop_passed()
+    if @messages.first_hole() is none { @wasted = 0 }
   }
 
   // The front never reaches the holes if the connection has stalled, so they're reclaimed here.
-  // Waiting until they're half of the memory keeps the average cost of a cancel low.
-  @wasted += hole.end.copied - hole.start.copied
-  @wasted += record_size * (1 + hole.end.loans - hole.start.loans)
-  if @holes.first() is none { @wasted = 0 }
-  if @wasted > @chunks.chunk_size and @wasted > @footprint() / 2 { @close_holes() }
+  if @is_mostly_holes() { @close_holes() }
   true
 }
 
@@ -262,23 +263,57 @@ pub fn Queue.close(take self) -> List<B> {
 // Every byte that's waiting to be written, for the claims above.
 spec fn Queue.waiting(self) -> [u8] { concat(@slices(@size)) }
 
+// Whether the fields agree with each other, as they do in any queue that began with `new`.
+spec fn Queue.is_valid(self) -> Bool {
+  finished = Span { start: @front, end: @messages.end }
+  draft = Span { start: @messages.end, end: @end() }
+  partly_sent = Span { start: @front, end: @messages.first_start_from(@untouched()) }
+  @copy_below >= 1
+    and @chunks.is_valid()
+    and @chunks.end() - @chunks.held() <= @front.copied
+    and @loans.map(loan => loan.after_copied).is_sorted()
+    and @has_span(partly_sent, false)
+    and @messages.is_valid(@untouched(), (span, is_canceled) => @has_span(span, is_canceled))
+    and @has_span(draft, false)
+    and (@loan_sent == 0
+      or (partly_sent.end.loans > @front.loans
+        and @copied_run(@front, none, 1) == 0
+        and 0 < @loan_sent < @loan_bytes(@front.loans).size))
+    and @draft_borrowed == @borrowed_in(draft)
+    and @size
+      == finished.end.copied
+        - @front.copied
+        - @messages.copied_in_holes(@untouched())
+        + @borrowed_in(finished)
+        - @loan_sent
+}
+
+// Whether a span is in the stream, and holds its loans' buffers unless it was canceled.
+spec fn Queue.has_span(self, span: Span, is_canceled: Bool) -> Bool {
+  span.start.copied <= span.end.copied
+    and @front.loans <= span.start.loans <= span.end.loans <= @end().loans
+    and not (is_canceled and span.start == @front)
+    and range_list(span.start.loans, span.end.loans).all(number => {
+      loan = @loans[number - @front.loans]
+      span.start.copied <= loan.after_copied <= span.end.copied
+        and if is_canceled { loan.buffer is none } else { loan.size() > 0 }
+    })
+}
+
+spec fn Queue.borrowed_in(self, span: Span) -> Int {
+  range_list(span.start.loans, span.end.loans).sum(number => @loans[number - @front.loans].size())
+}
+
+spec fn Loan.size(self) -> Int {
+  if @buffer is some(buffer) { buffer.contents().size } else { 0 }
+}
+
 fn Queue.end(self) -> Mark {
   Mark { copied: @chunks.end(), loans: @front.loans + @loans.size }
 }
 
-fn Queue.find_message(self, number: Int) -> Int? {
-  // Numbers rise by at least one, so the two ends narrow the search. With no gaps, they settle it.
-  from_first = number - (try @messages.first()).number
-  from_last = (try @messages.last()).number - number
-  if from_first < 0 or from_last < 0 { return none }
-  var low = max(@messages.size - 1 - from_last, 0), high = min(from_first, @messages.size - 1)
-  while low < high {
-    middle = low + (high - low) / 2
-    if @messages[middle].number < number { low = middle + 1 } else { high = middle }
-  }
-
-  if @messages[low].number == number { low } else { none }
-}
+// It's too late to cancel a message that starts at a lower rank than this.
+fn Queue.untouched(self) -> Int { @front.rank() + Int(@loan_sent > 0) }
 
 fn Queue.loan_bytes(self, number: Int) -> [u8] {
   buffer = @loans[number - @front.loans].buffer else panic("a canceled loan is in a hole")
@@ -313,7 +348,7 @@ fn Queue.advance_in_loan(edit self, limit: Int) -> Int {
 }
 
 fn Queue.skip_first_hole(edit self, hole: Hole) {
-  _ = @holes.pop_first()
+  @messages.drop_first_hole()
   for _ in hole.start.loans..hole.end.loans { _ = @loans.pop_front() }
   @front = hole.end
 }
@@ -321,52 +356,55 @@ fn Queue.skip_first_hole(edit self, hole: Hole) {
 // Drops the chunks that are behind the front, and the messages that it's too late to cancel.
 fn Queue.drop_passed(edit self) {
   @chunks.drop_before(@front.copied)
-  first_untouched = @front.rank() + Int(@loan_sent > 0)
-  while @messages.first() is some(message) and message.start.rank() < first_untouched {
-    @messages.pop_front()
-  }
+  if @size == 0 { @messages.clear() } else { @messages.trim(@untouched()) }
 }
 
-// About how many bytes of its own the queue is using, which leaves out the borrowed ones.
-fn Queue.footprint(self) -> Int {
-  @chunks.held() + record_size * (@messages.size + @loans.size)
+// Waiting until the holes are half of the queue's own memory keeps the average cost of a cancel
+// low.
+inline fn Queue.is_mostly_holes(self) -> Bool {
+  if @wasted <= @chunks.chunk_size { return false }
+
+  // They are if the messages' records take less than this.
+  margin = 2 * @wasted - @chunks.held() - record_size * @loans.size
+  margin > 0 and not @messages.has_at_least(margin.ceil_div(record_size), @untouched())
 }
 
 // Builds the stream again without its holes. Copied bytes are copied once more, but loans only
 // move.
 fn Queue.close_holes(edit self) {
-  var from = @front
-  end = @end()
-  chunks = replace(edit @chunks, Chunks.new(@chunks.chunk_size))
-  var loans = replace(edit @loans, Deque()), messages = replace(edit @messages, Deque())
+  untouched = @untouched()
+  partly_sent = Span { start: @front, end: @messages.first_start_from(untouched) }
+  draft = Span { start: @messages.end, end: @end() }
+  var from = OldStream {
+    chunks: replace(edit @chunks, Chunks.new(@chunks.chunk_size)),
+    loans: replace(edit @loans, Deque()),
+    first_loan: @front.loans,
+  }
+
+  start = from.move(partly_sent, edit @chunks, edit @loans)
+  @messages.close_holes(untouched, start, span => from.move(span, edit @chunks, edit @loans))
+  _ = from.move(draft, edit @chunks, edit @loans)
   @front = Mark {}
   @wasted = 0
+}
 
-  // Each pass keeps the part before a hole, and drops the hole. The last has an empty one at the
-  // end.
-  loop {
-    hole = @holes.pop_first() else Hole { start: end, end }
-    to = @end()
-    @chunks.add_from(chunks, from.copied, hole.start.copied)
-    for number in from.loans..hole.end.loans {
-      var loan = loans.pop_front() else panic("a mark counts the loans before it")
-      loan.after_copied += to.copied - from.copied
-      if number < hole.start.loans { @loans.push_back(loan) }
-    }
+type OldStream<B: Buffer> { chunks: Chunks, loans: Deque<Loan<B>>, first_loan: Int }
 
-    while messages.first() is some(message) and message.start.rank() < hole.end.rank() {
-      if message.start.rank() < hole.start.rank() {
-        @messages.push_back(Message { ..message, start: message.start.moved(from, to) })
-      }
-
-      messages.pop_front()
-    }
-
-    if hole.start == end {
-      @draft = @draft.moved(from, to)
-      return
-    }
-
-    from = hole.end
+// Moves a span to the end of the new stream, and returns where that ends now. The old chunks are
+// freed on the way, so that the new ones can have their memory.
+inline fn OldStream.move(
+  edit self,
+  span: Span,
+  edit chunks: Chunks,
+  edit loans: Deque<Loan<B>>,
+) -> Mark {
+  for number in span.start.loans..span.end.loans {
+    edit loan = @loans[number - @first_loan]
+    after_copied = loan.after_copied - span.start.copied + chunks.end()
+    loans.push_back(Loan { after_copied, buffer: loan.buffer.take() })
   }
+
+  @chunks.drop_before(span.start.copied)
+  chunks.add_from(@chunks, span.start.copied, span.end.copied)
+  Mark { copied: chunks.end(), loans: loans.size }
 }

@@ -169,7 +169,7 @@ test "a stalled connection's memory doesn't grow as its updates are replaced" {
     expect queue.cancel(latest[round % 2])
     latest[round % 2] = queue.finish()
     expect queue.all_free().size == Int(round >= 2)
-    expect queue.chunks.held() < 100 and queue.messages.size < 10 and queue.loans.size < 10
+    expect queue.chunks.held() < 100 and queue.messages.held() < 10 and queue.loans.size < 10
   }
 
   expect queue.offer() == ["ALLED", "<1998>", "BODY", "<1999>", "BODY"]
@@ -183,7 +183,7 @@ test "memory doesn't grow with what's been sent, even if the queue never empties
     queue.send("tail")
     queue.advance(8)
     expect queue.all_free().size == 1
-    expect queue.chunks.held() < 20 and queue.messages.is_empty() and queue.loans.is_empty()
+    expect queue.chunks.held() < 20 and queue.messages.held() <= 32 and queue.loans.is_empty()
   }
 }
 

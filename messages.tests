@@ -1,0 +1,36 @@
+// Each message is one copied byte, so its number is also its position.
+fn one_byte_messages(count: Int) -> Messages {
+  var messages = Messages.new()
+  for end in 1..=count { _ = messages.add(Mark { copied: end }) }
+  messages
+}
+
+fn Messages.holes(self) -> List<(Int, Int)> {
+  var holes = List<(Int, Int)>(), next = @first_hole()
+  while next is some(hole) {
+    holes.push((hole.start.copied, hole.end.copied))
+    next = @hole_after(hole)
+  }
+
+  holes
+}
+
+test "holes that touch are joined, and none is added twice" {
+  var messages = one_byte_messages(9)
+  for number in [4, 5, 0, 1, 7, 8, 2, 3] { expect messages.cancel(number, 0) is not none }
+  expect messages.cancel(2, 0) is none and messages.cancel(7, 0) is none
+  expect messages.holes() == [(0, 6), (7, 9)]
+  messages.drop_first_hole()
+  expect messages.holes() == [(7, 9)]
+}
+
+test "trimming keeps the holes and the numbers of the rest" {
+  var messages = one_byte_messages(300)
+  for number in [201, 202, 299] { expect messages.cancel(number, 0) is not none }
+  if each(false, true) { _ = messages.add(messages.end) }
+  messages.trim(200)
+  expect messages.held() == 100 and messages.cancel(199, 200) is none
+  expect messages.cancel(270, 200)?.start == Mark { copied: 270 }
+  expect messages.holes() == [(201, 203), (270, 271), (299, 300)]
+  expect messages.cancel(300, 200) is none and messages.cancel(301, 200) is none
+}

@@ -1,30 +1,49 @@
-// Copies that don't branch on the size. A general copy does, and when sizes vary, the processor's
-// wrong guesses cost more than the bytes do. These always move the same number of blocks, and slide
-// back any block that would pass the end, so that it overlaps the one before.
+// Copies for short pieces. A general copy branches on the size several times, and when sizes vary,
+// the processor's wrong guesses cost more than the bytes do. These move blocks of a fixed width,
+// which overlap as much as they have to.
 
 pub const short_size = 48
+
+// Above this, a general copy is the faster one.
 pub const medium_size = 512
 
 const blank = [u8(0); 16]
 
-// Copies `from` to the start of `to`. It may overwrite the rest of `to` as well.
+// Copies `from` to the start of `to`, with no branch. It may overwrite the rest of `to` as well.
 pub inline fn copy_short(edit to: [u8], from: [u8]) {
   require to.size == short_size, 4 <= from.size <= short_size
 
+  // Two wide blocks cover all but the first 16 bytes. For a shorter piece they copy blanks.
   wide = if from.size >= 16 { from } else { blank[..] }
-  for block in 1..short_size / 16 { copy_block(edit to, wide, block, 16) }
-  for block in 0..4 { copy_block(edit to, from, block, 4) }
+  copy_block(edit to, wide, wide.size - 16, 16)
+  copy_block(edit to, wide, (wide.size - 16) >> 1, 16)
+
+  // Four narrow ones cover those first bytes.
+  head = min(from.size, 16)
+  inset = (head >> 3) << 2
+  copy_block(edit to, from, 0, 4)
+  copy_block(edit to, from, inset, 4)
+  copy_block(edit to, from, head - 4 - inset, 4)
+  copy_block(edit to, from, head - 4, 4)
 }
 
 pub inline fn copy_medium(edit to: [u8], from: [u8]) {
-  require to.size == from.size, 32 <= from.size <= medium_size
+  require to.size == from.size, from.size >= short_size
 
-  for block in 0..medium_size / 32 { copy_block(edit to, from, block, 32) }
+  last = from.size - short_size
+  var at = 0
+  while at < last {
+    copy_block(edit to, from, at, short_size)
+
+    // With a plain step the loop is unrolled, which adds branches that are hard to predict.
+    at = min(at + short_size, last)
+  }
+
+  copy_block(edit to, from, last, short_size)
 }
 
-inline fn copy_block(edit to: [u8], from: [u8], block: Size, width: Size) {
-  require width <= from.size <= to.size, block < 16, width <= 64
+inline fn copy_block(edit to: [u8], from: [u8], at: Size, width: Size) {
+  require at + width <= from.size <= to.size
 
-  at = min(block * width, from.size - width)
   to[at..at + width].copy_from(from[at..at + width])
 }

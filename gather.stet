@@ -54,6 +54,12 @@ const record_size = 32
 // buffer is none if its message was canceled.
 type Loan<B: Buffer> { after_copied: Int, buffer: B? }
 
+// How far an offer has got, and how many more bytes it may have.
+data Offer { left: Int, at: Mark, loan_sent: Int, next_hole: Hole? }
+
+// `write` keeps this many slices on the stack, and only allocates for a longer offer.
+const few_slices = 12
+
 // It's unique because a copy of it would copy every body, and report each one free a second time.
 pub unique type Queue<B: Buffer> {
   // How many bytes of finished messages are waiting to be written.
@@ -139,29 +145,8 @@ pub fn Queue.slices(self, max_slices: Size, max_bytes: Size? = none) -> List<[u8
   tested claim result.size == max_slices
     or result.sum(slice => slice.size) == min(@size, max_bytes else @size)
 
-  var slices = List<[u8]>(), left = min(@size, max_bytes else @size)
-  var at = @front, loan_sent = @loan_sent, hole = @messages.first_hole()
-  while left > 0 and slices.size < max_slices {
-    if hole is some(reached) and reached.start == at {
-      at = copy reached.end
-      hole = @messages.hole_after(reached)
-    }
-
-    copied = @copied_run(at, hole, left)
-    if copied > 0 {
-      slice = @chunks.slice(at.copied, at.copied + copied)
-      slices.push(slice)
-      at.copied += slice.size
-      left -= slice.size
-    } else {
-      slice = @loan_bytes(at.loans)[loan_sent..].first_items(left)
-      slices.push(slice)
-      at.loans += 1
-      loan_sent = 0
-      left -= slice.size
-    }
-  }
-
+  var slices = List<[u8]>(), offer = @start_offer(max_bytes)
+  while offer.left > 0 and slices.size < max_slices { slices.push(@next_slice(edit offer)) }
   slices
 }
 
@@ -174,20 +159,17 @@ pub fn Queue.advance(edit self, count: Int) fails BadCount {
 
   if not 0 <= count <= @size { fail BadCount { count, available: @size } }
   @size -= count
-  var left = count, hole = @messages.first_hole()
-  while left > 0 {
-    copied = @copied_run(@front, hole, left)
-    if copied > 0 {
-      @front.copied += copied
-      left -= copied
-    } else {
-      left -= @advance_in_loan(left)
+  if @size > 0 {
+    @advance_partly(count)
+  } else {
+    while @front.loans < @messages.end.loans {
+      loan = @loans.pop_front() else panic("a mark counts the loans before it")
+      if take loan.buffer is some(buffer) { @free.push_back(buffer) }
+      @front.loans += 1
     }
 
-    if hole is some(reached) and reached.start == @front {
-      @skip_first_hole(reached)
-      hole = @messages.first_hole()
-    }
+    @front = @messages.end
+    @loan_sent = 0
   }
 
   @drop_passed()
@@ -204,10 +186,22 @@ pub fn Queue.write<B: Buffer, E>(
 ) -> ignorable Int fails E | BadCount {
   tested claim if succeeds { @size == old @size - result } else { identical(self, old self) }
 
-  slices = @slices(max_slices, max_bytes)
-  if slices.is_empty() { return 0 }
-  offered = slices.sum(slice => slice.size)
-  count = send(slices)
+  if @size == 0 or max_slices == 0 or max_bytes == 0 { return 0 }
+  var offer = @start_offer(max_bytes), few = ["".bytes; few_slices], filled = 0
+  wanted = offer.left
+  while offer.left > 0 and filled < min(max_slices, few_slices) {
+    few[filled] = @next_slice(edit offer)
+    filled += 1
+  }
+
+  var many = List<[u8]>()
+  if offer.left > 0 and filled < max_slices {
+    many.extend(few)
+    while offer.left > 0 and many.size < max_slices { many.push(@next_slice(edit offer)) }
+  }
+
+  offered = wanted - offer.left
+  count = send(if many.is_empty() { few[..filled] } else { many[..] })
   if not 0 <= count <= offered { fail BadCount { count, available: offered } }
   @advance(count)
   count
@@ -315,6 +309,32 @@ fn Queue.end(self) -> Mark {
 // It's too late to cancel a message that starts at a lower rank than this.
 fn Queue.untouched(self) -> Int { @front.rank() + Int(@loan_sent > 0) }
 
+inline fn Queue.start_offer(self, max_bytes: Size?) -> Offer {
+  left = min(@size, max_bytes else @size)
+  Offer { left, at: @front, loan_sent: @loan_sent, next_hole: @messages.first_hole() }
+}
+
+inline fn Queue.next_slice(self, edit offer: Offer) -> [u8] {
+  if offer.next_hole is some(hole) and hole.start == offer.at {
+    offer.at = copy hole.end
+    offer.next_hole = @messages.hole_after(hole)
+  }
+
+  copied = @copied_run(offer.at, offer.next_hole, offer.left)
+  if copied > 0 {
+    slice = @chunks.slice(offer.at.copied, offer.at.copied + copied)
+    offer.at.copied += slice.size
+    offer.left -= slice.size
+    slice
+  } else {
+    slice = @loan_bytes(offer.at.loans)[offer.loan_sent..].first_items(offer.left)
+    offer.at.loans += 1
+    offer.loan_sent = 0
+    offer.left -= slice.size
+    slice
+  }
+}
+
 fn Queue.loan_bytes(self, number: Int) -> [u8] {
   buffer = @loans[number - @front.loans].buffer else panic("a canceled loan is in a hole")
   buffer.contents()
@@ -330,6 +350,24 @@ fn Queue.copied_run(self, at: Mark, next_hole: Hole?, limit: Int) -> Int {
   }
 
   count
+}
+
+inline fn Queue.advance_partly(edit self, count: Int) {
+  var left = count, hole = @messages.first_hole()
+  while left > 0 {
+    copied = @copied_run(@front, hole, left)
+    if copied > 0 {
+      @front.copied += copied
+      left -= copied
+    } else {
+      left -= @advance_in_loan(left)
+    }
+
+    if hole is some(reached) and reached.start == @front {
+      @skip_first_hole(reached)
+      hole = @messages.first_hole()
+    }
+  }
 }
 
 // Passes up to `limit` bytes of the loan at the front, and returns how many. The last one frees it.

@@ -200,6 +200,20 @@ test "write advances by what the connection accepted" {
   expect accepted == 3 and wire == "<BO" and queue.offer() == ["DY", ">"]
 }
 
+test "write offers what slices does, whether that fits on the stack or not" {
+  var queue = Queue<Text>.new(Options { chunk_size: 1 })
+  queue.send("abcdefghijklmno")
+  max_slices = each(0, 11, 12, 13, 99)
+  max_bytes = each(0, 11, 12, 13, 99)
+  expected = queue.offer(max_slices, max_bytes)
+  accepted = queue.write(max_slices, max_bytes, slices => {
+    expect not slices.is_empty() and slices.map(slice => slice.utf8_lossy()) == expected
+    slices.size
+  })
+
+  expect accepted == expected.size
+}
+
 data Reset {}
 
 test "a write that fails, or accepts more than it was offered, changes nothing" {

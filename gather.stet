@@ -3,6 +3,7 @@
 pub module
 
 import ./chunks { Chunks }
+import ./loans { Loans }
 import ./messages { Hole, Mark, Messages, Span }
 
 // Something that holds bytes, which the queue can keep until it has written them. A `List<u8>` and
@@ -50,10 +51,6 @@ pub MessageId is Equal
 // About how many bytes it takes to keep track of a message or a loan.
 const record_size = 32
 
-// A borrowed buffer, which is written once `after_copied` copied bytes have gone before it. The
-// buffer is none if its message was canceled.
-type Loan<B: Buffer> { after_copied: Int, buffer: B? }
-
 // How far an offer has got, and how many more bytes it may have.
 data Offer { left: Int, at: Mark, loan_sent: Int, next_hole: Hole? }
 
@@ -67,7 +64,7 @@ pub unique type Queue<B: Buffer> {
   copy_below: Int,
   // The stream is the copied bytes, with each loan put in at its place, less the holes.
   chunks: Chunks,
-  loans: Deque<Loan<B>> = Deque(),
+  loans: Loans<B> = Loans.new(),
   messages: Messages = Messages.new(),
   // At least the memory that the holes tie up, as `is_mostly_holes` counts it.
   wasted: Int = 0,
@@ -77,8 +74,6 @@ pub unique type Queue<B: Buffer> {
   loan_sent: Int = 0,
   // The borrowed bytes of the draft, which is the message that's still being built.
   draft_borrowed: Int = 0,
-  // The buffers that `next_free` has yet to return.
-  free: Deque<B> = Deque(),
 }
 
 pub fn Queue.new(options: Options = Options {}) -> Queue<B> {
@@ -108,17 +103,18 @@ pub fn Queue.add(edit self, take buffer: B) {
   // None of a long buffer is copied, and it isn't free yet.
   tested claim if (old buffer).contents().size >= old @copy_below {
     identical(@chunks, old @chunks)
-      and identical(@free, old @free)
-      and @loans.size == old @loans.size + 1
-      and identical(@loans[@loans.size - 1].buffer, some(old buffer))
+      and identical(@loans.free, old @loans.free)
+      and @front == old @front
+      and @loans.end() == (old @loans).end() + 1
+      and identical(@loans.at((old @loans).end()).buffer, some(old buffer))
   }
 
   size = buffer.contents().size
   if size < @copy_below {
     @chunks.add(buffer.contents())
-    @free.push_back(buffer)
+    @loans.add_free(buffer, @front.loans)
   } else {
-    @loans.push_back(Loan { after_copied: @chunks.end(), buffer })
+    @loans.add(@chunks.end(), buffer)
     @draft_borrowed += size
   }
 }
@@ -162,12 +158,6 @@ pub fn Queue.advance(edit self, count: Int) fails BadCount {
   if @size > 0 {
     @advance_partly(count)
   } else {
-    while @front.loans < @messages.end.loans {
-      loan = @loans.pop_front() else panic("a mark counts the loans before it")
-      if take loan.buffer is some(buffer) { @free.push_back(buffer) }
-      @front.loans += 1
-    }
-
     @front = @messages.end
     @loan_sent = 0
   }
@@ -221,9 +211,9 @@ pub fn Queue.cancel(edit self, id: MessageId) -> Bool {
   span = @messages.cancel(id.number, @untouched()) else return false
   @size -= span.end.copied - span.start.copied
   for number in span.start.loans..span.end.loans {
-    buffer = @loans[number - @front.loans].buffer.take() else panic("a message is canceled once")
+    buffer = @loans.remove(number)
     @size -= buffer.contents().size
-    @free.push_back(buffer)
+    @loans.add_free(buffer, @front.loans)
   }
 
   @wasted += span.end.copied - span.start.copied
@@ -241,16 +231,17 @@ pub fn Queue.cancel(edit self, id: MessageId) -> Bool {
 
 // Returns a buffer that the queue has finished with, in the order that they became free. The queue
 // holds each one until it's returned, so call this until it returns none.
-pub fn Queue.next_free(edit self) -> B? { @free.pop_front() }
+pub fn Queue.next_free(edit self) -> B? {
+  tested claim if (old self).is_valid() { @is_valid() }
+
+  @loans.next_free(@front.loans)
+}
 
 // Gives up on whatever wasn't written, as when the connection has closed, and returns every buffer
 // that `next_free` hasn't. Just dropping the queue drops those buffers too.
 pub fn Queue.close(take self) -> List<B> {
-  var buffers = (take @free).into_list()
-  while @loans.pop_front() is some(loan) {
-    if take loan.buffer is some(buffer) { buffers.push(buffer) }
-  }
-
+  var buffers = List<B>()
+  while @loans.next_free(@loans.end()) is some(buffer) { buffers.push(buffer) }
   buffers
 }
 
@@ -265,7 +256,8 @@ spec fn Queue.is_valid(self) -> Bool {
   @copy_below >= 1
     and @chunks.is_valid()
     and @chunks.end() - @chunks.held() <= @front.copied
-    and @loans.map(loan => loan.after_copied).is_sorted()
+    and @loans.first <= @front.loans
+    and @loans.held.map(loan => loan.after_copied).is_sorted()
     and @has_span(partly_sent, false)
     and @messages.is_valid(@untouched(), (span, is_canceled) => @has_span(span, is_canceled))
     and @has_span(draft, false)
@@ -288,23 +280,17 @@ spec fn Queue.has_span(self, span: Span, is_canceled: Bool) -> Bool {
     and @front.loans <= span.start.loans <= span.end.loans <= @end().loans
     and not (is_canceled and span.start == @front)
     and range_list(span.start.loans, span.end.loans).all(number => {
-      loan = @loans[number - @front.loans]
+      loan = @loans.at(number)
       span.start.copied <= loan.after_copied <= span.end.copied
         and if is_canceled { loan.buffer is none } else { loan.size() > 0 }
     })
 }
 
 spec fn Queue.borrowed_in(self, span: Span) -> Int {
-  range_list(span.start.loans, span.end.loans).sum(number => @loans[number - @front.loans].size())
+  range_list(span.start.loans, span.end.loans).sum(number => @loans.at(number).size())
 }
 
-spec fn Loan.size(self) -> Int {
-  if @buffer is some(buffer) { buffer.contents().size } else { 0 }
-}
-
-fn Queue.end(self) -> Mark {
-  Mark { copied: @chunks.end(), loans: @front.loans + @loans.size }
-}
+fn Queue.end(self) -> Mark { Mark { copied: @chunks.end(), loans: @loans.end() } }
 
 // It's too late to cancel a message that starts at a lower rank than this.
 fn Queue.untouched(self) -> Int { @front.rank() + Int(@loan_sent > 0) }
@@ -336,7 +322,7 @@ inline fn Queue.next_slice(self, edit offer: Offer) -> [u8] {
 }
 
 fn Queue.loan_bytes(self, number: Int) -> [u8] {
-  buffer = @loans[number - @front.loans].buffer else panic("a canceled loan is in a hole")
+  buffer = @loans.at(number).buffer else panic("a canceled loan is in a hole")
   buffer.contents()
 }
 
@@ -345,9 +331,7 @@ fn Queue.loan_bytes(self, number: Int) -> [u8] {
 fn Queue.copied_run(self, at: Mark, next_hole: Hole?, limit: Int) -> Int {
   var count = limit
   if next_hole is some(hole) { count = min(count, hole.start.copied - at.copied) }
-  if @loans.get(at.loans - @front.loans) is some(loan) {
-    count = min(count, loan.after_copied - at.copied)
-  }
+  if @loans.get(at.loans) is some(loan) { count = min(count, loan.after_copied - at.copied) }
 
   count
 }
@@ -378,8 +362,6 @@ fn Queue.advance_in_loan(edit self, limit: Int) -> Int {
     return limit
   }
 
-  loan = @loans.pop_front() else panic("a loan is at the front")
-  @free.push_back(take loan.buffer else panic("a canceled loan is in a hole"))
   @front.loans += 1
   @loan_sent = 0
   unsent
@@ -387,7 +369,6 @@ fn Queue.advance_in_loan(edit self, limit: Int) -> Int {
 
 fn Queue.skip_first_hole(edit self, hole: Hole) {
   @messages.drop_first_hole()
-  for _ in hole.start.loans..hole.end.loans { _ = @loans.pop_front() }
   @front = hole.end
 }
 
@@ -403,7 +384,7 @@ inline fn Queue.is_mostly_holes(self) -> Bool {
   if @wasted <= @chunks.chunk_size { return false }
 
   // They are if the messages' records take less than this.
-  margin = 2 * @wasted - @chunks.held() - record_size * @loans.size
+  margin = 2 * @wasted - @chunks.held() - record_size * (@loans.end() - @front.loans)
   margin > 0 and not @messages.has_at_least(margin.ceil_div(record_size), @untouched())
 }
 
@@ -415,8 +396,7 @@ fn Queue.close_holes(edit self) {
   draft = Span { start: @messages.end, end: @end() }
   var from = OldStream {
     chunks: replace(edit @chunks, Chunks.new(@chunks.chunk_size)),
-    loans: replace(edit @loans, Deque()),
-    first_loan: @front.loans,
+    loans: @loans.split_off(@front.loans),
   }
 
   start = from.move(partly_sent, edit @chunks, edit @loans)
@@ -426,23 +406,17 @@ fn Queue.close_holes(edit self) {
   @wasted = 0
 }
 
-type OldStream<B: Buffer> { chunks: Chunks, loans: Deque<Loan<B>>, first_loan: Int }
+type OldStream<B: Buffer> { chunks: Chunks, loans: Loans<B> }
 
 // Moves a span to the end of the new stream, and returns where that ends now. The old chunks are
 // freed on the way, so that the new ones can have their memory.
-inline fn OldStream.move(
-  edit self,
-  span: Span,
-  edit chunks: Chunks,
-  edit loans: Deque<Loan<B>>,
-) -> Mark {
+inline fn OldStream.move(edit self, span: Span, edit chunks: Chunks, edit loans: Loans<B>) -> Mark {
   for number in span.start.loans..span.end.loans {
-    edit loan = @loans[number - @first_loan]
-    after_copied = loan.after_copied - span.start.copied + chunks.end()
-    loans.push_back(Loan { after_copied, buffer: loan.buffer.take() })
+    after_copied = @loans.at(number).after_copied - span.start.copied + chunks.end()
+    loans.add(after_copied, @loans.remove(number))
   }
 
   @chunks.drop_before(span.start.copied)
   chunks.add_from(@chunks, span.start.copied, span.end.copied)
-  Mark { copied: chunks.end(), loans: loans.size }
+  Mark { copied: chunks.end(), loans: loans.end() }
 }

@@ -147,6 +147,21 @@ test "canceling frees a message's buffers at once, and not again later" {
   expect queue.all_free() == ["FIRST"] and queue.is_empty()
 }
 
+test "buffers come back in the order that they became free, however that happened" {
+  var queue = small_queue()
+  ids = ["SENT", "LATER", "LAST", "CANCELED"].map(text => {
+    queue.add(text)
+    queue.finish()
+  })
+
+  queue.advance(4)
+  queue.add("a")
+  queue.advance(5)
+  expect queue.cancel(ids[3])
+  queue.advance(4)
+  expect queue.all_free() == ["SENT", "a", "LATER", "CANCELED", "LAST"]
+}
+
 test "an old id, or an empty message's, cancels nothing" {
   var queue = small_queue()
   sent = queue.send("a")
@@ -169,7 +184,7 @@ test "a stalled connection's memory doesn't grow as its updates are replaced" {
     expect queue.cancel(latest[round % 2])
     latest[round % 2] = queue.finish()
     expect queue.all_free().size == Int(round >= 2)
-    expect queue.chunks.held() < 100 and queue.messages.held() < 10 and queue.loans.size < 10
+    expect queue.chunks.held() < 100 and queue.messages.held() < 10 and queue.loans.held.size < 10
   }
 
   expect queue.offer() == ["ALLED", "<1998>", "BODY", "<1999>", "BODY"]
@@ -183,7 +198,7 @@ test "memory doesn't grow with what's been sent, even if the queue never empties
     queue.send("tail")
     queue.advance(8)
     expect queue.all_free().size == 1
-    expect queue.chunks.held() < 20 and queue.messages.held() <= 32 and queue.loans.is_empty()
+    expect queue.chunks.held() < 20 and queue.messages.held() <= 32 and queue.loans.held.is_empty()
   }
 }
 

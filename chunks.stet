@@ -1,7 +1,7 @@
 // The store for bytes that the queue copies. It's one long stream, kept in chunks of equal size, so
 // a byte never moves as more are added. A position counts the bytes that were added before it.
 
-import ./copies { copy_medium, copy_short, medium_size, short_size }
+import ./copies { copy_medium, copy_short, copy_tiny, medium_size, short_size }
 
 const small_tail = 256
 
@@ -38,15 +38,18 @@ pub fn Chunks.end(self) -> Int { @tail_start + @used }
 pub fn Chunks.held(self) -> Int { @end() - @first_start }
 
 pub inline fn Chunks.add(edit self, bytes: [u8]) {
+  end = @used + bytes.size
   if 4 <= bytes.size <= short_size and @used + short_size <= @tail.size {
     copy_short(edit @tail[@used..@used + short_size], bytes)
-    @used += bytes.size
-  } else if short_size < bytes.size <= medium_size and @used + bytes.size <= @tail.size {
-    copy_medium(edit @tail[@used..@used + bytes.size], bytes)
-    @used += bytes.size
+  } else if short_size < bytes.size <= medium_size and end <= @tail.size {
+    copy_medium(edit @tail[@used..end], bytes)
+  } else if 0 < bytes.size < 4 and end <= @tail.size {
+    copy_tiny(edit @tail[@used..end], bytes)
   } else {
-    @add_any(bytes)
+    return @add_any(bytes)
   }
+
+  @used = end
 }
 
 fn Chunks.add_any(edit self, bytes: [u8]) {

@@ -9,6 +9,12 @@ pub const medium_size = 512
 
 const blank = [u8(0); 16]
 
+pub inline fn copy_tiny(edit to: [u8], from: [u8]) {
+  require to.size == from.size, 1 <= from.size <= 3
+
+  for at in [0, from.size >> 1, from.size - 1] { to[at] = from[at] }
+}
+
 // Copies `from` to the start of `to`, with no branch. It may overwrite the rest of `to` as well.
 pub inline fn copy_short(edit to: [u8], from: [u8]) {
   require to.size == short_size, 4 <= from.size <= short_size

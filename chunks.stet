@@ -1,12 +1,18 @@
 // The store for bytes that the queue copies. It's one long stream, kept in chunks of equal size, so
-// a byte never moves as more are added. A position counts the bytes that were added before it.
+// adding to it never moves more than one chunk. A position counts the bytes that were added before
+// it.
 
 import ./copies { copy_medium, copy_short, copy_tiny, medium_size, short_size }
 
+// A tail is never smaller than this, unless its chunk is. It's the most that an idle queue keeps.
 const small_tail = 256
+
+// Room has to be zeroed, so a new tail gets no more than this before it's needed.
+const largest_first_tail = 4096
 
 pub type Chunks {
   pub readonly chunk_size: Int,
+  // The oldest chunk, which may be the tail, has lost its first bytes if `shrink` cut them off.
   full: Deque<List<u8>> = Deque(),
   // The chunk that's being filled, which comes after the full ones. Only its first `used` bytes are
   // in the stream, and the rest are room for more.
@@ -14,9 +20,11 @@ pub type Chunks {
   used: Size = 0,
   // About the most that the tail has held lately, which decides how much room a new one gets.
   usual: Size = 0,
-  // The positions where the oldest chunk and the tail begin.
+  // The positions where the oldest chunk began before any cut, and where the tail begins.
   first_start: Int = 0,
   tail_start: Int = 0,
+  // The position that `shrink` last cut at.
+  shrunk_at: Int = -1,
 } where chunk_size >= 1
 
 pub fn Chunks.new(chunk_size: Int) -> Chunks {
@@ -25,16 +33,19 @@ pub fn Chunks.new(chunk_size: Int) -> Chunks {
   Chunks { chunk_size }
 }
 
-pub spec fn Chunks.is_valid(self) -> Bool {
-  @full.all(chunk => chunk.size == @chunk_size)
-    and @tail_start == @first_start + @full.size * @chunk_size
-    and @used <= @tail.size <= @chunk_size
+// Whether the fields agree, and no byte from `position` on has been dropped.
+pub spec fn Chunks.is_valid(self, position: Int) -> Bool {
+  sizes = @full.map(chunk => chunk.size) + [@tail_limit()]
+  0 < sizes[0] <= @chunk_size
+    and sizes[1..].all(size => size == @chunk_size)
+    and @used <= @tail.size <= @tail_limit()
+    and @first_start + @chunk_size - sizes[0] <= position
 }
 
 // The position that the next byte will have.
 pub fn Chunks.end(self) -> Int { @tail_start + @used }
 
-// How many bytes are in memory, including any that are only kept because their chunk is.
+// How many bytes there are from the start of the oldest chunk on.
 pub fn Chunks.held(self) -> Int { @end() - @first_start }
 
 pub inline fn Chunks.add(edit self, bytes: [u8]) {
@@ -65,16 +76,22 @@ fn Chunks.add_any(edit self, bytes: [u8]) {
 
 // Makes room for `count` more bytes, or for as many of them as fit in one chunk.
 fn Chunks.make_room(edit self, count: Size) {
-  var size = max(2 * @tail.size, max(@used + count, max(@usual, small_tail)))
-  if @used == @chunk_size {
+  wanted = max(max(@tail.size * 3 / 2, @used + count), min(@usual, largest_first_tail))
+  if @used == @tail_limit() {
     @full.push_back(@tail.take())
-    @tail_start += @chunk_size
+    @tail_start += @used
     @used = 0
   }
 
-  size = min(size.round_up(small_tail), @chunk_size)
+  // With only a few sizes, a tail that one queue frees usually suits the next.
+  size = min(wanted.round_up(if wanted > 1024 { 2048 } else { small_tail }), @tail_limit())
   @tail.reserve_exact(size - @tail.size)
   @tail.grow_to(size, 0)
+}
+
+// How many bytes the tail has when its chunk is full.
+fn Chunks.tail_limit(self) -> Int {
+  @chunk_size - (@tail_start - @first_start - @full.size * @chunk_size)
 }
 
 // Adds the bytes that `other` has from `start` up to `stop`.
@@ -91,8 +108,8 @@ pub fn Chunks.add_from(edit self, other: Chunks, start: Int, stop: Int) {
 pub fn Chunks.slice(self, start: Int, stop: Int) -> [u8] {
   if start >= @tail_start { return @tail[start - @tail_start..stop - @tail_start] }
   index = (start - @first_start) / @chunk_size
-  chunk_start = @first_start + index * @chunk_size
-  @full[index][start - chunk_start..min(stop - chunk_start, @chunk_size)]
+  offset = (start - @first_start) - index * @chunk_size
+  @full[index].last_items(@chunk_size - offset).first_items(stop - start)
 }
 
 // Lets go of the chunks that have nothing from `position` on.
@@ -109,5 +126,17 @@ pub fn Chunks.drop_before(edit self, position: Int) {
     @used = 0
     @first_start = position
     @tail_start = position
+  }
+}
+
+// If the tail is the only chunk, trades it for one that has just the bytes from `position` on. It
+// only does that once for a position, or a stalled queue that's still added to would keep copying.
+pub fn Chunks.shrink(edit self, position: Int) {
+  left = @end() - position
+  if @full.is_empty() and position != @shrunk_at and left + small_tail < @tail.size {
+    @tail = copy @tail[position - @tail_start..@used]
+    @used = left
+    @tail_start = position
+    @shrunk_at = position
   }
 }

@@ -14,8 +14,8 @@ test "pieces share a chunk, and a slice stops where its chunk does" {
   expect chunks.slice(5, 7) == "fg" and chunks.slice(8, 10) == "ij"
 }
 
-type ChunkSize = Int where 1 <= it <= 6
-type Step = add(List<u8>) | drop(u8)
+type ChunkSize = Int where 1 <= it <= 6 or it == 600
+type Step = add(List<u8>) | drop(u8) | shrink
 
 test "it keeps what wasn't dropped, and under a chunk more" (size: ChunkSize, steps: List<Step>) {
   var chunks = Chunks.new(size), all = List<u8>(), start = 0
@@ -25,6 +25,7 @@ test "it keeps what wasn't dropped, and under a chunk more" (size: ChunkSize, st
         chunks.add(bytes)
         all.extend(bytes)
       }
+      :shrink => chunks.shrink(start)
       :drop(count) => {
         start = min(start + count, all.size)
         chunks.drop_before(start)
@@ -44,4 +45,24 @@ test "a piece of each size is copied whole, wherever it falls in the tail" {
     for piece in [before, bytes[..size], bytes[..size]] { chunks.add(piece) }
     expect read_from(chunks, 0) == concat([before, bytes[..size], bytes[..size]])
   }
+}
+
+test "shrinking keeps just the unsent bytes, and doesn't move where a chunk ends" {
+  bytes = List.filled_by(3000, at => u8(at % 251))
+  var chunks = Chunks.new(1000)
+  chunks.add(bytes[..700])
+  chunks.shrink(690)
+  expect chunks.tail == bytes[690..700]
+  chunks.add(bytes[700..])
+  expect chunks.slice(695, 3000) == bytes[695..1000] and read_from(chunks, 690) == bytes[690..]
+}
+
+test "it shrinks only once for a position" {
+  var chunks = Chunks.new(16_384)
+  chunks.add(List.filled(3000, u8(1)))
+  chunks.shrink(0)
+  expect chunks.tail.size == 3000
+  chunks.add("more")
+  chunks.shrink(0)
+  expect chunks.tail.size > 4000
 }

@@ -154,6 +154,10 @@ pub fn Queue.advance(edit self, count: Int) fails BadCount {
   tested claim if succeeds and (old self).is_valid() { @waiting() == (old self).waiting()[count..] }
 
   if not 0 <= count <= @size { fail BadCount { count, available: @size } }
+
+  // The connection is full, so the queue may wait a while, and others can use its spare memory.
+  if count == 0 { return @chunks.shrink(@front.copied) }
+
   @size -= count
   if @size > 0 {
     @advance_partly(count)
@@ -254,8 +258,7 @@ spec fn Queue.is_valid(self) -> Bool {
   draft = Span { start: @messages.end, end: @end() }
   partly_sent = Span { start: @front, end: @messages.first_start_from(@untouched()) }
   @copy_below >= 1
-    and @chunks.is_valid()
-    and @chunks.end() - @chunks.held() <= @front.copied
+    and @chunks.is_valid(@front.copied)
     and @loans.first <= @front.loans
     and @loans.held.map(loan => loan.after_copied).is_sorted()
     and @has_span(partly_sent, false)

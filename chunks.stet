@@ -49,6 +49,11 @@ pub fn Chunks.end(self) -> Int { @tail_start + @used }
 pub fn Chunks.held(self) -> Int { @end() - @first_start }
 
 pub inline fn Chunks.add(edit self, bytes: [u8]) {
+  if not @add_quickly(bytes) { @add_any(bytes) }
+}
+
+// Adds the bytes if they're few and the tail has room, and returns whether it did.
+pub inline fn Chunks.add_quickly(edit self, bytes: [u8]) -> Bool {
   end = @used + bytes.size
   if 4 <= bytes.size <= short_size and @used + short_size <= @tail.size {
     copy_short(edit @tail[@used..@used + short_size], bytes)
@@ -57,13 +62,14 @@ pub inline fn Chunks.add(edit self, bytes: [u8]) {
   } else if 0 < bytes.size < 4 and end <= @tail.size {
     copy_tiny(edit @tail[@used..end], bytes)
   } else {
-    return @add_any(bytes)
+    return false
   }
 
   @used = end
+  true
 }
 
-fn Chunks.add_any(edit self, bytes: [u8]) {
+pub fn Chunks.add_any(edit self, bytes: [u8]) {
   var rest = bytes
   while not rest.is_empty() {
     if rest.size > @tail.size - @used { @make_room(rest.size) }

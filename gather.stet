@@ -89,7 +89,11 @@ pub fn Queue.is_empty(self) -> Bool { @size == 0 }
 pub inline fn Queue.add_copy(edit self, bytes: [u8]) {
   tested claim if (old self).is_valid() { @is_valid() }
 
-  @chunks.add(bytes)
+  if not @chunks.add_quickly(bytes) {
+    // A queue that has been waiting comes here first, and its records have left the cache.
+    @messages.prefetch()
+    @chunks.add_any(bytes)
+  }
 }
 
 // Puts a buffer on the end of the message that's being built, and keeps it until `next_free` gives

@@ -198,7 +198,7 @@ test "memory doesn't grow with what's been sent, even if the queue never empties
     queue.send("tail")
     queue.advance(8)
     expect queue.all_free().size == 1
-    expect queue.chunks.held() < 20 and queue.messages.held() <= 32 and queue.loans.held.is_empty()
+    expect queue.chunks.held() < 20 and queue.messages.held() <= 16 and queue.loans.held.is_empty()
   }
 }
 

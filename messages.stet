@@ -27,7 +27,7 @@ fn Record.start(self) -> Mark { Mark { copied: @copied, loans: @packed >> 1 } }
 fn Record.is_canceled(self) -> Bool { @packed & 1 == 1 }
 
 // The list of records starts with room for this many, and one this short isn't worth trimming.
-const few_records = 32
+const few_records = 16
 
 pub type Messages {
   // Where the last message ends.
@@ -69,6 +69,14 @@ pub spec fn Messages.copied_in_holes(self, untouched: Int) -> Int {
 
 // How many records are in memory.
 pub fn Messages.held(self) -> Size { @records.size }
+
+// Starts loading the last few records into the cache.
+pub fn Messages.prefetch(self) {
+  if @records.is_empty() { return }
+  for line in 0..few_records / 4 {
+    @records.prefetch(max(@records.size - few_records, 0) + 4 * line)
+  }
+}
 
 // Adds a message that runs from the last one's end to `end`, and returns its number.
 pub inline fn Messages.add(edit self, end: Mark) -> Size {

@@ -105,12 +105,13 @@ pub fn Queue.add(edit self, take buffer: B) {
   tested claim if (old self).is_valid() { @is_valid() }
 
   // None of a long buffer is copied, and it isn't free yet.
-  tested claim if (old buffer).contents().size >= old @copy_below {
+  claim if (old buffer).contents().size >= old @copy_below {
     identical(@chunks, old @chunks)
       and identical(@loans.free, old @loans.free)
       and @front == old @front
-      and @loans.end() == (old @loans).end() + 1
-      and identical(@loans.at((old @loans).end()).buffer, some(old buffer))
+      and @loans.first == old @loans.first
+      and @loans.held.size == old @loans.held.size + 1
+      and identical(@loans.held[@loans.held.size - 1].buffer, some(old buffer))
   }
 
   size = buffer.contents().size
@@ -138,11 +139,11 @@ pub inline fn Queue.finish(edit self) -> ignorable MessageId {
 
 // Returns the next bytes to write, as much of them as fits both limits. No slice is empty.
 pub fn Queue.slices(self, max_slices: Size, max_bytes: Size? = none) -> List<[u8]> {
-  tested claim result.size <= max_slices
-  tested claim if max_bytes is some(limit) { result.sum(slice => slice.size) <= limit }
+  claim result.size <= max_slices
+  claim if max_bytes is some(limit) { result.sum(slice => slice.size) <= limit }
 
   // It only leaves waiting bytes out to keep to a limit.
-  tested claim result.size == max_slices
+  claim result.size == max_slices
     or result.sum(slice => slice.size) == min(@size, max_bytes else @size)
 
   var slices = List<[u8]>(), offer = @start_offer(max_bytes)
@@ -153,8 +154,8 @@ pub fn Queue.slices(self, max_slices: Size, max_bytes: Size? = none) -> List<[u8
 // Records that a write accepted the first `count` bytes. If it fails, nothing has changed.
 pub fn Queue.advance(edit self, count: Int) fails BadCount {
   tested claim if (old self).is_valid() { @is_valid() }
-  tested claim fails == not 0 <= count <= old @size
-  tested claim if succeeds { @size == old @size - count } else { identical(self, old self) }
+  claim fails == not 0 <= count <= old @size
+  claim if succeeds { @size == old @size - count } else { identical(self, old self) }
   tested claim if succeeds and (old self).is_valid() { @waiting() == (old self).waiting()[count..] }
 
   if not 0 <= count <= @size { fail BadCount { count, available: @size } }
@@ -182,7 +183,7 @@ pub fn Queue.write<B: Buffer, E>(
   max_bytes: Size? = none,
   send: fn([[u8]]) -> Int fails E,
 ) -> ignorable Int fails E | BadCount {
-  tested claim if succeeds { @size == old @size - result } else { identical(self, old self) }
+  claim if succeeds { @size == old @size - result } else { identical(self, old self) }
 
   if @size == 0 or max_slices == 0 or max_bytes == 0 { return 0 }
   var offer = @start_offer(max_bytes), few = ["".bytes; few_slices], filled = 0
@@ -211,7 +212,7 @@ pub fn Queue.write<B: Buffer, E>(
 // The queue learns of a write from `advance`, so don't cancel between a write and its `advance`.
 pub fn Queue.cancel(edit self, id: MessageId) -> Bool {
   tested claim if (old self).is_valid() { @is_valid() }
-  tested claim result or identical(self, old self)
+  claim result or identical(self, old self)
   tested claim if (old self).is_valid() {
     @waiting().size == @size and result == (@size < old @size)
   }
@@ -339,7 +340,6 @@ fn Queue.copied_run(self, at: Mark, next_hole: Hole?, limit: Int) -> Int {
   var count = limit
   if next_hole is some(hole) { count = min(count, hole.start.copied - at.copied) }
   if @loans.get(at.loans) is some(loan) { count = min(count, loan.after_copied - at.copied) }
-
   count
 }
 
@@ -385,8 +385,7 @@ fn Queue.drop_passed(edit self) {
   if @size == 0 { @messages.clear() } else { @messages.trim(@untouched()) }
 }
 
-// Waiting until the holes are half of the queue's own memory keeps the average cost of a cancel
-// low.
+// Waiting until the holes are half of the queue's own memory keeps a cancel's average cost low.
 inline fn Queue.is_mostly_holes(self) -> Bool {
   if @wasted <= @chunks.chunk_size { return false }
 

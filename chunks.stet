@@ -4,7 +4,7 @@
 
 import ./copies { copy_medium, copy_short, copy_tiny, medium_size, short_size }
 
-// A tail is never smaller than this, unless its chunk is. It's the most that an idle queue keeps.
+// The least room that a new tail gets, and the most that an idle queue keeps.
 const small_tail = 256
 
 // Room has to be zeroed, so a new tail gets no more than this before it's needed.
@@ -72,6 +72,13 @@ pub inline fn Chunks.add_quickly(edit self, bytes: [u8]) -> Bool {
 pub fn Chunks.add_any(edit self, bytes: [u8]) {
   var rest = bytes
   while not rest.is_empty() {
+    // A whole chunk needn't be zeroed first.
+    if rest.size >= @chunk_size and @used == @tail_limit() {
+      @start_chunk(copy rest[..@chunk_size])
+      rest = rest[@chunk_size..]
+      continue
+    }
+
     if rest.size > @tail.size - @used { @make_room(rest.size) }
     count = min(rest.size, @tail.size - @used)
     @tail[@used..@used + count].copy_from(rest[..count])
@@ -83,16 +90,18 @@ pub fn Chunks.add_any(edit self, bytes: [u8]) {
 // Makes room for `count` more bytes, or for as many of them as fit in one chunk.
 fn Chunks.make_room(edit self, count: Size) {
   wanted = max(max(@tail.size * 3 / 2, @used + count), min(@usual, largest_first_tail))
-  if @used == @tail_limit() {
-    @full.push_back(@tail.take())
-    @tail_start += @used
-    @used = 0
-  }
+  if @used == @tail_limit() { @start_chunk([]) }
 
   // With only a few sizes, a tail that one queue frees usually suits the next.
   size = min(wanted.round_up(if wanted > 1024 { 2048 } else { small_tail }), @tail_limit())
   @tail.reserve_exact(size - @tail.size)
   @tail.grow_to(size, 0)
+}
+
+fn Chunks.start_chunk(edit self, take bytes: List<u8>) {
+  @tail_start += @used
+  @used = bytes.size
+  @full.push_back(replace(edit @tail, bytes))
 }
 
 // How many bytes the tail has when its chunk is full.

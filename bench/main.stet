@@ -51,6 +51,22 @@ fn long_replies(count: Int, body_size: Int) -> Int {
   total
 }
 
+// The body is copied, and the connection takes a little and then nothing, by turns.
+fn copied_replies(count: Int, body_size: Int, room: Int) -> Int {
+  body = List.filled(body_size, u8(7))
+  var queue = Bodies.new(), total = 0
+  for _ in 0..count {
+    queue.add_copy(body)
+    queue.finish()
+    while not queue.is_empty() {
+      total += queue.write(64, room, slices => slices.sum(slice => slice.size))
+      queue.write(64, _ => 0)
+    }
+  }
+
+  total
+}
+
 // What a server does without this package: it copies everything into one list.
 fn flat_replies(count: Int, body_size: Int) -> Int {
   body = List.filled(body_size, u8(7))
@@ -103,5 +119,8 @@ fn main() {
     time("  copied into one list", (1 << 32) / size, n => flat_replies(n, size))
   }
 
+  time("64 KiB by add_copy", 50_000, n => copied_replies(n, 1 << 16, 1 << 30))
+  time("  1,460 bytes and then none, by turns", 50_000, n => copied_replies(n, 1 << 16, 1460))
+  time("  10 bytes and then none, by turns", 500, n => copied_replies(n, 1 << 16, 10))
   time("a million behind, 3 in 4 canceled at random", 1_000_000, n => cancel_at_random(n))
 }

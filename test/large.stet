@@ -32,6 +32,38 @@ fn replace_updates_while_stalled() {
   check(peak_memory() < 32 * mebibyte, "canceled messages don't hold memory")
 }
 
+// If each kept a chunk and its records, these would hold about 400 MB.
+fn stay_idle_after_a_burst() {
+  var queues = List.filled_by(10_000, _ => Queue<List<u8>>.new())
+  update = List.filled(100, u8('u'))
+  for edit queue in queues {
+    for n in 0..1000 {
+      if n % 4 == 0 { queue.add(List.filled(n, u8(0))) } else { queue.add_copy(update) }
+      queue.finish()
+    }
+
+    queue.advance(queue.size)
+    while queue.next_free() is not none {}
+  }
+
+  check(peak_memory() < 32 * mebibyte, "idle queues don't hold memory")
+  check(queues.all(queue => queue.is_empty()), "they're all drained")
+}
+
+// Each offer passes the hole, so it mustn't take longer for the number of messages in it.
+fn offer_across_a_long_hole() {
+  var queue = Queue<List<u8>>.new()
+  ids = List.filled_by(1_000_000, _ => {
+    queue.add_copy("x")
+    queue.finish()
+  })
+
+  for id in ids[1..400_000] { check(queue.cancel(id), "an unsent message can be canceled") }
+  for _ in 0..2_000_000 {
+    check(queue.slices(9, 2).size == 2, "the hole splits the offer")
+  }
+}
+
 fn send_a_huge_body() {
   size = 512 * mebibyte
   var queue = Queue<List<u8>>.new(), written = 0
@@ -80,6 +112,8 @@ fn drain_a_long_backlog() {
 // The peak only rises, so the smallest limit comes first.
 fn main() {
   replace_updates_while_stalled()
+  stay_idle_after_a_burst()
+  offer_across_a_long_hole()
   drain_a_long_backlog()
   send_a_huge_body()
 }

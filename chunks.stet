@@ -73,7 +73,7 @@ pub fn Chunks.add_any(edit self, bytes: [u8]) {
   var rest = bytes
   while not rest.is_empty() {
     // A whole chunk needn't be zeroed first.
-    if rest.size >= @chunk_size and @used == @tail_limit() {
+    if rest.size >= @chunk_size and (@used == 0 or @used == @tail_limit()) {
       @start_chunk(copy rest[..@chunk_size])
       rest = rest[@chunk_size..]
       continue
@@ -99,9 +99,10 @@ fn Chunks.make_room(edit self, count: Size) {
 }
 
 fn Chunks.start_chunk(edit self, take bytes: List<u8>) {
+  if @used > 0 { @full.push_back(@tail.take()) }
   @tail_start += @used
   @used = bytes.size
-  @full.push_back(replace(edit @tail, bytes))
+  @tail = bytes
 }
 
 // How many bytes the tail has when its chunk is full.

@@ -58,15 +58,30 @@ Three things are up to you:
 
 ## Speed
 A write's work depends on what it's offered and what it passes, and not on the backlog behind that.
-On one machine, bench/main.stet measured about these times for the queue alone, with no system calls:
+A queue that's drained, and whose buffers have come back, takes about 350 bytes and keeps at most 256
+more. When a write accepts nothing, a queue with one chunk gives up that chunk's spare room, so
+report such a write too.
+
+bench/server.stet runs a busy server's load on 10,000 queues. These times include making up the load,
+and no system calls. They're from a shared machine, which was nearly twice as fast when it was quiet.
+
+| Part of the load | Time |
+|-|-|
+| 40 million replies of six pieces, with short writes, and 1 in 20 canceled | 9.2 s |
+| 3 million updates replaced, on a stalled connection that holds 1,000 | 0.22 s |
+| The same, on one that holds 100,000 | 0.77 s |
+| 1,000 messages on every connection | 0.15 s |
+
+Its peak memory is 29 MiB without the pool of bodies, and 728 MiB with it. bench/main.stet times one
+queue alone:
 
 | A reply of three short headers, and | Time for each reply |
 |-|-|
-| no body, one reply to a write | 40 ns |
-| no body, 16 replies to a write | 11 ns, where copying into one list takes 2 |
-| a 4 KiB body | 32 ns, where copying into one list takes 80 |
-| a 1 MiB body | 32 ns, where copying into one list takes 60,000 |
-| no body, a million queued and 3 in 4 canceled at random | 1,100 ns |
+| no body, one reply to a write | 55 ns |
+| no body, 16 replies to a write | 20 ns, where copying into one list takes 2 |
+| a 4 KiB body | 50 ns, where copying into one list takes 115 |
+| a 1 MiB body | 50 ns, where copying into one list takes 270,000 |
+| no body, a million queued and 3 in 4 canceled at random | 180 ns |
 
 ## What's proved, and what's tested
 Proved, for buffers of `List<u8>` and calls that return:
@@ -74,7 +89,7 @@ Proved, for buffers of `List<u8>` and calls that return:
   and `max_bytes` allow.
 - `advance` refuses just the counts that are negative or over `size`, and lowers `size` by any other.
 - An `advance` or a `cancel` that's refused changes nothing.
-- `add` stores a long buffer as it is, puts none of it in the chunks, and doesn't free it.
+- `add` stores a long buffer as it is, and puts none of it in the chunks.
 
 Only tested, against a plain list of bytes (tests/model.tests):
 - The bytes written are exactly the uncanceled messages, in order, and `size` counts those waiting.
@@ -82,5 +97,8 @@ Only tested, against a plain list of bytes (tests/model.tests):
 - Each buffer comes back once, as soon as the queue has finished with its last byte.
 - A long buffer is offered as a slice of its own.
 
-test/large.stet checks by peak memory that a 512 MiB body isn't copied, and that canceled messages
-don't pile up on a stalled connection. Indexes and sums that aren't proved are checked at run time.
+It's also only tested that `write` offers what `slices` does, and so keeps to the limits.
+tests/plain.tests compares the queue with a slow version at real sizes, down to where slices are cut
+and the order that buffers come back. test/large.stet checks by peak memory that a 512 MiB body isn't
+copied, that canceled messages don't pile up on a stalled connection, and that idle queues are small.
+Indexes and sums that aren't proved are checked at run time.

@@ -58,9 +58,11 @@ Three things are up to you:
 
 ## Speed
 A write's work depends on what it's offered and what it passes, and not on the backlog behind that.
+That's on average, since the records of sent messages are dropped in batches.
+
 A queue that's drained, and whose buffers have come back, takes about 350 bytes and keeps at most 256
-more. When a write accepts nothing, a queue with one chunk gives up that chunk's spare room, so
-report such a write too.
+more. When a write accepts nothing, a queue with one chunk and at most 16 KiB left in it gives up
+that chunk's spare room, so report such a write too.
 
 bench/server.stet runs a busy server's load on 10,000 queues. These times include making up the load,
 and no system calls. They're from a shared machine, which was nearly twice as fast when it was quiet.

@@ -2,6 +2,7 @@
 // adding to it never moves more than one chunk. A position counts the bytes that were added before
 // it.
 
+import cost
 import ./copies { copy_medium, copy_short, copy_tiny, medium_size, short_size }
 
 // The least room that a new tail gets, and the most that an idle queue keeps.
@@ -9,6 +10,9 @@ const small_tail = 256
 
 // Room has to be zeroed, so a new tail gets no more than this before it's needed.
 const largest_first_tail = 4096
+
+// `shrink` copies no more than this, so that a write's work doesn't grow with `chunk_size`.
+const largest_shrink = 16 * 1024
 
 pub type Chunks {
   pub readonly chunk_size: Int,
@@ -145,10 +149,14 @@ pub fn Chunks.drop_before(edit self, position: Int) {
   }
 }
 
-// If the tail is the only chunk, trades it for one that has just the bytes from `position` on. It
-// only does that once for a position, or a stalled queue that's still added to would keep copying.
+// If the tail is the only chunk, and has few bytes from `position` on, trades it for one that has
+// just those. It only does that once for a position, or a stalled queue that's still added to would
+// keep copying.
 pub fn Chunks.shrink(edit self, position: Int) {
+  claim cost.steps() <= 2000
+
   left = @end() - position
+  if left > largest_shrink { return }
   if @full.is_empty() and position != @shrunk_at and left + small_tail < @tail.size {
     @tail = copy @tail[position - @tail_start..@used]
     @used = left

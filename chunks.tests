@@ -66,3 +66,12 @@ test "it shrinks only once for a position" {
   chunks.shrink(0)
   expect chunks.tail.size > 4000
 }
+
+test "it doesn't copy more than 16 KiB to shrink" {
+  var chunks = Chunks.new(1 << 24)
+  chunks.add(List.filled(20_000, u8(1)))
+  chunks.shrink(20_000 - 16_385)
+  expect chunks.tail.size >= 20_000
+  chunks.shrink(20_000 - 16_384)
+  expect chunks.tail.size == 16_384
+}

@@ -1,5 +1,5 @@
 // Runs the built queue at a real size, and watches the process's peak memory.
-import gather { Queue }
+import gather { Options, Queue }
 import unix
 
 const mebibyte = 1 << 20
@@ -109,11 +109,45 @@ fn drain_a_long_backlog() {
   check(written == 2_000_000, "a quarter of the messages are written")
 }
 
+// Returns the least time, of three tries, to drain 16 MB by writes that accept 1,460 bytes and
+// nothing in turn.
+fn time_to_drain_by_turns(options: Options) -> Duration {
+  update = List.filled(100, u8('u'))
+  var best: Duration = 1h
+  for _ in 0..3 {
+    var queue = Queue<List<u8>>.new(options)
+    for _ in 0..160_000 {
+      queue.add_copy(update)
+      queue.finish()
+    }
+
+    start = Clock.monotonic()
+    while not queue.is_empty() {
+      queue.write(64, 1460, slices => slices.sum(slice => slice.size))
+      queue.write(64, 1460, _ => 0)
+    }
+
+    best = min(best, Clock.monotonic() - start)
+  }
+
+  best
+}
+
+// If a write copied the backlog, the large chunks would take hundreds of times as long.
+fn drain_large_chunks() {
+  usual = time_to_drain_by_turns(Options {})
+  for chunk_size in [mebibyte * 4, mebibyte * 16, Int.max_value()] {
+    taken = time_to_drain_by_turns(Options { chunk_size })
+    check(taken < usual * 10 + 100ms, "chunks of {chunk_size} drain in about {usual}, not {taken}")
+  }
+}
+
 // The peak only rises, so the smallest limit comes first.
 fn main() {
   replace_updates_while_stalled()
   stay_idle_after_a_burst()
   offer_across_a_long_hole()
   drain_a_long_backlog()
+  drain_large_chunks()
   send_a_huge_body()
 }

@@ -29,35 +29,58 @@ pub type Chunks {
   tail_start: Int = 0,
   // The position that `shrink` last cut at.
   shrunk_at: Int = -1,
+  // Every byte that was ever added, and the position from which they're all still here.
+  pub readonly added: ProofOnly<List<u8>> = proof_only([]),
+  pub readonly kept_from: ProofOnly<Int> = proof_only(0),
 } where chunk_size >= 1
+  claim 0 <= @first_start <= @tail_start and @first_start <= @kept_from <= @added.size
+  claim @added.size == @tail_start + @used
+  // The tail starts where the full chunks end, unless it's the only one and has been cut.
+  claim @used <= @tail.size <= @first_start + (@full.size + 1) * @chunk_size - @tail_start
+  claim (@full.size == 0 and @used > 0) or @tail_start == @first_start + @full.size * @chunk_size
+  claim @full.size > 0 or @tail_start <= @kept_from
+  claim @tail[..@used] == @added[@tail_start..]
+  claim every index in 0..@full.size {
+    is_chunk(@full[index], @added, @first_start + index * @chunk_size, @chunk_size, @kept_from)
+  }
+
+// Whether this is the chunk of `size` bytes from `start`, less any that aren't kept.
+spec fn is_chunk(chunk: [u8], added: [u8], start: Int, size: Int, kept_from: Int) -> Bool {
+  0 <= start
+    and start + size <= added.size
+    and chunk.size <= size
+    and (chunk.size == size or start + size - chunk.size <= kept_from)
+    and chunk == added[start + size - chunk.size..start + size]
+}
 
 pub fn Chunks.new(chunk_size: Int) -> Chunks {
   require chunk_size >= 1
+  claim result.added == [] and result.kept_from == 0
 
   Chunks { chunk_size }
 }
 
-// Whether the fields agree, and no byte from `position` on has been dropped.
-pub spec fn Chunks.is_valid(self, position: Int) -> Bool {
-  sizes = @full.map(chunk => chunk.size) + [@tail_limit()]
-  0 < sizes[0] <= @chunk_size
-    and sizes[1..].all(size => size == @chunk_size)
-    and @used <= @tail.size <= @tail_limit()
-    and @first_start + @chunk_size - sizes[0] <= position
-}
-
 // The position that the next byte will have.
-pub fn Chunks.end(self) -> Int { @tail_start + @used }
+pub fn Chunks.end(self) -> Int {
+  claim result == @added.size
+
+  @tail_start + @used
+}
 
 // How many bytes there are from the start of the oldest chunk on.
 pub fn Chunks.held(self) -> Int { @end() - @first_start }
 
 pub inline fn Chunks.add(edit self, bytes: [u8]) {
+  claim @added == old @added + bytes and @kept_from == old @kept_from
+
   if not @add_quickly(bytes) { @add_any(bytes) }
 }
 
 // Adds the bytes if they're few and the tail has room, and returns whether it did.
 pub inline fn Chunks.add_quickly(edit self, bytes: [u8]) -> Bool {
+  claim @added == if result { old @added + bytes } else { old @added }
+  claim @kept_from == old @kept_from
+
   end = @used + bytes.size
   if 4 <= bytes.size <= short_size and @used + short_size <= @tail.size {
     copy_short(edit @tail[@used..@used + short_size], bytes)
@@ -70,12 +93,17 @@ pub inline fn Chunks.add_quickly(edit self, bytes: [u8]) -> Bool {
   }
 
   @used = end
+  @added = proof_only(@added + bytes)
   true
 }
 
 pub fn Chunks.add_any(edit self, bytes: [u8]) {
+  claim @added == old @added + bytes and @kept_from == old @kept_from
+
   var rest = bytes
   while not rest.is_empty() {
+    invariant @added + rest == old @added + bytes and @kept_from == old @kept_from
+
     // A whole chunk needn't be zeroed first.
     if rest.size >= @chunk_size and (@used == 0 or @used == @tail_limit()) {
       @start_chunk(copy rest[..@chunk_size])
@@ -87,12 +115,15 @@ pub fn Chunks.add_any(edit self, bytes: [u8]) {
     count = min(rest.size, @tail.size - @used)
     @tail[@used..@used + count].copy_from(rest[..count])
     @used += count
+    @added = proof_only(@added + rest[..count])
     rest = rest[count..]
   }
 }
 
 // Makes room for `count` more bytes, or for as many of them as fit in one chunk.
 fn Chunks.make_room(edit self, count: Size) {
+  claim @added == old @added and @kept_from == old @kept_from
+
   wanted = max(max(@tail.size * 3 / 2, @used + count), min(@usual, largest_first_tail))
   if @used == @tail_limit() { @start_chunk([]) }
 
@@ -103,9 +134,14 @@ fn Chunks.make_room(edit self, count: Size) {
 }
 
 fn Chunks.start_chunk(edit self, take bytes: List<u8>) {
+  proved require bytes.size <= @chunk_size
+  proved require @used == @tail_limit() or (@used == 0 and @tail_limit() == @chunk_size)
+  claim @added == old @added + bytes and @kept_from == old @kept_from
+
   if @used > 0 { @full.push_back(@tail.take()) }
   @tail_start += @used
   @used = bytes.size
+  @added = proof_only(@added + bytes)
   @tail = bytes
 }
 
@@ -116,8 +152,14 @@ fn Chunks.tail_limit(self) -> Int {
 
 // Adds the bytes that `other` has from `start` up to `stop`.
 pub fn Chunks.add_from(edit self, other: Chunks, start: Int, stop: Int) {
+  proved require other.kept_from <= start <= stop <= other.added.size
+  claim @added == old @added + other.added[start..stop] and @kept_from == old @kept_from
+
   var at = start
   while at < stop {
+    invariant start <= at <= stop and @kept_from == old @kept_from
+    invariant @added == old @added + other.added[start..at]
+
     slice = other.slice(at, stop)
     @add(slice)
     at += slice.size
@@ -126,6 +168,9 @@ pub fn Chunks.add_from(edit self, other: Chunks, start: Int, stop: Int) {
 
 // Returns the bytes from `start` up to `stop`, or up to the end of their chunk if that comes first.
 pub fn Chunks.slice(self, start: Int, stop: Int) -> [u8] {
+  proved require @kept_from <= start < stop <= @added.size
+  claim 0 < result.size <= stop - start and result == @added[start..start + result.size]
+
   if start >= @tail_start { return @tail[start - @tail_start..stop - @tail_start] }
   index = (start - @first_start) / @chunk_size
   offset = (start - @first_start) - index * @chunk_size
@@ -134,6 +179,10 @@ pub fn Chunks.slice(self, start: Int, stop: Int) -> [u8] {
 
 // Lets go of the chunks that have nothing from `position` on.
 pub fn Chunks.drop_before(edit self, position: Int) {
+  proved require @kept_from <= position <= @added.size
+  claim @added == old @added and @kept_from == position
+
+  @kept_from = proof_only(position)
   while not @full.is_empty() and position - @first_start >= @chunk_size {
     @full.pop_front()
     @first_start += @chunk_size
@@ -153,10 +202,13 @@ pub fn Chunks.drop_before(edit self, position: Int) {
 // just those. It only does that once for a position, or a stalled queue that's still added to would
 // keep copying.
 pub fn Chunks.shrink(edit self, position: Int) {
+  proved require @kept_from <= position <= @added.size
+  claim @added == old @added and @kept_from == position
   claim cost.steps() <= 2000
 
+  @kept_from = proof_only(position)
   left = @end() - position
-  if left > largest_shrink { return }
+  if not 0 < left <= largest_shrink { return }
   if @full.is_empty() and position != @shrunk_at and left + small_tail < @tail.size {
     @tail = copy @tail[position - @tail_start..@used]
     @used = left

@@ -75,3 +75,13 @@ test "it doesn't copy more than 16 KiB to shrink" {
   chunks.shrink(20_000 - 16_384)
   expect chunks.tail.size == 16_384
 }
+
+// The prover found this: the whole chunk used to start in the middle of the one that was cut.
+test "a whole chunk can follow a shrink that had nothing to keep" {
+  bytes = List.filled_by(3000, at => u8(at % 251))
+  var chunks = Chunks.new(1000)
+  chunks.add(bytes[..700])
+  chunks.shrink(700)
+  chunks.add(bytes[700..])
+  expect read_from(chunks, 700) == bytes[700..]
+}

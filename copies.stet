@@ -11,6 +11,7 @@ const blank = [u8(0); 16]
 
 pub inline fn copy_tiny(edit to: [u8], from: [u8]) {
   require to.size == from.size, 1 <= from.size <= 3
+  claim to == from
 
   for at in [0, from.size >> 1, from.size - 1] { to[at] = from[at] }
 }
@@ -18,6 +19,7 @@ pub inline fn copy_tiny(edit to: [u8], from: [u8]) {
 // Copies `from` to the start of `to`, with no branch. It may overwrite the rest of `to` as well.
 pub inline fn copy_short(edit to: [u8], from: [u8]) {
   require to.size == short_size, 4 <= from.size <= short_size
+  claim to[..from.size] == from
 
   // Two wide blocks cover all but the first 16 bytes. For a shorter piece they copy blanks.
   wide = if from.size >= 16 { from } else { blank[..] }
@@ -35,10 +37,13 @@ pub inline fn copy_short(edit to: [u8], from: [u8]) {
 
 pub inline fn copy_medium(edit to: [u8], from: [u8]) {
   require to.size == from.size, from.size >= short_size
+  claim to == from
 
   last = from.size - short_size
   var at = 0
   while at < last {
+    invariant 0 <= at <= last and to[..at] == from[..at]
+
     copy_block(edit to, from, at, short_size)
 
     // With a plain step the loop is unrolled, which adds branches that are hard to predict.

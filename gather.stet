@@ -263,7 +263,6 @@ spec fn Queue.is_valid(self) -> Bool {
   draft = Span { start: @messages.end, end: @end() }
   partly_sent = Span { start: @front, end: @messages.first_start_from(@untouched()) }
   @copy_below >= 1
-    and @chunks.is_valid(@front.copied)
     and @loans.first <= @front.loans
     and @loans.held.map(loan => loan.after_copied).is_sorted()
     and @has_span(partly_sent, false)

@@ -50,8 +50,7 @@ pub spec fn Messages.is_valid(self, untouched: Int, fits: fn(Span, Bool) -> Bool
   edges = range_list(0, @records.size + 1)
     .filter(index => (in_hole.get(index - 1) else false) != (in_hole.get(index) else false))
 
-  @edges.is_valid()
-    and @edges.list() == edges
+  range_list(0, @records.size + 65).filter(index => @edges.has(index)) == edges
     and @numbers.size <= @records.size <= @next_number
     and @numbers.is_valid(@next_number - (@records.size - @numbers.size))
     and range_list(0, @records.size).all(index => {

@@ -52,7 +52,7 @@ pub spec fn Messages.is_valid(self, untouched: Int, fits: fn(Span, Bool) -> Bool
 
   range_list(0, @records.size + 65).filter(index => @edges.has(index)) == edges
     and @numbers.size <= @records.size <= @next_number
-    and @numbers.is_valid(@next_number - (@records.size - @numbers.size))
+    and @numbers.find(@next_number - (@records.size - @numbers.size)) is none
     and range_list(0, @records.size).all(index => {
       span = Span { start: @start_of(index), end: @start_of(index + 1) }
       span.start.rank() < span.end.rank()

@@ -2,9 +2,8 @@
 
 pub module
 
-import ./chunks { Chunks }
-import ./loans { Loans }
-import ./messages { Hole, Mark, Messages, Span }
+import ./messages { Hole, Messages }
+import ./stream { Mark, Span, Stream }
 
 // Something that holds bytes, which the queue can keep until it has written them. A `List<u8>` and
 // a Text are buffers, and so is a Frozen buffer, which many queues can send at once.
@@ -62,15 +61,13 @@ pub unique type Queue<B: Buffer> {
   // How many bytes of finished messages are waiting to be written.
   pub readonly size: Size = 0,
   copy_below: Int,
-  // The stream is the copied bytes, with each loan put in at its place, less the holes.
-  chunks: Chunks,
-  loans: Loans<B> = Loans.new(),
+  // What's waiting is the stream from its front on, less the holes and the draft.
+  stream: Stream<B>,
   messages: Messages = Messages.new(),
   // At least the memory that the holes tie up, as `is_mostly_holes` counts it.
   wasted: Int = 0,
-  // Where the next write starts, which is never in a hole. If a loan is there, `loan_sent` of its
-  // bytes have gone already.
-  front: Mark = Mark {},
+  // The next write starts at the stream's front, which is never in a hole. If a loan is there, this
+  // many of its bytes have gone already.
   loan_sent: Int = 0,
   // The borrowed bytes of the draft, which is the message that's still being built.
   draft_borrowed: Int = 0,
@@ -79,7 +76,7 @@ pub unique type Queue<B: Buffer> {
 pub fn Queue.new(options: Options = Options {}) -> Queue<B> {
   tested claim result.is_valid()
 
-  Queue { copy_below: options.copy_below, chunks: Chunks.new(options.chunk_size) }
+  Queue { copy_below: options.copy_below, stream: Stream.new(options.chunk_size) }
 }
 
 // Whether there's nothing to write. A message that isn't finished doesn't count.
@@ -89,11 +86,8 @@ pub fn Queue.is_empty(self) -> Bool { @size == 0 }
 pub inline fn Queue.add_copy(edit self, bytes: [u8]) {
   tested claim if (old self).is_valid() { @is_valid() }
 
-  if not @chunks.add_quickly(bytes) {
-    // A queue that has been waiting comes here first, and its records have left the cache.
-    @messages.prefetch()
-    @chunks.add_any(bytes)
-  }
+  // A queue that has been waiting has no room at first, and its records have left the cache.
+  @stream.add_copy(bytes, () => @messages.prefetch())
 }
 
 // Puts a buffer on the end of the message that's being built, and keeps it until `next_free` gives
@@ -106,20 +100,20 @@ pub fn Queue.add(edit self, take buffer: B) {
 
   // None of a long buffer is copied, and it isn't free yet.
   claim if (old buffer).contents().size >= old @copy_below {
-    identical(@chunks, old @chunks)
-      and identical(@loans.free, old @loans.free)
-      and @front == old @front
-      and @loans.first == old @loans.first
-      and @loans.held.size == old @loans.held.size + 1
-      and identical(@loans.held[@loans.held.size - 1].buffer, some(old buffer))
+    identical(@stream.chunks, old @stream.chunks)
+      and identical(@stream.loans.free, old @stream.loans.free)
+      and @stream.front == old @stream.front
+      and @stream.loans.first == old @stream.loans.first
+      and @stream.loans.held.size == old @stream.loans.held.size + 1
+      and identical(@stream.loans.held[@stream.loans.held.size - 1].buffer, some(old buffer))
   }
 
   size = buffer.contents().size
   if size < @copy_below {
-    @chunks.add(buffer.contents())
-    @loans.add_free(buffer, @front.loans)
+    @add_copy(buffer.contents())
+    @stream.add_free(buffer)
   } else {
-    @loans.add(@chunks.end(), buffer)
+    @stream.add_loan(buffer)
     @draft_borrowed += size
   }
 }
@@ -131,7 +125,7 @@ pub inline fn Queue.finish(edit self) -> ignorable MessageId {
     @waiting().starts_with((old self).waiting()) and @waiting().size == @size
   }
 
-  end = @end()
+  end = @stream.end()
   @size += end.copied - @messages.end.copied + @draft_borrowed
   @draft_borrowed = 0
   MessageId { number: @messages.add(end) }
@@ -161,13 +155,13 @@ pub fn Queue.advance(edit self, count: Int) fails BadCount {
   if not 0 <= count <= @size { fail BadCount { count, available: @size } }
 
   // The connection is full, so the queue may wait a while, and others can use its spare memory.
-  if count == 0 { return @chunks.shrink(@front.copied) }
+  if count == 0 { return @stream.shrink() }
 
   @size -= count
   if @size > 0 {
     @advance_partly(count)
   } else {
-    @front = @messages.end
+    @stream.pass(@messages.end)
     @loan_sent = 0
   }
 
@@ -218,16 +212,10 @@ pub fn Queue.cancel(edit self, id: MessageId) -> Bool {
   }
 
   span = @messages.cancel(id.number, @untouched()) else return false
-  @size -= span.end.copied - span.start.copied
-  for number in span.start.loans..span.end.loans {
-    buffer = @loans.remove(number)
-    @size -= buffer.contents().size
-    @loans.add_free(buffer, @front.loans)
-  }
-
+  @size -= @stream.cancel(span)
   @wasted += span.end.copied - span.start.copied
   @wasted += record_size * (1 + span.end.loans - span.start.loans)
-  if span.start == @front {
+  if span.start == @stream.front {
     @skip_first_hole(@messages.first_hole() else panic("the message made a hole"))
     @drop_passed()
     if @messages.first_hole() is none { @wasted = 0 }
@@ -243,14 +231,15 @@ pub fn Queue.cancel(edit self, id: MessageId) -> Bool {
 pub fn Queue.next_free(edit self) -> B? {
   tested claim if (old self).is_valid() { @is_valid() }
 
-  @loans.next_free(@front.loans)
+  @stream.next_free()
 }
 
 // Gives up on whatever wasn't written, as when the connection has closed, and returns every buffer
 // that `next_free` hasn't. Just dropping the queue drops those buffers too.
 pub fn Queue.close(take self) -> List<B> {
   var buffers = List<B>()
-  while @loans.next_free(@loans.end()) is some(buffer) { buffers.push(buffer) }
+  @stream.pass(@stream.end())
+  while @stream.next_free() is some(buffer) { buffers.push(buffer) }
   buffers
 }
 
@@ -259,23 +248,23 @@ spec fn Queue.waiting(self) -> [u8] { concat(@slices(@size)) }
 
 // Whether the fields agree with each other, as they do in any queue that began with `new`.
 spec fn Queue.is_valid(self) -> Bool {
-  finished = Span { start: @front, end: @messages.end }
-  draft = Span { start: @messages.end, end: @end() }
-  partly_sent = Span { start: @front, end: @messages.first_start_from(@untouched()) }
+  finished = Span { start: @stream.front, end: @messages.end }
+  draft = Span { start: @messages.end, end: @stream.end() }
+  partly_sent = Span { start: @stream.front, end: @messages.first_start_from(@untouched()) }
   @copy_below >= 1
-    and @loans.first <= @front.loans
-    and @loans.held.map(loan => loan.after_copied).is_sorted()
+    and @stream.loans.first <= @stream.front.loans
+    and @stream.loans.held.map(loan => loan.after_copied).is_sorted()
     and @has_span(partly_sent, false)
     and @messages.is_valid(@untouched(), (span, is_canceled) => @has_span(span, is_canceled))
     and @has_span(draft, false)
     and (@loan_sent == 0
-      or (partly_sent.end.loans > @front.loans
-        and @copied_run(@front, none, 1) == 0
-        and 0 < @loan_sent < @loan_bytes(@front.loans).size))
+      or (partly_sent.end.loans > @stream.front.loans
+        and @copied_run(@stream.front, none, 1) == 0
+        and 0 < @loan_sent < @stream.loan_bytes(@stream.front.loans).size))
     and @draft_borrowed == @borrowed_in(draft)
     and @size
       == finished.end.copied
-        - @front.copied
+        - @stream.front.copied
         - @messages.copied_in_holes(@untouched())
         + @borrowed_in(finished)
         - @loan_sent
@@ -284,27 +273,25 @@ spec fn Queue.is_valid(self) -> Bool {
 // Whether a span is in the stream, and holds its loans' buffers unless it was canceled.
 spec fn Queue.has_span(self, span: Span, is_canceled: Bool) -> Bool {
   span.start.copied <= span.end.copied
-    and @front.loans <= span.start.loans <= span.end.loans <= @end().loans
-    and not (is_canceled and span.start == @front)
+    and @stream.front.loans <= span.start.loans <= span.end.loans <= @stream.end().loans
+    and not (is_canceled and span.start == @stream.front)
     and range_list(span.start.loans, span.end.loans).all(number => {
-      loan = @loans.at(number)
+      loan = @stream.loans.at(number)
       span.start.copied <= loan.after_copied <= span.end.copied
         and if is_canceled { loan.buffer is none } else { loan.size() > 0 }
     })
 }
 
 spec fn Queue.borrowed_in(self, span: Span) -> Int {
-  range_list(span.start.loans, span.end.loans).sum(number => @loans.at(number).size())
+  range_list(span.start.loans, span.end.loans).sum(number => @stream.loans.at(number).size())
 }
 
-fn Queue.end(self) -> Mark { Mark { copied: @chunks.end(), loans: @loans.end() } }
-
 // It's too late to cancel a message that starts at a lower rank than this.
-fn Queue.untouched(self) -> Int { @front.rank() + Int(@loan_sent > 0) }
+fn Queue.untouched(self) -> Int { @stream.front.rank() + Int(@loan_sent > 0) }
 
 inline fn Queue.start_offer(self, max_bytes: Size?) -> Offer {
   left = min(@size, max_bytes else @size)
-  Offer { left, at: @front, loan_sent: @loan_sent, next_hole: @messages.first_hole() }
+  Offer { left, at: @stream.front, loan_sent: @loan_sent, next_hole: @messages.first_hole() }
 }
 
 inline fn Queue.next_slice(self, edit offer: Offer) -> [u8] {
@@ -315,12 +302,12 @@ inline fn Queue.next_slice(self, edit offer: Offer) -> [u8] {
 
   copied = @copied_run(offer.at, offer.next_hole, offer.left)
   if copied > 0 {
-    slice = @chunks.slice(offer.at.copied, offer.at.copied + copied)
+    slice = @stream.chunks.slice(offer.at.copied, offer.at.copied + copied)
     offer.at.copied += slice.size
     offer.left -= slice.size
     slice
   } else {
-    slice = @loan_bytes(offer.at.loans)[offer.loan_sent..].first_items(offer.left)
+    slice = @stream.loan_bytes(offer.at.loans)[offer.loan_sent..].first_items(offer.left)
     offer.at.loans += 1
     offer.loan_sent = 0
     offer.left -= slice.size
@@ -328,32 +315,26 @@ inline fn Queue.next_slice(self, edit offer: Offer) -> [u8] {
   }
 }
 
-fn Queue.loan_bytes(self, number: Int) -> [u8] {
-  buffer = @loans.at(number).buffer else panic("a canceled loan is in a hole")
-  buffer.contents()
-}
-
 // How many copied bytes come between `at` and the next loan or hole, up to `limit`. If there are
 // none, and `at` isn't the start of the hole, then a loan comes next.
 fn Queue.copied_run(self, at: Mark, next_hole: Hole?, limit: Int) -> Int {
   var count = limit
   if next_hole is some(hole) { count = min(count, hole.start.copied - at.copied) }
-  if @loans.get(at.loans) is some(loan) { count = min(count, loan.after_copied - at.copied) }
-  count
+  @stream.copied_run(at, count)
 }
 
 inline fn Queue.advance_partly(edit self, count: Int) {
   var left = count, hole = @messages.first_hole()
   while left > 0 {
-    copied = @copied_run(@front, hole, left)
+    copied = @copied_run(@stream.front, hole, left)
     if copied > 0 {
-      @front.copied += copied
+      @stream.pass(Mark { ..@stream.front, copied: @stream.front.copied + copied })
       left -= copied
     } else {
       left -= @advance_in_loan(left)
     }
 
-    if hole is some(reached) and reached.start == @front {
+    if hole is some(reached) and reached.start == @stream.front {
       @skip_first_hole(reached)
       hole = @messages.first_hole()
     }
@@ -362,34 +343,35 @@ inline fn Queue.advance_partly(edit self, count: Int) {
 
 // Passes up to `limit` bytes of the loan at the front, and returns how many. The last one frees it.
 fn Queue.advance_in_loan(edit self, limit: Int) -> Int {
-  unsent = @loan_bytes(@front.loans).size - @loan_sent
+  unsent = @stream.loan_bytes(@stream.front.loans).size - @loan_sent
   if limit < unsent {
     @loan_sent += limit
     return limit
   }
 
-  @front.loans += 1
+  @stream.pass(Mark { ..@stream.front, loans: @stream.front.loans + 1 })
   @loan_sent = 0
   unsent
 }
 
 fn Queue.skip_first_hole(edit self, hole: Hole) {
   @messages.drop_first_hole()
-  @front = hole.end
+  @stream.pass(hole.end)
 }
 
 // Drops the chunks that are behind the front, and the messages that it's too late to cancel.
 fn Queue.drop_passed(edit self) {
-  @chunks.drop_before(@front.copied)
+  @stream.drop_passed()
   if @size == 0 { @messages.clear() } else { @messages.trim(@untouched()) }
 }
 
 // Waiting until the holes are half of the queue's own memory keeps a cancel's average cost low.
 inline fn Queue.is_mostly_holes(self) -> Bool {
-  if @wasted <= @chunks.chunk_size { return false }
+  if @wasted <= @stream.chunks.chunk_size { return false }
 
   // They are if the messages' records take less than this.
-  margin = 2 * @wasted - @chunks.held() - record_size * (@loans.end() - @front.loans)
+  margin =
+    2 * @wasted - @stream.chunks.held() - record_size * (@stream.loans.end() - @stream.front.loans)
   margin > 0 and not @messages.has_at_least(margin.ceil_div(record_size), @untouched())
 }
 
@@ -397,31 +379,11 @@ inline fn Queue.is_mostly_holes(self) -> Bool {
 // move.
 fn Queue.close_holes(edit self) {
   untouched = @untouched()
-  partly_sent = Span { start: @front, end: @messages.first_start_from(untouched) }
-  draft = Span { start: @messages.end, end: @end() }
-  var from = OldStream {
-    chunks: replace(edit @chunks, Chunks.new(@chunks.chunk_size)),
-    loans: @loans.split_off(@front.loans),
-  }
-
-  start = from.move(partly_sent, edit @chunks, edit @loans)
-  @messages.close_holes(untouched, start, span => from.move(span, edit @chunks, edit @loans))
-  _ = from.move(draft, edit @chunks, edit @loans)
-  @front = Mark {}
+  partly_sent = Span { start: @stream.front, end: @messages.first_start_from(untouched) }
+  draft = Span { start: @messages.end, end: @stream.end() }
+  var from = @stream.split_off()
+  from.move(partly_sent, edit @stream)
+  @messages.close_holes(untouched, edit from, edit @stream)
+  from.move(draft, edit @stream)
   @wasted = 0
-}
-
-type OldStream<B: Buffer> { chunks: Chunks, loans: Loans<B> }
-
-// Moves a span to the end of the new stream, and returns where that ends now. The old chunks are
-// freed on the way, so that the new ones can have their memory.
-inline fn OldStream.move(edit self, span: Span, edit chunks: Chunks, edit loans: Loans<B>) -> Mark {
-  for number in span.start.loans..span.end.loans {
-    after_copied = @loans.at(number).after_copied - span.start.copied + chunks.end()
-    loans.add(after_copied, @loans.remove(number))
-  }
-
-  @chunks.drop_before(span.start.copied)
-  chunks.add_from(@chunks, span.start.copied, span.end.copied)
-  Mark { copied: chunks.end(), loans: loans.end() }
 }

@@ -2,15 +2,9 @@
 // record.
 
 import ./bits { Bits }
+import ./gather { Buffer }
 import ./numbers { Numbers }
-
-// A place in the stream, given by the numbers of copied bytes and of loans that come before it.
-pub data Mark { copied: Int = 0, loans: Int = 0 }
-
-// Neither count falls along the stream, so their sum puts marks in order.
-pub fn Mark.rank(self) -> Int { @copied + @loans }
-
-pub data Span { start: Mark, end: Mark }
+import ./stream { Mark, Span, Stream }
 
 // Canceled messages that touch make one hole, so a write passes any number of them in one step.
 // `after` is the index of the message that follows it.
@@ -140,16 +134,21 @@ pub fn Messages.clear(edit self) {
   @numbers = Numbers.new()
 }
 
-// Drops the canceled messages, and those that start below `rank`. Each of the others is passed to
-// `move`, which returns where it ends now. The first of them now starts at `start`.
-pub fn Messages.close_holes(edit self, rank: Int, start: Mark, move: fn(Span) -> Mark) {
+// Drops the canceled messages, and those that start below `rank`. Each of the others is moved from
+// one stream to the end of the other.
+pub fn Messages.close_holes<B: Buffer>(
+  edit self,
+  rank: Int,
+  edit from: Stream<B>,
+  edit to: Stream<B>,
+) {
   passed = @count_below(rank)
   @store_numbers()
   @numbers = @numbers.filter(index => (index >= passed) & (not @records[index].is_canceled()))
   @edges = Bits.new()
 
   // Finding 64 at a time saves a branch on each record, which would be hard to predict.
-  var kept = 0, end = start
+  var kept = 0
   for first in passed..@records.size by 64 {
     var waiting = u64(0)
     for offset, record in @records[first..].first_items(64) {
@@ -159,15 +158,15 @@ pub fn Messages.close_holes(edit self, rank: Int, start: Mark, move: fn(Span) ->
     while waiting != 0 {
       index = first + waiting.trailing_zeros()
       span = Span { start: @records[index].start(), end: @start_of(index + 1) }
-      @records[kept] = Record.new(end)
+      @records[kept] = Record.new(to.end())
       kept += 1
-      end = move(span)
+      from.move(span, edit to)
       waiting &= waiting - 1
     }
   }
 
   @records.truncate(kept)
-  @end = end
+  @end = to.end()
 }
 
 fn Messages.count_below(self, rank: Int) -> Size {

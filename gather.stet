@@ -2,8 +2,7 @@
 
 pub module
 
-import ./messages { Hole, Messages }
-import ./stream { Mark, Span, Stream }
+import ./backlog { Backlog, Offer }
 
 // Something that holds bytes, which the queue can keep until it has written them. A `List<u8>` and
 // a Text are buffers, and so is a Frozen buffer, which many queues can send at once.
@@ -47,12 +46,6 @@ pub type MessageId { number: Size }
 
 pub MessageId is Equal
 
-// About how many bytes it takes to keep track of a message or a loan.
-const record_size = 32
-
-// How far an offer has got, and how many more bytes it may have.
-data Offer { left: Int, at: Mark, loan_sent: Int, next_hole: Hole? }
-
 // `write` keeps this many slices on the stack, and only allocates for a longer offer.
 const few_slices = 12
 
@@ -61,22 +54,13 @@ pub unique type Queue<B: Buffer> {
   // How many bytes of finished messages are waiting to be written.
   pub readonly size: Size = 0,
   copy_below: Int,
-  // What's waiting is the stream from its front on, less the holes and the draft.
-  stream: Stream<B>,
-  messages: Messages = Messages.new(),
-  // At least the memory that the holes tie up, as `is_mostly_holes` counts it.
-  wasted: Int = 0,
-  // The next write starts at the stream's front, which is never in a hole. If a loan is there, this
-  // many of its bytes have gone already.
-  loan_sent: Int = 0,
-  // The borrowed bytes of the draft, which is the message that's still being built.
-  draft_borrowed: Int = 0,
+  backlog: Backlog<B>,
 }
 
 pub fn Queue.new(options: Options = Options {}) -> Queue<B> {
   tested claim result.is_valid()
 
-  Queue { copy_below: options.copy_below, stream: Stream.new(options.chunk_size) }
+  Queue { copy_below: options.copy_below, backlog: Backlog.new(options.chunk_size) }
 }
 
 // Whether there's nothing to write. A message that isn't finished doesn't count.
@@ -86,8 +70,7 @@ pub fn Queue.is_empty(self) -> Bool { @size == 0 }
 pub inline fn Queue.add_copy(edit self, bytes: [u8]) {
   tested claim if (old self).is_valid() { @is_valid() }
 
-  // A queue that has been waiting has no room at first, and its records have left the cache.
-  @stream.add_copy(bytes, () => @messages.prefetch())
+  @backlog.add_copy(bytes)
 }
 
 // Puts a buffer on the end of the message that's being built, and keeps it until `next_free` gives
@@ -100,21 +83,22 @@ pub fn Queue.add(edit self, take buffer: B) {
 
   // None of a long buffer is copied, and it isn't free yet.
   claim if (old buffer).contents().size >= old @copy_below {
-    identical(@stream.chunks, old @stream.chunks)
-      and identical(@stream.loans.free, old @stream.loans.free)
-      and @stream.front == old @stream.front
-      and @stream.loans.first == old @stream.loans.first
-      and @stream.loans.held.size == old @stream.loans.held.size + 1
-      and identical(@stream.loans.held[@stream.loans.held.size - 1].buffer, some(old buffer))
+    identical(@backlog.stream.chunks, old @backlog.stream.chunks)
+      and identical(@backlog.stream.loans.free, old @backlog.stream.loans.free)
+      and @backlog.stream.front == old @backlog.stream.front
+      and @backlog.stream.loans.first == old @backlog.stream.loans.first
+      and @backlog.stream.loans.held.size == old @backlog.stream.loans.held.size + 1
+      and identical(
+        @backlog.stream.loans.held[@backlog.stream.loans.held.size - 1].buffer,
+        some(old buffer),
+      )
   }
 
-  size = buffer.contents().size
-  if size < @copy_below {
-    @add_copy(buffer.contents())
-    @stream.add_free(buffer)
+  if buffer.contents().size < @copy_below {
+    @backlog.add_copy(buffer.contents())
+    @backlog.add_free(buffer)
   } else {
-    @stream.add_loan(buffer)
-    @draft_borrowed += size
+    @backlog.add_loan(buffer)
   }
 }
 
@@ -125,10 +109,8 @@ pub inline fn Queue.finish(edit self) -> ignorable MessageId {
     @waiting().starts_with((old self).waiting()) and @waiting().size == @size
   }
 
-  end = @stream.end()
-  @size += end.copied - @messages.end.copied + @draft_borrowed
-  @draft_borrowed = 0
-  MessageId { number: @messages.add(end) }
+  @size += @backlog.draft_size()
+  MessageId { number: @backlog.finish() }
 }
 
 // Returns the next bytes to write, as much of them as fits both limits. No slice is empty.
@@ -141,7 +123,7 @@ pub fn Queue.slices(self, max_slices: Size, max_bytes: Size? = none) -> List<[u8
     or result.sum(slice => slice.size) == min(@size, max_bytes else @size)
 
   var slices = List<[u8]>(), offer = @start_offer(max_bytes)
-  while offer.left > 0 and slices.size < max_slices { slices.push(@next_slice(edit offer)) }
+  while offer.left > 0 and slices.size < max_slices { slices.push(@backlog.next_slice(edit offer)) }
   slices
 }
 
@@ -155,17 +137,10 @@ pub fn Queue.advance(edit self, count: Int) fails BadCount {
   if not 0 <= count <= @size { fail BadCount { count, available: @size } }
 
   // The connection is full, so the queue may wait a while, and others can use its spare memory.
-  if count == 0 { return @stream.shrink() }
+  if count == 0 { return @backlog.shrink() }
 
   @size -= count
-  if @size > 0 {
-    @advance_partly(count)
-  } else {
-    @stream.pass(@messages.end)
-    @loan_sent = 0
-  }
-
-  @drop_passed()
+  if @size > 0 { @backlog.advance_partly(count) } else { @backlog.drain() }
 }
 
 // Makes one write: it offers slices to `send`, advances by the number of bytes that `send` says
@@ -183,14 +158,14 @@ pub fn Queue.write<B: Buffer, E>(
   var offer = @start_offer(max_bytes), few = ["".bytes; few_slices], filled = 0
   wanted = offer.left
   while offer.left > 0 and filled < min(max_slices, few_slices) {
-    few[filled] = @next_slice(edit offer)
+    few[filled] = @backlog.next_slice(edit offer)
     filled += 1
   }
 
   var many = List<[u8]>()
   if offer.left > 0 and filled < max_slices {
     many.extend(few)
-    while offer.left > 0 and many.size < max_slices { many.push(@next_slice(edit offer)) }
+    while offer.left > 0 and many.size < max_slices { many.push(@backlog.next_slice(edit offer)) }
   }
 
   offered = wanted - offer.left
@@ -211,18 +186,8 @@ pub fn Queue.cancel(edit self, id: MessageId) -> Bool {
     @waiting().size == @size and result == (@size < old @size)
   }
 
-  span = @messages.cancel(id.number, @untouched()) else return false
-  @size -= @stream.cancel(span)
-  @wasted += span.end.copied - span.start.copied
-  @wasted += record_size * (1 + span.end.loans - span.start.loans)
-  if span.start == @stream.front {
-    @skip_first_hole(@messages.first_hole() else panic("the message made a hole"))
-    @drop_passed()
-    if @messages.first_hole() is none { @wasted = 0 }
-  }
-
-  // The front never reaches the holes if the connection has stalled, so they're reclaimed here.
-  if @is_mostly_holes() { @close_holes() }
+  removed = @backlog.cancel(id.number) else return false
+  @size -= removed
   true
 }
 
@@ -231,159 +196,18 @@ pub fn Queue.cancel(edit self, id: MessageId) -> Bool {
 pub fn Queue.next_free(edit self) -> B? {
   tested claim if (old self).is_valid() { @is_valid() }
 
-  @stream.next_free()
+  @backlog.next_free()
 }
 
 // Gives up on whatever wasn't written, as when the connection has closed, and returns every buffer
 // that `next_free` hasn't. Just dropping the queue drops those buffers too.
-pub fn Queue.close(take self) -> List<B> {
-  var buffers = List<B>()
-  @stream.pass(@stream.end())
-  while @stream.next_free() is some(buffer) { buffers.push(buffer) }
-  buffers
+pub fn Queue.close(take self) -> List<B> { (take @backlog).close() }
+
+inline fn Queue.start_offer(self, max_bytes: Size?) -> Offer {
+  @backlog.start_offer(min(@size, max_bytes else @size))
 }
+
+spec fn Queue.is_valid(self) -> Bool { @copy_below >= 1 and @backlog.is_valid(@size) }
 
 // Every byte that's waiting to be written, for the claims above.
 spec fn Queue.waiting(self) -> [u8] { concat(@slices(@size)) }
-
-// Whether the fields agree with each other, as they do in any queue that began with `new`.
-spec fn Queue.is_valid(self) -> Bool {
-  finished = Span { start: @stream.front, end: @messages.end }
-  draft = Span { start: @messages.end, end: @stream.end() }
-  partly_sent = Span { start: @stream.front, end: @messages.first_start_from(@untouched()) }
-  @copy_below >= 1
-    and @stream.loans.first <= @stream.front.loans
-    and @stream.loans.held.map(loan => loan.after_copied).is_sorted()
-    and @has_span(partly_sent, false)
-    and @messages.is_valid(@untouched(), (span, is_canceled) => @has_span(span, is_canceled))
-    and @has_span(draft, false)
-    and (@loan_sent == 0
-      or (partly_sent.end.loans > @stream.front.loans
-        and @copied_run(@stream.front, none, 1) == 0
-        and 0 < @loan_sent < @stream.loan_bytes(@stream.front.loans).size))
-    and @draft_borrowed == @borrowed_in(draft)
-    and @size
-      == finished.end.copied
-        - @stream.front.copied
-        - @messages.copied_in_holes(@untouched())
-        + @borrowed_in(finished)
-        - @loan_sent
-}
-
-// Whether a span is in the stream, and holds its loans' buffers unless it was canceled.
-spec fn Queue.has_span(self, span: Span, is_canceled: Bool) -> Bool {
-  span.start.copied <= span.end.copied
-    and @stream.front.loans <= span.start.loans <= span.end.loans <= @stream.end().loans
-    and not (is_canceled and span.start == @stream.front)
-    and range_list(span.start.loans, span.end.loans).all(number => {
-      loan = @stream.loans.at(number)
-      span.start.copied <= loan.after_copied <= span.end.copied
-        and if is_canceled { loan.buffer is none } else { loan.size() > 0 }
-    })
-}
-
-spec fn Queue.borrowed_in(self, span: Span) -> Int {
-  range_list(span.start.loans, span.end.loans).sum(number => @stream.loans.at(number).size())
-}
-
-// It's too late to cancel a message that starts at a lower rank than this.
-fn Queue.untouched(self) -> Int { @stream.front.rank() + Int(@loan_sent > 0) }
-
-inline fn Queue.start_offer(self, max_bytes: Size?) -> Offer {
-  left = min(@size, max_bytes else @size)
-  Offer { left, at: @stream.front, loan_sent: @loan_sent, next_hole: @messages.first_hole() }
-}
-
-inline fn Queue.next_slice(self, edit offer: Offer) -> [u8] {
-  if offer.next_hole is some(hole) and hole.start == offer.at {
-    offer.at = copy hole.end
-    offer.next_hole = @messages.hole_after(hole)
-  }
-
-  copied = @copied_run(offer.at, offer.next_hole, offer.left)
-  if copied > 0 {
-    slice = @stream.chunks.slice(offer.at.copied, offer.at.copied + copied)
-    offer.at.copied += slice.size
-    offer.left -= slice.size
-    slice
-  } else {
-    slice = @stream.loan_bytes(offer.at.loans)[offer.loan_sent..].first_items(offer.left)
-    offer.at.loans += 1
-    offer.loan_sent = 0
-    offer.left -= slice.size
-    slice
-  }
-}
-
-// How many copied bytes come between `at` and the next loan or hole, up to `limit`. If there are
-// none, and `at` isn't the start of the hole, then a loan comes next.
-fn Queue.copied_run(self, at: Mark, next_hole: Hole?, limit: Int) -> Int {
-  var count = limit
-  if next_hole is some(hole) { count = min(count, hole.start.copied - at.copied) }
-  @stream.copied_run(at, count)
-}
-
-inline fn Queue.advance_partly(edit self, count: Int) {
-  var left = count, hole = @messages.first_hole()
-  while left > 0 {
-    copied = @copied_run(@stream.front, hole, left)
-    if copied > 0 {
-      @stream.pass(Mark { ..@stream.front, copied: @stream.front.copied + copied })
-      left -= copied
-    } else {
-      left -= @advance_in_loan(left)
-    }
-
-    if hole is some(reached) and reached.start == @stream.front {
-      @skip_first_hole(reached)
-      hole = @messages.first_hole()
-    }
-  }
-}
-
-// Passes up to `limit` bytes of the loan at the front, and returns how many. The last one frees it.
-fn Queue.advance_in_loan(edit self, limit: Int) -> Int {
-  unsent = @stream.loan_bytes(@stream.front.loans).size - @loan_sent
-  if limit < unsent {
-    @loan_sent += limit
-    return limit
-  }
-
-  @stream.pass(Mark { ..@stream.front, loans: @stream.front.loans + 1 })
-  @loan_sent = 0
-  unsent
-}
-
-fn Queue.skip_first_hole(edit self, hole: Hole) {
-  @messages.drop_first_hole()
-  @stream.pass(hole.end)
-}
-
-// Drops the chunks that are behind the front, and the messages that it's too late to cancel.
-fn Queue.drop_passed(edit self) {
-  @stream.drop_passed()
-  if @size == 0 { @messages.clear() } else { @messages.trim(@untouched()) }
-}
-
-// Waiting until the holes are half of the queue's own memory keeps a cancel's average cost low.
-inline fn Queue.is_mostly_holes(self) -> Bool {
-  if @wasted <= @stream.chunks.chunk_size { return false }
-
-  // They are if the messages' records take less than this.
-  margin =
-    2 * @wasted - @stream.chunks.held() - record_size * (@stream.loans.end() - @stream.front.loans)
-  margin > 0 and not @messages.has_at_least(margin.ceil_div(record_size), @untouched())
-}
-
-// Builds the stream again without its holes. Copied bytes are copied once more, but loans only
-// move.
-fn Queue.close_holes(edit self) {
-  untouched = @untouched()
-  partly_sent = Span { start: @stream.front, end: @messages.first_start_from(untouched) }
-  draft = Span { start: @messages.end, end: @stream.end() }
-  var from = @stream.split_off()
-  from.move(partly_sent, edit @stream)
-  @messages.close_holes(untouched, edit from, edit @stream)
-  from.move(draft, edit @stream)
-  @wasted = 0
-}

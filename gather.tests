@@ -68,7 +68,7 @@ test "a buffer is copied below the limit, and borrowed from it on" {
   var queue = small_queue()
   for piece in ["<", "abc", "", "ABCD", "EFGHI", ">"] { queue.add(piece) }
   queue.finish()
-  expect queue.offer() == ["<abc", "ABCD", "EFGHI", ">"] and queue.stream.chunks.end() == 5
+  expect queue.offer() == ["<abc", "ABCD", "EFGHI", ">"] and queue.backlog.stream.chunks.end() == 5
   expect queue.all_free() == ["<", "abc", "", ">"]
 }
 
@@ -184,9 +184,9 @@ test "a stalled connection's memory doesn't grow as its updates are replaced" {
     expect queue.cancel(latest[round % 2])
     latest[round % 2] = queue.finish()
     expect queue.all_free().size == Int(round >= 2)
-    expect queue.stream.chunks.held() < 100
-      and queue.messages.held() < 10
-      and queue.stream.loans.held.size < 10
+    expect queue.backlog.stream.chunks.held() < 100
+      and queue.backlog.messages.held() < 10
+      and queue.backlog.stream.loans.held.size < 10
   }
 
   expect queue.offer() == ["ALLED", "<1998>", "BODY", "<1999>", "BODY"]
@@ -200,9 +200,9 @@ test "memory doesn't grow with what's been sent, even if the queue never empties
     queue.send("tail")
     queue.advance(8)
     expect queue.all_free().size == 1
-    expect queue.stream.chunks.held() < 20
-      and queue.messages.held() <= 16
-      and queue.stream.loans.held.is_empty()
+    expect queue.backlog.stream.chunks.held() < 20
+      and queue.backlog.messages.held() <= 16
+      and queue.backlog.stream.loans.held.is_empty()
   }
 }
 

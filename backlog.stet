@@ -1,0 +1,233 @@
+// All that a queue holds: the stream, and where its messages and holes are. What's waiting is the
+// stream from its front on, less the holes and the draft, which is the message that's being built.
+
+import ./gather { Buffer }
+import ./messages { Hole, Messages }
+import ./stream { Mark, Span, Stream }
+
+// About how many bytes it takes to keep track of a message or a loan.
+const record_size = 32
+
+// How far an offer has got, and how many more bytes it may have.
+pub type Offer { pub readonly left: Int, at: Mark, loan_sent: Int, next_hole: Hole? }
+
+pub type Backlog<B: Buffer> {
+  pub readonly stream: Stream<B>,
+  pub readonly messages: Messages = Messages.new(),
+  // At least the memory that the holes tie up, as `is_mostly_holes` counts it.
+  wasted: Int = 0,
+  // The next write starts at the stream's front, which is never in a hole. If a loan is there, this
+  // many of its bytes have gone already.
+  loan_sent: Int = 0,
+  // The borrowed bytes of the draft.
+  draft_borrowed: Int = 0,
+}
+
+pub fn Backlog.new(chunk_size: Int) -> Backlog<B> {
+  require chunk_size >= 1
+
+  Backlog { stream: Stream.new(chunk_size) }
+}
+
+pub inline fn Backlog.add_copy(edit self, bytes: [u8]) {
+  // A queue that has been waiting has no room at first, and its records have left the cache.
+  @stream.add_copy(bytes, () => @messages.prefetch())
+}
+
+pub inline fn Backlog.add_loan(edit self, take buffer: B) {
+  @draft_borrowed += buffer.contents().size
+  @stream.add_loan(buffer)
+}
+
+pub inline fn Backlog.add_free(edit self, take buffer: B) { @stream.add_free(buffer) }
+
+pub inline fn Backlog.draft_size(self) -> Int {
+  @stream.end().copied - @messages.end.copied + @draft_borrowed
+}
+
+// Makes a message of the draft, and returns its number.
+pub inline fn Backlog.finish(edit self) -> Size {
+  @draft_borrowed = 0
+  @messages.add(@stream.end())
+}
+
+// Cancels a message and returns how many bytes it had, unless it's too late.
+pub inline fn Backlog.cancel(edit self, number: Size) -> Int? {
+  span = try @messages.cancel(number, @untouched())
+  size = @stream.cancel(span)
+  @wasted += span.end.copied - span.start.copied
+  @wasted += record_size * (1 + span.end.loans - span.start.loans)
+  if span.start == @stream.front {
+    @skip_first_hole(@messages.first_hole() else panic("the message made a hole"))
+    @drop_passed()
+    if @messages.first_hole() is none { @wasted = 0 }
+  }
+
+  // The front never reaches the holes if the connection has stalled, so they're reclaimed here.
+  if @is_mostly_holes() { @close_holes() }
+  size
+}
+
+pub inline fn Backlog.next_free(edit self) -> B? { @stream.next_free() }
+
+// Returns every buffer that hasn't come back.
+pub fn Backlog.close(take self) -> List<B> {
+  var buffers = List<B>()
+  @stream.pass(@stream.end())
+  while @stream.next_free() is some(buffer) { buffers.push(buffer) }
+  buffers
+}
+
+// Whether the fields agree with each other, as they do in any queue that began with `new`.
+pub spec fn Backlog.is_valid(self, size: Int) -> Bool {
+  finished = Span { start: @stream.front, end: @messages.end }
+  draft = Span { start: @messages.end, end: @stream.end() }
+  partly_sent = Span { start: @stream.front, end: @messages.first_start_from(@untouched()) }
+  @stream.loans.first <= @stream.front.loans
+    and @stream.loans.held.map(loan => loan.after_copied).is_sorted()
+    and @has_span(partly_sent, false)
+    and @messages.is_valid(@untouched(), (span, is_canceled) => @has_span(span, is_canceled))
+    and @has_span(draft, false)
+    and (@loan_sent == 0
+      or (partly_sent.end.loans > @stream.front.loans
+        and @copied_run(@stream.front, none, 1) == 0
+        and 0 < @loan_sent < @stream.loan_bytes(@stream.front.loans).size))
+    and @draft_borrowed == @borrowed_in(draft)
+    and size
+      == finished.end.copied
+        - @stream.front.copied
+        - @messages.copied_in_holes(@untouched())
+        + @borrowed_in(finished)
+        - @loan_sent
+}
+
+// Whether a span is in the stream, and holds its loans' buffers unless it was canceled.
+spec fn Backlog.has_span(self, span: Span, is_canceled: Bool) -> Bool {
+  span.start.copied <= span.end.copied
+    and @stream.front.loans <= span.start.loans <= span.end.loans <= @stream.end().loans
+    and not (is_canceled and span.start == @stream.front)
+    and range_list(span.start.loans, span.end.loans).all(number => {
+      loan = @stream.loans.at(number)
+      span.start.copied <= loan.after_copied <= span.end.copied
+        and if is_canceled { loan.buffer is none } else { loan.size() > 0 }
+    })
+}
+
+spec fn Backlog.borrowed_in(self, span: Span) -> Int {
+  range_list(span.start.loans, span.end.loans).sum(number => @stream.loans.at(number).size())
+}
+
+// It's too late to cancel a message that starts at a lower rank than this.
+fn Backlog.untouched(self) -> Int { @stream.front.rank() + Int(@loan_sent > 0) }
+
+// Starts an offer of the first `left` bytes that are waiting.
+pub inline fn Backlog.start_offer(self, left: Int) -> Offer {
+  Offer { left, at: @stream.front, loan_sent: @loan_sent, next_hole: @messages.first_hole() }
+}
+
+pub inline fn Backlog.next_slice(self, edit offer: Offer) -> [u8] {
+  if offer.next_hole is some(hole) and hole.start == offer.at {
+    offer.at = copy hole.end
+    offer.next_hole = @messages.hole_after(hole)
+  }
+
+  copied = @copied_run(offer.at, offer.next_hole, offer.left)
+  if copied > 0 {
+    slice = @stream.chunks.slice(offer.at.copied, offer.at.copied + copied)
+    offer.at.copied += slice.size
+    offer.left -= slice.size
+    slice
+  } else {
+    slice = @stream.loan_bytes(offer.at.loans)[offer.loan_sent..].first_items(offer.left)
+    offer.at.loans += 1
+    offer.loan_sent = 0
+    offer.left -= slice.size
+    slice
+  }
+}
+
+// How many copied bytes come between `at` and the next loan or hole, up to `limit`. If there are
+// none, and `at` isn't the start of the hole, then a loan comes next.
+fn Backlog.copied_run(self, at: Mark, next_hole: Hole?, limit: Int) -> Int {
+  var count = limit
+  if next_hole is some(hole) { count = min(count, hole.start.copied - at.copied) }
+  @stream.copied_run(at, count)
+}
+
+// Passes some of the bytes that are waiting, but not the last.
+pub inline fn Backlog.advance_partly(edit self, count: Int) {
+  var left = count, hole = @messages.first_hole()
+  while left > 0 {
+    copied = @copied_run(@stream.front, hole, left)
+    if copied > 0 {
+      @stream.pass(Mark { ..@stream.front, copied: @stream.front.copied + copied })
+      left -= copied
+    } else {
+      left -= @advance_in_loan(left)
+    }
+
+    if hole is some(reached) and reached.start == @stream.front {
+      @skip_first_hole(reached)
+      hole = @messages.first_hole()
+    }
+  }
+
+  @drop_passed()
+}
+
+// Passes all that's waiting, without walking through it.
+pub inline fn Backlog.drain(edit self) {
+  @stream.pass(@messages.end)
+  @loan_sent = 0
+  @stream.drop_passed()
+  @messages.clear()
+}
+
+pub inline fn Backlog.shrink(edit self) { @stream.shrink() }
+
+// Passes up to `limit` bytes of the loan at the front, and returns how many. The last one frees it.
+fn Backlog.advance_in_loan(edit self, limit: Int) -> Int {
+  unsent = @stream.loan_bytes(@stream.front.loans).size - @loan_sent
+  if limit < unsent {
+    @loan_sent += limit
+    return limit
+  }
+
+  @stream.pass(Mark { ..@stream.front, loans: @stream.front.loans + 1 })
+  @loan_sent = 0
+  unsent
+}
+
+fn Backlog.skip_first_hole(edit self, hole: Hole) {
+  @messages.drop_first_hole()
+  @stream.pass(hole.end)
+}
+
+// Drops the chunks that are behind the front, and the messages that it's too late to cancel.
+fn Backlog.drop_passed(edit self) {
+  @stream.drop_passed()
+  if @stream.front == @messages.end { @messages.clear() } else { @messages.trim(@untouched()) }
+}
+
+// Waiting until the holes are half of the queue's own memory keeps a cancel's average cost low.
+inline fn Backlog.is_mostly_holes(self) -> Bool {
+  if @wasted <= @stream.chunks.chunk_size { return false }
+
+  // They are if the messages' records take less than this.
+  margin =
+    2 * @wasted - @stream.chunks.held() - record_size * (@stream.loans.end() - @stream.front.loans)
+  margin > 0 and not @messages.has_at_least(margin.ceil_div(record_size), @untouched())
+}
+
+// Builds the stream again without its holes. Copied bytes are copied once more, but loans only
+// move.
+fn Backlog.close_holes(edit self) {
+  untouched = @untouched()
+  partly_sent = Span { start: @stream.front, end: @messages.first_start_from(untouched) }
+  draft = Span { start: @messages.end, end: @stream.end() }
+  var from = @stream.split_off()
+  from.move(partly_sent, edit @stream)
+  @messages.close_holes(untouched, edit from, edit @stream)
+  from.move(draft, edit @stream)
+  @wasted = 0
+}

@@ -22,6 +22,25 @@ pub type Loans<B: Buffer> {
 
 pub fn Loans.new() -> Loans<B> { Loans {} }
 
+// The loans from `passed` on.
+pub spec fn Loans.lent(self, passed: Int) -> [Loan<B>] {
+  @held.items()[min(max(passed - @first, 0), @held.size)..]
+}
+
+// The buffers that `next_free` would return, in order.
+pub spec fn Loans.returnable(self, passed: Int) -> [B] {
+  @free.items() + buffers_of(@held.items()[..min(max(passed - @first, 0), @held.size)])
+}
+
+pub spec fn buffers_of<B: Buffer>(loans: [Loan<B>]) -> [B] { loans.filter_map(loan => loan.buffer) }
+
+pub spec fn Loans.can_pass(self, passed: Int) -> Bool { @first <= passed <= @first + @held.size }
+
+// Whether the loans from `passed` on are the same ones as before, with the same numbers.
+pub spec fn Loans.keeps(self, before: Loans<B>, passed: Int) -> Bool {
+  @can_pass(passed) and identical(@lent(passed), before.lent(passed))
+}
+
 // The number that the next loan will have.
 pub fn Loans.end(self) -> Int { @first + @held.size }
 
@@ -40,29 +59,62 @@ pub fn Loans.remove(edit self, number: Int) -> B {
 
 // Makes a buffer free, after all those that are already.
 pub fn Loans.add_free(edit self, take buffer: B, passed: Int) {
+  proved require @can_pass(passed)
+  claim @keeps(old self, passed)
+  claim identical(@returnable(passed), (old self).returnable(passed) + [buffer])
+
   @move_to_free(passed)
   @free.push_back(buffer)
 }
 
 // Returns the buffer that has been free for longest.
 pub inline fn Loans.next_free(edit self, passed: Int) -> B? {
+  proved require @can_pass(passed)
+  claim @keeps(old self, passed)
+  claim is_popped((old self).returnable(passed), result, @returnable(passed))
+
   if @free.is_empty() { @pop_passed(passed) } else { pop_and_shrink(edit @free) }
 }
 
 // Takes out the loans that aren't free. The next one that's added here has the number 0.
 pub fn Loans.split_off(edit self, passed: Int) -> Loans<B> {
+  proved require @can_pass(passed)
+  claim result.keeps(old self, passed) and @first == 0 and @held.size == 0
+  claim identical(@returnable(0), (old self).returnable(passed))
+
   @move_to_free(passed)
   Loans { held: replace(edit @held, Deque()), first: replace(edit @first, 0) }
 }
 
 inline fn Loans.move_to_free(edit self, passed: Int) {
-  while @pop_passed(passed) is some(buffer) { @free.push_back(buffer) }
+  proved require @can_pass(passed)
+  claim @keeps(old self, passed) and @first == passed
+  claim identical(@returnable(passed), (old self).returnable(passed))
+
+  while @pop_passed(passed) is some(buffer) {
+    invariant @keeps(old self, passed)
+    invariant identical(@returnable(passed), (old self).returnable(passed))
+
+    @free.push_back(buffer)
+  }
 }
 
 inline fn Loans.pop_passed(edit self, passed: Int) -> B? {
+  spec before = buffers_of((old @held).items()[..passed - old @first])
+
+  proved require @can_pass(passed)
+  claim @keeps(old self, passed) and identical(@free, old @free)
+  claim is_popped(before, result, buffers_of(@held.items()[..passed - @first]))
+  claim result is not none or @first == passed
+
   while @first < passed {
+    invariant @keeps(old self, passed) and identical(@free, old @free)
+    invariant identical(before, buffers_of(@held.items()[..passed - @first]))
+
+    spec held = @held.items()
     loan = pop_and_shrink(edit @held) else panic("the front only passes loans that were added")
     @first += 1
+    prove identical(held[..passed - @first + 1], [loan] + @held.items()[..passed - @first])
     if take loan.buffer is some(buffer) { return buffer }
   }
 
@@ -72,7 +124,14 @@ inline fn Loans.pop_passed(edit self, passed: Int) -> B? {
 // Memory that's kept for a queue's next turn has left the cache by then, so it's quicker as well as
 // smaller to free it with the last item.
 inline fn pop_and_shrink<T>(edit items: Deque<T>) -> T? {
+  claim is_popped((old items).items(), result, items.items())
+
   item = items.pop_front()
   if items.is_empty() { items = Deque() }
   item
+}
+
+// Whether `item` is the first of `before`, if there is one, and `after` is the rest.
+pub spec fn is_popped<T: Exact>(before: [T], item: T?, after: [T]) -> Bool {
+  if item is some(first) { identical(before, [first] + after) } else { before.size == 0 and after.size == 0 }
 }

@@ -3,7 +3,7 @@
 
 import ./gather { Buffer }
 import ./messages { Hole, Messages }
-import ./stream { Mark, Span, Stream }
+import ./stream { Label, Mark, Span, Stream }
 
 // About how many bytes it takes to keep track of a message or a loan.
 const record_size = 32
@@ -31,12 +31,12 @@ pub fn Backlog.new(chunk_size: Int) -> Backlog<B> {
 
 pub inline fn Backlog.add_copy(edit self, bytes: [u8]) {
   // A queue that has been waiting has no room at first, and its records have left the cache.
-  @stream.add_copy(bytes, () => @messages.prefetch())
+  @stream.add_copy(bytes, proof_only(@next_label()), () => @messages.prefetch())
 }
 
 pub inline fn Backlog.add_loan(edit self, take buffer: B) {
   @draft_borrowed += buffer.contents().size
-  @stream.add_loan(buffer)
+  @stream.add_loan(buffer, proof_only(@next_label()))
 }
 
 pub inline fn Backlog.add_free(edit self, take buffer: B) { @stream.add_free(buffer) }
@@ -76,6 +76,11 @@ pub fn Backlog.close(take self) -> List<B> {
   @stream.pass(@stream.end())
   while @stream.next_free() is some(buffer) { buffers.push(buffer) }
   buffers
+}
+
+// The label for whatever is added next.
+spec fn Backlog.next_label(self) -> Label {
+  Label { message: @messages.next_number, is_first: @stream.items.size == @messages.end.index() }
 }
 
 // Whether the fields agree with each other, as they do in any queue that began with `new`.

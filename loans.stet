@@ -133,5 +133,9 @@ inline fn pop_and_shrink<T>(edit items: Deque<T>) -> T? {
 
 // Whether `item` is the first of `before`, if there is one, and `after` is the rest.
 pub spec fn is_popped<T: Exact>(before: [T], item: T?, after: [T]) -> Bool {
-  if item is some(first) { identical(before, [first] + after) } else { before.size == 0 and after.size == 0 }
+  if item is some(first) {
+    identical(before, [first] + after)
+  } else {
+    before.size == 0 and after.size == 0
+  }
 }

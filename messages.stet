@@ -26,7 +26,7 @@ const few_records = 16
 pub type Messages {
   // Where the last message ends.
   pub readonly end: Mark = Mark {},
-  next_number: Size = 0,
+  pub readonly next_number: Size = 0,
   // In order. Some at the start may be for messages that were sent.
   records: List<Record> = [],
   // The indexes at which a hole starts or ends.

@@ -91,7 +91,7 @@ pub spec fn Backlog.is_valid(self, size: Int) -> Bool {
   @stream.loans.first <= @stream.front.loans
     and @stream.loans.held.map(loan => loan.after_copied).is_sorted()
     and @has_span(partly_sent, false)
-    and @messages.is_valid(@untouched(), (span, is_canceled) => @has_span(span, is_canceled))
+    and @messages.agrees(@untouched(), (span, is_canceled) => @has_span(span, is_canceled))
     and @has_span(draft, false)
     and (@loan_sent == 0
       or (partly_sent.end.loans > @stream.front.loans
@@ -204,7 +204,7 @@ fn Backlog.advance_in_loan(edit self, limit: Int) -> Int {
 }
 
 fn Backlog.skip_first_hole(edit self, hole: Hole) {
-  @messages.drop_first_hole()
+  @messages.drop_first_hole(hole)
   @stream.pass(hole.end)
 }
 

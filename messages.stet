@@ -1,14 +1,16 @@
 // Where each message is in the stream, and which ones were canceled. An empty message has no
 // record.
 
+part proofs/messages
+
 import ./bits { Bits }
 import ./gather { Buffer }
 import ./numbers { Numbers }
-import ./stream { Mark, Span, Stream }
+import ./stream { Item, Label, Mark, Span, Stream, basics, cells_in, no_cells, split_items }
 
 // Canceled messages that touch make one hole, so a write passes any number of them in one step.
-// `after` is the index of the message that follows it.
-pub data Hole { start: Mark, end: Mark, after: Size }
+// `first` is the index of its first message, and `after` of the message that follows it.
+pub data Hole { start: Mark, end: Mark, first: Size, after: Size }
 
 // Where a message starts. It ends where the next one starts. To fit in 16 bytes, `packed` is twice
 // the mark's loans, plus 1 if the message was canceled.
@@ -33,13 +35,20 @@ pub type Messages {
   edges: Bits = Bits.new(),
   // The numbers of the first records. Those of the others count up to `next_number` with no gaps.
   numbers: Numbers = Numbers.new(),
+  // The holes that start before this have been passed, and have no edges.
+  pub readonly holes_from: ProofOnly<Mark> = proof_only(Mark {}),
 }
 
-pub fn Messages.new() -> Messages { Messages {} }
+pub fn Messages.new() -> Messages {
+  claim result.is_valid() and result.count() == 0 and result.next_number == 0
+  claim result.end == Mark {} and result.holes_from == Mark {}
+
+  Messages {}
+}
 
 // Whether the fields agree, given that the messages below the rank `untouched` are behind the
 // front, and whether each of the others passes `fits`, which is told if it was canceled.
-pub spec fn Messages.is_valid(self, untouched: Int, fits: fn(Span, Bool) -> Bool) -> Bool {
+pub spec fn Messages.agrees(self, untouched: Int, fits: fn(Span, Bool) -> Bool) -> Bool {
   in_hole = @records.map(record => record.is_canceled() and record.start().rank() >= untouched)
   edges = range_list(0, @records.size + 1)
     .filter(index => (in_hole.get(index - 1) else false) != (in_hole.get(index) else false))
@@ -73,6 +82,14 @@ pub fn Messages.prefetch(self) {
 
 // Adds a message that runs from the last one's end to `end`, and returns its number.
 pub inline fn Messages.add(edit self, end: Mark) -> Size {
+  proved require @is_valid() and (end == @end or end.index() > @end.index())
+  claim @is_valid() and @holes_from == old @holes_from
+  claim result == old @next_number and @next_number == result + 1 and @end == end
+  claim @count() == (old self).count() + Int(end != old @end)
+  claim every index in 0..(old self).count() { @entry(index) == (old self).entry(index) }
+  claim end == old @end
+    or @entry(@count() - 1) == Entry { start: old @end, end, number: result, is_canceled: false }
+
   if end == @end {
     @store_numbers()
   } else {
@@ -88,25 +105,70 @@ pub inline fn Messages.add(edit self, end: Mark) -> Size {
 // Cancels a message and returns where it is, unless it's canceled already, has no record or starts
 // at a rank below `untouched`.
 pub fn Messages.cancel(edit self, number: Size, untouched: Int) -> Span? {
+  proved require @is_valid() and @holes_from.index() <= untouched
+  claim @is_valid() and @holes_from == old @holes_from
+  claim @count() == (old self).count() and @end == old @end and @next_number == old @next_number
+  claim result is not none or identical(self, old self)
+  claim every index in 0..@count() {
+    was = (old self).entry(index)
+    is_chosen = was.number == number and not was.is_canceled and was.start.index() >= untouched
+    @entry(index) == Entry { ..was, is_canceled: was.is_canceled or is_chosen }
+      and if is_chosen {
+        result is some(span) and span.start == was.start and span.end == was.end
+      }
+  }
+
+  claim result is none or any index in 0..@count() {
+    was = (old self).entry(index)
+    was.number == number and not was.is_canceled and was.start.index() >= untouched
+  }
+
+  proof numbers_rise(self)
   if number >= @next_number { return none }
   var index = @records.size - (@next_number - number)
   if index < @numbers.size { index = try @numbers.find(number) }
+  prove @number_at(index) == number
   record = @records[index]
   if record.is_canceled() or record.start().rank() < untouched { return none }
   @records[index].packed |= 1
   @edges.toggle(index)
   @edges.toggle(index + 1)
+  prove every other: Int { @start_at(other) == (old self).start_at(other) }
+  prove every other: Int {
+    @is_canceled(other) == (other == index or (old self).is_canceled(other))
+  }
+
+  prove every other: Int {
+    @in_hole(other) == ((old self).in_hole(other) != (other == index))
+  }
+
   Span { start: record.start(), end: @start_of(index + 1) }
 }
 
-pub inline fn Messages.first_hole(self) -> Hole? { @hole_from(0) }
+pub inline fn Messages.first_hole(self) -> Hole? {
+  proved require @is_valid()
+  claim @is_next_hole(0, result)
 
-pub inline fn Messages.hole_after(self, hole: Hole) -> Hole? { @hole_from(hole.after + 1) }
+  @hole_from(0)
+}
+
+pub inline fn Messages.hole_after(self, hole: Hole) -> Hole? {
+  proved require @is_valid() and hole.after <= @count() and not @in_hole(hole.after)
+  claim @is_next_hole(hole.after, result)
+
+  @hole_from(hole.after + 1)
+}
 
 // Forgets the first hole, once the front has passed it.
-pub fn Messages.drop_first_hole(edit self) {
-  for _ in 0..2 {
-    @edges.toggle(@edges.first_from(0) else panic("a hole has two edges"))
+pub fn Messages.drop_first_hole(edit self, hole: Hole) {
+  proved require @is_valid() and @is_next_hole(0, hole)
+  claim @is_valid() and @keeps(old self, 0) and @holes_from == hole.end
+
+  @edges.toggle(hole.first)
+  @edges.toggle(hole.after)
+  @holes_from = proof_only(hole.end)
+  prove every index: Int {
+    @in_hole(index) == (index >= hole.after and (old self).in_hole(index))
   }
 }
 
@@ -118,10 +180,27 @@ pub fn Messages.has_at_least(self, count: Int, rank: Int) -> Bool {
 }
 
 // Where the first message at this rank or later starts, or else where the last one ends.
-pub fn Messages.first_start_from(self, rank: Int) -> Mark { @start_of(@count_below(rank)) }
+pub fn Messages.first_start_from(self, rank: Int) -> Mark {
+  proved require @is_valid()
+  claim any index in 0..@count() + 1 { @has_below(index, rank) and result == @start_at(index) }
+
+  @start_of(@count_below(rank))
+}
 
 // Drops the messages that start below this rank, but only once they're over half of the records.
 pub inline fn Messages.trim(edit self, rank: Int) {
+  proved require @is_valid()
+  proved require every index in 0..@count() {
+    if @in_hole(index) { @start_at(index).index() >= rank }
+  }
+
+  claim @is_valid()
+    and @holes_from == old @holes_from
+    and @keeps(old self, (old self).count() - @count())
+  claim every index in 0..(old self).count() - @count() {
+    (old self).start_at(index).index() < rank
+  }
+
   if @records.size > few_records and @records[@records.size / 2].start().rank() < rank {
     @drop_first(@count_below(rank))
   }
@@ -129,6 +208,8 @@ pub inline fn Messages.trim(edit self, rank: Int) {
 
 // Drops every message, and frees their memory.
 pub fn Messages.clear(edit self) {
+  claim @is_valid() and @holes_from == old @holes_from and @keeps(old self, (old self).count())
+
   @records = []
   @edges = Bits.new()
   @numbers = Numbers.new()
@@ -142,57 +223,146 @@ pub fn Messages.close_holes<B: Buffer>(
   edit from: Stream<B>,
   edit to: Stream<B>,
 ) {
+  proved require @is_valid() and from.is_valid() and to.is_valid() and to.front == Mark {}
+  proved require any passed in 0..@count() + 1 {
+    @has_below(passed, rank) and @is_ready(passed, from, to)
+  }
+
+  claim @is_valid() and @holes_from == Mark {} and @next_number == old @next_number
+  claim every index in 0..@count() { not @is_canceled(index) and @entry(index).fits(to) }
+  claim (old to).ends_at(@start_at(0)) and to.ends_at(@end) and is_below(to.items, @next_number)
+  claim has_moved(old from, old to, from, to, old @end.index())
+
   passed = @count_below(rank)
   @store_numbers()
+  spec before = self
+  prove before.is_ready(passed, from, to) by { same_entries(old self, before, passed, from, to) }
   @numbers = @numbers.filter(index => (index >= passed) & (not @records[index].is_canceled()))
+  prove every count in 0..before.count() + 1 {
+    range_list(0, count)
+        .filter(index => (index >= passed) & (not @records[index].is_canceled()))
+        .map(index => before.numbers.list[index])
+      == before.live_numbers(passed, count)
+  }
+
   @edges = Bits.new()
 
   // Finding 64 at a time saves a branch on each record, which would be hard to predict.
-  var kept = 0
+  var kept = 0, end = to.end()
+  spec var progress = Progress { next: passed, done: [] }
+  proof start_closing(before, passed, from, to)
   for first in passed..@records.size by 64 {
+    invariant progress.next == min(first, before.count()) and @is_compacted(before, progress, kept)
+    invariant before.has_closed(passed, progress, old from, old to, from, to) and to.ends_at(end)
+
     var waiting = u64(0)
     for offset, record in @records[first..].first_items(64) {
+      invariant every bit in 0..64 {
+        has_bit(waiting, bit) == (bit < offset and not before.is_canceled(first + bit))
+      }
+
       waiting |= u64(Int(not record.is_canceled())) << offset
     }
 
+    spec stop = min(first + 64, before.count())
     while waiting != 0 {
+      invariant first <= progress.next <= stop and @is_compacted(before, progress, kept)
+      invariant before.has_closed(passed, progress, old from, old to, from, to) and to.ends_at(end)
+      invariant every bit in 0..64 {
+        has_bit(waiting, bit)
+          == (progress.next <= first + bit < stop and not before.is_canceled(first + bit))
+      }
+
       index = first + waiting.trailing_zeros()
+      prove every skipped in progress.next..index { before.is_canceled(skipped) } by {
+        prove not has_bit(waiting, skipped - first)
+      }
+
+      proof skip_canceled(before, passed, progress, index, old from, old to, from, to)
+      spec progress = Progress { ..progress, next: index }
       span = Span { start: @records[index].start(), end: @start_of(index + 1) }
-      @records[kept] = Record.new(to.end())
+      prove span.start == before.start_at(index) and span.end == before.start_at(index + 1)
+      proof can_move(before, passed, progress, old from, old to, from, to)
+      spec (was_from, was_to, start) = (from, to, end)
+      @records[kept] = Record.new(end)
       kept += 1
       from.move(span, edit to)
+      end = to.end()
+      spec entry = Entry { start, end, number: before.number_at(index), is_canceled: false }
+
+      proof move_live(before, passed, progress, entry, old from, old to, was_from, was_to, from, to)
+      spec progress = Progress { next: index + 1, done: progress.done + [entry] }
       waiting &= waiting - 1
     }
+
+    prove every skipped in progress.next..stop { before.is_canceled(skipped) } by {
+      prove not has_bit(waiting, skipped - first)
+    }
+
+    proof skip_canceled(before, passed, progress, stop, old from, old to, from, to)
+    spec progress = Progress { ..progress, next: stop }
   }
 
   @records.truncate(kept)
-  @end = to.end()
+  @end = end
+  @holes_from = proof_only(Mark {})
+  proof end_closing(before, self, passed, progress, old from, old to, from, to)
 }
 
 fn Messages.count_below(self, rank: Int) -> Size {
-  @records.partition_point(record => record.start().rank() < rank)
+  proved require @is_valid()
+  claim @has_below(result, rank)
+
+  // A proof knows nothing of a search whose test might overflow, as `rank()` might.
+  @records.partition_point(record => i128(record.copied) + record.start().loans < rank)
 }
 
 inline fn Messages.start_of(self, index: Size) -> Mark { @records.get(index)?.start() else @end }
 
 inline fn Messages.hole_from(self, index: Size) -> Hole? {
-  first = try @edges.first_from(index)
+  proved require @is_valid() and index <= @count() + 1 and not @in_hole(index - 1)
+  claim @is_next_hole(index, result)
+
+  found = @edges.first_from(index)
+  proof no_edges(self, index, found else @count() + 1)
+  first = try found
   after = @edges.first_from(first + 1) else panic("a hole has two edges")
-  Hole { start: @records[first].start(), end: @start_of(after), after }
+  proof no_edges(self, first + 1, after)
+  Hole { start: @records[first].start(), end: @start_of(after), first, after }
 }
 
 // Stores every record's number, as there's about to be a gap in them.
 fn Messages.store_numbers(edit self) {
+  proved require @is_valid()
+  claim identical(self, Messages { ..old self, numbers: @numbers })
+  claim @is_valid() and @keeps(old self, 0) and @numbers.size == @count()
+
   @numbers.add_range(@next_number - (@records.size - @numbers.size), @next_number)
 }
 
 fn Messages.drop_first(edit self, count: Size) {
+  proved require @is_valid() and count <= @count() and not @in_hole(count - 1)
+  claim @is_valid() and @holes_from == old @holes_from and @keeps(old self, count)
+
   @records.remove_range(0, count)
   @numbers = @numbers.filter(index => index >= count)
+  prove every end in 0..old @numbers.size + 1 {
+    range_list(0, end).filter(index => index >= count) == range_list(count, end)
+  }
+
+  prove @numbers.list == (old @numbers.list)[min(count, old @numbers.size)..]
+
   edges = replace(edit @edges, Bits.new())
   var from = count
   while edges.first_from(from) is some(edge) {
+    invariant from >= count and every index: Int {
+      @edges.has(index) == (0 <= index < from - count and edges.has(index + count))
+    }
+
     @edges.toggle(edge - count)
     from = edge + 1
   }
+
+  prove every index in 0..@count() + 1 { @start_at(index) == (old self).start_at(index + count) }
+  prove every index in -1..@count() + 1 { @in_hole(index) == (old self).in_hole(index + count) }
 }

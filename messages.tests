@@ -20,7 +20,7 @@ test "holes that touch are joined, and none is added twice" {
   for number in [4, 5, 0, 1, 7, 8, 2, 3] { expect messages.cancel(number, 0) is not none }
   expect messages.cancel(2, 0) is none and messages.cancel(7, 0) is none
   expect messages.holes() == [(0, 6), (7, 9)]
-  messages.drop_first_hole()
+  messages.drop_first_hole(messages.first_hole() else panic("there are two"))
   expect messages.holes() == [(7, 9)]
 }
 

@@ -201,6 +201,11 @@ pub proof fn split_items<B: Buffer>(items: [Item<B>], start: Int, middle: Int, e
   )
 }
 
+pub proof fn no_cells<B: Buffer>(items: [Item<B>], start: Int, end: Int) {
+  require 0 <= start <= end <= items.size, every rank in start..end { items[rank].is_canceled }
+  claim cells_in(items[start..end]).size == 0
+}
+
 pub proof fn item_buffers<B: Buffer>(item: Item<B>) {
   require item.bytes.size > 0
   claim identical(

@@ -1,9 +1,15 @@
 // All that a queue holds: the stream, and where its messages and holes are. What's waiting is the
 // stream from its front on, less the holes and the draft, which is the message that's being built.
 
+part proofs/backlog
+
 import ./gather { Buffer }
-import ./messages { Hole, Messages }
-import ./stream { Label, Mark, Span, Stream }
+import ./messages { Entry, Hole, Messages, numbers_rise }
+import ./model { Cell, Model, buffers_in }
+import ./stream {
+  Item, Label, Mark, Span, Stream, basics, cells_in, copied_cells, copied_items, first_item,
+  is_live, item_at, marks_are_ordered, split_items,
+}
 
 // About how many bytes it takes to keep track of a message or a loan.
 const record_size = 32
@@ -25,30 +31,70 @@ pub type Backlog<B: Buffer> {
 
 pub fn Backlog.new(chunk_size: Int) -> Backlog<B> {
   require chunk_size >= 1
+  claim result.is_valid() and identical(result.model(), Model<B> {})
 
   Backlog { stream: Stream.new(chunk_size) }
 }
 
 pub inline fn Backlog.add_copy(edit self, bytes: [u8]) {
+  proved require @is_valid()
+  claim @is_valid() and identical(@model(), (old self).model().add_copy(bytes))
+
+  spec label = @next_label()
+  proof {
+    parts(self)
+    draft_is_live(self)
+    copied_cells<B>(bytes, label)
+  }
+
   // A queue that has been waiting has no room at first, and its records have left the cache.
-  @stream.add_copy(bytes, proof_only(@next_label()), () => @messages.prefetch())
+  @stream.add_copy(bytes, proof_only(label), () => @messages.prefetch())
+  proof added_items(old self, self, copied_items<B>(bytes, label))
 }
 
 pub inline fn Backlog.add_loan(edit self, take buffer: B) {
+  proved require @is_valid() and buffer.contents().size > 0
+  claim @is_valid() and identical(@model(), (old self).model().add_loan(old buffer))
+  claim identical(@stream.chunks, old @stream.chunks)
+
+  proof {
+    parts(self)
+    draft_is_live(self)
+  }
+
   @draft_borrowed += buffer.contents().size
   @stream.add_loan(buffer, proof_only(@next_label()))
+  proof added_items(old self, self, [@items()[@items().size - 1]])
 }
 
-pub inline fn Backlog.add_free(edit self, take buffer: B) { @stream.add_free(buffer) }
+pub inline fn Backlog.add_free(edit self, take buffer: B) {
+  proved require @is_valid()
+  claim @is_valid() and identical(@model(), (old self).model().add_free(old buffer))
+
+  proof parts(self)
+  @stream.add_free(buffer)
+  proof moved_on(old self, self)
+}
 
 pub inline fn Backlog.draft_size(self) -> Int {
+  proved require @is_valid()
+  claim result == @model().draft.size
+
+  proof parts(self)
   @stream.end().copied - @messages.end.copied + @draft_borrowed
 }
 
 // Makes a message of the draft, and returns its number.
 pub inline fn Backlog.finish(edit self) -> Size {
+  proved require @is_valid()
+  claim @is_valid() and identical(@model(), (old self).model().finish())
+  claim result == (old self).model().next_id
+
+  proof parts(self)
   @draft_borrowed = 0
-  @messages.add(@stream.end())
+  number = @messages.add(@stream.end())
+  proof finished(old self, self)
+  number
 }
 
 // Cancels a message and returns how many bytes it had, unless it's too late.
@@ -68,23 +114,42 @@ pub inline fn Backlog.cancel(edit self, number: Size) -> Int? {
   size
 }
 
-pub inline fn Backlog.next_free(edit self) -> B? { @stream.next_free() }
+pub inline fn Backlog.next_free(edit self) -> B? {
+  proved require @is_valid()
+  claim @is_valid() and identical(@model(), (old self).model().next_free())
+  claim identical(result, (old self).model().free.first())
+
+  proof parts(self)
+  buffer = @stream.next_free()
+  proof moved_on(old self, self)
+  buffer
+}
 
 // Returns every buffer that hasn't come back.
 pub fn Backlog.close(take self) -> List<B> {
+  proved require @is_valid()
+  claim identical(result, (old self).model().owed())
+
+  proof {
+    parts(self)
+    basics(@stream)
+    unsent_buffers(self)
+    split_items(@items(), @front(), @draft(), @items().size)
+  }
+
   var buffers = List<B>()
   @stream.pass(@stream.end())
-  while @stream.next_free() is some(buffer) { buffers.push(buffer) }
+  while @stream.next_free() is some(buffer) {
+    invariant @stream.is_valid() and identical(buffers + @stream.free(), (old self).model().owed())
+
+    buffers.push(buffer)
+  }
+
   buffers
 }
 
-// The label for whatever is added next.
-spec fn Backlog.next_label(self) -> Label {
-  Label { message: @messages.next_number, is_first: @stream.items.size == @messages.end.index() }
-}
-
 // Whether the fields agree with each other, as they do in any queue that began with `new`.
-pub spec fn Backlog.is_valid(self, size: Int) -> Bool {
+pub spec fn Backlog.agrees(self, size: Int) -> Bool {
   finished = Span { start: @stream.front, end: @messages.end }
   draft = Span { start: @messages.end, end: @stream.end() }
   partly_sent = Span { start: @stream.front, end: @messages.first_start_from(@untouched()) }

@@ -207,7 +207,7 @@ inline fn Queue.start_offer(self, max_bytes: Size?) -> Offer {
   @backlog.start_offer(min(@size, max_bytes else @size))
 }
 
-spec fn Queue.is_valid(self) -> Bool { @copy_below >= 1 and @backlog.is_valid(@size) }
+spec fn Queue.is_valid(self) -> Bool { @copy_below >= 1 and @backlog.agrees(@size) }
 
 // Every byte that's waiting to be written, for the claims above.
 spec fn Queue.waiting(self) -> [u8] { concat(@slices(@size)) }

@@ -32,3 +32,37 @@ pub spec fn cells_of<B: Buffer>(
     buffer: if at == bytes.size - 1 { buffer } else { none },
   })
 }
+
+pub spec data Model<B: Buffer> {
+  // The bytes of finished messages, in the order that they'll be written.
+  waiting: List<Cell<B>> = [],
+  // The bytes of the message that's being built, and the id that it will have.
+  draft: List<Cell<B>> = [],
+  next_id: Int = 0,
+  // The buffers that are ready to go back.
+  free: List<B> = [],
+}
+
+pub spec fn Model.add_copy(self, bytes: [u8]) -> Model<B> {
+  Model { ..self, draft: @draft + cells_of<B>(bytes, @next_id, @draft.size == 0, none) }
+}
+
+pub spec fn Model.add_free(self, buffer: B) -> Model<B> { Model { ..self, free: @free + [buffer] } }
+
+pub spec fn Model.add_loan(self, buffer: B) -> Model<B> {
+  Model {
+    ..self,
+    draft: @draft + cells_of(buffer.contents(), @next_id, @draft.size == 0, some(buffer)),
+  }
+}
+
+pub spec fn Model.finish(self) -> Model<B> {
+  Model { ..self, waiting: @waiting + @draft, draft: [], next_id: @next_id + 1 }
+}
+
+pub spec fn Model.next_free(self) -> Model<B> {
+  Model { ..self, free: @free[min(1, @free.size)..] }
+}
+
+// Every buffer that has yet to come back, which is what `close` returns.
+pub spec fn Model.owed(self) -> [B] { @free + buffers_in(@waiting) + buffers_in(@draft) }

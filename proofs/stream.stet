@@ -134,20 +134,44 @@ pub proof fn marks_are_ordered<B: Buffer>(stream: Stream<B>, a: Mark, b: Mark) {
   unfold stream.is_valid()
 }
 
-// The mark that follows this one, and what's between them.
-pub proof fn step_from<B: Buffer>(stream: Stream<B>, at: Mark, next: Mark) {
+pub proof fn item_at<B: Buffer>(stream: Stream<B>, at: Mark) {
   require stream.is_valid(), stream.has_mark(at), at.index() < stream.items.size
-  require next.index() == at.index() + 1, next.loans == at.loans + Int(stream.has_loan_at(at))
-  claim stream.has_mark(next) and at.index() >= 0
+
+  spec item = stream.items[at.index()]
+  claim at.index() >= 0
   claim if stream.has_loan_at(at) {
-    holds_loan(stream.items[at.index()], stream.loans.held[at.loans - stream.loans.first].buffer)
+    holds_loan(item, stream.loan(at.loans).buffer)
   } else {
-    stream.items[at.index()].bytes == [stream.chunks.added[at.copied]]
-      and stream.items[at.index()].buffer is none
+    item.bytes == [stream.chunks.added[at.copied]] and item.buffer is none
   }
 
   unfold stream.is_valid()
   prove stream.has_loan_at(at) or stream.has_byte(at.copied, at.loans)
+}
+
+pub proof fn copied_cells<B: Buffer>(bytes: [u8], label: Label) {
+  decreases bytes.size
+  claim identical(
+    cells_in(copied_items<B>(bytes, label)),
+    cells_of<B>(bytes, label.message, label.is_first, none),
+  )
+
+  if bytes.size > 0 {
+    last = bytes.size - 1
+    copied_cells<B>(bytes[..last], label)
+    prove identical(
+      copied_items<B>(bytes, label),
+      copied_items<B>(bytes[..last], label) + [copied_items<B>(bytes, label)[last]],
+    )
+  }
+}
+
+pub proof fn step_from<B: Buffer>(stream: Stream<B>, at: Mark, next: Mark) {
+  require stream.is_valid(), stream.has_mark(at), at.index() < stream.items.size
+  require next.index() == at.index() + 1, next.loans == at.loans + Int(stream.has_loan_at(at))
+  claim stream.has_mark(next)
+
+  unfold stream.is_valid()
 }
 
 // The buffers between two marks are those of the loans between them.
@@ -177,6 +201,7 @@ pub proof fn span_buffers<B: Buffer>(stream: Stream<B>, start: Mark, end: Mark) 
       Mark { ..start, copied: start.copied + 1 }
     }
 
+    item_at(stream, start)
     step_from(stream, start, next)
     marks_are_ordered(stream, next, end)
     span_buffers(stream, next, end)

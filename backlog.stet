@@ -1,21 +1,27 @@
 // All that a queue holds: the stream, and where its messages and holes are. What's waiting is the
 // stream from its front on, less the holes and the draft, which is the message that's being built.
 
-part proofs/backlog
+part proofs/backlog, proofs/backlog_walk
 
 import ./gather { Buffer }
 import ./messages { Entry, Hole, Messages, numbers_rise }
-import ./model { Cell, Model, buffers_in }
+import ./model { Cell, Model, buffers_in, bytes_in }
 import ./stream {
   Item, Label, Mark, Span, Stream, basics, cells_in, copied_cells, copied_items, first_item,
-  is_live, item_at, marks_are_ordered, split_items,
+  is_live, loans_in_span, item_at, marks_are_ordered, no_cells, run_cells, step_from, split_items,
 }
 
 // About how many bytes it takes to keep track of a message or a loan.
 const record_size = 32
 
-// How far an offer has got, and how many more bytes it may have.
-pub type Offer { pub readonly left: Int, at: Mark, loan_sent: Int, next_hole: Hole? }
+// How far an offer has got, and how many of its `size` bytes are left.
+pub type Offer {
+  pub readonly size: ProofOnly<Int>,
+  pub readonly left: Int,
+  at: Mark,
+  loan_sent: Int,
+  next_hole: Hole?,
+}
 
 pub type Backlog<B: Buffer> {
   pub readonly stream: Stream<B>,
@@ -160,8 +166,8 @@ pub spec fn Backlog.agrees(self, size: Int) -> Bool {
     and @has_span(draft, false)
     and (@loan_sent == 0
       or (partly_sent.end.loans > @stream.front.loans
-        and @copied_run(@stream.front, none, 1) == 0
-        and 0 < @loan_sent < @stream.loan_bytes(@stream.front.loans).size))
+        and @stream.has_loan_at(@stream.front)
+        and 0 < @loan_sent < @stream.loan_bytes(@stream.front).size))
     and @draft_borrowed == @borrowed_in(draft)
     and size
       == finished.end.copied
@@ -190,35 +196,90 @@ spec fn Backlog.borrowed_in(self, span: Span) -> Int {
 // It's too late to cancel a message that starts at a lower rank than this.
 fn Backlog.untouched(self) -> Int { @stream.front.rank() + Int(@loan_sent > 0) }
 
-// Starts an offer of the first `left` bytes that are waiting.
-pub inline fn Backlog.start_offer(self, left: Int) -> Offer {
-  Offer { left, at: @stream.front, loan_sent: @loan_sent, next_hole: @messages.first_hole() }
+// Starts an offer of the first `size` bytes that are waiting.
+pub inline fn Backlog.start_offer(self, size: Int) -> Offer {
+  proved require @is_valid() and 0 <= size <= @model().waiting.size
+  claim @has_offer(result) and result.size == size and result.left == size
+
+  proof parts(self)
+  next_hole = @messages.first_hole()
+  proof hole_is_ahead(self, 0, @front(), next_hole)
+  Offer { size: proof_only(size), left: size, at: @stream.front, loan_sent: @loan_sent, next_hole }
 }
 
 pub inline fn Backlog.next_slice(self, edit offer: Offer) -> [u8] {
-  if offer.next_hole is some(hole) and hole.start == offer.at {
-    offer.at = copy hole.end
-    offer.next_hole = @messages.hole_after(hole)
+  proved require @is_valid()
+    and @has_offer(offer)
+    and 0 < offer.left <= offer.size <= @model().waiting.size
+  claim @has_offer(offer) and offer.size == old offer.size
+  claim 0 < result.size <= old offer.left and offer.left == old offer.left - result.size
+  claim result == bytes_in(@model().waiting[offer.size - old offer.left..offer.size - offer.left])
+
+  proof {
+    parts(self)
+    basics(@stream)
+    unfold @has_offer(offer)
   }
 
-  copied = @copied_run(offer.at, offer.next_hole, offer.left)
+  if offer.next_hole is some(hole) and hole.start == offer.at {
+    proof pass_hole(self, hole)
+    next = @messages.hole_after(hole)
+    proof hole_is_ahead(self, hole.after, hole.end.index(), next)
+    offer.at = copy hole.end
+    offer.next_hole = next
+  }
+
+  spec rest = @unoffered(offer)
+  prove @is_place(offer.at, offer.loan_sent, offer.next_hole)
+    and identical(@rest(offer.at.index(), offer.loan_sent), rest)
+  copied = @copied_run(offer.at, proof_only(offer.loan_sent), offer.next_hole, offer.left)
   if copied > 0 {
     slice = @stream.chunks.slice(offer.at.copied, offer.at.copied + copied)
+    proof pass_copied(self, offer.at, slice.size)
     offer.at.copied += slice.size
     offer.left -= slice.size
+    proof unfold @has_offer(offer)
     slice
   } else {
-    slice = @stream.loan_bytes(offer.at.loans)[offer.loan_sent..].first_items(offer.left)
+    slice = @stream.loan_bytes(offer.at)[offer.loan_sent..].first_items(offer.left)
+    spec at = offer.at
+    proof pass_loan(self, at, offer.loan_sent)
+    prove slice == bytes_in(rest[..slice.size])
     offer.at.loans += 1
     offer.loan_sent = 0
     offer.left -= slice.size
+    proof {
+      step_from(@stream, at, offer.at)
+      unfold @has_offer(offer)
+    }
+
     slice
   }
 }
 
 // How many copied bytes come between `at` and the next loan or hole, up to `limit`. If there are
-// none, and `at` isn't the start of the hole, then a loan comes next.
-fn Backlog.copied_run(self, at: Mark, next_hole: Hole?, limit: Int) -> Int {
+// none, then a loan comes next, of which `sent` bytes have gone.
+fn Backlog.copied_run(self, at: Mark, sent: ProofOnly<Int>, next_hole: Hole?, limit: Int) -> Int {
+  proved require @is_sound()
+    and @is_place(at, sent, next_hole)
+    and 0 < limit <= @rest(at.index(), sent).size
+  proved require if next_hole is some(hole) { hole.start != at }
+  claim result <= limit and @is_run(at, result, next_hole) and (sent == 0 or result == 0)
+
+  proof {
+    parts(self)
+    prove at.index() < @draft()
+    item_at(@stream, at)
+    marks_are_ordered(@stream, at, @messages.end)
+    if next_hole is some(hole) {
+      marks_are_ordered(@stream, at, hole.start)
+      loans_in_span(@stream, Span { start: at, end: hole.start })
+    } else {
+      loans_in_span(@stream, Span { start: at, end: @messages.end })
+      if at.loans == @messages.end.loans { pass_copied(self, at, @draft() - at.index()) }
+    }
+  }
+
   var count = limit
   if next_hole is some(hole) { count = min(count, hole.start.copied - at.copied) }
   @stream.copied_run(at, count)
@@ -228,7 +289,7 @@ fn Backlog.copied_run(self, at: Mark, next_hole: Hole?, limit: Int) -> Int {
 pub inline fn Backlog.advance_partly(edit self, count: Int) {
   var left = count, hole = @messages.first_hole()
   while left > 0 {
-    copied = @copied_run(@stream.front, hole, left)
+    copied = @copied_run(@stream.front, proof_only(@loan_sent), hole, left)
     if copied > 0 {
       @stream.pass(Mark { ..@stream.front, copied: @stream.front.copied + copied })
       left -= copied
@@ -257,7 +318,7 @@ pub inline fn Backlog.shrink(edit self) { @stream.shrink() }
 
 // Passes up to `limit` bytes of the loan at the front, and returns how many. The last one frees it.
 fn Backlog.advance_in_loan(edit self, limit: Int) -> Int {
-  unsent = @stream.loan_bytes(@stream.front.loans).size - @loan_sent
+  unsent = @stream.loan_bytes(@stream.front).size - @loan_sent
   if limit < unsent {
     @loan_sent += limit
     return limit

@@ -5,7 +5,7 @@ part proofs/stream
 import ./chunks { Chunks }
 import ./gather { Buffer }
 import ./loans { Loan, Loans, buffers_of, is_popped }
-import ./model { Cell, buffers_in, cells_of }
+import ./model { Cell, buffers_in, bytes_in, cells_of }
 
 // A place in the stream, given by the numbers of copied bytes and of loans that come before it.
 pub data Mark { copied: Int = 0, loans: Int = 0 }
@@ -101,8 +101,17 @@ pub inline fn Stream.copied_run(self, at: Mark, limit: Int) -> Int {
   if @loans.get(at.loans) is some(loan) { min(limit, loan.after_copied - at.copied) } else { limit }
 }
 
-pub fn Stream.loan_bytes(self, number: Int) -> [u8] {
-  buffer = @loans.at(number).buffer else panic("a canceled loan is in a hole")
+// The bytes of the loan that's at this mark.
+pub fn Stream.loan_bytes(self, at: Mark) -> [u8] {
+  proved require @is_valid() and @has_mark(at) and @has_loan_at(at) and at.index() < @items.size
+  claim at.index() >= 0 and result == @items[at.index()].bytes
+
+  proof {
+    basics(self)
+    item_at(self, at)
+  }
+
+  buffer = @loans.at(at.loans).buffer else panic("a canceled loan is in a hole")
   buffer.contents()
 }
 

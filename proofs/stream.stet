@@ -174,6 +174,32 @@ pub proof fn step_from<B: Buffer>(stream: Stream<B>, at: Mark, next: Mark) {
   unfold stream.is_valid()
 }
 
+// Whether this many copied bytes follow a mark, with no loan among them.
+pub spec fn Stream.has_run(self, at: Mark, count: Int) -> Bool {
+  @has_mark(at)
+    and 0 <= count <= @chunks.added.size - at.copied
+    and (at.loans == @loans_end() or at.copied + count <= @after(at.loans))
+}
+
+pub proof fn run_cells<B: Buffer>(stream: Stream<B>, at: Mark, count: Int) {
+  require stream.is_valid(),
+    stream.has_run(at, count),
+    is_live(stream.items, at.index(), at.index() + count)
+  decreases count
+  claim at.copied >= 0 and (count == 0 or stream.items[at.index()].buffer is none)
+  claim bytes_in(cells_in(stream.items[at.index()..at.index() + count]))
+    == stream.chunks.added[at.copied..at.copied + count]
+
+  unfold stream.is_valid()
+  if count > 0 {
+    last = at.index() + count - 1
+    run_cells(stream, at, count - 1)
+    prove stream.has_byte(at.copied + count - 1, at.loans)
+    split_items(stream.items, at.index(), last, last + 1)
+    first_item(stream.items, last, last + 1)
+  }
+}
+
 // The buffers between two marks are those of the loans between them.
 pub proof fn span_buffers<B: Buffer>(stream: Stream<B>, start: Mark, end: Mark) {
   require stream.is_valid(),
@@ -344,7 +370,7 @@ proof fn canceled_span<B: Buffer>(before: Stream<B>, now: Stream<B>, span: Span)
 }
 
 // A loan is among a span's numbers just if its item is among the span's items.
-proof fn loans_in_span<B: Buffer>(stream: Stream<B>, span: Span) {
+pub proof fn loans_in_span<B: Buffer>(stream: Stream<B>, span: Span) {
   require stream.is_valid(), stream.has_mark(span.start), stream.has_mark(span.end)
   claim every number in stream.front.loans..stream.loans_end() {
     (if number < span.start.loans {

@@ -1,0 +1,164 @@
+// An offer and an advance both walk through what's waiting, by runs of copied bytes, loans and
+// holes.
+
+part of backlog
+
+// Whether this is the first hole from a rank on, or there's none.
+spec fn Backlog.is_hole_ahead(self, rank: Int, next: Hole?) -> Bool {
+  if next is some(hole) {
+    hole.start.index() < hole.end.index() <= @draft() <= @items().size
+      and @stream.has_mark(hole.start)
+      and @stream.has_mark(hole.end)
+      and is_live(@items(), rank, hole.start.index())
+      and (every inside in hole.start.index()..hole.end.index() { @items()[inside].is_canceled })
+      and @is_live_at(hole.end.index())
+      and hole.after <= @messages.count()
+      and hole.end == @messages.start_at(hole.after)
+      and not @messages.in_hole(hole.after)
+  } else {
+    is_live(@items(), rank, @draft())
+  }
+}
+
+// Whether a walk can go on from here.
+spec fn Backlog.is_place(self, at: Mark, sent: Int, next: Hole?) -> Bool {
+  @stream.has_mark(at) and @can_resume(at.index(), sent) and @is_hole_ahead(at.index(), next)
+}
+
+// Whether a walk can pass this many copied bytes from here, or if none, whether a loan is next.
+spec fn Backlog.is_run(self, at: Mark, count: Int, next: Hole?) -> Bool {
+  end = if next is some(hole) { hole.start.index() } else { @draft() }
+  count >= 0
+    and at.index() + max(count, 1) <= end
+    and if count == 0 { @stream.has_loan_at(at) } else { @stream.has_run(at, count) }
+}
+
+// The cells that an offer has yet to pass, if it had no limit.
+pub spec fn Backlog.unoffered(self, offer: Offer) -> [Cell<B>] {
+  waiting = @model().waiting
+  waiting[min(max(offer.size - offer.left, 0), waiting.size)..]
+}
+
+pub spec fn Backlog.has_offer(self, offer: Offer) -> Bool {
+  opaque
+  offer.left == 0
+    or (@is_place(offer.at, offer.loan_sent, offer.next_hole)
+      and identical(@rest(offer.at.index(), offer.loan_sent), @unoffered(offer)))
+}
+
+// The index of the record that covers a rank, or -1 if that's before them all.
+spec fn Backlog.record_at(self, rank: Int, count: Int) -> Int {
+  decreases count
+  claim -1 <= result < max(count, 0)
+  claim result < 0 or @messages.start_at(result).index() <= rank
+  claim result + 1 >= count or rank < @messages.start_at(result + 1).index()
+
+  if count <= 0 { return -1 }
+  if @messages.start_at(count - 1).index() <= rank {
+    count - 1
+  } else {
+    @record_at(rank, count - 1)
+  }
+}
+
+proof fn covered<B: Buffer>(backlog: Backlog<B>, rank: Int) {
+  spec index = backlog.record_at(rank, backlog.messages.count())
+
+  require backlog.is_sound(), backlog.front() <= rank < backlog.draft()
+
+  claim 0 <= rank < backlog.items().size and backlog.has_label(rank)
+  claim rank < backlog.messages.start_at(max(index + 1, 0)).index()
+  claim index < 0 or backlog.messages.entry(index).fits_item(backlog.items()[rank], rank)
+  claim backlog.items()[rank].is_canceled == backlog.messages.in_hole(index)
+
+  unfold backlog.is_sound()
+  prove backlog.has_label(rank)
+  prove index < 0 or backlog.messages.entry(index).fits(backlog.stream)
+}
+
+proof fn entry_fits<B: Buffer>(backlog: Backlog<B>, index: Int) {
+  require backlog.is_sound(), 0 <= index < backlog.messages.count()
+  claim backlog.messages.entry(index).fits(backlog.stream)
+
+  unfold backlog.is_sound()
+}
+
+// The hole that the records give is the next one in the stream.
+proof fn hole_is_ahead<B: Buffer>(backlog: Backlog<B>, from: Int, rank: Int, next: Hole?) {
+  spec messages = backlog.messages
+
+  require backlog.is_sound(), 0 <= from <= messages.count(), messages.is_next_hole(from, next)
+  require backlog.front() <= rank
+  require if from == 0 { rank == backlog.front() } else { rank == messages.start_at(from).index() }
+
+  claim backlog.is_hole_ahead(rank, next)
+
+  parts(backlog)
+  draft_is_live(backlog)
+  if next is some(hole) {
+    entry_fits(backlog, hole.first)
+    entry_fits(backlog, hole.after - 1)
+    prove messages.in_hole(hole.first) and rank <= hole.start.index()
+    prove every at in rank..min(hole.end.index() + 1, backlog.draft()) {
+      backlog.items()[at].is_canceled == (hole.start.index() <= at < hole.end.index())
+    } by {
+      covered(backlog, at)
+    }
+  } else {
+    prove every at in rank..backlog.draft() { not backlog.items()[at].is_canceled } by {
+      covered(backlog, at)
+    }
+  }
+}
+
+proof fn pass_hole<B: Buffer>(backlog: Backlog<B>, hole: Hole) {
+  require backlog.is_hole_ahead(hole.start.index(), hole)
+  claim identical(backlog.rest(hole.end.index(), 0), backlog.rest(hole.start.index(), 0))
+  claim backlog.cells(hole.start.index(), hole.end.index()).size == 0
+
+  no_cells(backlog.items(), hole.start.index(), hole.end.index())
+  split_items(backlog.items(), hole.start.index(), hole.end.index(), backlog.draft())
+}
+
+proof fn pass_copied<B: Buffer>(backlog: Backlog<B>, at: Mark, count: Int) {
+  spec rest = backlog.rest(at.index(), 0)
+
+  require backlog.is_sound(),
+    backlog.stream.has_run(at, count),
+    at.index() + count <= backlog.draft()
+  require is_live(backlog.items(), at.index(), at.index() + count)
+
+  claim count <= rest.size and identical(backlog.rest(at.index() + count, 0), rest[count..])
+  claim identical(backlog.cells(at.index(), at.index() + count), rest[..count])
+  claim at.copied >= 0
+    and bytes_in(rest[..count]) == backlog.stream.chunks.added[at.copied..at.copied + count]
+  claim count == 0 or backlog.items()[at.index()].buffer is none
+
+  parts(backlog)
+  basics(backlog.stream)
+  run_cells(backlog.stream, at, count)
+  split_items(backlog.items(), at.index(), at.index() + count, backlog.draft())
+}
+
+proof fn pass_loan<B: Buffer>(backlog: Backlog<B>, at: Mark, sent: Int) {
+  spec rest = backlog.rest(at.index(), sent)
+  spec item = backlog.items()[at.index()]
+  spec unsent = item.bytes.size - sent
+
+  require backlog.is_sound(), backlog.stream.has_mark(at), backlog.stream.has_loan_at(at)
+  require at.index() < backlog.draft(), is_live(backlog.items(), at.index(), at.index() + 1)
+  require backlog.can_resume(at.index(), sent)
+
+  claim 0 < unsent <= rest.size and identical(backlog.rest(at.index() + 1, 0), rest[unsent..])
+  claim item.buffer is not none and bytes_in(rest[..unsent]) == item.bytes[sent..]
+  claim identical(buffers_in(rest[..unsent]), buffers_in(backlog.cells(at.index(), at.index() + 1)))
+  claim every cell in rest[..unsent - 1] { cell.buffer is none }
+
+  parts(backlog)
+  item_at(backlog.stream, at)
+  first_item(backlog.items(), at.index(), backlog.draft())
+  first_item(backlog.items(), at.index(), at.index() + 1)
+  prove identical(rest[..unsent], item.cells()[sent..])
+  prove every cell in item.cells()[..sent] { cell.buffer is none }
+  prove identical(item.cells(), item.cells()[..sent] + item.cells()[sent..])
+}

@@ -287,18 +287,31 @@ fn Backlog.copied_run(self, at: Mark, sent: ProofOnly<Int>, next_hole: Hole?, li
 
 // Passes some of the bytes that are waiting, but not the last.
 pub inline fn Backlog.advance_partly(edit self, count: Int) {
+  proved require @is_valid() and 0 <= count < @model().waiting.size
+  claim @is_valid() and identical(@model(), (old self).model().advance(count))
+
+  proof parts(self)
   var left = count, hole = @messages.first_hole()
   while left > 0 {
-    copied = @copied_run(@stream.front, proof_only(@loan_sent), hole, left)
-    if copied > 0 {
-      @stream.pass(Mark { ..@stream.front, copied: @stream.front.copied + copied })
-      left -= copied
-    } else {
-      left -= @advance_in_loan(left)
+    invariant @is_valid() and @messages.is_next_hole(0, hole) and 0 <= left <= count
+    invariant identical(@model(), (old self).model().advance(count - left))
+
+    proof {
+      parts(self)
+      hole_is_ahead(self, 0, @front(), hole)
     }
 
+    copied = @copied_run(@stream.front, proof_only(@loan_sent), hole, left)
+    passed = if copied > 0 { @advance_in_run(copied) } else { @advance_in_loan(left) }
+    proof {
+      advances_add_up((old self).model(), count - left, passed)
+      front_is_live(self, hole)
+    }
+
+    left -= passed
     if hole is some(reached) and reached.start == @stream.front {
       @skip_first_hole(reached)
+      proof parts(self)
       hole = @messages.first_hole()
     }
   }
@@ -308,36 +321,117 @@ pub inline fn Backlog.advance_partly(edit self, count: Int) {
 
 // Passes all that's waiting, without walking through it.
 pub inline fn Backlog.drain(edit self) {
+  proved require @is_valid()
+  claim @is_valid()
+    and identical(@model(), (old self).model().advance((old self).model().waiting.size))
+
+  proof {
+    parts(self)
+    draft_is_live(self)
+    unsent_buffers(self)
+    prove every index in 0..@messages.count() {
+      @messages.start_at(index).index() < @messages.start_at(@messages.count()).index()
+    }
+  }
+
   @stream.pass(@messages.end)
   @loan_sent = 0
   @stream.drop_passed()
   @messages.clear()
+  proof dropped_records(old self, self)
 }
 
-pub inline fn Backlog.shrink(edit self) { @stream.shrink() }
+pub inline fn Backlog.shrink(edit self) {
+  proved require @is_valid()
+  claim @is_valid() and identical(@model(), (old self).model())
+
+  proof parts(self)
+  @stream.shrink()
+  proof moved_on(old self, self)
+}
+
+// Passes this many copied bytes, and returns that number.
+inline fn Backlog.advance_in_run(edit self, count: Int) -> Int {
+  proved require @is_sound() and @loan_sent == 0 and @stream.has_run(@stream.front, count)
+  proved require @front() + count <= @draft() and is_live(@items(), @front(), @front() + count)
+  claim @is_sound() and identical(@messages, old @messages)
+  claim result == count and identical(@model(), (old self).model().advance(count))
+
+  proof {
+    parts(self)
+    pass_copied(self, @stream.front, count)
+  }
+
+  @stream.pass(Mark { ..@stream.front, copied: @stream.front.copied + count })
+  proof passed_live(old self, self)
+  count
+}
 
 // Passes up to `limit` bytes of the loan at the front, and returns how many. The last one frees it.
 fn Backlog.advance_in_loan(edit self, limit: Int) -> Int {
+  proved require @is_valid()
+    and @stream.has_loan_at(@stream.front)
+    and @front() < @draft()
+    and limit > 0
+  claim @is_sound() and identical(@messages, old @messages)
+  claim 0 < result <= limit and identical(@model(), (old self).model().advance(result))
+
+  proof {
+    parts(self)
+    pass_loan(self, @stream.front, @loan_sent)
+  }
+
   unsent = @stream.loan_bytes(@stream.front).size - @loan_sent
   if limit < unsent {
+    prove buffers_in(@model().waiting[..limit]).size == 0
     @loan_sent += limit
+    proof passed_live(old self, self)
     return limit
   }
 
-  @stream.pass(Mark { ..@stream.front, loans: @stream.front.loans + 1 })
+  next = Mark { ..@stream.front, loans: @stream.front.loans + 1 }
+  proof step_from(@stream, @stream.front, next)
+  @stream.pass(next)
   @loan_sent = 0
+  proof passed_live(old self, self)
   unsent
 }
 
 fn Backlog.skip_first_hole(edit self, hole: Hole) {
+  proved require @is_sound() and @messages.is_next_hole(0, hole) and hole.start == @stream.front
+  claim @is_valid() and identical(@model(), (old self).model())
+
+  proof {
+    parts(self)
+    hole_is_ahead(self, 0, @front(), hole)
+    pass_hole(self, hole)
+  }
+
   @messages.drop_first_hole(hole)
   @stream.pass(hole.end)
+  prove every index in 0..@messages.count() {
+    @messages.start_at(index + 1).index() <= @front()
+      or @messages.start_at(index).index() >= @front()
+  } by {
+    prove @messages.entry(index) == (old @messages).entry(index)
+  }
+
+  proof moved_on(old self, self)
 }
 
 // Drops the chunks that are behind the front, and the messages that it's too late to cancel.
 fn Backlog.drop_passed(edit self) {
+  proved require @is_valid()
+  claim @is_valid() and identical(@model(), (old self).model())
+
+  proof {
+    parts(self)
+    marks_are_ordered(@stream, @stream.front, @messages.end)
+  }
+
   @stream.drop_passed()
   if @stream.front == @messages.end { @messages.clear() } else { @messages.trim(@untouched()) }
+  proof dropped_records(old self, self)
 }
 
 // Waiting until the holes are half of the queue's own memory keeps a cancel's average cost low.

@@ -60,6 +60,12 @@ pub spec fn Model.finish(self) -> Model<B> {
   Model { ..self, waiting: @waiting + @draft, draft: [], next_id: @next_id + 1 }
 }
 
+// A borrowed buffer becomes free just as its last byte is sent.
+pub spec fn Model.advance(self, count: Int) -> Model<B> {
+  if not 0 <= count <= @waiting.size { return self }
+  Model { ..self, waiting: @waiting[count..], free: @free + buffers_in(@waiting[..count]) }
+}
+
 pub spec fn Model.next_free(self) -> Model<B> {
   Model { ..self, free: @free[min(1, @free.size)..] }
 }

@@ -162,3 +162,85 @@ proof fn pass_loan<B: Buffer>(backlog: Backlog<B>, at: Mark, sent: Int) {
   prove every cell in item.cells()[..sent] { cell.buffer is none }
   prove identical(item.cells(), item.cells()[..sent] + item.cells()[sent..])
 }
+
+proof fn passed_live<B: Buffer>(before: Backlog<B>, now: Backlog<B>) {
+  require before.is_sound(), now.follows(before), identical(now.messages, before.messages)
+  require is_live(now.items(), before.front(), now.unsent()),
+    now.can_resume(now.front(), now.loan_sent)
+  claim now.is_sound()
+
+  parts(before)
+  prove every index in 0..now.messages.count() {
+    start = now.messages.start_at(index).index()
+    not now.messages.is_canceled(index) or start < before.front() or start >= now.unsent()
+  } by {
+    entry_fits(before, index)
+    entry = before.messages.entry(index)
+    prove entry.start.index() < before.front()
+      or entry.fits_item(before.items()[entry.start.index()], entry.start.index())
+  }
+
+  moved_on(before, now)
+}
+
+// The front is only in a hole if it's at the start of the first.
+proof fn front_is_live<B: Buffer>(backlog: Backlog<B>, next: Hole?) {
+  require backlog.is_sound(), backlog.messages.is_next_hole(0, next)
+  claim backlog.is_valid() or (next is some(hole) and hole.start == backlog.stream.front)
+
+  parts(backlog)
+  draft_is_live(backlog)
+  hole_is_ahead(backlog, 0, backlog.front(), next)
+  if next is some(hole) {
+    marks_are_ordered(backlog.stream, backlog.stream.front, hole.start)
+  }
+}
+
+proof fn advances_add_up<B: Buffer>(model: Model<B>, first: Int, second: Int) {
+  require first >= 0, second >= 0, first + second <= model.waiting.size
+  claim identical(model.advance(first).advance(second), model.advance(first + second))
+
+  prove identical(
+    model.waiting[..first + second],
+    model.waiting[..first] + model.waiting[first..][..second],
+  )
+}
+
+// Records can be dropped once it's too late to cancel their messages.
+proof fn dropped_records<B: Buffer>(before: Backlog<B>, now: Backlog<B>) {
+  spec dropped = before.messages.count() - now.messages.count()
+
+  require before.is_sound(), now.follows(before), now.messages.is_valid()
+  require now.messages.keeps(before.messages, dropped),
+    now.messages.holes_from == before.messages.holes_from
+  require every index in 0..dropped { before.messages.start_at(index).index() < now.unsent() }
+  require now.front() == now.draft()
+    or (now.front() == before.front() and now.loan_sent == before.loan_sent)
+  require now.can_resume(now.front(), now.loan_sent),
+    now.front() < now.draft() or now.messages.count() == 0
+
+  claim now.is_sound()
+
+  unfold before.is_sound()
+  prove every index in 0..now.messages.count() { now.messages.entry(index).fits(now.stream) } by {
+    entry_fits(before, index + dropped)
+  }
+
+  prove now.has_holes_ahead() by {
+    prove every index in 0..now.messages.count() {
+      now.messages.start_at(index) == before.messages.start_at(index + dropped)
+        and now.messages.start_at(index + 1) == before.messages.start_at(index + dropped + 1)
+        and now.messages.is_canceled(index) == before.messages.is_canceled(index + dropped)
+    } by {
+      prove now.messages.entry(index) == before.messages.entry(index + dropped)
+    }
+  }
+
+  prove now.messages.count() == 0 or now.messages.entry(0) == before.messages.entry(dropped)
+  prove every rank in now.front()..now.items().size { now.has_label(rank) } by {
+    prove before.has_label(rank)
+    if rank < now.draft() { covered(before, rank) }
+  }
+
+  unfold now.is_sound()
+}

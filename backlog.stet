@@ -1,14 +1,15 @@
 // All that a queue holds: the stream, and where its messages and holes are. What's waiting is the
 // stream from its front on, less the holes and the draft, which is the message that's being built.
 
-part proofs/backlog, proofs/backlog_walk
+part proofs/backlog, proofs/backlog_cancel, proofs/backlog_walk
 
 import ./gather { Buffer }
-import ./messages { Entry, Hole, Messages, numbers_rise }
+import ./messages { Entry, Hole, Messages, is_below, numbers_rise }
 import ./model { Cell, Model, buffers_in, bytes_in }
 import ./stream {
   Item, Label, Mark, Span, Stream, basics, cells_in, copied_cells, copied_items, first_item,
-  is_live, loans_in_span, item_at, marks_are_ordered, no_cells, run_cells, step_from, split_items,
+  is_live, loans_in_span, item_at, marks_are_ordered, no_cells, run_cells, step_from, with_canceled,
+  split_items,
 }
 
 // About how many bytes it takes to keep track of a message or a loan.
@@ -105,15 +106,56 @@ pub inline fn Backlog.finish(edit self) -> Size {
 
 // Cancels a message and returns how many bytes it had, unless it's too late.
 pub inline fn Backlog.cancel(edit self, number: Size) -> Int? {
-  span = try @messages.cancel(number, @untouched())
+  spec before = (old self).model()
+
+  proved require @is_valid()
+  claim @is_valid() and identical(@model(), before.cancel(number))
+  claim (result is not none) == before.can_cancel(number)
+  claim if result is some(size) {
+    size > 0 and @model().waiting.size == before.waiting.size - size
+  } else {
+    identical(self, old self)
+  }
+
+  proof parts(self)
+  span = @messages.cancel(number, @untouched()) else {
+    proof has_a_record(self, number)
+    return none
+  }
+
+  spec index = (old self).chosen(number, @messages.count())
+  proof {
+    numbers_rise(old @messages)
+    can_cancel_span(old self, index, span)
+  }
+
   size = @stream.cancel(span)
   @wasted += span.end.copied - span.start.copied
   @wasted += record_size * (1 + span.end.loans - span.start.loans)
-  if span.start == @stream.front {
-    @skip_first_hole(@messages.first_hole() else panic("the message made a hole"))
-    @drop_passed()
-    if @messages.first_hole() is none { @wasted = 0 }
+  proof {
+    canceled_is_sound(old self, self, index)
+    canceled_cells(old self, self, index)
+    parts(self)
+    marks_are_ordered(old @stream, @stream.front, span.start)
+    prove identical(@model(), before.cancel(number))
   }
+
+  if span.start == @stream.front {
+    hole = @messages.first_hole() else panic("the message made a hole")
+    proof {
+      prove not @is_live_at(@front())
+      front_is_live(self, hole)
+    }
+
+    @skip_first_hole(hole)
+    @drop_passed()
+    proof parts(self)
+    spec skipped = self
+    if @messages.first_hole() is none { @wasted = 0 }
+    proof moved_on(skipped, self)
+  }
+
+  prove @is_valid() and identical(@model(), before.cancel(number))
 
   // The front never reaches the holes if the connection has stalled, so they're reclaimed here.
   if @is_mostly_holes() { @close_holes() }
@@ -447,12 +489,34 @@ inline fn Backlog.is_mostly_holes(self) -> Bool {
 // Builds the stream again without its holes. Copied bytes are copied once more, but loans only
 // move.
 fn Backlog.close_holes(edit self) {
+  proved require @is_valid()
+  claim @is_valid() and identical(@model(), (old self).model())
+
+  proof {
+    parts(self)
+    basics(@stream)
+    draft_is_live(self)
+  }
+
   untouched = @untouched()
   partly_sent = Span { start: @stream.front, end: @messages.first_start_from(untouched) }
   draft = Span { start: @messages.end, end: @stream.end() }
+  spec passed = @record_at(untouched - 1, @messages.count()) + 1
+  prove @messages.has_below(passed, untouched) and partly_sent.end == @messages.start_at(passed)
+  proof partly_sent_items(self, passed)
+
   var from = @stream.split_off()
   from.move(partly_sent, edit @stream)
+  proof basics(@stream)
+  prove every index in passed..@messages.count() { @messages.entry(index).fits(from) } by {
+    entry_fits(old self, index)
+  }
+
+  prove @messages.is_ready(passed, from, @stream)
   @messages.close_holes(untouched, edit from, edit @stream)
+  spec moved = @stream
+  proof split_items(from.items, (old self).front(), partly_sent.end.index(), draft.start.index())
   from.move(draft, edit @stream)
   @wasted = 0
+  proof closed_holes(old self, self, passed, moved)
 }

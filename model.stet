@@ -66,6 +66,20 @@ pub spec fn Model.advance(self, count: Int) -> Model<B> {
   Model { ..self, waiting: @waiting[count..], free: @free + buffers_in(@waiting[..count]) }
 }
 
+// Bytes are sent in order, so none of a message has been if its first byte is still waiting.
+pub spec fn Model.can_cancel(self, id: Int) -> Bool {
+  any cell in @waiting { cell.message == id and cell.is_first }
+}
+
+pub spec fn Model.cancel(self, id: Int) -> Model<B> {
+  if not @can_cancel(id) { return self }
+  Model {
+    ..self,
+    waiting: @waiting.filter(cell => cell.message != id),
+    free: @free + buffers_in(@waiting.filter(cell => cell.message == id)),
+  }
+}
+
 pub spec fn Model.next_free(self) -> Model<B> {
   Model { ..self, free: @free[min(1, @free.size)..] }
 }

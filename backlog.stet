@@ -196,45 +196,6 @@ pub fn Backlog.close(take self) -> List<B> {
   buffers
 }
 
-// Whether the fields agree with each other, as they do in any queue that began with `new`.
-pub spec fn Backlog.agrees(self, size: Int) -> Bool {
-  finished = Span { start: @stream.front, end: @messages.end }
-  draft = Span { start: @messages.end, end: @stream.end() }
-  partly_sent = Span { start: @stream.front, end: @messages.first_start_from(@untouched()) }
-  @stream.loans.first <= @stream.front.loans
-    and @stream.loans.held.map(loan => loan.after_copied).is_sorted()
-    and @has_span(partly_sent, false)
-    and @messages.agrees(@untouched(), (span, is_canceled) => @has_span(span, is_canceled))
-    and @has_span(draft, false)
-    and (@loan_sent == 0
-      or (partly_sent.end.loans > @stream.front.loans
-        and @stream.has_loan_at(@stream.front)
-        and 0 < @loan_sent < @stream.loan_bytes(@stream.front).size))
-    and @draft_borrowed == @borrowed_in(draft)
-    and size
-      == finished.end.copied
-        - @stream.front.copied
-        - @messages.copied_in_holes(@untouched())
-        + @borrowed_in(finished)
-        - @loan_sent
-}
-
-// Whether a span is in the stream, and holds its loans' buffers unless it was canceled.
-spec fn Backlog.has_span(self, span: Span, is_canceled: Bool) -> Bool {
-  span.start.copied <= span.end.copied
-    and @stream.front.loans <= span.start.loans <= span.end.loans <= @stream.end().loans
-    and not (is_canceled and span.start == @stream.front)
-    and range_list(span.start.loans, span.end.loans).all(number => {
-      loan = @stream.loans.at(number)
-      span.start.copied <= loan.after_copied <= span.end.copied
-        and if is_canceled { loan.buffer is none } else { loan.size() > 0 }
-    })
-}
-
-spec fn Backlog.borrowed_in(self, span: Span) -> Int {
-  range_list(span.start.loans, span.end.loans).sum(number => @stream.loans.at(number).size())
-}
-
 // It's too late to cancel a message that starts at a lower rank than this.
 fn Backlog.untouched(self) -> Int { @stream.front.rank() + Int(@loan_sent > 0) }
 

@@ -3,6 +3,7 @@
 pub module
 
 import ./backlog { Backlog, Offer }
+import ./model { Model, bytes_in }
 
 // Something that holds bytes, which the queue can keep until it has written them. A `List<u8>` and
 // a Text are buffers, and so is a Frozen buffer, which many queues can send at once.
@@ -56,19 +57,29 @@ pub unique type Queue<B: Buffer> {
   copy_below: Int,
   backlog: Backlog<B>,
 }
+  claim @size == @model().waiting.size
+  claim every method { @copy_below == old @copy_below }
+  claim @copy_below >= 1 and @backlog.is_valid()
+
+// The bytes and buffers that it holds, as plain lists. The claims below are stated in these terms.
+internal spec fn Queue.model(self) -> Model<B> { @backlog.model() }
 
 pub fn Queue.new(options: Options = Options {}) -> Queue<B> {
-  tested claim result.is_valid()
+  claim identical(result.model(), Model<B> {}) and result.copy_below == options.copy_below
 
   Queue { copy_below: options.copy_below, backlog: Backlog.new(options.chunk_size) }
 }
 
 // Whether there's nothing to write. A message that isn't finished doesn't count.
-pub fn Queue.is_empty(self) -> Bool { @size == 0 }
+pub fn Queue.is_empty(self) -> Bool {
+  claim result == (@model().waiting.size == 0)
+
+  @size == 0
+}
 
 // Copies a piece of any size onto the end of the message that's being built.
 pub inline fn Queue.add_copy(edit self, bytes: [u8]) {
-  tested claim if (old self).is_valid() { @is_valid() }
+  claim identical(@model(), (old self).model().add_copy(bytes))
 
   @backlog.add_copy(bytes)
 }
@@ -79,20 +90,18 @@ pub inline fn Queue.add_copy(edit self, bytes: [u8]) {
 // Call it as `queue.add(take body)`. Without `take`, a body that you use again is copied by the
 // call.
 pub fn Queue.add(edit self, take buffer: B) {
-  tested claim if (old self).is_valid() { @is_valid() }
+  spec before = (old self).model()
+  spec is_short = (old buffer).contents().size < old @copy_below
+
+  claim if is_short {
+    identical(@model(), before.add_copy((old buffer).contents()).add_free(old buffer))
+  } else {
+    identical(@model(), before.add_loan(old buffer))
+  }
 
   // None of a long buffer is copied, and it isn't free yet.
-  claim if (old buffer).contents().size >= old @copy_below {
-    identical(@backlog.stream.chunks, old @backlog.stream.chunks)
-      and identical(@backlog.stream.loans.free, old @backlog.stream.loans.free)
-      and @backlog.stream.front == old @backlog.stream.front
-      and @backlog.stream.loans.first == old @backlog.stream.loans.first
-      and @backlog.stream.loans.held.size == old @backlog.stream.loans.held.size + 1
-      and identical(
-        @backlog.stream.loans.held[@backlog.stream.loans.held.size - 1].buffer,
-        some(old buffer),
-      )
-  }
+  claim is_short or identical(@backlog.stream.chunks, old @backlog.stream.chunks)
+  claim is_short or identical(@model().free, before.free)
 
   if buffer.contents().size < @copy_below {
     @backlog.add_copy(buffer.contents())
@@ -104,10 +113,8 @@ pub fn Queue.add(edit self, take buffer: B) {
 
 // Makes a message of the pieces added since the last call. Only now can they be written.
 pub inline fn Queue.finish(edit self) -> ignorable MessageId {
-  tested claim if (old self).is_valid() { @is_valid() }
-  tested claim if (old self).is_valid() {
-    @waiting().starts_with((old self).waiting()) and @waiting().size == @size
-  }
+  claim identical(@model(), (old self).model().finish())
+  claim result.number == (old self).model().next_id
 
   @size += @backlog.draft_size()
   MessageId { number: @backlog.finish() }
@@ -115,6 +122,7 @@ pub inline fn Queue.finish(edit self) -> ignorable MessageId {
 
 // Returns the next bytes to write, as much of them as fits both limits. No slice is empty.
 pub fn Queue.slices(self, max_slices: Size, max_bytes: Size? = none) -> List<[u8]> {
+  claim @model().is_offer(result, max_slices, max_bytes)
   claim result.size <= max_slices
   claim if max_bytes is some(limit) { result.sum(slice => slice.size) <= limit }
 
@@ -123,16 +131,20 @@ pub fn Queue.slices(self, max_slices: Size, max_bytes: Size? = none) -> List<[u8
     or result.sum(slice => slice.size) == min(@size, max_bytes else @size)
 
   var slices = List<[u8]>(), offer = @start_offer(max_bytes)
-  while offer.left > 0 and slices.size < max_slices { slices.push(@backlog.next_slice(edit offer)) }
+  while offer.left > 0 and slices.size < max_slices {
+    invariant @has_offered(slices, offer, max_bytes) and slices.size <= max_slices
+
+    slices.push(@backlog.next_slice(edit offer))
+  }
+
   slices
 }
 
 // Records that a write accepted the first `count` bytes. If it fails, nothing has changed.
 pub fn Queue.advance(edit self, count: Int) fails BadCount {
-  tested claim if (old self).is_valid() { @is_valid() }
   claim fails == not 0 <= count <= old @size
   claim if succeeds { @size == old @size - count } else { identical(self, old self) }
-  tested claim if succeeds and (old self).is_valid() { @waiting() == (old self).waiting()[count..] }
+  claim if succeeds { identical(@model(), (old self).model().advance(count)) }
 
   if not 0 <= count <= @size { fail BadCount { count, available: @size } }
 
@@ -152,12 +164,17 @@ pub fn Queue.write<B: Buffer, E>(
   max_bytes: Size? = none,
   send: fn([[u8]]) -> Int fails E,
 ) -> ignorable Int fails E | BadCount {
+  // What `send` is given is stated on `call_send`.
   claim if succeeds { @size == old @size - result } else { identical(self, old self) }
+  claim if succeeds { identical(@model(), (old self).model().advance(result)) }
 
   if @size == 0 or max_slices == 0 or max_bytes == 0 { return 0 }
   var offer = @start_offer(max_bytes), few = ["".bytes; few_slices], filled = 0
   wanted = offer.left
   while offer.left > 0 and filled < min(max_slices, few_slices) {
+    invariant 0 <= filled <= min(max_slices, few_slices)
+      and @has_offered(few[..filled], offer, max_bytes)
+
     few[filled] = @backlog.next_slice(edit offer)
     filled += 1
   }
@@ -165,14 +182,35 @@ pub fn Queue.write<B: Buffer, E>(
   var many = List<[u8]>()
   if offer.left > 0 and filled < max_slices {
     many.extend(few)
-    while offer.left > 0 and many.size < max_slices { many.push(@backlog.next_slice(edit offer)) }
+    while offer.left > 0 and many.size < max_slices {
+      invariant 0 < many.size <= max_slices and @has_offered(many, offer, max_bytes)
+
+      many.push(@backlog.next_slice(edit offer))
+    }
   }
 
   offered = wanted - offer.left
-  count = send(if many.is_empty() { few[..filled] } else { many[..] })
+  slices = if many.is_empty() { few[..filled] } else { many[..] }
+  count = @call_send(slices, max_slices, max_bytes, send)
   if not 0 <= count <= offered { fail BadCount { count, available: offered } }
   @advance(count)
   count
+}
+
+// A claim can't name the calls of a parameter, so `write` only calls `send` through this.
+inline fn Queue.call_send<B: Buffer, E>(
+  self,
+  slices: [[u8]],
+  _max_slices: Size,
+  _max_bytes: Size?,
+  send: fn([[u8]]) -> Int fails E,
+) -> Int fails E {
+  // `send` gets the next bytes, and never none or more than was allowed.
+  proved require @model().is_offer(slices, _max_slices, _max_bytes)
+  proved require 0 < slices.size <= _max_slices
+  proved require if _max_bytes is some(limit) { slices.sum(slice => slice.size) <= limit }
+
+  send(slices)
 }
 
 // Takes a message out of the queue, and frees its buffers. It returns false, and changes nothing,
@@ -180,11 +218,9 @@ pub fn Queue.write<B: Buffer, E>(
 //
 // The queue learns of a write from `advance`, so don't cancel between a write and its `advance`.
 pub fn Queue.cancel(edit self, id: MessageId) -> Bool {
-  tested claim if (old self).is_valid() { @is_valid() }
-  claim result or identical(self, old self)
-  tested claim if (old self).is_valid() {
-    @waiting().size == @size and result == (@size < old @size)
-  }
+  claim result == (old self).model().can_cancel(id.number)
+  claim identical(@model(), (old self).model().cancel(id.number))
+  claim if result { @size < old @size } else { identical(self, old self) }
 
   removed = @backlog.cancel(id.number) else return false
   @size -= removed
@@ -194,20 +230,30 @@ pub fn Queue.cancel(edit self, id: MessageId) -> Bool {
 // Returns a buffer that the queue has finished with, in the order that they became free. The queue
 // holds each one until it's returned, so call this until it returns none.
 pub fn Queue.next_free(edit self) -> B? {
-  tested claim if (old self).is_valid() { @is_valid() }
+  claim identical(result, (old self).model().free.first())
+  claim identical(@model(), (old self).model().next_free())
 
   @backlog.next_free()
 }
 
 // Gives up on whatever wasn't written, as when the connection has closed, and returns every buffer
 // that `next_free` hasn't. Just dropping the queue drops those buffers too.
-pub fn Queue.close(take self) -> List<B> { (take @backlog).close() }
+pub fn Queue.close(take self) -> List<B> {
+  claim identical(result, (old self).model().owed())
+
+  (take @backlog).close()
+}
 
 inline fn Queue.start_offer(self, max_bytes: Size?) -> Offer {
   @backlog.start_offer(min(@size, max_bytes else @size))
 }
 
-spec fn Queue.is_valid(self) -> Bool { @copy_below >= 1 and @backlog.agrees(@size) }
-
-// Every byte that's waiting to be written, for the claims above.
-spec fn Queue.waiting(self) -> [u8] { concat(@slices(@size)) }
+// Whether these slices are what an offer has given so far.
+spec fn Queue.has_offered(self, slices: [[u8]], offer: Offer, max_bytes: Size?) -> Bool {
+  waiting = @model().waiting
+  @backlog.has_offer(offer)
+    and 0 <= offer.left <= offer.size == min(waiting.size, max_bytes else waiting.size)
+    and slices.sum(slice => slice.size) == offer.size - offer.left
+    and slices.flat_map(slice => slice) == bytes_in(waiting[..offer.size - offer.left])
+    and every slice in slices { slice.size > 0 }
+}

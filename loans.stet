@@ -8,10 +8,6 @@ import ./gather { Buffer }
 // buffer is none if its message was canceled.
 pub data Loan<B: Buffer> { after_copied: Int, buffer: B? }
 
-pub spec fn Loan.size(self) -> Int {
-  if @buffer is some(buffer) { buffer.contents().size } else { 0 }
-}
-
 pub type Loans<B: Buffer> {
   pub readonly held: Deque<Loan<B>> = Deque(),
   // The number of the first loan that's held.

@@ -46,29 +46,6 @@ pub fn Messages.new() -> Messages {
   Messages {}
 }
 
-// Whether the fields agree, given that the messages below the rank `untouched` are behind the
-// front, and whether each of the others passes `fits`, which is told if it was canceled.
-pub spec fn Messages.agrees(self, untouched: Int, fits: fn(Span, Bool) -> Bool) -> Bool {
-  in_hole = @records.map(record => record.is_canceled() and record.start().rank() >= untouched)
-  edges = range_list(0, @records.size + 1)
-    .filter(index => (in_hole.get(index - 1) else false) != (in_hole.get(index) else false))
-
-  range_list(0, @records.size + 65).filter(index => @edges.has(index)) == edges
-    and @numbers.size <= @records.size <= @next_number
-    and @numbers.find(@next_number - (@records.size - @numbers.size)) is none
-    and range_list(0, @records.size).all(index => {
-      span = Span { start: @start_of(index), end: @start_of(index + 1) }
-      span.start.rank() < span.end.rank()
-        and (span.start.rank() < untouched or fits(span, in_hole[index]))
-    })
-}
-
-pub spec fn Messages.copied_in_holes(self, untouched: Int) -> Int {
-  range_list(@count_below(untouched), @records.size)
-    .filter(index => @records[index].is_canceled())
-    .sum(index => @start_of(index + 1).copied - @start_of(index).copied)
-}
-
 // How many records are in memory.
 pub fn Messages.held(self) -> Size { @records.size }
 

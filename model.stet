@@ -60,6 +60,17 @@ pub spec fn Model.finish(self) -> Model<B> {
   Model { ..self, waiting: @waiting + @draft, draft: [], next_id: @next_id + 1 }
 }
 
+// Whether these slices are the next bytes to write, and as many of them as fit both limits.
+pub spec fn Model.is_offer(self, slices: [[u8]], max_slices: Int, max_bytes: Size?) -> Bool {
+  size = slices.sum(slice => slice.size)
+  allowed = min(@waiting.size, max_bytes else @waiting.size)
+  slices.size <= max_slices
+    and 0 <= size <= allowed
+    and (slices.size == max_slices or size == allowed)
+    and slices.flat_map(slice => slice) == bytes_in(@waiting[..size])
+    and every slice in slices { slice.size > 0 }
+}
+
 // A borrowed buffer becomes free just as its last byte is sent.
 pub spec fn Model.advance(self, count: Int) -> Model<B> {
   if not 0 <= count <= @waiting.size { return self }

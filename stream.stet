@@ -177,7 +177,8 @@ pub inline fn Stream.cancel(edit self, span: Span) -> Int {
 
     invariant @loans.can_pass(@front.loans) and @has_emptied(old self, span.start.loans, number)
     invariant identical(@free(), (old self).free() + buffers_of(done))
-    invariant size == span.end.copied - span.start.copied + done.sum(loan => loan.size())
+    invariant size
+      == span.end.copied - span.start.copied + (old self).borrowed(span.start.loans, number)
 
     spec earlier = self
     buffer = @loans.remove(number)
@@ -188,6 +189,10 @@ pub inline fn Stream.cancel(edit self, span: Span) -> Int {
       (old self).loans_in(span.start.loans, number + 1),
       done + [(old self).loan(number)],
     )
+    prove holds_loan(@items[(old self).after(number) + number], some(buffer)) by {
+      unfold (old self).is_valid()
+    }
+
     size += buffer.contents().size
     @loans.add_free(buffer, @front.loans)
     proof same_numbers(removed, @loans, @front.loans)

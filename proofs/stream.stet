@@ -200,6 +200,12 @@ pub proof fn run_cells<B: Buffer>(stream: Stream<B>, at: Mark, count: Int) {
   }
 }
 
+// How many bytes the loans from `start` up to `end` have. It asks the items, since a user's
+// `contents` isn't known to return.
+spec fn Stream.borrowed(self, start: Int, end: Int) -> Int {
+  range_list(start, end).sum(number => @items.get(@after(number) + number)?.bytes.size else 0)
+}
+
 // The buffers between two marks are those of the loans between them.
 pub proof fn span_buffers<B: Buffer>(stream: Stream<B>, start: Mark, end: Mark) {
   require stream.is_valid(),
@@ -215,7 +221,7 @@ pub proof fn span_buffers<B: Buffer>(stream: Stream<B>, start: Mark, end: Mark) 
   claim stream.loans.first <= start.loans <= end.loans <= stream.loans_end()
   claim identical(buffers_in(cells), buffers_of(loans))
   claim if is_live(stream.items, start.index(), end.index()) {
-    cells.size == end.copied - start.copied + loans.sum(loan => loan.size())
+    cells.size == end.copied - start.copied + stream.borrowed(start.loans, end.loans)
   }
 
   basics(stream)

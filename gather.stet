@@ -164,7 +164,7 @@ pub fn Queue.write<B: Buffer, E>(
   max_bytes: Size? = none,
   send: fn([[u8]]) -> Int fails E,
 ) -> ignorable Int fails E | BadCount {
-  // What `send` is given is stated on `call_send`.
+  // What `send` is given is stated on `call_send`, and proved.stet covers what it returns.
   claim if succeeds { @size == old @size - result } else { identical(self, old self) }
   claim if succeeds { identical(@model(), (old self).model().advance(result)) }
 

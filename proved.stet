@@ -1,0 +1,37 @@
+// Claims that can't go on the queue's own methods.
+
+import ./gather { BadCount, Queue }
+
+pub data SendFailed {}
+
+// A proof can only follow the calls of `send` for a known type of buffer, since an unknown one's
+// `contents` might write to another queue.
+pub fn write(
+  edit queue: Queue<List<u8>>,
+  max_slices: Size,
+  max_bytes: Size?,
+  send: fn([[u8]]) -> Int fails SendFailed,
+) -> Int fails SendFailed | BadCount {
+  spec has_nothing = old queue.size == 0 or max_slices == 0 or max_bytes == 0
+
+  // `send` is called once, with the next bytes and within the caller's limits, if there are any.
+  claim before Queue<List<u8>>.call_send(_, slices, _, _, _) {
+    (old queue).model().is_offer(slices, max_slices, max_bytes)
+  }
+
+  claim Queue.call_send.calls.size == Int(not has_nothing)
+  claim if has_nothing { succeeds and result == 0 }
+
+  // The result is what `send` returns, unless that's impossible for the offer.
+  claim every Queue<List<u8>>.call_send(_, slices, _, _, _) returned count {
+    if 0 <= count <= slices.sum(slice => slice.size) {
+      succeeds and result == count
+    } else {
+      fails BadCount
+    }
+  }
+
+  claim if Queue.call_send failed _ { fails SendFailed }
+
+  queue.write(max_slices, max_bytes, send)
+}

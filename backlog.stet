@@ -36,14 +36,14 @@ pub type Backlog<B: Buffer> {
   draft_borrowed: Int = 0,
 }
 
-pub fn Backlog.new(chunk_size: Int) -> Backlog<B> {
+internal fn Backlog.new(chunk_size: Int) -> Backlog<B> {
   require chunk_size >= 1
   claim result.is_valid() and identical(result.model(), Model<B> {})
 
   Backlog { stream: Stream.new(chunk_size) }
 }
 
-pub inline fn Backlog.add_copy(edit self, bytes: [u8]) {
+internal inline fn Backlog.add_copy(edit self, bytes: [u8]) {
   proved require @is_valid()
   claim @is_valid() and identical(@model(), (old self).model().add_copy(bytes))
 
@@ -59,7 +59,7 @@ pub inline fn Backlog.add_copy(edit self, bytes: [u8]) {
   proof added_items(old self, self, copied_items<B>(bytes, label))
 }
 
-pub inline fn Backlog.add_loan(edit self, take buffer: B) {
+internal inline fn Backlog.add_loan(edit self, take buffer: B) {
   proved require @is_valid() and buffer.contents().size > 0
   claim @is_valid() and identical(@model(), (old self).model().add_loan(old buffer))
   claim identical(@stream.chunks, old @stream.chunks)
@@ -74,7 +74,7 @@ pub inline fn Backlog.add_loan(edit self, take buffer: B) {
   proof added_items(old self, self, [@items()[@items().size - 1]])
 }
 
-pub inline fn Backlog.add_free(edit self, take buffer: B) {
+internal inline fn Backlog.add_free(edit self, take buffer: B) {
   proved require @is_valid()
   claim @is_valid() and identical(@model(), (old self).model().add_free(old buffer))
 
@@ -83,7 +83,7 @@ pub inline fn Backlog.add_free(edit self, take buffer: B) {
   proof moved_on(old self, self)
 }
 
-pub inline fn Backlog.draft_size(self) -> Int {
+internal inline fn Backlog.draft_size(self) -> Int {
   proved require @is_valid()
   claim result == @model().draft.size
 
@@ -92,7 +92,7 @@ pub inline fn Backlog.draft_size(self) -> Int {
 }
 
 // Makes a message of the draft, and returns its number.
-pub inline fn Backlog.finish(edit self) -> Size {
+internal inline fn Backlog.finish(edit self) -> Size {
   proved require @is_valid()
   claim @is_valid() and identical(@model(), (old self).model().finish())
   claim result == (old self).model().next_id
@@ -105,7 +105,7 @@ pub inline fn Backlog.finish(edit self) -> Size {
 }
 
 // Cancels a message and returns how many bytes it had, unless it's too late.
-pub inline fn Backlog.cancel(edit self, number: Size) -> Int? {
+internal inline fn Backlog.cancel(edit self, number: Size) -> Int? {
   spec before = (old self).model()
 
   proved require @is_valid()
@@ -162,7 +162,7 @@ pub inline fn Backlog.cancel(edit self, number: Size) -> Int? {
   size
 }
 
-pub inline fn Backlog.next_free(edit self) -> B? {
+internal inline fn Backlog.next_free(edit self) -> B? {
   proved require @is_valid()
   claim @is_valid() and identical(@model(), (old self).model().next_free())
   claim identical(result, (old self).model().free.first())
@@ -174,7 +174,7 @@ pub inline fn Backlog.next_free(edit self) -> B? {
 }
 
 // Returns every buffer that hasn't come back.
-pub fn Backlog.close(take self) -> List<B> {
+internal fn Backlog.close(take self) -> List<B> {
   proved require @is_valid()
   claim identical(result, (old self).model().owed())
 
@@ -200,7 +200,7 @@ pub fn Backlog.close(take self) -> List<B> {
 fn Backlog.untouched(self) -> Int { @stream.front.rank() + Int(@loan_sent > 0) }
 
 // Starts an offer of the first `size` bytes that are waiting.
-pub inline fn Backlog.start_offer(self, size: Int) -> Offer {
+internal inline fn Backlog.start_offer(self, size: Int) -> Offer {
   proved require @is_valid() and 0 <= size <= @model().waiting.size
   claim @has_offer(result) and result.size == size and result.left == size
 
@@ -210,7 +210,7 @@ pub inline fn Backlog.start_offer(self, size: Int) -> Offer {
   Offer { size: proof_only(size), left: size, at: @stream.front, loan_sent: @loan_sent, next_hole }
 }
 
-pub inline fn Backlog.next_slice(self, edit offer: Offer) -> [u8] {
+internal inline fn Backlog.next_slice(self, edit offer: Offer) -> [u8] {
   proved require @is_valid()
     and @has_offer(offer)
     and 0 < offer.left <= offer.size <= @model().waiting.size
@@ -289,7 +289,7 @@ fn Backlog.copied_run(self, at: Mark, sent: ProofOnly<Int>, next_hole: Hole?, li
 }
 
 // Passes some of the bytes that are waiting, but not the last.
-pub inline fn Backlog.advance_partly(edit self, count: Int) {
+internal inline fn Backlog.advance_partly(edit self, count: Int) {
   proved require @is_valid() and 0 <= count < @model().waiting.size
   claim @is_valid() and identical(@model(), (old self).model().advance(count))
 
@@ -323,7 +323,7 @@ pub inline fn Backlog.advance_partly(edit self, count: Int) {
 }
 
 // Passes all that's waiting, without walking through it.
-pub inline fn Backlog.drain(edit self) {
+internal inline fn Backlog.drain(edit self) {
   proved require @is_valid()
   claim @is_valid()
     and identical(@model(), (old self).model().advance((old self).model().waiting.size))
@@ -344,7 +344,7 @@ pub inline fn Backlog.drain(edit self) {
   proof dropped_records(old self, self)
 }
 
-pub inline fn Backlog.shrink(edit self) {
+internal inline fn Backlog.shrink(edit self) {
   proved require @is_valid()
   claim @is_valid() and identical(@model(), (old self).model())
 

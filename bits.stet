@@ -9,7 +9,7 @@ type Words { words: List<u64> = [], nonzero: Bits = Bits {} }
     @nonzero.has(at) == (0 <= at < @words.size and @words[at] != 0)
   }
 
-pub fn Bits.new() -> Bits {
+internal fn Bits.new() -> Bits {
   claim every index: Int { not result.has(index) }
 
   Bits {}
@@ -24,7 +24,7 @@ spec fn Words.has(self, index: Int) -> Bool {
 }
 
 // Adds the index, or removes it if it's there.
-pub inline fn Bits.toggle(edit self, index: Size) {
+internal inline fn Bits.toggle(edit self, index: Size) {
   claim every other: Int { @has(other) == ((old self).has(other) != (other == index)) }
 
   // allow(may-not-terminate): each level divides the index by 64, so there are at most ten.
@@ -32,7 +32,7 @@ pub inline fn Bits.toggle(edit self, index: Size) {
 }
 
 // Returns the lowest member that's at least `index`.
-pub inline fn Bits.first_from(self, index: Size) -> Size? {
+internal inline fn Bits.first_from(self, index: Size) -> Size? {
   claim if result is some(found) { found >= index and @has(found) }
   claim every other: Int {
     if other >= index and @has(other) { result is some(found) and found <= other }

@@ -53,7 +53,7 @@ spec fn is_chunk(chunk: [u8], added: [u8], start: Int, size: Int, kept_from: Int
     and chunk == added[start + size - chunk.size..start + size]
 }
 
-pub fn Chunks.new(chunk_size: Int) -> Chunks {
+internal fn Chunks.new(chunk_size: Int) -> Chunks {
   require chunk_size >= 1
   claim result.added == [] and result.kept_from == 0
 
@@ -61,23 +61,23 @@ pub fn Chunks.new(chunk_size: Int) -> Chunks {
 }
 
 // The position that the next byte will have.
-pub fn Chunks.end(self) -> Int {
+internal fn Chunks.end(self) -> Int {
   claim result == @added.size
 
   @tail_start + @used
 }
 
 // How many bytes there are from the start of the oldest chunk on.
-pub fn Chunks.held(self) -> Int { @end() - @first_start }
+internal fn Chunks.held(self) -> Int { @end() - @first_start }
 
-pub inline fn Chunks.add(edit self, bytes: [u8]) {
+internal inline fn Chunks.add(edit self, bytes: [u8]) {
   claim @added == old @added + bytes and @kept_from == old @kept_from
 
   if not @add_quickly(bytes) { @add_any(bytes) }
 }
 
 // Adds the bytes if they're few and the tail has room, and returns whether it did.
-pub inline fn Chunks.add_quickly(edit self, bytes: [u8]) -> Bool {
+internal inline fn Chunks.add_quickly(edit self, bytes: [u8]) -> Bool {
   claim @added == if result { old @added + bytes } else { old @added }
   claim @kept_from == old @kept_from
 
@@ -97,7 +97,7 @@ pub inline fn Chunks.add_quickly(edit self, bytes: [u8]) -> Bool {
   true
 }
 
-pub fn Chunks.add_any(edit self, bytes: [u8]) {
+internal fn Chunks.add_any(edit self, bytes: [u8]) {
   claim @added == old @added + bytes and @kept_from == old @kept_from
 
   var rest = bytes
@@ -151,7 +151,7 @@ fn Chunks.tail_limit(self) -> Int {
 }
 
 // Adds the bytes that `other` has from `start` up to `stop`.
-pub fn Chunks.add_from(edit self, other: Chunks, start: Int, stop: Int) {
+internal fn Chunks.add_from(edit self, other: Chunks, start: Int, stop: Int) {
   proved require other.kept_from <= start <= stop <= other.added.size
   claim @added == old @added + other.added[start..stop] and @kept_from == old @kept_from
 
@@ -167,7 +167,7 @@ pub fn Chunks.add_from(edit self, other: Chunks, start: Int, stop: Int) {
 }
 
 // Returns the bytes from `start` up to `stop`, or up to the end of their chunk if that comes first.
-pub fn Chunks.slice(self, start: Int, stop: Int) -> [u8] {
+internal fn Chunks.slice(self, start: Int, stop: Int) -> [u8] {
   proved require @kept_from <= start < stop <= @added.size
   claim 0 < result.size <= stop - start and result == @added[start..start + result.size]
 
@@ -178,7 +178,7 @@ pub fn Chunks.slice(self, start: Int, stop: Int) -> [u8] {
 }
 
 // Lets go of the chunks that have nothing from `position` on.
-pub fn Chunks.drop_before(edit self, position: Int) {
+internal fn Chunks.drop_before(edit self, position: Int) {
   proved require @kept_from <= position <= @added.size
   claim @added == old @added and @kept_from == position
 
@@ -201,7 +201,7 @@ pub fn Chunks.drop_before(edit self, position: Int) {
 // If the tail is the only chunk, and has few bytes from `position` on, trades it for one that has
 // just those. It only does that once for a position, or a stalled queue that's still added to would
 // keep copying.
-pub fn Chunks.shrink(edit self, position: Int) {
+internal fn Chunks.shrink(edit self, position: Int) {
   proved require @kept_from <= position <= @added.size
   claim @added == old @added and @kept_from == position
   claim cost.steps() <= 2000

@@ -9,7 +9,7 @@ pub const medium_size = 512
 
 const blank = [u8(0); 16]
 
-pub inline fn copy_tiny(edit to: [u8], from: [u8]) {
+internal inline fn copy_tiny(edit to: [u8], from: [u8]) {
   require to.size == from.size, 1 <= from.size <= 3
   claim to == from
 
@@ -17,7 +17,7 @@ pub inline fn copy_tiny(edit to: [u8], from: [u8]) {
 }
 
 // Copies `from` to the start of `to`, with no branch. It may overwrite the rest of `to` as well.
-pub inline fn copy_short(edit to: [u8], from: [u8]) {
+internal inline fn copy_short(edit to: [u8], from: [u8]) {
   require to.size == short_size, 4 <= from.size <= short_size
   claim to[..from.size] == from
 
@@ -35,7 +35,7 @@ pub inline fn copy_short(edit to: [u8], from: [u8]) {
   copy_block(edit to, from, head - 4, 4)
 }
 
-pub inline fn copy_medium(edit to: [u8], from: [u8]) {
+internal inline fn copy_medium(edit to: [u8], from: [u8]) {
   require to.size == from.size, from.size >= short_size
   claim to == from
 

@@ -16,7 +16,7 @@ pub type Loans<B: Buffer> {
   pub readonly free: Deque<B> = Deque(),
 }
 
-pub fn Loans.new() -> Loans<B> { Loans {} }
+internal fn Loans.new() -> Loans<B> { Loans {} }
 
 // The loans from `passed` on.
 pub spec fn Loans.lent(self, passed: Int) -> [Loan<B>] {
@@ -38,23 +38,23 @@ pub spec fn Loans.keeps(self, before: Loans<B>, passed: Int) -> Bool {
 }
 
 // The number that the next loan will have.
-pub fn Loans.end(self) -> Int { @first + @held.size }
+internal fn Loans.end(self) -> Int { @first + @held.size }
 
-pub fn Loans.get(self, number: Int) -> read Loan<B>? { @held.get(number - @first) }
+internal fn Loans.get(self, number: Int) -> read Loan<B>? { @held.get(number - @first) }
 
-pub fn Loans.at(self, number: Int) -> read Loan<B> { @held[number - @first] }
+internal fn Loans.at(self, number: Int) -> read Loan<B> { @held[number - @first] }
 
-pub fn Loans.add(edit self, after_copied: Int, take buffer: B) {
+internal fn Loans.add(edit self, after_copied: Int, take buffer: B) {
   @held.push_back(Loan { after_copied, buffer })
 }
 
 // Takes a loan's buffer, and leaves its place empty.
-pub fn Loans.remove(edit self, number: Int) -> B {
+internal fn Loans.remove(edit self, number: Int) -> B {
   @held[number - @first].buffer.take() else panic("a buffer is removed once")
 }
 
 // Makes a buffer free, after all those that are already.
-pub fn Loans.add_free(edit self, take buffer: B, passed: Int) {
+internal fn Loans.add_free(edit self, take buffer: B, passed: Int) {
   proved require @can_pass(passed)
   claim @keeps(old self, passed)
   claim identical(@returnable(passed), (old self).returnable(passed) + [buffer])
@@ -64,7 +64,7 @@ pub fn Loans.add_free(edit self, take buffer: B, passed: Int) {
 }
 
 // Returns the buffer that has been free for longest.
-pub inline fn Loans.next_free(edit self, passed: Int) -> B? {
+internal inline fn Loans.next_free(edit self, passed: Int) -> B? {
   proved require @can_pass(passed)
   claim @keeps(old self, passed)
   claim is_popped((old self).returnable(passed), result, @returnable(passed))
@@ -73,7 +73,7 @@ pub inline fn Loans.next_free(edit self, passed: Int) -> B? {
 }
 
 // Takes out the loans that aren't free. The next one that's added here has the number 0.
-pub fn Loans.split_off(edit self, passed: Int) -> Loans<B> {
+internal fn Loans.split_off(edit self, passed: Int) -> Loans<B> {
   proved require @can_pass(passed)
   claim result.keeps(old self, passed) and @first == 0 and @held.size == 0
   claim identical(@returnable(0), (old self).returnable(passed))

@@ -39,7 +39,7 @@ pub type Messages {
   pub readonly holes_from: ProofOnly<Mark> = proof_only(Mark {}),
 }
 
-pub fn Messages.new() -> Messages {
+internal fn Messages.new() -> Messages {
   claim result.is_valid() and result.count() == 0 and result.next_number == 0
   claim result.end == Mark {} and result.holes_from == Mark {}
 
@@ -47,10 +47,10 @@ pub fn Messages.new() -> Messages {
 }
 
 // How many records are in memory.
-pub fn Messages.held(self) -> Size { @records.size }
+internal fn Messages.held(self) -> Size { @records.size }
 
 // Starts loading the last few records into the cache.
-pub fn Messages.prefetch(self) {
+internal fn Messages.prefetch(self) {
   if @records.is_empty() { return }
   for line in 0..few_records / 4 {
     @records.prefetch(max(@records.size - few_records, 0) + 4 * line)
@@ -58,7 +58,7 @@ pub fn Messages.prefetch(self) {
 }
 
 // Adds a message that runs from the last one's end to `end`, and returns its number.
-pub inline fn Messages.add(edit self, end: Mark) -> Size {
+internal inline fn Messages.add(edit self, end: Mark) -> Size {
   proved require @is_valid() and (end == @end or end.index() > @end.index())
   claim @is_valid() and @holes_from == old @holes_from
   claim result == old @next_number and @next_number == result + 1 and @end == end
@@ -81,7 +81,7 @@ pub inline fn Messages.add(edit self, end: Mark) -> Size {
 
 // Cancels a message and returns where it is, unless it's canceled already, has no record or starts
 // at a rank below `untouched`.
-pub fn Messages.cancel(edit self, number: Size, untouched: Int) -> Span? {
+internal fn Messages.cancel(edit self, number: Size, untouched: Int) -> Span? {
   proved require @is_valid() and @holes_from.index() <= untouched
   claim @is_valid() and @holes_from == old @holes_from
   claim @count() == (old self).count() and @end == old @end and @next_number == old @next_number
@@ -122,14 +122,14 @@ pub fn Messages.cancel(edit self, number: Size, untouched: Int) -> Span? {
   Span { start: record.start(), end: @start_of(index + 1) }
 }
 
-pub inline fn Messages.first_hole(self) -> Hole? {
+internal inline fn Messages.first_hole(self) -> Hole? {
   proved require @is_valid()
   claim @is_next_hole(0, result)
 
   @hole_from(0)
 }
 
-pub inline fn Messages.hole_after(self, hole: Hole) -> Hole? {
+internal inline fn Messages.hole_after(self, hole: Hole) -> Hole? {
   proved require @is_valid() and hole.after <= @count() and not @in_hole(hole.after)
   claim @is_next_hole(hole.after, result)
 
@@ -137,7 +137,7 @@ pub inline fn Messages.hole_after(self, hole: Hole) -> Hole? {
 }
 
 // Forgets the first hole, once the front has passed it.
-pub fn Messages.drop_first_hole(edit self, hole: Hole) {
+internal fn Messages.drop_first_hole(edit self, hole: Hole) {
   proved require @is_valid() and @is_next_hole(0, hole)
   claim @is_valid() and @keeps(old self, 0) and @holes_from == hole.end
 
@@ -150,14 +150,14 @@ pub fn Messages.drop_first_hole(edit self, hole: Hole) {
 }
 
 // Whether `count` messages or more, canceled or not, start at this rank or later.
-pub fn Messages.has_at_least(self, count: Int, rank: Int) -> Bool {
+internal fn Messages.has_at_least(self, count: Int, rank: Int) -> Bool {
   require count >= 1
 
   count <= @records.size and @records[@records.size - count].start().rank() >= rank
 }
 
 // Where the first message at this rank or later starts, or else where the last one ends.
-pub fn Messages.first_start_from(self, rank: Int) -> Mark {
+internal fn Messages.first_start_from(self, rank: Int) -> Mark {
   proved require @is_valid()
   claim any index in 0..@count() + 1 { @has_below(index, rank) and result == @start_at(index) }
 
@@ -165,7 +165,7 @@ pub fn Messages.first_start_from(self, rank: Int) -> Mark {
 }
 
 // Drops the messages that start below this rank, but only once they're over half of the records.
-pub inline fn Messages.trim(edit self, rank: Int) {
+internal inline fn Messages.trim(edit self, rank: Int) {
   proved require @is_valid()
   proved require every index in 0..@count() {
     if @in_hole(index) { @start_at(index).index() >= rank }
@@ -184,7 +184,7 @@ pub inline fn Messages.trim(edit self, rank: Int) {
 }
 
 // Drops every message, and frees their memory.
-pub fn Messages.clear(edit self) {
+internal fn Messages.clear(edit self) {
   claim @is_valid() and @holes_from == old @holes_from and @keeps(old self, (old self).count())
 
   @records = []
@@ -194,7 +194,7 @@ pub fn Messages.clear(edit self) {
 
 // Drops the canceled messages, and those that start below `rank`. Each of the others is moved from
 // one stream to the end of the other.
-pub fn Messages.close_holes<B: Buffer>(
+internal fn Messages.close_holes<B: Buffer>(
   edit self,
   rank: Int,
   edit from: Stream<B>,

@@ -26,14 +26,14 @@ pub spec fn is_rising(list: [Int]) -> Bool {
   }
 }
 
-pub fn Numbers.new() -> Numbers {
+internal fn Numbers.new() -> Numbers {
   claim result.list == []
 
   Numbers {}
 }
 
 // Adds the numbers from `start` up to `stop`, which have to be above all the others.
-pub fn Numbers.add_range(edit self, start: Size, stop: Size) {
+internal fn Numbers.add_range(edit self, start: Size, stop: Size) {
   proved require every number in @list { number < start }
   claim @list == old @list + range_list(start, stop)
 
@@ -49,7 +49,7 @@ pub fn Numbers.add_range(edit self, start: Size, stop: Size) {
   }
 }
 
-pub fn Numbers.find(self, number: Size) -> Size? {
+internal fn Numbers.find(self, number: Size) -> Size? {
   claim if result is some(index) { index < @size and @list[index] == number }
   claim result is not none or not @list.has(number)
 
@@ -76,7 +76,7 @@ pub fn Numbers.find(self, number: Size) -> Size? {
 }
 
 // Returns the numbers whose indexes pass the test.
-pub fn Numbers.filter(self, keeps: fn(Size) -> Bool) -> Numbers {
+internal fn Numbers.filter(self, keeps: fn(Size) -> Bool) -> Numbers {
   claim result.list == range_list(0, @size).filter(keeps).map(index => @list[index])
 
   var kept = Numbers {}

@@ -11,7 +11,7 @@ import ./model { Cell, buffers_in, bytes_in, cells_of }
 pub data Mark { copied: Int = 0, loans: Int = 0 }
 
 // Neither count falls along the stream, so their sum puts marks in order.
-pub fn Mark.rank(self) -> Int { @copied + @loans }
+internal fn Mark.rank(self) -> Int { @copied + @loans }
 
 pub data Span { start: Mark, end: Mark }
 
@@ -24,7 +24,7 @@ pub type Stream<B: Buffer> {
   pub readonly items: ProofOnly<List<Item<B>>> = proof_only([]),
 }
 
-pub fn Stream.new(chunk_size: Int) -> Stream<B> {
+internal fn Stream.new(chunk_size: Int) -> Stream<B> {
   require chunk_size >= 1
   claim result.is_valid() and result.items.size == 0 and result.free().size == 0
   claim result.front == Mark {} and result.ends_at(Mark {})
@@ -32,14 +32,19 @@ pub fn Stream.new(chunk_size: Int) -> Stream<B> {
   Stream { chunks: Chunks.new(chunk_size) }
 }
 
-pub fn Stream.end(self) -> Mark {
+internal fn Stream.end(self) -> Mark {
   claim @ends_at(result)
 
   Mark { copied: @chunks.end(), loans: @loans.end() }
 }
 
 // Copies bytes onto the end. If that's going to be slow, it calls `prefetch` first.
-pub inline fn Stream.add_copy(edit self, bytes: [u8], label: ProofOnly<Label>, prefetch: fn()) {
+internal inline fn Stream.add_copy(
+  edit self,
+  bytes: [u8],
+  label: ProofOnly<Label>,
+  prefetch: fn(),
+) {
   proved require @is_valid()
   claim @is_like(old self) and identical(@loans, old @loans)
   claim identical(@items, old @items + copied_items<B>(bytes, label))
@@ -53,7 +58,7 @@ pub inline fn Stream.add_copy(edit self, bytes: [u8], label: ProofOnly<Label>, p
   @items = proof_only(@items + copied_items<B>(bytes, label))
 }
 
-pub inline fn Stream.add_loan(edit self, take buffer: B, label: ProofOnly<Label>) {
+internal inline fn Stream.add_loan(edit self, take buffer: B, label: ProofOnly<Label>) {
   spec item = Item {
     label,
     bytes: (old buffer).contents(),
@@ -70,7 +75,7 @@ pub inline fn Stream.add_loan(edit self, take buffer: B, label: ProofOnly<Label>
   @loans.add(@chunks.end(), buffer)
 }
 
-pub inline fn Stream.add_free(edit self, take buffer: B) {
+internal inline fn Stream.add_free(edit self, take buffer: B) {
   proved require @is_valid()
   claim @is_like(old self) and identical(@items, old @items)
   claim identical(@free(), (old self).free() + [old buffer]) and identical(@chunks, old @chunks)
@@ -80,7 +85,7 @@ pub inline fn Stream.add_free(edit self, take buffer: B) {
   proof same_loans(old self, self)
 }
 
-pub inline fn Stream.next_free(edit self) -> B? {
+internal inline fn Stream.next_free(edit self) -> B? {
   proved require @is_valid()
   claim @is_like(old self) and identical(@items, old @items)
   claim is_popped((old self).free(), result, @free()) and identical(@chunks, old @chunks)
@@ -92,7 +97,7 @@ pub inline fn Stream.next_free(edit self) -> B? {
 }
 
 // How many copied bytes come between `at` and the next loan, up to `limit`.
-pub inline fn Stream.copied_run(self, at: Mark, limit: Int) -> Int {
+internal inline fn Stream.copied_run(self, at: Mark, limit: Int) -> Int {
   proved require @is_valid() and @has_mark(at)
   claim result
     == if at.loans < @loans_end() { min(limit, @after(at.loans) - at.copied) } else { limit }
@@ -102,7 +107,7 @@ pub inline fn Stream.copied_run(self, at: Mark, limit: Int) -> Int {
 }
 
 // The bytes of the loan that's at this mark.
-pub fn Stream.loan_bytes(self, at: Mark) -> [u8] {
+internal fn Stream.loan_bytes(self, at: Mark) -> [u8] {
   proved require @is_valid() and @has_mark(at) and @has_loan_at(at) and at.index() < @items.size
   claim at.index() >= 0 and result == @items[at.index()].bytes
 
@@ -116,7 +121,7 @@ pub fn Stream.loan_bytes(self, at: Mark) -> [u8] {
 }
 
 // Moves the front on, which frees the buffers that it passes.
-pub inline fn Stream.pass(edit self, to: Mark) {
+internal inline fn Stream.pass(edit self, to: Mark) {
   proved require @is_valid() and @has_mark(to)
   claim @follows(old self) and @front == to and identical(@items, old @items)
   claim identical(@chunks, old @chunks)
@@ -135,7 +140,7 @@ pub inline fn Stream.pass(edit self, to: Mark) {
   proof later_front(old self, self)
 }
 
-pub inline fn Stream.drop_passed(edit self) {
+internal inline fn Stream.drop_passed(edit self) {
   proved require @is_valid()
   claim @is_like(old self) and identical(@items, old @items)
   claim identical(@loans, old @loans) and @chunks.added == old @chunks.added
@@ -145,7 +150,7 @@ pub inline fn Stream.drop_passed(edit self) {
   proof same_loans(old self, self)
 }
 
-pub inline fn Stream.shrink(edit self) {
+internal inline fn Stream.shrink(edit self) {
   proved require @is_valid()
   claim @is_like(old self) and identical(@items, old @items)
   claim identical(@loans, old @loans) and @chunks.added == old @chunks.added
@@ -156,7 +161,7 @@ pub inline fn Stream.shrink(edit self) {
 }
 
 // Frees a span's buffers, and returns how many bytes the span had.
-pub inline fn Stream.cancel(edit self, span: Span) -> Int {
+internal inline fn Stream.cancel(edit self, span: Span) -> Int {
   spec start = span.start.index()
   spec end = span.end.index()
 
@@ -204,7 +209,7 @@ pub inline fn Stream.cancel(edit self, span: Span) -> Int {
 }
 
 // Takes out everything but the free buffers.
-pub inline fn Stream.split_off(edit self) -> Stream<B> {
+internal inline fn Stream.split_off(edit self) -> Stream<B> {
   proved require @is_valid()
   claim result.is_like(old self) and identical(result.items, old @items)
   claim result.chunks.added == old @chunks.added
@@ -227,7 +232,7 @@ pub inline fn Stream.split_off(edit self) -> Stream<B> {
 
 // Moves a span to the end of another stream. The old chunks are freed on the way, so that the new
 // ones can have their memory.
-pub inline fn Stream.move(edit self, span: Span, edit to: Stream<B>) {
+internal inline fn Stream.move(edit self, span: Span, edit to: Stream<B>) {
   proved require @is_valid() and to.is_valid() and @has_live(span)
   claim @follows(old self) and @front == span.end and identical(@items, old @items)
   claim to.is_like(old to) and identical(to.free(), (old to).free())

@@ -85,7 +85,7 @@ proof fn no_edges(messages: Messages, start: Int, end: Int) {
   if start < end { no_edges(messages, start, end - 1) }
 }
 
-pub proof fn numbers_rise(messages: Messages) {
+internal proof fn numbers_rise(messages: Messages) {
   require messages.is_valid()
   claim every later in 0..messages.count() + 1 {
     every index in 0..later { messages.number_at(index) < messages.number_at(later) }

@@ -114,7 +114,7 @@ pub spec fn Stream.follows(self, before: Stream<B>) -> Bool {
   }
 }
 
-pub proof fn basics<B: Buffer>(stream: Stream<B>) {
+internal proof fn basics<B: Buffer>(stream: Stream<B>) {
   require stream.is_valid()
   claim stream.has_mark(stream.front) and stream.front.copied >= 0 and stream.front.loans >= 0
   claim stream.loans.can_pass(stream.front.loans) and stream.chunks.kept_from <= stream.front.copied
@@ -126,7 +126,7 @@ pub proof fn basics<B: Buffer>(stream: Stream<B>) {
   unfold stream.is_valid()
 }
 
-pub proof fn marks_are_ordered<B: Buffer>(stream: Stream<B>, a: Mark, b: Mark) {
+internal proof fn marks_are_ordered<B: Buffer>(stream: Stream<B>, a: Mark, b: Mark) {
   require stream.is_valid(), stream.has_mark(a), stream.has_mark(b), a.index() <= b.index()
   claim a.copied <= b.copied and a.loans <= b.loans
   claim a == b or if stream.has_loan_at(a) { a.loans < b.loans } else { a.copied < b.copied }
@@ -134,7 +134,7 @@ pub proof fn marks_are_ordered<B: Buffer>(stream: Stream<B>, a: Mark, b: Mark) {
   unfold stream.is_valid()
 }
 
-pub proof fn item_at<B: Buffer>(stream: Stream<B>, at: Mark) {
+internal proof fn item_at<B: Buffer>(stream: Stream<B>, at: Mark) {
   require stream.is_valid(), stream.has_mark(at), at.index() < stream.items.size
 
   spec item = stream.items[at.index()]
@@ -149,7 +149,7 @@ pub proof fn item_at<B: Buffer>(stream: Stream<B>, at: Mark) {
   prove stream.has_loan_at(at) or stream.has_byte(at.copied, at.loans)
 }
 
-pub proof fn copied_cells<B: Buffer>(bytes: [u8], label: Label) {
+internal proof fn copied_cells<B: Buffer>(bytes: [u8], label: Label) {
   decreases bytes.size
   claim identical(
     cells_in(copied_items<B>(bytes, label)),
@@ -166,7 +166,7 @@ pub proof fn copied_cells<B: Buffer>(bytes: [u8], label: Label) {
   }
 }
 
-pub proof fn step_from<B: Buffer>(stream: Stream<B>, at: Mark, next: Mark) {
+internal proof fn step_from<B: Buffer>(stream: Stream<B>, at: Mark, next: Mark) {
   require stream.is_valid(), stream.has_mark(at), at.index() < stream.items.size
   require next.index() == at.index() + 1, next.loans == at.loans + Int(stream.has_loan_at(at))
   claim stream.has_mark(next)
@@ -181,7 +181,7 @@ pub spec fn Stream.has_run(self, at: Mark, count: Int) -> Bool {
     and (at.loans == @loans_end() or at.copied + count <= @after(at.loans))
 }
 
-pub proof fn run_cells<B: Buffer>(stream: Stream<B>, at: Mark, count: Int) {
+internal proof fn run_cells<B: Buffer>(stream: Stream<B>, at: Mark, count: Int) {
   require stream.is_valid(),
     stream.has_run(at, count),
     is_live(stream.items, at.index(), at.index() + count)
@@ -207,7 +207,7 @@ spec fn Stream.borrowed(self, start: Int, end: Int) -> Int {
 }
 
 // The buffers between two marks are those of the loans between them.
-pub proof fn span_buffers<B: Buffer>(stream: Stream<B>, start: Mark, end: Mark) {
+internal proof fn span_buffers<B: Buffer>(stream: Stream<B>, start: Mark, end: Mark) {
   require stream.is_valid(),
     stream.has_mark(start),
     stream.has_mark(end),
@@ -242,7 +242,7 @@ pub proof fn span_buffers<B: Buffer>(stream: Stream<B>, start: Mark, end: Mark) 
   }
 }
 
-pub proof fn first_item<B: Buffer>(items: [Item<B>], start: Int, end: Int) {
+internal proof fn first_item<B: Buffer>(items: [Item<B>], start: Int, end: Int) {
   require 0 <= start < end <= items.size
   claim identical(
     cells_in(items[start..end]),
@@ -250,7 +250,7 @@ pub proof fn first_item<B: Buffer>(items: [Item<B>], start: Int, end: Int) {
   )
 }
 
-pub proof fn split_items<B: Buffer>(items: [Item<B>], start: Int, middle: Int, end: Int) {
+internal proof fn split_items<B: Buffer>(items: [Item<B>], start: Int, middle: Int, end: Int) {
   require 0 <= start <= middle <= end <= items.size
   claim identical(
     cells_in(items[start..end]),
@@ -258,12 +258,12 @@ pub proof fn split_items<B: Buffer>(items: [Item<B>], start: Int, middle: Int, e
   )
 }
 
-pub proof fn no_cells<B: Buffer>(items: [Item<B>], start: Int, end: Int) {
+internal proof fn no_cells<B: Buffer>(items: [Item<B>], start: Int, end: Int) {
   require 0 <= start <= end <= items.size, every rank in start..end { items[rank].is_canceled }
   claim cells_in(items[start..end]).size == 0
 }
 
-pub proof fn item_buffers<B: Buffer>(item: Item<B>) {
+internal proof fn item_buffers<B: Buffer>(item: Item<B>) {
   require item.bytes.size > 0
   claim identical(
     buffers_in(item.cells()),
@@ -376,7 +376,7 @@ proof fn canceled_span<B: Buffer>(before: Stream<B>, now: Stream<B>, span: Span)
 }
 
 // A loan is among a span's numbers just if its item is among the span's items.
-pub proof fn loans_in_span<B: Buffer>(stream: Stream<B>, span: Span) {
+internal proof fn loans_in_span<B: Buffer>(stream: Stream<B>, span: Span) {
   require stream.is_valid(), stream.has_mark(span.start), stream.has_mark(span.end)
   claim every number in stream.front.loans..stream.loans_end() {
     (if number < span.start.loans {

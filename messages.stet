@@ -108,6 +108,9 @@ internal fn Messages.cancel(edit self, number: Size, untouched: Int) -> Span? {
   record = @records[index]
   if record.is_canceled() or record.start().rank() < untouched { return none }
   @records[index].packed |= 1
+
+  // The flag doesn't disturb the mark.
+  prove (record.packed | 1) >> 1 == record.packed >> 1 by bits
   @edges.toggle(index)
   @edges.toggle(index + 1)
   prove every other: Int { @start_at(other) == (old self).start_at(other) }
@@ -232,15 +235,7 @@ internal fn Messages.close_holes<B: Buffer>(
     invariant progress.next == min(first, before.count()) and @is_compacted(before, progress, kept)
     invariant before.has_closed(passed, progress, old from, old to, from, to) and to.ends_at(end)
 
-    var waiting = u64(0)
-    for offset, record in @records[first..].first_items(64) {
-      invariant every bit in 0..64 {
-        has_bit(waiting, bit) == (bit < offset and not before.is_canceled(first + bit))
-      }
-
-      waiting |= u64(Int(not record.is_canceled())) << offset
-    }
-
+    var waiting = uncanceled_bits(@records[first..].first_items(64))
     spec stop = min(first + 64, before.count())
     while waiting != 0 {
       invariant first <= progress.next <= stop and @is_compacted(before, progress, kept)
@@ -284,6 +279,24 @@ internal fn Messages.close_holes<B: Buffer>(
   @end = end
   @holes_from = proof_only(Mark {})
   proof end_closing(before, self, passed, progress, old from, old to, from, to)
+}
+
+inline fn uncanceled_bits(records: [Record]) -> u64 {
+  proved require records.size <= 64
+  claim every bit in 0..64 {
+    has_bit(result, bit) == (bit < records.size and not records[bit].is_canceled())
+  }
+
+  var bits = u64(0)
+  for offset, record in records {
+    invariant every bit in 0..64 {
+      has_bit(bits, bit) == (bit < offset and not records[bit].is_canceled())
+    }
+
+    bits |= u64(Int(not record.is_canceled())) << offset
+  }
+
+  bits
 }
 
 fn Messages.count_below(self, rank: Int) -> Size {

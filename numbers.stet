@@ -140,6 +140,10 @@ fn Numbers.add_group(edit self, block: Size, members: u64) {
     if @groups.last() is some(last) {
       group_is_listed(@groups, @groups.size - 1)
       member_is_listed(last.block, last.members, last.members.bit_width() - 1, 64)
+
+      // The last group's highest member is in the list, so it's below all the new ones.
+      prove has_bit(last.members, last.members.bit_width() - 1)
+      prove @list.has(64 * last.block + last.members.bit_width() - 1)
       prove 64 * last.block + last.members.bit_width() <= 64 * block + members.trailing_zeros()
       if last.block == block {
         joined_members(block, last.members, members, members.trailing_zeros(), 64)

@@ -104,7 +104,7 @@ spec fn holds_loan<B: Buffer>(item: Item<B>, buffer: B?) -> Bool {
   identical(item.buffer, buffer)
     and item.is_canceled == (buffer is none)
     and item.bytes.size > 0
-    and (if buffer is some(held) { item.bytes == held.contents() } else { true })
+    and if buffer is some(held) and held.contents() returns bytes { item.bytes == bytes }
 }
 
 // Whether it's valid, and still has each mark that it had, unless the front has passed that.

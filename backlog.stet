@@ -4,12 +4,11 @@
 part proofs/backlog, proofs/backlog_cancel, proofs/backlog_walk
 
 import ./gather { Buffer }
-import ./messages { Entry, Hole, Messages, is_below, numbers_rise }
+import ./messages { Entry, Hole, Messages, is_below }
 import ./model { Cell, Model, buffers_in, bytes_in }
 import ./stream {
   Item, Label, Mark, Span, Stream, basics, cells_in, copied_cells, copied_items, first_item,
-  is_live, loans_in_span, item_at, marks_are_ordered, no_cells, run_cells, step_from, with_canceled,
-  split_items,
+  is_live, item_at, marks_are_ordered, no_cells, run_cells, split_items, with_canceled,
 }
 
 // About how many bytes it takes to keep track of a message or a loan.
@@ -49,7 +48,6 @@ internal inline fn Backlog.add_copy(edit self, bytes: [u8]) {
 
   spec label = @next_label()
   proof {
-    parts(self)
     draft_is_live(self)
     copied_cells<B>(bytes, label)
   }
@@ -64,10 +62,7 @@ internal inline fn Backlog.add_loan(edit self, take buffer: B) {
   claim @is_valid() and identical(@model(), (old self).model().add_loan(old buffer))
   claim identical(@stream.chunks, old @stream.chunks)
 
-  proof {
-    parts(self)
-    draft_is_live(self)
-  }
+  proof draft_is_live(self)
 
   @draft_borrowed += buffer.contents().size
   @stream.add_loan(buffer, proof_only(@next_label()))
@@ -78,7 +73,6 @@ internal inline fn Backlog.add_free(edit self, take buffer: B) {
   proved require @is_valid()
   claim @is_valid() and identical(@model(), (old self).model().add_free(old buffer))
 
-  proof parts(self)
   @stream.add_free(buffer)
   proof moved_on(old self, self)
 }
@@ -87,7 +81,6 @@ internal inline fn Backlog.draft_size(self) -> Int {
   proved require @is_valid()
   claim result == @model().draft.size
 
-  proof parts(self)
   @stream.end().copied - @messages.end.copied + @draft_borrowed
 }
 
@@ -97,7 +90,6 @@ internal inline fn Backlog.finish(edit self) -> Size {
   claim @is_valid() and identical(@model(), (old self).model().finish())
   claim result == (old self).model().next_id
 
-  proof parts(self)
   @draft_borrowed = 0
   number = @messages.add(@stream.end())
   proof finished(old self, self)
@@ -124,10 +116,7 @@ internal inline fn Backlog.cancel(edit self, number: Size) -> Int? {
   }
 
   spec index = (old self).chosen(number, @messages.count())
-  proof {
-    numbers_rise(old @messages)
-    can_cancel_span(old self, index, span)
-  }
+  proof can_cancel_span(old self, index, span)
 
   size = @stream.cancel(span)
   @wasted += span.end.copied - span.start.copied
@@ -167,7 +156,6 @@ internal inline fn Backlog.next_free(edit self) -> B? {
   claim @is_valid() and identical(@model(), (old self).model().next_free())
   claim identical(result, (old self).model().free.first())
 
-  proof parts(self)
   buffer = @stream.next_free()
   proof moved_on(old self, self)
   buffer
@@ -204,7 +192,6 @@ internal inline fn Backlog.start_offer(self, size: Int) -> Offer {
   proved require @is_valid() and 0 <= size <= @model().waiting.size
   claim @has_offer(result) and result.size == size and result.left == size
 
-  proof parts(self)
   next_hole = @messages.first_hole()
   proof hole_is_ahead(self, 0, @front(), next_hole)
   Offer { size: proof_only(size), left: size, at: @stream.front, loan_sent: @loan_sent, next_hole }
@@ -218,11 +205,7 @@ internal inline fn Backlog.next_slice(self, edit offer: Offer) -> [u8] {
   claim 0 < result.size <= old offer.left and offer.left == old offer.left - result.size
   claim result == bytes_in(@model().waiting[offer.size - old offer.left..offer.size - offer.left])
 
-  proof {
-    parts(self)
-    basics(@stream)
-    unfold @has_offer(offer)
-  }
+  proof parts(self)
 
   if offer.next_hole is some(hole) and hole.start == offer.at {
     proof pass_hole(self, hole)
@@ -241,20 +224,14 @@ internal inline fn Backlog.next_slice(self, edit offer: Offer) -> [u8] {
     proof pass_copied(self, offer.at, slice.size)
     offer.at.copied += slice.size
     offer.left -= slice.size
-    proof unfold @has_offer(offer)
     slice
   } else {
     slice = @stream.loan_bytes(offer.at)[offer.loan_sent..].first_items(offer.left)
     spec at = offer.at
     proof pass_loan(self, at, offer.loan_sent)
-    prove slice == bytes_in(rest[..slice.size])
     offer.at.loans += 1
     offer.loan_sent = 0
     offer.left -= slice.size
-    proof {
-      step_from(@stream, at, offer.at)
-      unfold @has_offer(offer)
-    }
 
     slice
   }
@@ -270,16 +247,11 @@ fn Backlog.copied_run(self, at: Mark, sent: ProofOnly<Int>, next_hole: Hole?, li
   claim result <= limit and @is_run(at, result, next_hole) and (sent == 0 or result == 0)
 
   proof {
-    parts(self)
     prove at.index() < @draft()
-    item_at(@stream, at)
-    marks_are_ordered(@stream, at, @messages.end)
-    if next_hole is some(hole) {
-      marks_are_ordered(@stream, at, hole.start)
-      loans_in_span(@stream, Span { start: at, end: hole.start })
-    } else {
-      loans_in_span(@stream, Span { start: at, end: @messages.end })
-      if at.loans == @messages.end.loans { pass_copied(self, at, @draft() - at.index()) }
+
+    // With no hole or loan to stop the run, it's `limit` that keeps it out of the draft.
+    if next_hole is none and at.loans == @messages.end.loans {
+      pass_copied(self, at, @draft() - at.index())
     }
   }
 
@@ -293,7 +265,6 @@ internal inline fn Backlog.advance_partly(edit self, count: Int) {
   proved require @is_valid() and 0 <= count < @model().waiting.size
   claim @is_valid() and identical(@model(), (old self).model().advance(count))
 
-  proof parts(self)
   var left = count, hole = @messages.first_hole()
   while left > 0 {
     invariant @is_valid() and @messages.is_next_hole(0, hole) and 0 <= left <= count
@@ -314,7 +285,6 @@ internal inline fn Backlog.advance_partly(edit self, count: Int) {
     left -= passed
     if hole is some(reached) and reached.start == @stream.front {
       @skip_first_hole(reached)
-      proof parts(self)
       hole = @messages.first_hole()
     }
   }
@@ -329,8 +299,6 @@ internal inline fn Backlog.drain(edit self) {
     and identical(@model(), (old self).model().advance((old self).model().waiting.size))
 
   proof {
-    parts(self)
-    draft_is_live(self)
     unsent_buffers(self)
     prove every index in 0..@messages.count() {
       @messages.start_at(index).index() < @messages.start_at(@messages.count()).index()
@@ -348,7 +316,6 @@ internal inline fn Backlog.shrink(edit self) {
   proved require @is_valid()
   claim @is_valid() and identical(@model(), (old self).model())
 
-  proof parts(self)
   @stream.shrink()
   proof moved_on(old self, self)
 }
@@ -360,10 +327,7 @@ inline fn Backlog.advance_in_run(edit self, count: Int) -> Int {
   claim @is_sound() and identical(@messages, old @messages)
   claim result == count and identical(@model(), (old self).model().advance(count))
 
-  proof {
-    parts(self)
-    pass_copied(self, @stream.front, count)
-  }
+  proof pass_copied(self, @stream.front, count)
 
   @stream.pass(Mark { ..@stream.front, copied: @stream.front.copied + count })
   proof passed_live(old self, self)
@@ -379,10 +343,7 @@ fn Backlog.advance_in_loan(edit self, limit: Int) -> Int {
   claim @is_sound() and identical(@messages, old @messages)
   claim 0 < result <= limit and identical(@model(), (old self).model().advance(result))
 
-  proof {
-    parts(self)
-    pass_loan(self, @stream.front, @loan_sent)
-  }
+  proof pass_loan(self, @stream.front, @loan_sent)
 
   unsent = @stream.loan_bytes(@stream.front).size - @loan_sent
   if limit < unsent {
@@ -393,7 +354,6 @@ fn Backlog.advance_in_loan(edit self, limit: Int) -> Int {
   }
 
   next = Mark { ..@stream.front, loans: @stream.front.loans + 1 }
-  proof step_from(@stream, @stream.front, next)
   @stream.pass(next)
   @loan_sent = 0
   proof passed_live(old self, self)
@@ -412,12 +372,6 @@ fn Backlog.skip_first_hole(edit self, hole: Hole) {
 
   @messages.drop_first_hole(hole)
   @stream.pass(hole.end)
-  prove every index in 0..@messages.count() {
-    @messages.start_at(index + 1).index() <= @front()
-      or @messages.start_at(index).index() >= @front()
-  } by {
-    prove @messages.entry(index) == (old @messages).entry(index)
-  }
 
   proof moved_on(old self, self)
 }
@@ -473,7 +427,6 @@ fn Backlog.close_holes(edit self) {
     entry_fits(old self, index)
   }
 
-  prove @messages.is_ready(passed, from, @stream)
   @messages.close_holes(untouched, edit from, edit @stream)
   spec moved = @stream
   proof split_items(from.items, (old self).front(), partly_sent.end.index(), draft.start.index())

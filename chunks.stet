@@ -157,9 +157,6 @@ internal fn Chunks.add_from(edit self, other: Chunks, start: Int, stop: Int) {
 
   var at = start
   while at < stop {
-    invariant start <= at <= stop and @kept_from == old @kept_from
-    invariant @added == old @added + other.added[start..at]
-
     slice = other.slice(at, stop)
     @add(slice)
     at += slice.size

@@ -42,8 +42,6 @@ internal inline fn copy_medium(edit to: [u8], from: [u8]) {
   last = from.size - short_size
   var at = 0
   while at < last {
-    invariant 0 <= at <= last and to[..at] == from[..at]
-
     copy_block(edit to, from, at, short_size)
 
     // With a plain step the loop is unrolled, which adds branches that are hard to predict.

@@ -87,12 +87,7 @@ inline fn Loans.move_to_free(edit self, passed: Int) {
   claim @keeps(old self, passed) and @first == passed
   claim identical(@returnable(passed), (old self).returnable(passed))
 
-  while @pop_passed(passed) is some(buffer) {
-    invariant @keeps(old self, passed)
-    invariant identical(@returnable(passed), (old self).returnable(passed))
-
-    @free.push_back(buffer)
-  }
+  while @pop_passed(passed) is some(buffer) { @free.push_back(buffer) }
 }
 
 inline fn Loans.pop_passed(edit self, passed: Int) -> B? {

@@ -114,13 +114,6 @@ internal fn Messages.cancel(edit self, number: Size, untouched: Int) -> Span? {
   @edges.toggle(index)
   @edges.toggle(index + 1)
   prove every other: Int { @start_at(other) == (old self).start_at(other) }
-  prove every other: Int {
-    @is_canceled(other) == (other == index or (old self).is_canceled(other))
-  }
-
-  prove every other: Int {
-    @in_hole(other) == ((old self).in_hole(other) != (other == index))
-  }
 
   Span { start: record.start(), end: @start_of(index + 1) }
 }
@@ -147,9 +140,6 @@ internal fn Messages.drop_first_hole(edit self, hole: Hole) {
   @edges.toggle(hole.first)
   @edges.toggle(hole.after)
   @holes_from = proof_only(hole.end)
-  prove every index: Int {
-    @in_hole(index) == (index >= hole.after and (old self).in_hole(index))
-  }
 }
 
 // Whether `count` messages or more, canceled or not, start at this rank or later.
@@ -288,13 +278,7 @@ inline fn uncanceled_bits(records: [Record]) -> u64 {
   }
 
   var bits = u64(0)
-  for offset, record in records {
-    invariant every bit in 0..64 {
-      has_bit(bits, bit) == (bit < offset and not records[bit].is_canceled())
-    }
-
-    bits |= u64(Int(not record.is_canceled())) << offset
-  }
+  for offset, record in records { bits |= u64(Int(not record.is_canceled())) << offset }
 
   bits
 }

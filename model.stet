@@ -1,6 +1,5 @@
-// What a queue means, as plain lists. None of this is built. Each of Queue's methods is proved to
-// do what the function of the same name does here, so this is all that a reader has to check
-// against SPEC.md.
+// What a queue means, as plain lists. None of this is built. The claims in gather.stet say which of
+// these functions each of Queue's methods is proved to match.
 
 import ./gather { Buffer }
 

@@ -66,7 +66,6 @@ internal fn Numbers.find(self, number: Size) -> Size? {
   group = @groups[at]
   bit = u64(1) << (number % 64)
   proof {
-    group_is_listed(@groups, at)
     member_is_listed(block, group.members, number % 64, 64)
     counts_members(block, group.members, number % 64)
   }

@@ -80,7 +80,6 @@ internal inline fn Stream.add_free(edit self, take buffer: B) {
   claim @is_like(old self) and identical(@items, old @items)
   claim identical(@free(), (old self).free() + [old buffer]) and identical(@chunks, old @chunks)
 
-  proof basics(self)
   @loans.add_free(buffer, @front.loans)
   proof same_loans(old self, self)
 }
@@ -90,7 +89,6 @@ internal inline fn Stream.next_free(edit self) -> B? {
   claim @is_like(old self) and identical(@items, old @items)
   claim is_popped((old self).free(), result, @free()) and identical(@chunks, old @chunks)
 
-  proof basics(self)
   buffer = @loans.next_free(@front.loans)
   proof same_loans(old self, self)
   buffer
@@ -102,7 +100,6 @@ internal inline fn Stream.copied_run(self, at: Mark, limit: Int) -> Int {
   claim result
     == if at.loans < @loans_end() { min(limit, @after(at.loans) - at.copied) } else { limit }
 
-  proof basics(self)
   if @loans.get(at.loans) is some(loan) { min(limit, loan.after_copied - at.copied) } else { limit }
 }
 
@@ -110,11 +107,6 @@ internal inline fn Stream.copied_run(self, at: Mark, limit: Int) -> Int {
 internal fn Stream.loan_bytes(self, at: Mark) -> [u8] {
   proved require @is_valid() and @has_mark(at) and @has_loan_at(at) and at.index() < @items.size
   claim at.index() >= 0 and result == @items[at.index()].bytes
-
-  proof {
-    basics(self)
-    item_at(self, at)
-  }
 
   buffer = @loans.at(at.loans).buffer else panic("a canceled loan is in a hole")
   buffer.contents()
@@ -131,13 +123,9 @@ internal inline fn Stream.pass(edit self, to: Mark) {
     (old self).free() + buffers_in(cells_in(@items[old @front.index()..to.index()])),
   )
 
-  proof {
-    basics(self)
-    span_buffers(self, @front, to)
-  }
+  proof span_buffers(self, @front, to)
 
   @front = to
-  proof later_front(old self, self)
 }
 
 internal inline fn Stream.drop_passed(edit self) {
@@ -145,9 +133,7 @@ internal inline fn Stream.drop_passed(edit self) {
   claim @is_like(old self) and identical(@items, old @items)
   claim identical(@loans, old @loans) and @chunks.added == old @chunks.added
 
-  proof basics(self)
   @chunks.drop_before(@front.copied)
-  proof same_loans(old self, self)
 }
 
 internal inline fn Stream.shrink(edit self) {
@@ -155,9 +141,7 @@ internal inline fn Stream.shrink(edit self) {
   claim @is_like(old self) and identical(@items, old @items)
   claim identical(@loans, old @loans) and @chunks.added == old @chunks.added
 
-  proof basics(self)
   @chunks.shrink(@front.copied)
-  proof same_loans(old self, self)
 }
 
 // Frees a span's buffers, and returns how many bytes the span had.
@@ -216,7 +200,6 @@ internal inline fn Stream.split_off(edit self) -> Stream<B> {
   claim @is_valid() and @items.size == 0 and @front == Mark {} and @ends_at(Mark {})
   claim identical(@free(), (old self).free())
 
-  proof basics(self)
   loans = @loans.split_off(@front.loans)
   rest = Stream {
     chunks: replace(edit @chunks, Chunks.new(@chunks.chunk_size)),
@@ -239,11 +222,7 @@ internal inline fn Stream.move(edit self, span: Span, edit to: Stream<B>) {
   claim identical(to.items, old to.items + @items[span.start.index()..span.end.index()])
   claim to.chunks.added.size == old to.chunks.added.size + span.end.copied - span.start.copied
 
-  proof {
-    basics(self)
-    basics(to)
-    marks_are_ordered(self, span.start, span.end)
-  }
+  proof marks_are_ordered(self, span.start, span.end)
 
   for number in span.start.loans..span.end.loans {
     invariant @loans.first == old @loans.first and @has_emptied(old self, span.start.loans, number)

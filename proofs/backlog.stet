@@ -106,8 +106,6 @@ proof fn parts<B: Buffer>(backlog: Backlog<B>) {
   claim backlog.stream.has_mark(backlog.stream.front)
   claim backlog.loan_sent <= backlog.cells(backlog.front(), backlog.draft()).size
 
-  unfold backlog.is_sound()
-  basics(backlog.stream)
   if backlog.loan_sent > 0 {
     first_item(backlog.items(), backlog.front(), backlog.draft())
   }
@@ -118,17 +116,7 @@ proof fn draft_is_live<B: Buffer>(backlog: Backlog<B>) {
   claim is_live(backlog.items(), backlog.draft(), backlog.items().size)
   claim (backlog.model().draft.size == 0) == (backlog.draft() == backlog.items().size)
 
-  unfold backlog.is_sound()
-  prove every rank in backlog.draft()..backlog.items().size {
-    not backlog.items()[rank].is_canceled
-  } by {
-    prove backlog.has_label(rank)
-  }
-
-  if backlog.draft() < backlog.items().size {
-    item_at(backlog.stream, backlog.messages.end)
-    first_item(backlog.items(), backlog.draft(), backlog.items().size)
-  }
+  if backlog.draft() < backlog.items().size { item_at(backlog.stream, backlog.messages.end) }
 }
 
 proof fn added_items<B: Buffer>(before: Backlog<B>, now: Backlog<B>, added: [Item<B>]) {
@@ -149,15 +137,10 @@ proof fn added_items<B: Buffer>(before: Backlog<B>, now: Backlog<B>, added: [Ite
   claim identical(now.model().draft, before.model().draft + cells_in(added))
 
   unfold before.is_sound()
-  numbers_rise(before.messages)
   prove identical(now.items()[now.front()..now.draft()], before.items()[now.front()..now.draft()])
   prove identical(now.items()[now.draft()..], before.items()[now.draft()..] + added)
   prove every index in 0..now.messages.count() { now.messages.entry(index).fits(now.stream) } by {
     prove before.messages.entry(index).fits(before.stream)
-  }
-
-  prove every rank in now.front()..now.items().size { now.has_label(rank) } by {
-    prove rank >= before.items().size or before.has_label(rank)
   }
 
   unfold now.is_sound()
@@ -182,18 +165,6 @@ proof fn moved_on<B: Buffer>(before: Backlog<B>, now: Backlog<B>) {
     now.messages.keeps(before.messages, 0)
   require now.has_holes_ahead(), now.can_resume(now.front(), now.loan_sent)
   claim now.is_sound()
-
-  unfold before.is_sound()
-  prove every index in 0..now.messages.count() { now.messages.entry(index).fits(now.stream) } by {
-    prove before.messages.entry(index).fits(before.stream)
-  }
-
-  prove now.messages.count() == 0 or now.messages.entry(0) == before.messages.entry(0)
-  prove every rank in now.front()..now.items().size { now.has_label(rank) } by {
-    prove before.has_label(rank)
-  }
-
-  unfold now.is_sound()
 }
 
 proof fn finished<B: Buffer>(before: Backlog<B>, now: Backlog<B>) {
@@ -213,22 +184,16 @@ proof fn finished<B: Buffer>(before: Backlog<B>, now: Backlog<B>) {
 
   parts(before)
   basics(now.stream)
-  unfold before.is_sound()
   split_items(now.items(), now.front(), before.draft(), now.draft())
   prove every index in 0..messages.count() { messages.entry(index).fits(now.stream) } by {
     if index == was.count() {
       prove every rank in now.front()..now.items().size {
         messages.entry(index).fits_item(now.items()[rank], rank)
-      } by {
-        prove before.has_label(rank)
       }
     }
   }
 
-  prove was.count() == 0 or messages.entry(0) == was.entry(0)
-  prove every rank in now.front()..now.items().size { now.has_label(rank) } by {
-    prove before.has_label(rank)
-  }
+  prove every rank in now.front()..now.items().size { now.has_label(rank) }
 
   prove now.has_holes_ahead()
   unfold now.is_sound()

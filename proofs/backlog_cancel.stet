@@ -24,23 +24,14 @@ proof fn has_a_record<B: Buffer>(backlog: Backlog<B>, number: Int) {
   require every index in 0..backlog.messages.count() { not backlog.is_chosen(index, number) }
   claim not backlog.model().can_cancel(number)
 
-  parts(backlog)
   unsent = backlog.items()[backlog.unsent()..backlog.draft()]
   prove every at, item in unsent {
     item.is_canceled or not item.label.is_first or item.label.message != number
   } by {
     covered(backlog, backlog.unsent() + at)
-    index = backlog.record_at(backlog.unsent() + at, backlog.messages.count())
-    prove index < 0 or not backlog.is_chosen(index, number)
   }
 
   no_first_cell(unsent, number)
-  if backlog.loan_sent > 0 {
-    first_item(backlog.items(), backlog.front(), backlog.draft())
-    partly_sent = backlog.items()[backlog.front()].cells()[backlog.loan_sent..]
-    prove every cell in partly_sent { not cell.is_first }
-    prove identical(backlog.model().waiting, partly_sent + cells_in(unsent))
-  }
 }
 
 proof fn no_first_cell<B: Buffer>(items: [Item<B>], number: Int) {
@@ -66,7 +57,6 @@ proof fn can_cancel_span<B: Buffer>(backlog: Backlog<B>, index: Int, span: Span)
 
   claim backlog.stream.has_live(span) and span.start.index() < span.end.index() <= backlog.draft()
 
-  parts(backlog)
   entry_fits(backlog, index)
   prove backlog.messages.start_at(index + 1).index()
     <= backlog.messages.start_at(backlog.messages.count()).index()
@@ -200,15 +190,11 @@ proof fn partly_sent_items<B: Buffer>(backlog: Backlog<B>, passed: Int) {
       and item.label.message < backlog.messages.number_at(passed)
       and (rank < backlog.unsent() or not item.label.is_first)
   } by {
-    parts(backlog)
-    numbers_rise(backlog.messages)
     covered(backlog, rank)
     if passed < backlog.messages.count() { entry_fits(backlog, passed) }
   }
 
-  parts(backlog)
   prove start.index() <= backlog.messages.start_at(backlog.messages.count()).index()
-  if passed < backlog.messages.count() { entry_fits(backlog, passed) }
 }
 
 // `moved` is the new stream before it got the draft.
@@ -250,27 +236,14 @@ proof fn closed_holes<B: Buffer>(
   parts(before)
   basics(moved)
   partly_sent_items(before, passed)
-  numbers_rise(now.messages)
   prove identical(now.items()[..now.draft()], moved.items)
-  prove identical(now.items()[now.draft()..], before.items()[before.draft()..])
   prove every rank in 0..head.size {
     identical(now.items()[rank], before.items()[before.front() + rank])
   }
 
-  prove every rank in 0..now.items().size { now.has_label(rank) } by {
-    unfold before.is_sound()
-    prove rank < now.draft() or before.has_label(rank - now.draft() + before.draft())
-  }
+  prove every rank in 0..now.items().size { now.has_label(rank) }
 
-  prove every index in 0..now.messages.count() { now.messages.entry(index).fits(now.stream) } by {
-    entry = now.messages.entry(index)
-    prove entry.fits(moved)
-    prove every rank in 0..now.items().size { entry.fits_item(now.items()[rank], rank) } by {
-      prove now.has_label(rank)
-    }
-  }
+  prove every index in 0..now.messages.count() { now.messages.entry(index).fits(now.stream) }
 
-  prove now.has_parts() and now.has_holes_ahead() and now.can_resume(0, now.loan_sent)
-  unfold now.is_sound()
   if now.draft() > 0 { covered(now, 0) } else { draft_is_live(now) }
 }

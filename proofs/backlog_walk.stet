@@ -70,17 +70,11 @@ proof fn covered<B: Buffer>(backlog: Backlog<B>, rank: Int) {
   claim rank < backlog.messages.start_at(max(index + 1, 0)).index()
   claim index < 0 or backlog.messages.entry(index).fits_item(backlog.items()[rank], rank)
   claim backlog.items()[rank].is_canceled == backlog.messages.in_hole(index)
-
-  unfold backlog.is_sound()
-  prove backlog.has_label(rank)
-  prove index < 0 or backlog.messages.entry(index).fits(backlog.stream)
 }
 
 proof fn entry_fits<B: Buffer>(backlog: Backlog<B>, index: Int) {
   require backlog.is_sound(), 0 <= index < backlog.messages.count()
   claim backlog.messages.entry(index).fits(backlog.stream)
-
-  unfold backlog.is_sound()
 }
 
 // The hole that the records give is the next one in the stream.
@@ -115,9 +109,6 @@ proof fn pass_hole<B: Buffer>(backlog: Backlog<B>, hole: Hole) {
   require backlog.is_hole_ahead(hole.start.index(), hole)
   claim identical(backlog.rest(hole.end.index(), 0), backlog.rest(hole.start.index(), 0))
   claim backlog.cells(hole.start.index(), hole.end.index()).size == 0
-
-  no_cells(backlog.items(), hole.start.index(), hole.end.index())
-  split_items(backlog.items(), hole.start.index(), hole.end.index(), backlog.draft())
 }
 
 proof fn pass_copied<B: Buffer>(backlog: Backlog<B>, at: Mark, count: Int) {
@@ -134,10 +125,7 @@ proof fn pass_copied<B: Buffer>(backlog: Backlog<B>, at: Mark, count: Int) {
     and bytes_in(rest[..count]) == backlog.stream.chunks.added[at.copied..at.copied + count]
   claim count == 0 or backlog.items()[at.index()].buffer is none
 
-  parts(backlog)
-  basics(backlog.stream)
   run_cells(backlog.stream, at, count)
-  split_items(backlog.items(), at.index(), at.index() + count, backlog.draft())
 }
 
 proof fn pass_loan<B: Buffer>(backlog: Backlog<B>, at: Mark, sent: Int) {
@@ -154,7 +142,6 @@ proof fn pass_loan<B: Buffer>(backlog: Backlog<B>, at: Mark, sent: Int) {
   claim identical(buffers_in(rest[..unsent]), buffers_in(backlog.cells(at.index(), at.index() + 1)))
   claim every cell in rest[..unsent - 1] { cell.buffer is none }
 
-  parts(backlog)
   item_at(backlog.stream, at)
   first_item(backlog.items(), at.index(), backlog.draft())
   first_item(backlog.items(), at.index(), at.index() + 1)
@@ -169,18 +156,14 @@ proof fn passed_live<B: Buffer>(before: Backlog<B>, now: Backlog<B>) {
     now.can_resume(now.front(), now.loan_sent)
   claim now.is_sound()
 
-  parts(before)
   prove every index in 0..now.messages.count() {
     start = now.messages.start_at(index).index()
     not now.messages.is_canceled(index) or start < before.front() or start >= now.unsent()
   } by {
-    entry_fits(before, index)
     entry = before.messages.entry(index)
     prove entry.start.index() < before.front()
       or entry.fits_item(before.items()[entry.start.index()], entry.start.index())
   }
-
-  moved_on(before, now)
 }
 
 // The front is only in a hole if it's at the start of the first.
@@ -188,22 +171,12 @@ proof fn front_is_live<B: Buffer>(backlog: Backlog<B>, next: Hole?) {
   require backlog.is_sound(), backlog.messages.is_next_hole(0, next)
   claim backlog.is_valid() or (next is some(hole) and hole.start == backlog.stream.front)
 
-  parts(backlog)
-  draft_is_live(backlog)
   hole_is_ahead(backlog, 0, backlog.front(), next)
-  if next is some(hole) {
-    marks_are_ordered(backlog.stream, backlog.stream.front, hole.start)
-  }
 }
 
 proof fn advances_add_up<B: Buffer>(model: Model<B>, first: Int, second: Int) {
   require first >= 0, second >= 0, first + second <= model.waiting.size
   claim identical(model.advance(first).advance(second), model.advance(first + second))
-
-  prove identical(
-    model.waiting[..first + second],
-    model.waiting[..first] + model.waiting[first..][..second],
-  )
 }
 
 // Records can be dropped once it's too late to cancel their messages.
@@ -221,26 +194,9 @@ proof fn dropped_records<B: Buffer>(before: Backlog<B>, now: Backlog<B>) {
 
   claim now.is_sound()
 
-  unfold before.is_sound()
-  prove every index in 0..now.messages.count() { now.messages.entry(index).fits(now.stream) } by {
-    entry_fits(before, index + dropped)
-  }
+  prove every index in 0..now.messages.count() { now.messages.entry(index).fits(now.stream) }
 
-  prove now.has_holes_ahead() by {
-    prove every index in 0..now.messages.count() {
-      now.messages.start_at(index) == before.messages.start_at(index + dropped)
-        and now.messages.start_at(index + 1) == before.messages.start_at(index + dropped + 1)
-        and now.messages.is_canceled(index) == before.messages.is_canceled(index + dropped)
-    } by {
-      prove now.messages.entry(index) == before.messages.entry(index + dropped)
-    }
-  }
-
-  prove now.messages.count() == 0 or now.messages.entry(0) == before.messages.entry(dropped)
   prove every rank in now.front()..now.items().size { now.has_label(rank) } by {
-    prove before.has_label(rank)
     if rank < now.draft() { covered(before, rank) }
   }
-
-  unfold now.is_sound()
 }

@@ -49,13 +49,6 @@ proof fn keeps_the_bytes<B: Buffer>(before: History<B>, call: Call<B>) {
 
   claim now.has_the_bytes() and now.has_fresh_ids() and starts_are_first(now.finished)
 
-  if call is :finish {
-    prove identical(
-      before.queue.draft.filter(cell => not before.canceled.has(cell.message)),
-      before.queue.draft,
-    )
-  }
-
   if call is :cancel(id) and before.queue.can_cancel(id) { cancel_keeps_the_bytes(before, id) }
 }
 
@@ -66,10 +59,6 @@ proof fn cancel_keeps_the_bytes<B: Buffer>(before: History<B>, id: Int) {
 
   all = before.sent + before.queue.waiting
   prove starts_are_first(all)
-  if before.queue.waiting.find_where(cell => cell.message == id and cell.is_first) is some(first) {
-    prove identical(all[before.sent.size + first], before.queue.waiting[first])
-    prove every at, cell in before.sent { cell.message != id } by { prove identical(all[at], cell) }
-  }
 
   prove identical(before.sent.filter(cell => cell.message != id), before.sent)
   one_more_canceled(before.finished, before.canceled, id)

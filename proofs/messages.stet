@@ -218,17 +218,12 @@ proof fn same_entries<B: Buffer>(
 ) {
   require now.keeps(before, 0), 0 <= passed <= now.count(), now.is_valid(), before.is_valid()
   claim if before.is_ready(passed, from, to) { now.is_ready(passed, from, to) }
-
-  prove passed == now.count() or now.entry(passed) == before.entry(passed)
 }
 
 proof fn start_closing<B: Buffer>(messages: Messages, passed: Int, from: Stream<B>, to: Stream<B>) {
   require messages.is_valid(), from.is_valid(), to.is_valid(), to.front == Mark {}
   require 0 <= passed <= messages.count(), messages.is_ready(passed, from, to)
   claim messages.has_closed(passed, Progress { next: passed, done: [] }, from, to, from, to)
-
-  basics(from)
-  unfold messages.has_closed(passed, Progress { next: passed, done: [] }, from, to, from, to)
 }
 
 proof fn skip_canceled<B: Buffer>(
@@ -252,11 +247,7 @@ proof fn skip_canceled<B: Buffer>(
     entry = messages.entry(progress.next)
     later = Progress { ..progress, next: progress.next + 1 }
     prove entry.fits(old_from)
-    prove old_from.front.index() <= entry.start.index()
-    numbers_rise(messages)
     no_cells(from.items, entry.start.index(), entry.end.index())
-    split_items(from.items, old_from.front.index(), entry.start.index(), entry.end.index())
-    unfold messages.has_closed(passed, later, old_from, old_to, from, to)
     skip_canceled(messages, passed, later, next, old_from, old_to, from, to)
   }
 }
@@ -278,7 +269,6 @@ proof fn can_move<B: Buffer>(
     and to.is_valid()
     and from.has_live(Span { start: entry.start, end: entry.end })
 
-  unfold messages.has_closed(passed, progress, old_from, old_to, from, to)
   prove entry.fits(old_from)
 }
 
@@ -312,7 +302,6 @@ proof fn move_live<B: Buffer>(
   basics(to)
   numbers_rise(messages)
   prove source.fits(old_from)
-  prove old_from.front.index() <= source.start.index()
   prove every rank in was_to.items.size..to.items.size {
     source.fits_item(to.items[rank], rank - was_to.items.size + source.start.index())
   }
@@ -323,7 +312,6 @@ proof fn move_live<B: Buffer>(
   split_items(from.items, old_from.front.index(), source.start.index(), source.end.index())
   prove has_moved(old_from, old_to, from, to, source.end.index())
   prove is_chain(later.done, old_to, to)
-  unfold messages.has_closed(passed, later, old_from, old_to, from, to)
 }
 
 proof fn end_closing<B: Buffer>(
@@ -351,8 +339,6 @@ proof fn end_closing<B: Buffer>(
   claim every index in 0..now.count() { now.entry(index).fits(to) }
   claim has_moved(old_from, old_to, from, to, before.end.index())
 
-  unfold before.has_closed(passed, progress, old_from, old_to, from, to)
   basics(to)
-  numbers_rise(before)
   prove every index in 0..now.count() { now.entry(index) == progress.done[index] }
 }

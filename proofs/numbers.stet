@@ -42,8 +42,6 @@ proof fn counts_members(block: Int, members: u64, bits: Int) {
 
 proof fn counts_all_members(block: Int, members: u64) {
   claim first_members(block, members, 64).size == members.count_ones()
-
-  counts_members(block, members, 63)
 }
 
 proof fn no_members(block: Int, members: u64, low: Int, high: Int) {

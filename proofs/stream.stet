@@ -122,16 +122,12 @@ internal proof fn basics<B: Buffer>(stream: Stream<B>) {
   claim every mark: Mark {
     if stream.ends_at(mark) { stream.has_mark(mark) }
   }
-
-  unfold stream.is_valid()
 }
 
 internal proof fn marks_are_ordered<B: Buffer>(stream: Stream<B>, a: Mark, b: Mark) {
   require stream.is_valid(), stream.has_mark(a), stream.has_mark(b), a.index() <= b.index()
   claim a.copied <= b.copied and a.loans <= b.loans
   claim a == b or if stream.has_loan_at(a) { a.loans < b.loans } else { a.copied < b.copied }
-
-  unfold stream.is_valid()
 }
 
 internal proof fn item_at<B: Buffer>(stream: Stream<B>, at: Mark) {
@@ -144,9 +140,6 @@ internal proof fn item_at<B: Buffer>(stream: Stream<B>, at: Mark) {
   } else {
     item.bytes == [stream.chunks.added[at.copied]] and item.buffer is none
   }
-
-  unfold stream.is_valid()
-  prove stream.has_loan_at(at) or stream.has_byte(at.copied, at.loans)
 }
 
 internal proof fn copied_cells<B: Buffer>(bytes: [u8], label: Label) {
@@ -166,14 +159,6 @@ internal proof fn copied_cells<B: Buffer>(bytes: [u8], label: Label) {
   }
 }
 
-internal proof fn step_from<B: Buffer>(stream: Stream<B>, at: Mark, next: Mark) {
-  require stream.is_valid(), stream.has_mark(at), at.index() < stream.items.size
-  require next.index() == at.index() + 1, next.loans == at.loans + Int(stream.has_loan_at(at))
-  claim stream.has_mark(next)
-
-  unfold stream.is_valid()
-}
-
 // Whether this many copied bytes follow a mark, with no loan among them.
 pub spec fn Stream.has_run(self, at: Mark, count: Int) -> Bool {
   @has_mark(at)
@@ -190,14 +175,7 @@ internal proof fn run_cells<B: Buffer>(stream: Stream<B>, at: Mark, count: Int) 
   claim bytes_in(cells_in(stream.items[at.index()..at.index() + count]))
     == stream.chunks.added[at.copied..at.copied + count]
 
-  unfold stream.is_valid()
-  if count > 0 {
-    last = at.index() + count - 1
-    run_cells(stream, at, count - 1)
-    prove stream.has_byte(at.copied + count - 1, at.loans)
-    split_items(stream.items, at.index(), last, last + 1)
-    first_item(stream.items, last, last + 1)
-  }
+  if count > 0 { run_cells(stream, at, count - 1) }
 }
 
 // How many bytes the loans from `start` up to `end` have. It asks the items, since a user's
@@ -224,7 +202,6 @@ internal proof fn span_buffers<B: Buffer>(stream: Stream<B>, start: Mark, end: M
     cells.size == end.copied - start.copied + stream.borrowed(start.loans, end.loans)
   }
 
-  basics(stream)
   marks_are_ordered(stream, start, end)
   if start.index() < end.index() {
     next = if stream.has_loan_at(start) {
@@ -234,8 +211,6 @@ internal proof fn span_buffers<B: Buffer>(stream: Stream<B>, start: Mark, end: M
     }
 
     item_at(stream, start)
-    step_from(stream, start, next)
-    marks_are_ordered(stream, next, end)
     span_buffers(stream, next, end)
     first_item(stream.items, start.index(), end.index())
     item_buffers(stream.items[start.index()])
@@ -271,7 +246,7 @@ internal proof fn item_buffers<B: Buffer>(item: Item<B>) {
   )
 }
 
-// The front can move on to any mark, and then the chunks can drop what's behind it.
+// The same, with the front where it was.
 pub spec fn Stream.is_like(self, before: Stream<B>) -> Bool {
   @front == before.front and @follows(before)
 }
@@ -284,24 +259,7 @@ proof fn same_loans<B: Buffer>(before: Stream<B>, now: Stream<B>) {
   require now.chunks.kept_from <= now.front.copied
   claim now.follows(before)
 
-  basics(before)
   same_numbers(before.loans, now.loans, now.front.loans)
-  prove every number in now.front.loans..now.loans_end() {
-    now.after(number) == before.after(number)
-  }
-
-  unfold before.is_valid()
-  unfold now.is_valid()
-}
-
-proof fn later_front<B: Buffer>(before: Stream<B>, now: Stream<B>) {
-  require before.is_valid(),
-    before.has_mark(now.front),
-    identical(now, Stream { ..before, front: now.front })
-  claim now.follows(before)
-
-  unfold before.is_valid()
-  unfold now.is_valid()
 }
 
 pub spec fn Stream.has_live(self, span: Span) -> Bool {
@@ -356,8 +314,6 @@ proof fn same_numbers<B: Buffer>(before: Loans<B>, now: Loans<B>, passed: Int) {
   claim now.first + now.held.size == before.first + before.held.size
   claim every number in passed..now.first + now.held.size {
     identical(now.held[number - now.first], before.held[number - before.first])
-  } by {
-    prove identical(now.lent(passed)[number - passed], before.lent(passed)[number - passed])
   }
 }
 
@@ -370,28 +326,6 @@ proof fn canceled_span<B: Buffer>(before: Stream<B>, now: Stream<B>, span: Span)
   claim now.follows(before)
 
   basics(before)
-  loans_in_span(before, span)
-  unfold before.is_valid()
-  unfold now.is_valid()
-}
-
-// A loan is among a span's numbers just if its item is among the span's items.
-internal proof fn loans_in_span<B: Buffer>(stream: Stream<B>, span: Span) {
-  require stream.is_valid(), stream.has_mark(span.start), stream.has_mark(span.end)
-  claim every number in stream.front.loans..stream.loans_end() {
-    (if number < span.start.loans {
-      stream.after(number) <= span.start.copied
-    } else {
-      stream.after(number) >= span.start.copied
-    })
-      and (if number < span.end.loans {
-        stream.after(number) <= span.end.copied
-      } else {
-        stream.after(number) >= span.end.copied
-      })
-  }
-
-  unfold stream.is_valid()
 }
 
 proof fn moved_from<B: Buffer>(before: Stream<B>, now: Stream<B>, span: Span) {
@@ -401,11 +335,6 @@ proof fn moved_from<B: Buffer>(before: Stream<B>, now: Stream<B>, span: Span) {
   require now.front == span.end, identical(now.items, before.items)
   require now.chunks.added == before.chunks.added, now.chunks.kept_from <= span.end.copied
   claim now.follows(before)
-
-  basics(before)
-  loans_in_span(before, span)
-  unfold before.is_valid()
-  unfold now.is_valid()
 }
 
 proof fn moved_to<B: Buffer>(before: Stream<B>, now: Stream<B>, from: Stream<B>, span: Span) {
@@ -417,28 +346,11 @@ proof fn moved_to<B: Buffer>(before: Stream<B>, now: Stream<B>, from: Stream<B>,
   require identical(now.items, before.items + from.items[span.start.index()..span.end.index()])
   claim now.follows(before)
 
-  basics(before)
-  basics(from)
-  loans_in_span(from, span)
   prove every number in before.front.loans..before.loans_end() {
     identical(now.loan(number), before.loan(number)) and now.after(number) == before.after(number)
   }
 
-  unfold before.is_valid()
-  unfold from.is_valid()
   prove every loans in now.front.loans..now.loans_end() + 1 {
     every copied in now.front.copied..now.chunks.added.size { now.has_byte(copied, loans) }
-  } by {
-    if copied < before.chunks.added.size {
-      prove loans > before.loans_end() or before.has_byte(copied, loans)
-    } else {
-      prove loans < before.loans_end()
-        or from.has_byte(
-          copied - before.chunks.added.size + span.start.copied,
-          loans - before.loans_end() + span.start.loans,
-        )
-    }
   }
-
-  unfold now.is_valid()
 }

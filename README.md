@@ -86,21 +86,43 @@ queue alone:
 | no body, a million queued and 3 in 4 canceled at random | 180 ns |
 
 ## What's proved, and what's tested
-Proved, for buffers of `List<u8>` and calls that return:
-- `slices` keeps to both limits, and unless it runs out of slices, it offers as many bytes as `size`
-  and `max_bytes` allow.
-- `advance` refuses just the counts that are negative or over `size`, and lowers `size` by any other.
-- An `advance` or a `cancel` that's refused changes nothing.
-- `add` stores a long buffer as it is, and puts none of it in the chunks.
+model.stet describes a queue as plain lists of bytes and buffers, in about 100 lines. The claims in
+gather.stet prove that each call does just what the model does, in any queue. history.stet proves
+SPEC.md's three rules of the model, for any series of calls. So these are proved:
+- The bytes that were sent, and then those that are waiting, are exactly the uncanceled messages, in
+  order. `add_copy` and `add` keep their bytes, `finish` makes just those wait, and `size` counts them.
+- `slices` offers the next waiting bytes, in slices that aren't empty. It keeps to both limits, and
+  unless it runs out of slices, it offers as many bytes as `size` and `max_bytes` allow.
+- `write` hands `send` an offer of which all that is true too, and advances by the count that it returns.
+- `advance` refuses just the counts that are negative or over `size`.
+- `cancel` succeeds just if the message's first byte is still waiting, and then removes that message
+  and nothing else. No byte of a canceled message is ever sent.
+- A borrowed buffer becomes free just as its last byte is sent or its message is canceled, and a short
+  one as it's added. `next_free` and `close` return each one once, in the order that it became free.
+- `add` puts none of a long buffer in the chunks, and doesn't free it.
+- An `advance`, a `write` or a `cancel` that fails or is refused changes nothing.
+- Giving up a chunk's spare room, when a write accepts nothing, takes a fixed amount of work at most.
 
-Only tested, against a plain list of bytes (tests/model.tests):
-- The bytes written are exactly the uncanceled messages, in order, and `size` counts those waiting.
-- A message can be canceled only if none of it has been sent.
-- Each buffer comes back once, as soon as the queue has finished with its last byte.
-- A long buffer is offered as a slice of its own.
+Where the proofs stop:
+- They're about calls that return. Indexes and sums that aren't proved are checked at run time, and
+  it's only tested that no call panics or runs forever.
+- A buffer's bytes are whatever its `contents` returns. That's only tested for List, Text and Frozen.
+- proved.stet proves that `write` calls `send` once if there's anything to offer, and that its count
+  is the one that `send` returned, unless that's impossible. That's only for buffers of `List<u8>`.
+- The claims about `send` are on `call_send`, the one-line helper that calls it. They wouldn't see a
+  call that went round that.
+- "Sent" means what `advance` or `send` told the queue, and an id means its number. The three things
+  that are up to you, above, aren't checked.
 
-It's also only tested that `write` offers what `slices` does, and so keeps to the limits.
-tests/plain.tests compares the queue with a slow version at real sizes, down to where slices are cut
-and the order that buffers come back. test/large.stet checks by peak memory that a 512 MiB body isn't
-copied, that canceled messages don't pile up on a stalled connection, and that idle queues are small.
-Indexes and sums that aren't proved are checked at run time.
+Only tested:
+- Where slices are cut, and so that short pieces share one and a long buffer has its own.
+  tests/plain.tests compares that with a slow version at real sizes. tests/model.tests checks SPEC.md's
+  rules against another, which shares nothing with model.stet.
+- That nothing copies a large body. test/no_copies.stet checks that by peak memory through a cancel,
+  the closing of holes, `close` and a shared Frozen, and test/large.stet for a send of 512 MiB.
+- Memory and speed. test/large.stet checks that canceled messages don't pile up on a stalled
+  connection, that idle queues are small, and that a long backlog doesn't slow a write, even with a
+  large `chunk_size`.
+
+The lemmas are in proofs/, and `stet doc FILE --code` prints a file without its proofs. Your program
+only has to prove any of this again if its own claims rely on it.

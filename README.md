@@ -101,7 +101,6 @@ SPEC.md's three rules of the model, for any series of calls. So these are proved
   one as it's added. `next_free` and `close` return each one once, in the order that it became free.
 - `add` puts none of a long buffer in the chunks, and doesn't free it.
 - An `advance`, a `write` or a `cancel` that fails or is refused changes nothing.
-- Giving up a chunk's spare room, when a write accepts nothing, takes a fixed amount of work at most.
 
 Where the proofs stop:
 - They're about calls that return. Indexes and sums that aren't proved are checked at run time, and

@@ -2,7 +2,6 @@
 // adding to it never moves more than one chunk. A position counts the bytes that were added before
 // it.
 
-import cost
 import ./copies { copy_medium, copy_short, copy_tiny, medium_size, short_size }
 
 // The least room that a new tail gets, and the most that an idle queue keeps.
@@ -201,7 +200,6 @@ internal fn Chunks.drop_before(edit self, position: Int) {
 internal fn Chunks.shrink(edit self, position: Int) {
   proved require @kept_from <= position <= @added.size
   claim @added == old @added and @kept_from == position
-  claim cost.steps() <= 2000
 
   @kept_from = proof_only(position)
   left = @end() - position

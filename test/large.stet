@@ -50,6 +50,20 @@ fn stay_idle_after_a_burst() {
   check(queues.all(queue => queue.is_empty()), "they're all drained")
 }
 
+// If each kept its list of chunks, these would hold about 250 MB.
+fn stay_idle_after_many_chunks() {
+  var queues = List.filled_by(10_000, _ => Queue<List<u8>>.new(Options { chunk_size: 16 }))
+  burst = List.filled(16_000, u8('b'))
+  for edit queue in queues {
+    queue.add_copy(burst)
+    queue.finish()
+    queue.advance(queue.size)
+  }
+
+  check(peak_memory() < 32 * mebibyte, "idle queues don't hold memory for the chunks they had")
+  check(queues.all(queue => queue.is_empty()), "they're all drained")
+}
+
 // Each offer passes the hole, so it mustn't take longer for the number of messages in it.
 fn offer_across_a_long_hole() {
   var queue = Queue<List<u8>>.new()
@@ -146,6 +160,7 @@ fn drain_large_chunks() {
 fn main() {
   replace_updates_while_stalled()
   stay_idle_after_a_burst()
+  stay_idle_after_many_chunks()
   offer_across_a_long_hole()
   drain_a_long_backlog()
   drain_large_chunks()

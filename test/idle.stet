@@ -1,0 +1,70 @@
+// Gives many queues a random busy spell each, drains them, and weighs what's left by the process's
+// peak memory. That sees a list's spare capacity too, which no count inside the queue would.
+import gather { MessageId, Options, Queue }
+import random { Rng }
+import unix
+
+const queue_count = 10_000
+
+// README.md allows a drained queue about 350 bytes and 256 more. The rest is for the allocator.
+const most_per_queue = 700
+
+fn peak_memory() -> Int {
+  :ok(_, _, bytes) = Process.resource_usage() else panic("can't read the peak memory")
+  bytes
+}
+
+fn pick(edit rng: Rng, choices: [Int]) -> Int { choices[rng.below(choices.size)] }
+
+fn drained_queue(edit rng: Rng, noise: [u8]) -> Queue<List<u8>> {
+  var queue = Queue<List<u8>>.new(Options {
+    copy_below: pick(edit rng, [1, 50, 512]),
+    chunk_size: pick(edit rng, [16, 300, 16_384, Int.max_value()]),
+  })
+
+  var ids = List<MessageId>()
+  longest = pick(edit rng, [3, 100, 1000])
+  pace = pick(edit rng, [0, 10, 1000])
+  for _ in 0..rng.below(1000) {
+    piece = noise[..rng.below(longest + 1)]
+    match rng.below(8) {
+      0 | 1 => queue.add_copy(piece)
+      2 => queue.add(piece)
+      3..=5 => ids.push(queue.finish())
+      6 => if rng.choice(ids) is some(id) { _ = queue.cancel(id) }
+      else => queue.advance(min(rng.below(pace + 1), queue.size))
+    }
+  }
+
+  // It's emptied by cancels from either end, by short writes or by one long one.
+  ids.push(queue.finish())
+  way = rng.below(4)
+  if way == 0 { ids.reverse() }
+  if way < 2 {
+    for id in ids { _ = queue.cancel(id) }
+  }
+
+  while not queue.is_empty() {
+    queue.advance(if way == 2 { min(queue.size, 500) } else { queue.size })
+  }
+
+  while queue.next_free() is not none {}
+  queue
+}
+
+fn main() {
+  var rng = random.new(1), queues = List<Queue<List<u8>>>()
+  noise = rng.bytes(1000)
+
+  // These leave the allocator with the memory that a busy spell needs.
+  for _ in 0..1000 { _ = drained_queue(edit rng, noise) }
+  before = peak_memory()
+  queues.reserve_exact(queue_count)
+  for _ in 0..queue_count { queues.push(drained_queue(edit rng, noise)) }
+  each_keeps = (peak_memory() - before) / queues.size
+  if each_keeps < 100 {
+    panic("an earlier peak hides the queues, as it does under `stet run`")
+  }
+
+  if each_keeps > most_per_queue { panic("a drained queue keeps {each_keeps} bytes on average") }
+}

@@ -188,6 +188,7 @@ internal fn Chunks.drop_before(edit self, position: Int) {
   if position == @end() {
     if @used > 0 { @usual = max(@used + short_size, @usual - @usual / 16) }
     if @tail.size > small_tail { @tail = [] }
+    @full = Deque()
     @used = 0
     @first_start = position
     @tail_start = position

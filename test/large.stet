@@ -14,8 +14,8 @@ fn peak_memory() -> Int {
 }
 
 // Without reclaiming, these would hold about 700 MB.
-fn replace_updates_while_stalled() {
-  var queue = Queue<List<u8>>.new()
+fn replace_updates_while_stalled(options: Options) {
+  var queue = Queue<List<u8>>.new(options)
   update = List.filled(100, u8('u'))
   queue.add_copy("stalled")
   queue.finish()
@@ -30,6 +30,21 @@ fn replace_updates_while_stalled() {
 
   check(queue.size == 206, "two updates are left")
   check(peak_memory() < 32 * mebibyte, "canceled messages don't hold memory")
+}
+
+// The connection is always three bytes behind, so the queue never empties. It sends 500 MB.
+fn lag_behind(options: Options) {
+  var queue = Queue<List<u8>>.new(options)
+  update = List.filled(100, u8('u'))
+  queue.add_copy("lag")
+  for _ in 0..5_000_000 {
+    queue.add_copy(update)
+    queue.finish()
+    queue.advance(update.size)
+  }
+
+  check(queue.size == 3, "three bytes are left")
+  check(peak_memory() < 32 * mebibyte, "sent bytes don't hold memory")
 }
 
 // If each kept a chunk and its records, these would hold about 400 MB.
@@ -158,7 +173,11 @@ fn drain_large_chunks() {
 
 // The peak only rises, so the smallest limit comes first.
 fn main() {
-  replace_updates_while_stalled()
+  for options in [Options {}, Options { chunk_size: Int.max_value() }] {
+    replace_updates_while_stalled(options)
+    lag_behind(options)
+  }
+
   stay_idle_after_a_burst()
   stay_idle_after_many_chunks()
   offer_across_a_long_hole()

@@ -1,0 +1,45 @@
+// Repeats a random round of calls for a long time, and checks that the queue's memory follows the
+// most that was waiting at once, and not all that went through it.
+import bytes
+import gather { MessageId, Options, Queue }
+import random
+
+// What becomes of a message once newer ones have been queued behind it.
+type Fate = sent | canceled | either
+
+test "memory follows the most that was waiting, with any options" (seed: u32) {
+  var rng = random.new(seed)
+  chunk_size = [100, 16_384, 1 << 20, Int.max_value()][rng.below(4)]
+  copy_below = [1, 512, Int.max_value()][rng.below(3)]
+  var queue = Queue<List<u8>>.new(Options { copy_below, chunk_size })
+  noise = rng.bytes(3000)
+  fate = Fate.all[rng.below(3)]
+  backlog = rng.between(1, 8)
+
+  // A message that's partly sent keeps the front from moving past canceled ones.
+  queue.add_copy("stalled")
+  queue.finish()
+  queue.advance([1, 7][rng.below(2)])
+
+  var ids = List<MessageId>(), most = 0
+  for round in 0..400 {
+    queue.add_copy(noise[..rng.between(1, noise.size)])
+    queue.add(noise[..rng.below(noise.size)])
+    ids.push(queue.finish())
+    most = max(most, queue.size)
+    if ids.size > backlog {
+      id = ids.remove(rng.below(ids.size - 1))
+      if fate is :sent or (fate is :either and rng.below(2) == 0) {
+        queue.advance(max(queue.size - rng.between(1, 1000 * backlog), 0))
+      } else {
+        _ = queue.cancel(id)
+      }
+    }
+
+    if round % 7 == seed % 14 { queue.advance(0) }
+    while queue.next_free() is not none {}
+    if round % 20 == 0 {
+      expect (bytes.memory_size(queue) else panic("a queue can be measured")) < 4 * most + 64 * 1024
+    }
+  }
+}

@@ -27,5 +27,5 @@
 - If `send` fails, nothing counts as sent. A `send` that got some bytes out has to return that count.
 - `advance` can only check a count against all that's waiting. `write` checks it against the offer.
 - A queue that's dropped without `close` drops the buffers that it holds, and reports none.
-- Sent bytes are freed a chunk at a time, so a queue that never empties may hold up to `chunk_size`
-  of them.
+- Sent bytes are freed a chunk at a time, or as a large chunk grows, and canceled ones in batches. So
+  a queue that never empties may hold some tens of KiB of them, or a few times its longest backlog.

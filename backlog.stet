@@ -3,6 +3,7 @@
 
 part proofs/backlog, proofs/backlog_cancel, proofs/backlog_walk
 
+import ./chunks { slack }
 import ./gather { Buffer }
 import ./messages { Entry, Hole, Messages, is_below }
 import ./model { Cell, Model, buffers_in, bytes_in }
@@ -393,7 +394,7 @@ fn Backlog.drop_passed(edit self) {
 
 // Waiting until the holes are half of the queue's own memory keeps a cancel's average cost low.
 inline fn Backlog.is_mostly_holes(self) -> Bool {
-  if @wasted <= @stream.chunks.chunk_size { return false }
+  if @wasted <= min(@stream.chunks.chunk_size, slack) { return false }
 
   // They are if the messages' records take less than this.
   margin =

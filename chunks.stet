@@ -13,9 +13,12 @@ const largest_first_tail = 4096
 // `shrink` copies no more than this, so that a write's work doesn't grow with `chunk_size`.
 const largest_shrink = 16 * 1024
 
+// However large a chunk is, it's worth copying to be rid of more sent or canceled bytes than this.
+pub const slack = 16 * 1024
+
 pub type Chunks {
   pub readonly chunk_size: Int,
-  // The oldest chunk, which may be the tail, has lost its first bytes if `shrink` cut them off.
+  // The oldest chunk, which may be the tail, has lost its first bytes if they were cut off.
   full: Deque<List<u8>> = Deque(),
   // The chunk that's being filled, which comes after the full ones. Only its first `used` bytes are
   // in the stream, and the rest are room for more.
@@ -30,7 +33,7 @@ pub type Chunks {
   shrunk_at: Int = -1,
   // Every byte that was ever added, and the position from which they're all still here.
   pub readonly added: ProofOnly<List<u8>> = proof_only([]),
-  pub readonly kept_from: ProofOnly<Int> = proof_only(0),
+  pub readonly kept_from: Int = 0,
 } where chunk_size >= 1
   claim 0 <= @first_start <= @tail_start and @first_start <= @kept_from <= @added.size
   claim @added.size == @tail_start + @used
@@ -66,8 +69,9 @@ internal fn Chunks.end(self) -> Int {
   @tail_start + @used
 }
 
-// How many bytes there are from the start of the oldest chunk on.
-internal fn Chunks.held(self) -> Int { @end() - @first_start }
+// How many bytes there are from the start of the oldest chunk on, counting at most `slack` of those
+// that aren't kept.
+internal fn Chunks.held(self) -> Int { @end() - max(@first_start, @kept_from - slack) }
 
 internal inline fn Chunks.add(edit self, bytes: [u8]) {
   claim @added == old @added + bytes and @kept_from == old @kept_from
@@ -122,6 +126,9 @@ internal fn Chunks.add_any(edit self, bytes: [u8]) {
 // Makes room for `count` more bytes, or for as many of them as fit in one chunk.
 fn Chunks.make_room(edit self, count: Size) {
   claim @added == old @added and @kept_from == old @kept_from
+
+  // A large chunk may never fill, so its sent bytes are left behind as it grows.
+  if @full.is_empty() and @tail_start + slack < @kept_from < @end() { @cut_tail() }
 
   wanted = max(max(@tail.size * 3 / 2, @used + count), min(@usual, largest_first_tail))
   if @used == @tail_limit() { @start_chunk([]) }
@@ -178,7 +185,7 @@ internal fn Chunks.drop_before(edit self, position: Int) {
   proved require @kept_from <= position <= @added.size
   claim @added == old @added and @kept_from == position
 
-  @kept_from = proof_only(position)
+  @kept_from = position
   while not @full.is_empty() and position - @first_start >= @chunk_size {
     @full.pop_front()
     @first_start += @chunk_size
@@ -202,13 +209,21 @@ internal fn Chunks.shrink(edit self, position: Int) {
   proved require @kept_from <= position <= @added.size
   claim @added == old @added and @kept_from == position
 
-  @kept_from = proof_only(position)
+  @kept_from = position
   left = @end() - position
   if not 0 < left <= largest_shrink { return }
   if @full.is_empty() and position != @shrunk_at and left + small_tail < @tail.size {
-    @tail = copy @tail[position - @tail_start..@used]
-    @used = left
-    @tail_start = position
+    @cut_tail()
     @shrunk_at = position
   }
+}
+
+// Trades the tail for one that has just the bytes that are kept. Its chunk still ends where it did.
+fn Chunks.cut_tail(edit self) {
+  proved require @full.size == 0 and @kept_from < @added.size
+  claim @added == old @added and @kept_from == old @kept_from
+
+  @tail = copy @tail[@kept_from - @tail_start..@used]
+  @used = @tail.size
+  @tail_start = @kept_from
 }

@@ -85,3 +85,15 @@ test "a whole chunk can follow a shrink that had nothing to keep" {
   chunks.add(bytes[700..])
   expect read_from(chunks, 700) == bytes[700..]
 }
+
+test "a growing tail leaves its sent bytes behind, and doesn't move where its chunk ends" {
+  bytes = List.filled_by(120_000, at => u8(at % 251))
+  var chunks = Chunks.new(100_000)
+  chunks.add(bytes[..20_000])
+  chunks.drop_before(19_990)
+  chunks.add(bytes[20_000..21_000])
+  expect chunks.tail.size < 2000
+  chunks.add(bytes[21_000..])
+  expect chunks.slice(19_990, 120_000) == bytes[19_990..100_000]
+  expect read_from(chunks, 19_990) == bytes[19_990..]
+}

@@ -77,7 +77,7 @@ fn Piece.cost(self) -> Int {
 
 fn Plain.reclaim(edit self) {
   copied_sent = if @pieces[0].is_borrowed { 0 } else { @sent }
-  var memory = @offset - copied_sent, counted = @started
+  var memory = min(@offset, 16_384) - copied_sent, counted = @started
   for piece in @pieces {
     memory += piece.cost() + 32 * Int(counted <= piece.message < @finished)
     counted = piece.message + 1
@@ -103,7 +103,7 @@ fn Plain.cancel(edit self, message: Int) -> Bool {
 
   @advance(0)
   if not @pieces.any(piece => piece.is_canceled) { @wasted = 0 }
-  if @wasted > @options.chunk_size { @reclaim() }
+  if @wasted > min(@options.chunk_size, 16_384) { @reclaim() }
   true
 }
 

@@ -7,7 +7,9 @@ import ./model { Model, bytes_in }
 
 // Something that holds bytes, which the queue can keep until it has written them. A `List<u8>` and
 // a Text are buffers, and so is a Frozen buffer, which many queues can send at once.
-pub trait Buffer { contents(self) -> [u8] }
+//
+// The queue asks for the bytes again at each write, so `contents` can't depend on a port.
+pub trait Buffer { contents(self) -> [u8] uses nothing }
 
 pub Text is Buffer {
   fn contents(self) -> [u8] { @bytes }
@@ -22,7 +24,7 @@ pub Frozen<B: Buffer + Owned> is Buffer {
 }
 
 // A trait can't be given to `List<u8>` alone, so it's given to lists of this, which only u8 is.
-trait Byte { as_bytes(items: [Self]) -> [u8] }
+trait Byte { as_bytes(items: [Self]) -> [u8] uses nothing }
 
 pub u8 is Byte {
   fn as_bytes(items: [u8]) -> [u8] { items }

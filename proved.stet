@@ -1,6 +1,13 @@
 // Claims that can't go on the queue's own methods.
 
-import ./gather { BadCount, Queue }
+import ./gather { BadCount, Buffer, Queue }
+
+// The queue's claims speak of a buffer's `contents`. For the buffers that come with it, those are
+// all of its bytes.
+pub proof fn contents_are_the_bytes(list: Frozen<List<u8>>, text: Frozen<Text>) {
+  claim list.value.contents() == list.value and list.contents() == list.value
+  claim text.value.contents() == text.value.bytes and text.contents() == text.value.bytes
+}
 
 pub data SendFailed {}
 

@@ -1,10 +1,10 @@
 // SPEC.md's rules, for any series of calls. They're stated on what a caller has put in and got out,
 // so they would catch a mistake in model.stet, which the queue's own claims would share.
 
-part proofs/history
+part proofs/history, proofs/history_pieces
 
 import ./gather { Buffer }
-import ./model { Cell, Model, buffers_in, cells_of }
+import ./model { Cell, Model, buffers_in, bytes_in, cells_of }
 
 // A call that changes a queue. `add` is an `add_copy` and an `add_free`, or else an `add_loan`,
 // which is never of an empty buffer. `write` is an `advance`.
@@ -17,11 +17,17 @@ pub spec type Call<B: Buffer> =
   | cancel(Int)
   | next_free
 
+// What one call added to a message, and the buffer that it lies in, if that's borrowed.
+pub spec data Piece<B: Buffer> { bytes: List<u8>, message: Int, loan: B? }
+
 pub spec data History<B: Buffer> {
   queue: Model<B> = Model<B> {},
-  // Every byte of every message that was finished, and the ids for which `cancel` returned true.
-  finished: List<Cell<B>> = [],
+  // What the caller added, how many messages it finished, and the ids that `cancel` accepted.
+  pieces: List<Piece<B>> = [],
+  messages: Int = 0,
   canceled: List<Int> = [],
+  // The model's cells for the finished messages, which only the lemmas use.
+  finished: List<Cell<B>> = [],
   // The bytes that writes accepted.
   sent: List<Cell<B>> = [],
   // The buffers that went in, and those that came back.
@@ -31,7 +37,11 @@ pub spec data History<B: Buffer> {
 
 pub spec fn History.then(self, call: Call<B>) -> History<B> {
   match call {
-    :add_copy(bytes) => History { ..self, queue: @queue.add_copy(bytes) }
+    :add_copy(bytes) => History {
+      ..self,
+      queue: @queue.add_copy(bytes),
+      pieces: @pieces + [Piece<B> { bytes, message: @messages, loan: none }],
+    }
     :add_free(buffer) => History {
       ..self,
       queue: @queue.add_free(buffer),
@@ -40,9 +50,20 @@ pub spec fn History.then(self, call: Call<B>) -> History<B> {
     :add_loan(buffer) => if buffer.contents().size == 0 {
       self
     } else {
-      History { ..self, queue: @queue.add_loan(buffer), added: @added + [buffer] }
+      History {
+        ..self,
+        queue: @queue.add_loan(buffer),
+        pieces: @pieces
+          + [Piece { bytes: buffer.contents(), message: @messages, loan: some(buffer) }],
+        added: @added + [buffer],
+      }
     }
-    :finish => History { ..self, queue: @queue.finish(), finished: @finished + @queue.draft }
+    :finish => History {
+      ..self,
+      queue: @queue.finish(),
+      messages: @messages + 1,
+      finished: @finished + @queue.draft,
+    }
     :advance(count) => if not 0 <= count <= @queue.waiting.size {
       self
     } else {
@@ -66,20 +87,64 @@ pub spec fn history_of<B: Buffer>(calls: [Call<B>]) -> History<B> {
   history_of(calls[..calls.size - 1]).then(calls[calls.size - 1])
 }
 
+spec fn except<B: Buffer>(pieces: [Piece<B>], ids: [Int]) -> [Piece<B>] {
+  pieces.filter(piece => not ids.has(piece.message))
+}
+
+spec fn bytes_of<B: Buffer>(pieces: [Piece<B>]) -> [u8] { pieces.flat_map(piece => piece.bytes) }
+
+// The borrowed buffers that still have a byte to go, once this many of the pieces' bytes have gone.
+spec fn needed<B: Buffer>(pieces: [Piece<B>], sent: Int) -> [B] {
+  if pieces.size == 0 { return [] }
+  earlier = needed(pieces[..pieces.size - 1], sent)
+  if pieces[pieces.size - 1].loan is some(buffer) and bytes_of(pieces).size > sent {
+    earlier + [buffer]
+  } else {
+    earlier
+  }
+}
+
 pub proof fn keeps_the_rules<B: Buffer>(calls: [Call<B>]) {
   spec now = history_of(calls)
 
-  // What was sent, and then what's waiting, is exactly the uncanceled messages, in order.
-  claim identical(
-    now.sent + now.queue.waiting,
-    now.finished.filter(cell => not now.canceled.has(cell.message)),
-  )
+  // What was sent, and then what's waiting, is exactly the uncanceled messages, in order. The
+  // message that's being built isn't among them.
+  claim bytes_in(now.sent + now.queue.waiting)
+    == bytes_of(except(now.pieces, now.canceled + [now.messages]))
 
   // The peer never gets part of a canceled message.
   claim every cell in now.sent { not now.canceled.has(cell.message) }
 
+  // A finished message that has bytes can be canceled until one of them is sent.
+  claim every piece in except(now.pieces, now.canceled + [now.messages]) {
+    piece.bytes.size == 0
+      or now.queue.can_cancel(piece.message)
+      or any cell in now.sent { cell.message == piece.message }
+  }
+
   // Each buffer has either come back or is still owed, as many times as it was added.
   claim is_permutation(now.returned + now.queue.owed(), now.added)
 
+  // A buffer is free or has come back once for each time that it was added, except while it has a
+  // byte to go.
+  claim is_permutation(
+    now.returned + now.queue.free + needed(except(now.pieces, now.canceled), now.sent.size),
+    now.added,
+  )
+
   is_always_faithful(calls)
+  matches_the_pieces(calls, now.canceled, now.sent.size)
+  matches_the_pieces(calls, now.canceled + [now.messages], 0)
+  kept_cells(now)
+  unsent_buffers_are_needed(now)
+  has_its_starts(calls)
+  prove every piece in except(now.pieces, now.canceled + [now.messages]) {
+    piece.bytes.size == 0 or any cell in now.sent + now.queue.waiting {
+      cell.message == piece.message and cell.is_first
+    }
+  } by {
+    if piece.bytes.size > 0 {
+      start_is_kept(now, piece.message, now.canceled + [now.messages])
+    }
+  }
 }

@@ -7,6 +7,7 @@ spec fn History.cells_except(self, ids: [Int]) -> [Cell<B>] {
   (@finished + @queue.draft).filter(cell => not ids.has(cell.message))
 }
 
+// Whether the cells have the pieces' bytes, and from `sent` on, just the buffers that are needed.
 spec fn is_match<B: Buffer>(cells: [Cell<B>], pieces: [Piece<B>], sent: Int) -> Bool {
   bytes_in(cells) == bytes_of(pieces)
     and identical(buffers_in(cells[min(max(sent, 0), cells.size)..]), needed(pieces, sent))
@@ -40,16 +41,11 @@ proof fn keeps_matching<B: Buffer>(before: History<B>, call: Call<B>, ids: [Int]
   if now.pieces.size > before.pieces.size {
     piece = now.pieces[before.pieces.size]
     cells = cells_of(piece.bytes, piece.message, before.queue.draft.size == 0, piece.loan)
-    prove identical(now.pieces, before.pieces + [piece])
     prove identical(now.finished + now.queue.draft, before.finished + before.queue.draft + cells)
     if ids.has(piece.message) {
       prove cells.filter(cell => not ids.has(cell.message)).size == 0
-      prove identical(now.cells_except(ids), before.cells_except(ids))
-      prove identical(except(now.pieces, ids), except(before.pieces, ids))
     } else {
       prove identical(cells.filter(cell => not ids.has(cell.message)), cells)
-      prove identical(now.cells_except(ids), before.cells_except(ids) + cells)
-      prove identical(except(now.pieces, ids), except(before.pieces, ids) + [piece])
       one_more_piece(
         before.cells_except(ids),
         except(before.pieces, ids),
@@ -58,9 +54,6 @@ proof fn keeps_matching<B: Buffer>(before: History<B>, call: Call<B>, ids: [Int]
         sent,
       )
     }
-  } else {
-    prove identical(now.pieces, before.pieces)
-    prove identical(now.finished + now.queue.draft, before.finished + before.queue.draft)
   }
 }
 
@@ -77,10 +70,6 @@ proof fn one_more_piece<B: Buffer>(
 
   claim is_match(cells + more, pieces + [piece], sent)
 
-  prove bytes_in(more) == piece.bytes
-  prove bytes_of(pieces + [piece]) == bytes_of(pieces) + piece.bytes
-  prove bytes_in(cells + more) == bytes_of(pieces + [piece])
-  prove identical((pieces + [piece])[..pieces.size], pieces)
   rest = more[min(max(sent - cells.size, 0), more.size)..]
   prove identical(
     (cells + more)[min(sent, cells.size + more.size)..],
@@ -88,8 +77,6 @@ proof fn one_more_piece<B: Buffer>(
   )
   if piece.loan is some(buffer) and rest.size > 0 {
     prove buffers_in(rest[..rest.size - 1]).size == 0
-    prove identical(rest, rest[..rest.size - 1] + [rest[rest.size - 1]])
-    prove identical(buffers_in(rest), [buffer])
   } else {
     prove buffers_in(rest).size == 0
   }
@@ -103,10 +90,6 @@ proof fn kept_cells<B: Buffer>(now: History<B>) {
   claim identical(now.cells_except(now.canceled), now.sent + now.queue.waiting + now.queue.draft)
   claim identical(now.cells_except(draft_too), now.sent + now.queue.waiting)
 
-  prove identical(
-    now.queue.draft.filter(cell => not now.canceled.has(cell.message)),
-    now.queue.draft,
-  )
   prove now.queue.draft.filter(cell => not draft_too.has(cell.message)).size == 0
   prove identical(
     now.finished.filter(cell => not draft_too.has(cell.message)),
@@ -128,12 +111,9 @@ proof fn unsent_buffers_are_needed<B: Buffer>(now: History<B>) {
     (now.sent + now.queue.waiting + now.queue.draft)[now.sent.size..],
     now.queue.waiting + now.queue.draft,
   )
-  prove identical(
-    buffers_in(now.queue.waiting) + buffers_in(now.queue.draft),
-    needed(pieces, now.sent.size),
-  )
 }
 
+// Whether the message has a cell that's marked as its first.
 spec fn History.has_start(self, id: Int) -> Bool {
   any cell in @finished + @queue.draft { cell.message == id and cell.is_first }
 }
@@ -160,13 +140,6 @@ proof fn keeps_its_starts<B: Buffer>(before: History<B>, call: Call<B>) {
   require before.has_starts()
 
   claim now.has_starts()
-
-  prove every id: Int { not before.has_start(id) or now.has_start(id) }
-  if before.queue.draft.size == 0 and now.queue.draft.size > 0 {
-    prove now.queue.draft[0].is_first and now.queue.draft[0].message == now.messages
-    prove identical((now.finished + now.queue.draft)[now.finished.size], now.queue.draft[0])
-    prove now.has_start(now.messages)
-  }
 }
 
 proof fn start_is_kept<B: Buffer>(now: History<B>, id: Int, ids: [Int]) {

@@ -48,7 +48,8 @@ and test/socket.stet writes to a real socket.
 | `close()` | Drops what's unwritten, and returns every buffer that hasn't come back. |
 
 A buffer can be a `List<u8>`, a `Text`, or a `Frozen` of either, which lets many queues send one body.
-To tag a buffer with its pool, or to send a part of one, give your own type the `Buffer` trait.
+To tag a buffer with its pool, or to send a part of one, give your own type the `Buffer` trait. Its
+`contents` can't use ports. Keep its bytes in a List or a Box, since moving an array copies it.
 
 Three things are up to you:
 - Write the `take` in `add(take body)`. Without it, Stet copies a body that you use again.
@@ -62,7 +63,7 @@ That's on average, since the records of sent messages are dropped in batches.
 
 A queue that's drained, and whose buffers have come back, takes about 350 bytes and keeps at most 256
 more. When a write accepts nothing, a queue with one chunk and at most 16 KiB left in it gives up
-that chunk's spare room, so report such a write too.
+that chunk's spare room, so report such a write too. It won't again until more copied bytes have gone.
 
 bench/server.stet runs a busy server's load on 10,000 queues. These times include making up the load,
 and no system calls. They're from a shared machine, which was nearly twice as fast when it was quiet.
@@ -88,7 +89,8 @@ queue alone:
 ## What's proved, and what's tested
 model.stet describes a queue as plain lists of bytes and buffers, in about 100 lines. The claims in
 gather.stet prove that each call does just what the model does, in any queue. history.stet proves
-SPEC.md's three rules of the model, for any series of calls. So these are proved:
+SPEC.md's three rules of the model, in terms of the pieces that you added, for any series of calls.
+So these are proved:
 - The bytes that were sent, and then those that are waiting, are exactly the uncanceled messages, in
   order. `add_copy` and `add` keep their bytes, `finish` makes just those wait, and `size` counts them.
 - `slices` offers the next waiting bytes, in slices that aren't empty. It keeps to both limits, and
@@ -105,7 +107,8 @@ SPEC.md's three rules of the model, for any series of calls. So these are proved
 Where the proofs stop:
 - They're about calls that return. Indexes and sums that aren't proved are checked at run time, and
   it's only tested that no call panics or runs forever.
-- A buffer's bytes are whatever its `contents` returns. That's only tested for List, Text and Frozen.
+- A buffer's bytes are whatever its `contents` returns. proved.stet proves that those are all the
+  bytes of a `List<u8>`, a Text or a Frozen of either. For your own type, that's up to you.
 - proved.stet proves that `write` calls `send` once if there's anything to offer, and that its count
   is the one that `send` returned, unless that's impossible. That's only for buffers of `List<u8>`.
 - The claims about `send` are on `call_send`, the one-line helper that calls it. They wouldn't see a
@@ -119,9 +122,10 @@ Only tested:
   rules against another, which shares nothing with model.stet.
 - That nothing copies a large body. test/no_copies.stet checks that by peak memory through a cancel,
   the closing of holes, `close` and a shared Frozen, and test/large.stet for a send of 512 MiB.
-- Memory and speed. test/large.stet checks that canceled messages don't pile up on a stalled
-  connection, that idle queues are small, and that a long backlog doesn't slow a write, even with a
-  large `chunk_size`.
+- Memory and speed. tests/memory.tests checks that sent and canceled bytes don't pile up, with any
+  options, and test/idle.stet that drained queues are small, whatever they did before.
+  test/large.stet checks both at real sizes, and that a long backlog doesn't slow a write, even with
+  a large `chunk_size`.
 
 The lemmas are in proofs/, and `stet doc FILE --code` prints a file without its proofs. Your program
 only has to prove any of this again if its own claims rely on it.

@@ -42,7 +42,8 @@ and test/socket.stet writes to a real socket.
 | `finish()` | Ends the message, so that it can be written, and returns its id. |
 | `cancel(id)` | Removes the message if none of it has been sent, and returns whether it did. |
 | `write(max_slices, max_bytes, send)` | Offers slices to `send`, and advances by the count that it returns. `max_bytes` is optional. |
-| `slices(max_slices, max_bytes)`, `advance(count)` | The two halves of `write`. An impossible count fails with `BadCount`. |
+| `slices(max_slices, max_bytes, start)` | The first half of `write`. It offers slices to `start`, and returns what that does. |
+| `advance(count)` | The second half. An impossible count fails with `BadCount`. |
 | `next_free()` | Returns a buffer that the queue is done with. Call it until it returns none. |
 | `size`, `is_empty()` | How many bytes are waiting. The queue has no limit, so slow your producer by this. |
 | `close()` | Drops what's unwritten, and returns every buffer that hasn't come back. |

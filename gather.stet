@@ -122,16 +122,14 @@ pub inline fn Queue.finish(edit self) -> ignorable MessageId {
   MessageId { number: @backlog.finish() }
 }
 
-// Returns the next bytes to write, as much of them as fits both limits. No slice is empty.
-pub fn Queue.slices(self, max_slices: Size, max_bytes: Size? = none) -> List<[u8]> {
-  claim @model().is_offer(result, max_slices, max_bytes)
-  claim result.size <= max_slices
-  claim if max_bytes is some(limit) { result.sum(slice => slice.size) <= limit }
-
-  // It only leaves waiting bytes out to keep to a limit.
-  claim result.size == max_slices
-    or result.sum(slice => slice.size) == min(@size, max_bytes else @size)
-
+// Calls `start` with the next bytes to write, as much of them as fits both limits, and returns what
+// it does. No slice is empty, though there may be none. proved.stet states what `start` is given.
+pub fn Queue.slices<B: Buffer, R: Owned, E>(
+  self,
+  max_slices: Size,
+  max_bytes: Size? = none,
+  start: fn([[u8]]) -> R fails E,
+) -> R fails E {
   var slices = List<[u8]>(), offer = @start_offer(max_bytes)
   while offer.left > 0 and slices.size < max_slices {
     invariant @has_offered(slices, offer, max_bytes) and slices.size <= max_slices
@@ -139,7 +137,7 @@ pub fn Queue.slices(self, max_slices: Size, max_bytes: Size? = none) -> List<[u8
     slices.push(@backlog.next_slice(edit offer))
   }
 
-  slices
+  start(slices)
 }
 
 // Records that a write accepted the first `count` bytes. If it fails, nothing has changed.

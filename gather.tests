@@ -1,5 +1,5 @@
 fn Queue.offer(self, max_slices: Size = 99, max_bytes: Size? = none) -> List<Text> {
-  @slices(max_slices, max_bytes).map(slice => slice.utf8_lossy())
+  @slices(max_slices, max_bytes, slices => slices.map(slice => slice.utf8_lossy()))
 }
 
 fn Queue.send(edit self, text: Str) -> ignorable MessageId {
@@ -259,4 +259,12 @@ test "closing returns the buffers that are free, partly sent, waiting or in the 
   queue.advance(5)
   expect queue.cancel(ids[2])
   expect queue.close() == ["SENT", "CANCELED", "PARTLY", "WAITING", "DRAFT"]
+}
+
+test "slices passes on what its closure returns or fails with, even if there's nothing to offer" {
+  var queue = small_queue()
+  expect queue.slices(9, slices => slices.size) == 0
+  queue.send("abc")
+  expect queue.slices(9, slices => slices[0].size) == 3
+  expect queue.slices(9, _ => { fail Reset {} }) fails Reset {}
 }

@@ -11,6 +11,33 @@ pub proof fn contents_are_the_bytes(list: Frozen<List<u8>>, text: Frozen<Text>) 
 
 pub data SendFailed {}
 
+spec fn size_of(slices: [List<u8>]) -> Int { slices.sum(slice => slice.size) }
+
+// A claim can't name the calls of a parameter, so this one lists what it's given in `offers`.
+pub fn slices<B: Buffer>(
+  queue: Queue<B>,
+  max_slices: Size,
+  max_bytes: Size?,
+  edit offers: List<List<List<u8>>>,
+  start: fn([[u8]]) -> Int fails SendFailed,
+) -> Int fails SendFailed {
+  require offers.is_empty()
+
+  // `start` is called once, with the next bytes and within the caller's limits.
+  claim offers.size == 1 and queue.model().is_offer(offers[0], max_slices, max_bytes)
+  claim offers[0].size <= max_slices
+  claim if max_bytes is some(limit) { size_of(offers[0]) <= limit }
+
+  // It only leaves waiting bytes out to keep to a limit.
+  claim offers[0].size == max_slices
+    or size_of(offers[0]) == min(queue.size, max_bytes else queue.size)
+
+  queue.slices(max_slices, max_bytes, slices => {
+    offers.push(slices.map(slice => slice.list()))
+    start(slices)
+  })
+}
+
 // A proof can only follow the calls of `send` for a known type of buffer, since an unknown one's
 // `contents` might write to another queue.
 pub fn write(

@@ -89,7 +89,7 @@ fn offer_across_a_long_hole() {
 
   for id in ids[1..400_000] { check(queue.cancel(id), "an unsent message can be canceled") }
   for _ in 0..2_000_000 {
-    check(queue.slices(9, 2).size == 2, "the hole splits the offer")
+    check(queue.slices(9, 2, slices => slices.size) == 2, "the hole splits the offer")
   }
 }
 

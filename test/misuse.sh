@@ -25,7 +25,7 @@ fn main() {
   with Pool = Filling { filled: 4 } { queue.add(Page { bytes: "BODYsecret" }) }
   queue.add_copy("<end>")
   queue.finish()
-  with Pool = Filling { filled: 10 } { Console.print(concat(queue.slices(9)).utf8_lossy()) }
+  with Pool = Filling { filled: 10 } { queue.slices(9, slices => Console.print(concat(slices).utf8_lossy())) }
 }
 END
 

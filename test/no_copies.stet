@@ -49,7 +49,7 @@ fn close_holes<B: Buffer>(edit queue: Queue<B>, take body: B, place: Place) {
   check(queue.cancel(middle), "an unsent message can be canceled")
 
   // The hole's neighbors only share a slice once it's closed.
-  check(queue.slices(9).last()?.size == 2, "the hole is closed")
+  check(queue.slices(9, slices => slices.last()?.size) == 2, "the hole is closed")
   check(queue.next_free() is none, "the body is still lent")
 }
 

@@ -132,7 +132,7 @@ fn Pair.write(edit self, max_slices: Size, room: Size) {
 fn Pair.check_offer(self, max_slices: Size, max_bytes: Size?) {
   waiting = @plain.waiting()
   allowed = waiting.first_items(max_bytes else waiting.size)
-  slices = @queue.slices(max_slices, max_bytes)
+  slices = @queue.slices(max_slices, max_bytes, offer => offer.map(slice => slice.list()))
   var at = 0
   for slice in slices {
     expect 0 < slice.size <= allowed.size - at

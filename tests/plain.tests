@@ -150,7 +150,7 @@ fn Pair.cancel(edit self, message: Int) {
 fn Pair.write(edit self, max_slices: Size, room: Size) {
   offer = @plain.slices(max_slices)
   count = min(room, offer.sum(slice => slice.size))
-  expect @queue.slices(max_slices).map(slice => slice.list()) == offer
+  expect @queue.slices(max_slices, slices => slices.map(slice => slice.list())) == offer
   written = @queue.write(max_slices, slices => {
     expect slices.map(slice => slice.list()) == offer
     count

@@ -7,6 +7,12 @@ fn Queue.send(edit self, text: Str) -> ignorable MessageId {
   @finish()
 }
 
+// Takes an offer of just this many bytes, and advances past it.
+fn Queue.accept(edit self, count: Size) {
+  @slices(count, count, _ => {})
+  @advance(count)
+}
+
 fn Queue.all_free(edit self) -> List<B> {
   var buffers = List<B>()
   while @next_free() is some(buffer) { buffers.push(buffer) }
@@ -47,7 +53,7 @@ test "a message isn't offered until it's finished" {
   queue.send("one")
   queue.add_copy("tw")
   expect queue.offer() == ["one"]
-  queue.advance(3)
+  queue.accept(3)
   expect queue.is_empty()
   queue.send("o")
   expect queue.offer() == ["two"]
@@ -57,6 +63,7 @@ test "an impossible count is refused, and changes nothing" {
   var queue = Queue<Text>.new()
   queue.send("abc")
   queue.add_copy("unfinished")
+  expect queue.offer() == ["abc"]
   count = each(Int.min_value(), -1, 4, Int.max_value())
   expect queue.advance(count) fails BadCount { available: 3, .. }
   expect queue.offer() == ["abc"]
@@ -77,11 +84,11 @@ test "a borrowed buffer is free after its last byte, and only once" {
   queue.add_copy("<")
   queue.add("BODY")
   queue.send(">")
-  queue.advance(4)
+  queue.accept(4)
   expect queue.offer() == ["Y", ">"] and queue.next_free() is none
-  queue.advance(1)
+  queue.accept(1)
   expect queue.offer() == [">"] and queue.all_free() == ["BODY"]
-  queue.advance(1)
+  queue.accept(1)
   expect queue.next_free() is none
 }
 
@@ -93,8 +100,8 @@ test "two queues send one Frozen buffer, each at its own pace" {
   fast.finish()
   slow.add(page)
   slow.finish()
-  fast.advance(4)
-  slow.advance(1)
+  fast.accept(4)
+  slow.accept(1)
   expect fast.all_free() == [page] and slow.next_free() is none and slow.offer() == ["AGE"]
 }
 
@@ -118,7 +125,7 @@ test "a canceled message is left out, even from the middle of a chunk" {
   expect queue.cancel(ids[1])
   expect queue.offer() == ["one ", "three"] and queue.size == 9
   expect not queue.cancel(ids[1])
-  queue.advance(5)
+  queue.accept(5)
   expect queue.offer() == ["hree"]
 }
 
@@ -129,7 +136,7 @@ test "one sent byte makes it too late to cancel, whether it was copied or borrow
   queue.add(piece)
   id = queue.finish()
   sent = each(0, 1)
-  queue.advance(1 + sent)
+  queue.accept(1 + sent)
   expect queue.cancel(id) == (sent == 0)
   expect queue.offer().join("") == if sent == 0 { "" } else { piece[1..] }
 }
@@ -143,7 +150,7 @@ test "canceling frees a message's buffers at once, and not again later" {
   expect queue.cancel(queue.finish())
   expect queue.all_free() == ["SECOND", "THIRD"]
   queue.send("!")
-  queue.advance(6)
+  queue.accept(6)
   expect queue.all_free() == ["FIRST"] and queue.is_empty()
 }
 
@@ -154,18 +161,18 @@ test "buffers come back in the order that they became free, however that happene
     queue.finish()
   })
 
-  queue.advance(4)
+  queue.accept(4)
   queue.add("a")
-  queue.advance(5)
+  queue.accept(5)
   expect queue.cancel(ids[3])
-  queue.advance(4)
+  queue.accept(4)
   expect queue.all_free() == ["SENT", "a", "LATER", "CANCELED", "LAST"]
 }
 
 test "an old id, or an empty message's, cancels nothing" {
   var queue = small_queue()
   sent = queue.send("a")
-  queue.advance(1)
+  queue.accept(1)
   empty = queue.finish()
   queue.send("b")
   expect not queue.cancel(sent) and not queue.cancel(empty) and queue.offer() == ["b"]
@@ -175,7 +182,7 @@ test "a stalled connection's memory doesn't grow as its updates are replaced" {
   var queue = Queue<Text>.new(Options { copy_below: 4, chunk_size: 256 })
   queue.add("STALLED")
   queue.finish()
-  queue.advance(2)
+  queue.accept(2)
   var latest = [queue.send("a"), queue.send("b")]
   for round in 0..2000 {
     // The new update is still a draft when the old one is canceled.
@@ -198,7 +205,7 @@ test "memory doesn't grow with what's been sent, even if the queue never empties
   for _ in 0..2000 {
     queue.add("BODY")
     queue.send("tail")
-    queue.advance(8)
+    queue.accept(8)
     expect queue.all_free().size == 1
     expect queue.backlog.stream.chunks.held() < 20
       and queue.backlog.messages.held() <= 16
@@ -256,7 +263,7 @@ test "closing returns the buffers that are free, partly sent, waiting or in the 
   })
 
   queue.add("DRAFT")
-  queue.advance(5)
+  queue.accept(5)
   expect queue.cancel(ids[2])
   expect queue.close() == ["SENT", "CANCELED", "PARTLY", "WAITING", "DRAFT"]
 }

@@ -16,6 +16,12 @@ fn peak_memory() -> Int {
 
 fn pick(edit rng: Rng, choices: [Int]) -> Int { choices[rng.below(choices.size)] }
 
+// Takes an offer of just this many bytes, and advances past it.
+fn accept(edit queue: Queue<List<u8>>, count: Size) {
+  queue.slices(count, count, _ => {})
+  queue.advance(count)
+}
+
 fn drained_queue(edit rng: Rng, noise: [u8]) -> Queue<List<u8>> {
   var queue = Queue<List<u8>>.new(Options {
     copy_below: pick(edit rng, [1, 50, 512]),
@@ -32,7 +38,7 @@ fn drained_queue(edit rng: Rng, noise: [u8]) -> Queue<List<u8>> {
       2 => queue.add(piece)
       3..=5 => ids.push(queue.finish())
       6 => if rng.choice(ids) is some(id) { _ = queue.cancel(id) }
-      else => queue.advance(min(rng.below(pace + 1), queue.size))
+      else => accept(edit queue, min(rng.below(pace + 1), queue.size))
     }
   }
 
@@ -45,7 +51,7 @@ fn drained_queue(edit rng: Rng, noise: [u8]) -> Queue<List<u8>> {
   }
 
   while not queue.is_empty() {
-    queue.advance(if way == 2 { min(queue.size, 500) } else { queue.size })
+    accept(edit queue, if way == 2 { min(queue.size, 500) } else { queue.size })
   }
 
   while queue.next_free() is not none {}

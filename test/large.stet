@@ -13,13 +13,19 @@ fn peak_memory() -> Int {
   bytes
 }
 
+// Takes an offer of just this many bytes, and advances past it.
+fn accept(edit queue: Queue<List<u8>>, count: Size) {
+  queue.slices(count, count, _ => {})
+  queue.advance(count)
+}
+
 // Without reclaiming, these would hold about 700 MB.
 fn replace_updates_while_stalled(options: Options) {
   var queue = Queue<List<u8>>.new(options)
   update = List.filled(100, u8('u'))
   queue.add_copy("stalled")
   queue.finish()
-  queue.advance(1)
+  accept(edit queue, 1)
   var latest = [queue.finish(), queue.finish()]
   for round in 0..5_000_000 {
     queue.add_copy(update)
@@ -40,7 +46,7 @@ fn lag_behind(options: Options) {
   for _ in 0..5_000_000 {
     queue.add_copy(update)
     queue.finish()
-    queue.advance(update.size)
+    accept(edit queue, update.size)
   }
 
   check(queue.size == 3, "three bytes are left")
@@ -57,7 +63,7 @@ fn stay_idle_after_a_burst() {
       queue.finish()
     }
 
-    queue.advance(queue.size)
+    accept(edit queue, queue.size)
     while queue.next_free() is not none {}
   }
 
@@ -72,7 +78,7 @@ fn stay_idle_after_many_chunks() {
   for edit queue in queues {
     queue.add_copy(burst)
     queue.finish()
-    queue.advance(queue.size)
+    accept(edit queue, queue.size)
   }
 
   check(peak_memory() < 32 * mebibyte, "idle queues don't hold memory for the chunks they had")

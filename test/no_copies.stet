@@ -32,6 +32,7 @@ fn fill<B: Buffer>(edit queue: Queue<B>, take body: B, place: Place) -> gather.M
   if place is not :draft and unplaced.take() is some(first) {
     queue.add(take first)
     queue.finish()
+    queue.slices(1, _ => {})
     queue.advance(Int(place is :partly_sent))
   }
 

@@ -7,6 +7,12 @@ import random
 // What becomes of a message once newer ones have been queued behind it.
 type Fate = sent | canceled | either
 
+// Takes an offer of just this many bytes, and advances past it.
+fn accept(edit queue: Queue<List<u8>>, count: Size) {
+  queue.slices(count, count, _ => {})
+  queue.advance(count)
+}
+
 test "memory follows the most that was waiting, with any options" (seed: u32) {
   var rng = random.new(seed)
   chunk_size = [100, 16_384, 1 << 20, Int.max_value()][rng.below(4)]
@@ -19,7 +25,7 @@ test "memory follows the most that was waiting, with any options" (seed: u32) {
   // A message that's partly sent keeps the front from moving past canceled ones.
   queue.add_copy("stalled")
   queue.finish()
-  queue.advance([1, 7][rng.below(2)])
+  accept(edit queue, [1, 7][rng.below(2)])
 
   var ids = List<MessageId>(), most = 0
   for round in 0..400 {
@@ -30,13 +36,13 @@ test "memory follows the most that was waiting, with any options" (seed: u32) {
     if ids.size > backlog {
       id = ids.remove(rng.below(ids.size - 1))
       if fate is :sent or (fate is :either and rng.below(2) == 0) {
-        queue.advance(max(queue.size - rng.between(1, 1000 * backlog), 0))
+        accept(edit queue, max(queue.size - rng.between(1, 1000 * backlog), 0))
       } else {
         _ = queue.cancel(id)
       }
     }
 
-    if round % 7 == seed % 14 { queue.advance(0) }
+    if round % 7 == seed % 14 { accept(edit queue, 0) }
     while queue.next_free() is not none {}
     if round % 20 == 0 {
       expect (bytes.memory_size(queue) else panic("a queue can be measured")) < 4 * most + 64 * 1024

@@ -157,6 +157,15 @@ internal fn Messages.first_start_from(self, rank: Int) -> Mark {
   @start_of(@count_below(rank))
 }
 
+// The number of the first message at this rank or later, or else of the next one to be added.
+internal fn Messages.first_number_from(self, rank: Int) -> Size {
+  proved require @is_valid()
+  claim any index in 0..@count() + 1 { @has_below(index, rank) and result == @number_at(index) }
+
+  index = @count_below(rank)
+  if index < @numbers.size { @numbers.at(index) } else { @next_number - (@records.size - index) }
+}
+
 // Drops the messages that start below this rank, but only once they're over half of the records.
 internal inline fn Messages.trim(edit self, rank: Int) {
   proved require @is_valid()

@@ -34,3 +34,11 @@ test "trimming keeps the holes and the numbers of the rest" {
   expect messages.holes() == [(201, 203), (270, 271), (299, 300)]
   expect messages.cancel(300, 200) is none and messages.cancel(301, 200) is none
 }
+
+test "a rank gives the next message's number, though empty messages leave gaps in those" {
+  var messages = one_byte_messages(100)
+  for end in [100, 100, 101, 101, 103, 104] { _ = messages.add(Mark { copied: end }) }
+  if each(false, true) { messages.trim(70) }
+  ranks = [70, 99, 100, 101, 102, 103, 104]
+  expect ranks.map(rank => messages.first_number_from(rank)) == [70, 99, 102, 104, 105, 105, 106]
+}

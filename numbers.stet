@@ -74,6 +74,16 @@ internal fn Numbers.find(self, number: Size) -> Size? {
   group.index + (group.members & (bit - 1)).count_ones()
 }
 
+internal fn Numbers.at(self, index: Size) -> Size {
+  proved require index < @size
+  claim result == @list[index]
+
+  group = @groups[@groups.partition_point(later => later.index <= index) - 1]
+  var rest = group.members
+  for _ in group.index..index { rest &= rest - 1 }
+  64 * group.block + rest.trailing_zeros()
+}
+
 // Returns the numbers whose indexes pass the test.
 internal fn Numbers.filter(self, keeps: fn(Size) -> Bool) -> Numbers {
   claim result.list == range_list(0, @size).filter(keeps).map(index => @list[index])

@@ -1,5 +1,6 @@
 fn expect_same(numbers: Numbers, list: [Int]) {
   expect numbers.size == list.size
+  for at, number in list { expect numbers.at(at) == number }
   var index = 0
   for number in 0..(list.last() else 0) + 130 {
     is_member = list.get(index) == number

@@ -275,3 +275,46 @@ test "slices passes on what its closure returns or fails with, even if there's n
   expect queue.slices(9, slices => slices[0].size) == 3
   expect queue.slices(9, _ => { fail Reset {} }) fails Reset {}
 }
+
+test "a message can't be canceled while it's in the open offer" {
+  var queue = Queue<Text>.new()
+  (first, second) = (queue.send("first"), queue.send("SECOND"))
+  expect queue.offer(16) == ["firstSECOND"]
+  expect not queue.cancel(first) and not queue.cancel(second) and queue.size == 11
+  queue.advance(2)
+  expect not queue.cancel(first) and queue.cancel(second)
+  expect queue.offer() == ["rst"]
+}
+
+test "the longest offer is the open one, and a message beyond it can be canceled" {
+  var queue = Queue<Text>.new()
+  ids = ["aaa", "bbb", "ccc"].map(text => queue.send(text))
+  expect queue.offer(16, 3) == ["aaa"] and queue.cancel(ids[1])
+  expect queue.offer(16, 4).join("") == "aaac" and queue.offer(16, 1) == ["a"]
+  expect not queue.cancel(ids[2])
+  queue.advance(4)
+  expect queue.offer() == ["cc"]
+}
+
+fn body_of(letter: Str) -> Text { letter.repeat(600) }
+
+test "an offer that's given up lets its messages be canceled again" {
+  var queue = Queue<Text>.new()
+  queue.add(body_of("b"))
+  id = queue.finish()
+  expect queue.offer(16) == [body_of("b")]
+  expect not queue.cancel(id) and queue.next_free() is none
+  queue.advance(0)
+  expect queue.cancel(id) and queue.all_free() == [body_of("b")] and queue.size == 0
+}
+
+test "closing returns every buffer, even if an offer is open" {
+  var queue = Queue<Text>.new()
+  ids = ["1", "2"].map(letter => {
+    queue.add(body_of(letter))
+    queue.finish()
+  })
+
+  expect queue.offer(1) == [body_of("1")] and queue.cancel(ids[1])
+  expect queue.close() == [body_of("2"), body_of("1")]
+}

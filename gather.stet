@@ -164,9 +164,12 @@ pub fn Queue.write<B: Buffer, E>(
   max_bytes: Size? = none,
   send: fn([[u8]]) -> Int fails E,
 ) -> ignorable Int fails E | BadCount {
+  spec has_nothing = old @size == 0 or max_slices == 0 or max_bytes == 0
+
   // What `send` is given is stated on `call_send`, and proved.stet covers what it returns.
   claim if succeeds { @size == old @size - result } else { identical(self, old self) }
-  claim if succeeds { identical(@model(), (old self).model().advance(result)) }
+  claim if has_nothing { succeeds and result == 0 and identical(self, old self) }
+  claim if succeeds and not has_nothing { identical(@model(), (old self).model().advance(result)) }
 
   if @size == 0 or max_slices == 0 or max_bytes == 0 { return 0 }
   var offer = @start_offer(max_bytes), few = ["".bytes; few_slices], filled = 0

@@ -7,12 +7,13 @@ import ./gather { Buffer }
 import ./model { Cell, Model, buffers_in, bytes_in, cells_of }
 
 // A call that changes a queue. `add` is an `add_copy` and an `add_free`, or else an `add_loan`,
-// which is never of an empty buffer. `write` is an `advance`.
+// which is never of an empty buffer. `write` is a `slices` and an `advance`, or changes nothing.
 pub spec type Call<B: Buffer> =
   | add_copy(List<u8>)
   | add_free(B)
   | add_loan(B)
   | finish
+  | slices(Int)
   | advance(Int)
   | cancel(Int)
   | next_free
@@ -28,6 +29,8 @@ pub spec data History<B: Buffer> {
   canceled: List<Int> = [],
   // The model's cells for the finished messages, which only the lemmas use.
   finished: List<Cell<B>> = [],
+  // The longest offer that the caller has had since its last `advance`, as it was then.
+  offer: List<Cell<B>> = [],
   // The bytes that writes accepted.
   sent: List<Cell<B>> = [],
   // The buffers that went in, and those that came back.
@@ -64,10 +67,19 @@ pub spec fn History.then(self, call: Call<B>) -> History<B> {
       messages: @messages + 1,
       finished: @finished + @queue.draft,
     }
+    :slices(size) => if not 0 <= size <= @queue.waiting.size {
+      self
+    } else {
+      History {
+        ..self,
+        queue: @queue.offer(size),
+        offer: if size > @offer.size { @queue.waiting[..size] } else { @offer },
+      }
+    }
     :advance(count) => if not 0 <= count <= @queue.waiting.size {
       self
     } else {
-      History { ..self, queue: @queue.advance(count), sent: @sent + @queue.waiting[..count] }
+      History { ..self, queue: @queue.advance(count), offer: [], sent: @sent + @queue.waiting[..count] }
     }
     :cancel(id) => if not @queue.can_cancel(id) {
       self
@@ -112,14 +124,17 @@ pub proof fn keeps_the_rules<B: Buffer>(calls: [Call<B>]) {
   claim bytes_in(now.sent + now.queue.waiting)
     == bytes_of(except(now.pieces, now.canceled + [now.messages]))
 
-  // The peer never gets part of a canceled message.
-  claim every cell in now.sent { not now.canceled.has(cell.message) }
+  // What the caller is writing is still the next bytes, whatever it has added or canceled since.
+  claim now.offer.is_prefix_of(now.queue.waiting)
 
-  // A finished message that has bytes can be canceled until one of them is sent.
+  // The peer never gets part of a canceled message, even from a write that's under way.
+  claim every cell in now.sent + now.offer { not now.canceled.has(cell.message) }
+
+  // A finished message that has bytes can be canceled unless one of them is sent or on offer.
   claim every piece in except(now.pieces, now.canceled + [now.messages]) {
     piece.bytes.size == 0
       or now.queue.can_cancel(piece.message)
-      or any cell in now.sent { cell.message == piece.message }
+      or any cell in now.sent + now.offer { cell.message == piece.message }
   }
 
   // Each buffer has either come back or is still owed, as many times as it was added.

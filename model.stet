@@ -35,6 +35,8 @@ pub spec fn cells_of<B: Buffer>(
 pub spec data Model<B: Buffer> {
   // The bytes of finished messages, in the order that they'll be written.
   waiting: List<Cell<B>> = [],
+  // How many of the first of those are in the open offer.
+  offered: Int = 0,
   // The bytes of the message that's being built, and the id that it will have.
   draft: List<Cell<B>> = [],
   next_id: Int = 0,
@@ -70,15 +72,25 @@ pub spec fn Model.is_offer(self, slices: [[u8]], max_slices: Int, max_bytes: Siz
     and every slice in slices { slice.size > 0 }
 }
 
-// A borrowed buffer becomes free just as its last byte is sent.
+// The caller was offered the next `size` bytes. The longest offer is the open one.
+pub spec fn Model.offer(self, size: Int) -> Model<B> {
+  Model { ..self, offered: max(@offered, size) }
+}
+
+// A borrowed buffer becomes free just as its last byte is sent. Any open offer ends.
 pub spec fn Model.advance(self, count: Int) -> Model<B> {
   if not 0 <= count <= @waiting.size { return self }
-  Model { ..self, waiting: @waiting[count..], free: @free + buffers_in(@waiting[..count]) }
+  Model { ..self, waiting: @waiting[count..], offered: 0, free: @free + buffers_in(@waiting[..count]) }
+}
+
+// Whether a message has any byte in the open offer.
+pub spec fn Model.is_offered(self, id: Int) -> Bool {
+  any at, cell in @waiting { at < @offered and cell.message == id }
 }
 
 // Bytes are sent in order, so none of a message has been if its first byte is still waiting.
 pub spec fn Model.can_cancel(self, id: Int) -> Bool {
-  any cell in @waiting { cell.message == id and cell.is_first }
+  not @is_offered(id) and any cell in @waiting { cell.message == id and cell.is_first }
 }
 
 pub spec fn Model.cancel(self, id: Int) -> Model<B> {

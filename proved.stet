@@ -15,7 +15,7 @@ spec fn size_of(slices: [List<u8>]) -> Int { slices.sum(slice => slice.size) }
 
 // A claim can't name the calls of a parameter, so this one lists what it's given in `offers`.
 pub fn slices<B: Buffer>(
-  queue: Queue<B>,
+  edit queue: Queue<B>,
   max_slices: Size,
   max_bytes: Size?,
   edit offers: List<List<List<u8>>>,
@@ -31,6 +31,9 @@ pub fn slices<B: Buffer>(
   // It only leaves waiting bytes out to keep to a limit.
   claim offers[0].size == max_slices
     or size_of(offers[0]) == min(queue.size, max_bytes else queue.size)
+
+  // Those bytes are then in the open offer, even if `start` fails, and nothing else has changed.
+  claim identical(queue.model(), (old queue).model().offer(size_of(offers[0])))
 
   queue.slices(max_slices, max_bytes, slices => {
     offers.push(slices.map(slice => slice.list()))

@@ -12,6 +12,8 @@ type Plain {
   finished: Int = 0,
   // The messages that have had a byte sent.
   started: Set<Int> = Set(),
+  // The open offer, as it was when it was made.
+  offer: List<Cell> = [],
 }
 
 fn Plain.waiting(self) -> List<Cell> { @cells.filter(cell => cell.message < @finished) }
@@ -21,10 +23,12 @@ fn Plain.needs(self, buffer: Int) -> Bool { @cells.any(cell => cell.buffer == bu
 fn Plain.advance(edit self, count: Int) {
   for cell in @cells[..count] { @started.add(cell.message) }
   @cells.remove_range(0, count)
+  @offer = []
 }
 
 fn Plain.cancel(edit self, message: Int) -> Bool {
   if @started.has(message) or not @cells.any(cell => cell.message == message) { return false }
+  if @offer.any(cell => cell.message == message) { return false }
   @cells.retain(cell => cell.message != message)
   true
 }
@@ -92,7 +96,7 @@ fn Pair.run(edit self, step: Step) {
       @ids.push(@queue.finish())
       @plain.finished += 1
     }
-    :offer(max_slices, max_bytes) => @check_offer(max_slices, max_bytes)
+    :offer(max_slices, max_bytes) => @offer(max_slices, max_bytes)
     :advance(count) => @advance(count)
     :write(max_slices, room) => @write(max_slices, room)
     :cancel(age) => if age < @ids.size {
@@ -102,8 +106,33 @@ fn Pair.run(edit self, step: Step) {
   }
 
   expect @queue.size == @plain.waiting().size and @queue.is_empty() == @plain.waiting().is_empty()
-  @check_offer(1 << 20, none)
+  @check_waiting()
   @check_free()
+}
+
+fn Pair.offer(edit self, max_slices: Size, max_bytes: Size?) {
+  slices = @queue.slices(max_slices, max_bytes, offer => offer.map(slice => slice.list()))
+  @check_offer(slices, max_slices, max_bytes)
+  size = slices.sum(slice => slice.size)
+  if size > @plain.offer.size { @plain.offer = @plain.waiting()[..size] }
+}
+
+data Reset {}
+
+// A write that fails shows all that's waiting, and doesn't open an offer or end one.
+fn Pair.check_waiting(edit self) {
+  var slices = List<List<u8>>()
+  _ = @queue.write(1 << 20, offer => {
+    slices = offer.map(slice => slice.list())
+    fail Reset {}
+  }) catch Reset {} {
+    0
+  }
+
+  @check_offer(slices, 1 << 20, none)
+
+  // What the caller is writing is still what an `advance` would count as sent.
+  expect slices.join([]).starts_with(@plain.offer.map(cell => cell.byte))
 }
 
 fn Pair.advance(edit self, count: Int) {
@@ -126,13 +155,12 @@ fn Pair.write(edit self, max_slices: Size, room: Size) {
 
   expect wire == @plain.waiting()[..count].map(cell => cell.byte)
   expect count >= min(min(max_slices, room), @plain.waiting().size)
-  @plain.advance(count)
+  if max_slices > 0 and not @plain.waiting().is_empty() { @plain.advance(count) }
 }
 
-fn Pair.check_offer(self, max_slices: Size, max_bytes: Size?) {
+fn Pair.check_offer(self, slices: [List<u8>], max_slices: Size, max_bytes: Size?) {
   waiting = @plain.waiting()
   allowed = waiting.first_items(max_bytes else waiting.size)
-  slices = @queue.slices(max_slices, max_bytes, offer => offer.map(slice => slice.list()))
   var at = 0
   for slice in slices {
     expect 0 < slice.size <= allowed.size - at
@@ -190,6 +218,7 @@ test "it agrees over a long run" (seed: u32, copy_below: Limit, chunk_size: Limi
     if rng.below(4) > 0 { pair.run(:finish) }
     for _ in 0..rng.below(4) { pair.run(:cancel(rng.below(13))) }
     pair.run(:offer(rng.below(5), rng.below(13)))
+    if rng.below(3) == 0 { continue }
     pair.run(:advance(rng.below(pace + 1)))
   }
 

@@ -12,6 +12,8 @@ type Plain {
   // How much of the first piece is sent, and where in its chunk the next copied byte is.
   sent: Int = 0,
   offset: Int = 0,
+  // How many bytes the open offer has.
+  offered: Int = 0,
   // Messages are numbered from 0. Those below `started` can't be canceled any more.
   started: Int = 0,
   finished: Int = 0,
@@ -90,10 +92,15 @@ fn Plain.reclaim(edit self) {
   }
 }
 
+fn Plain.bytes_before(self, index: Size) -> Int {
+  @pieces[..index].sum(piece => if piece.is_canceled { 0 } else { piece.bytes.size }) - @sent
+}
+
 fn Plain.cancel(edit self, message: Int) -> Bool {
   start = @pieces.partition_point(piece => piece.message < message)
   end = @pieces.partition_point(piece => piece.message <= message)
   if message < @started or start == end or @pieces[start].is_canceled { return false }
+  if @offered > 0 and @bytes_before(start) < @offered { return false }
   @wasted += 32
   for edit piece in @pieces[start..end] {
     piece.is_canceled = true
@@ -157,7 +164,24 @@ fn Pair.write(edit self, max_slices: Size, room: Size) {
   })
 
   expect written == count
+  if not offer.is_empty() { @end_offer(count) }
+}
+
+fn Pair.offer(edit self, max_slices: Size, max_bytes: Size) {
+  offer = @plain.slices(max_slices).join([]).first_items(max_bytes).list()
+  expect @queue.slices(max_slices, max_bytes, slices => concat(slices)) == offer
+  @plain.offered = max(@plain.offered, offer.size)
+}
+
+fn Pair.advance(edit self, room: Size) {
+  count = min(room, @plain.offered)
+  @queue.advance(count)
+  @end_offer(count)
+}
+
+fn Pair.end_offer(edit self, count: Size) {
   @plain.advance(count)
+  @plain.offered = 0
 }
 
 fn Pair.take_free(edit self, most: Int) {
@@ -227,4 +251,22 @@ test "it agrees on any calls, with any options" (seed: u32, pace: u8) {
 
   lent = pair.plain.pieces.filter(piece => piece.is_borrowed and not piece.is_canceled)
   expect (take pair.queue).close() == pair.plain.free + lent.map(piece => piece.bytes)
+}
+
+// An offer stays open for long enough that holes close, both inside it and beyond it.
+test "it agrees on cancels while a write is under way" (seed: u32) {
+  var rng = random.new(seed)
+  var pair = Pair(seed, Options { copy_below: 20, chunk_size: [7, 64, 600][rng.below(3)] })
+  for _ in 0..400 {
+    for _ in 0..rng.below(3) { pair.add(0, 30) }
+    pair.finish()
+    pair.cancel(max(pair.ids.size - rng.between(1, rng.between(1, 40)), 0))
+    match rng.below(40) {
+      0..=2 => pair.offer(rng.below(200), rng.below(pair.queue.size + 2))
+      3 => pair.advance(rng.below(2) * rng.below(pair.queue.size + 1))
+      else => pair.take_free(1)
+    }
+  }
+
+  pair.drain()
 }

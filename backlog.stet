@@ -238,6 +238,11 @@ internal inline fn Backlog.next_slice(self, edit offer: Offer) -> [u8] {
   }
 }
 
+// The number of the first message that starts beyond all that an offer has given.
+internal fn Backlog.message_after(self, offer: Offer) -> Size {
+  @messages.first_number_from(offer.at.rank())
+}
+
 // How many copied bytes come between `at` and the next loan or hole, up to `limit`. If there are
 // none, then a loan comes next, of which `sent` bytes have gone.
 fn Backlog.copied_run(self, at: Mark, sent: ProofOnly<Int>, next_hole: Hole?, limit: Int) -> Int {

@@ -58,13 +58,17 @@ pub unique type Queue<B: Buffer> {
   pub readonly size: Size = 0,
   copy_below: Int,
   backlog: Backlog<B>,
+  // The size of the open offer, or 0 if there's none. While there is one, it's too late to cancel a
+  // message whose number is below `first_unoffered`.
+  offered: Size = 0,
+  first_unoffered: Size = 0,
 }
   claim @size == @model().waiting.size
   claim every method { @copy_below == old @copy_below }
   claim @copy_below >= 1 and @backlog.is_valid()
 
 // The bytes and buffers that it holds, as plain lists. The claims below are stated in these terms.
-internal spec fn Queue.model(self) -> Model<B> { @backlog.model() }
+internal spec fn Queue.model(self) -> Model<B> { Model { ..@backlog.model(), offered: @offered } }
 
 pub fn Queue.new(options: Options = Options {}) -> Queue<B> {
   claim identical(result.model(), Model<B> {}) and result.copy_below == options.copy_below
@@ -124,29 +128,40 @@ pub inline fn Queue.finish(edit self) -> ignorable MessageId {
 
 // Calls `start` with the next bytes to write, as much of them as fits both limits, and returns what
 // it does. No slice is empty, though there may be none. proved.stet states what `start` is given.
+//
+// Those bytes are the open offer until the next `advance`, even if `start` fails. Another call
+// starts at the same byte, and the longest of those offers is the open one.
 pub fn Queue.slices<B: Buffer, R: Owned, E>(
-  self,
+  edit self,
   max_slices: Size,
   max_bytes: Size? = none,
   start: fn([[u8]]) -> R fails E,
 ) -> R fails E {
   var slices = List<[u8]>(), offer = @start_offer(max_bytes)
+  wanted = offer.left
   while offer.left > 0 and slices.size < max_slices {
     invariant @has_offered(slices, offer, max_bytes) and slices.size <= max_slices
 
     slices.push(@backlog.next_slice(edit offer))
   }
 
+  if wanted - offer.left > @offered {
+    @offered = wanted - offer.left
+    @first_unoffered = @backlog.message_after(offer)
+  }
+
   start(slices)
 }
 
-// Records that a write accepted the first `count` bytes. If it fails, nothing has changed.
+// Records that a write accepted the first `count` bytes, and ends the open offer. If it fails,
+// nothing has changed.
 pub fn Queue.advance(edit self, count: Int) fails BadCount {
   claim fails == not 0 <= count <= old @size
   claim if succeeds { @size == old @size - count } else { identical(self, old self) }
   claim if succeeds { identical(@model(), (old self).model().advance(count)) }
 
   if not 0 <= count <= @size { fail BadCount { count, available: @size } }
+  @offered = 0
 
   // The connection is full, so the queue may wait a while, and others can use its spare memory.
   if count == 0 { return @backlog.shrink() }
@@ -217,14 +232,14 @@ inline fn Queue.call_send<B: Buffer, E>(
 }
 
 // Takes a message out of the queue, and frees its buffers. It returns false, and changes nothing,
-// if any of the message has been sent, if it was canceled before, or if it has no bytes.
-//
-// The queue learns of a write from `advance`, so don't cancel between a write and its `advance`.
+// if any of the message has been sent or is in the open offer, if it was canceled before, or if it
+// has no bytes.
 pub fn Queue.cancel(edit self, id: MessageId) -> Bool {
   claim result == (old self).model().can_cancel(id.number)
   claim identical(@model(), (old self).model().cancel(id.number))
   claim if result { @size < old @size } else { identical(self, old self) }
 
+  if @offered > 0 and id.number < @first_unoffered { return false }
   removed = @backlog.cancel(id.number) else return false
   @size -= removed
   true

@@ -1,4 +1,4 @@
-fn Queue.offer(self, max_slices: Size = 99, max_bytes: Size? = none) -> List<Text> {
+fn Queue.offer(edit self, max_slices: Size = 99, max_bytes: Size? = none) -> List<Text> {
   @slices(max_slices, max_bytes, slices => slices.map(slice => slice.utf8_lossy()))
 }
 
@@ -317,4 +317,26 @@ test "closing returns every buffer, even if an offer is open" {
 
   expect queue.offer(1) == [body_of("1")] and queue.cancel(ids[1])
   expect queue.close() == [body_of("2"), body_of("1")]
+}
+
+test "a write only ends the open offer if its count is possible" {
+  var queue = Queue<Text>.new()
+  queue.send("abc")
+  second = queue.send("def")
+  expect queue.offer(16) == ["abcdef"]
+  expect queue.write(16, _ => { fail Reset {} }) fails Reset {}
+  expect not queue.cancel(second)
+  expect queue.write(16, 2, _ => 3) fails BadCount { count: 3, available: 2 }
+  expect not queue.cancel(second)
+  expect queue.write(0, _ => 1) == 0 and queue.write(16, 0, _ => 1) == 0
+  expect not queue.cancel(second)
+  expect queue.write(16, _ => 1) == 1 and queue.cancel(second)
+  expect queue.offer() == ["bc"]
+}
+
+test "an offer is open even if the closure that was given it fails" {
+  var queue = Queue<Text>.new()
+  id = queue.send("abc")
+  expect queue.slices(9, _ => { fail Reset {} }) fails Reset {}
+  expect not queue.cancel(id)
 }

@@ -79,7 +79,12 @@ pub spec fn History.then(self, call: Call<B>) -> History<B> {
     :advance(count) => if not 0 <= count <= @queue.waiting.size {
       self
     } else {
-      History { ..self, queue: @queue.advance(count), offer: [], sent: @sent + @queue.waiting[..count] }
+      History {
+        ..self,
+        queue: @queue.advance(count),
+        offer: [],
+        sent: @sent + @queue.waiting[..count],
+      }
     }
     :cancel(id) => if not @queue.can_cancel(id) {
       self

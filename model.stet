@@ -80,7 +80,12 @@ pub spec fn Model.offer(self, size: Int) -> Model<B> {
 // A borrowed buffer becomes free just as its last byte is sent. Any open offer ends.
 pub spec fn Model.advance(self, count: Int) -> Model<B> {
   if not 0 <= count <= @waiting.size { return self }
-  Model { ..self, waiting: @waiting[count..], offered: 0, free: @free + buffers_in(@waiting[..count]) }
+  Model {
+    ..self,
+    waiting: @waiting[count..],
+    offered: 0,
+    free: @free + buffers_in(@waiting[..count]),
+  }
 }
 
 // Whether a message has any byte in the open offer.

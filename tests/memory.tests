@@ -26,6 +26,7 @@ test "memory follows the most that was waiting, with any options" (seed: u32) {
   queue.add_copy("stalled")
   queue.finish()
   accept(edit queue, [1, 7][rng.below(2)])
+  is_writing = rng.below(2) == 0
 
   var ids = List<MessageId>(), most = 0
   for round in 0..400 {
@@ -43,6 +44,10 @@ test "memory follows the most that was waiting, with any options" (seed: u32) {
     }
 
     if round % 7 == seed % 14 { accept(edit queue, 0) }
+    if is_writing {
+      queue.slices(1, 3, _ => {})
+    }
+
     while queue.next_free() is not none {}
     if round % 20 == 0 {
       expect (bytes.memory_size(queue) else panic("a queue can be measured")) < 4 * most + 64 * 1024

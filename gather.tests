@@ -330,8 +330,9 @@ test "a write only ends the open offer if its count is possible" {
   expect not queue.cancel(second)
   expect queue.write(0, _ => 1) == 0 and queue.write(16, 0, _ => 1) == 0
   expect not queue.cancel(second)
-  expect queue.write(16, _ => 1) == 1 and queue.cancel(second)
-  expect queue.offer() == ["bc"]
+  expect queue.write(16, _ => 1) == 1
+  expect queue.advance(1) fails BadCount { count: 1, available: 0 }
+  expect queue.cancel(second) and queue.offer() == ["bc"]
 }
 
 test "an offer is open even if the closure that was given it fails" {
@@ -339,4 +340,31 @@ test "an offer is open even if the closure that was given it fails" {
   id = queue.send("abc")
   expect queue.slices(9, _ => { fail Reset {} }) fails Reset {}
   expect not queue.cancel(id)
+}
+
+test "advance refuses a count that's beyond the offer, and leaves the offer open" {
+  var queue = Queue<Text>.new()
+  queue.add_copy("head")
+  queue.add(body_of("b"))
+  queue.finish()
+  queue.send("next")
+  expect queue.offer(1) == ["head"]
+  expect queue.advance(604) fails BadCount { count: 604, available: 4 }
+  expect queue.advance(5) fails BadCount { count: 5, available: 4 }
+  expect queue.size == 608 and queue.next_free() is none
+  queue.advance(4)
+  expect queue.advance(4) fails BadCount { count: 4, available: 0 }
+}
+
+test "there's no offer until one is taken, and a new message isn't part of it" {
+  var queue = Queue<Text>.new()
+  queue.send("abc")
+  expect queue.advance(1) fails BadCount { count: 1, available: 0 }
+  queue.advance(0)
+  expect queue.offer(16) == ["abc"]
+  later = queue.send("def")
+  expect queue.advance(4) fails BadCount { count: 4, available: 3 }
+  expect queue.cancel(later)
+  queue.advance(3)
+  expect queue.is_empty()
 }

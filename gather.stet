@@ -63,7 +63,7 @@ pub unique type Queue<B: Buffer> {
   offered: Size = 0,
   first_unoffered: Size = 0,
 }
-  claim @size == @model().waiting.size
+  claim @offered <= @size == @model().waiting.size
   claim every method { @copy_below == old @copy_below }
   claim @copy_below >= 1 and @backlog.is_valid()
 
@@ -156,9 +156,16 @@ pub fn Queue.slices<B: Buffer, R: Owned, E>(
 // Records that a write accepted the first `count` bytes, and ends the open offer. If it fails,
 // nothing has changed.
 pub fn Queue.advance(edit self, count: Int) fails BadCount {
-  claim fails == not 0 <= count <= old @size
+  spec before = (old self).model()
+
+  claim if before.can_advance(count) {
+    succeeds
+  } else {
+    fails BadCount(e) and e.count == count and e.available == before.offered
+  }
+
   claim if succeeds { @size == old @size - count } else { identical(self, old self) }
-  claim if succeeds { identical(@model(), (old self).model().advance(count)) }
+  claim if succeeds { identical(@model(), before.advance(count)) }
 
   if not 0 <= count <= @size { fail BadCount { count, available: @size } }
   @offered = 0

@@ -31,7 +31,7 @@ pub spec data History<B: Buffer> {
   finished: List<Cell<B>> = [],
   // The longest offer that the caller has had since its last `advance`, as it was then.
   offer: List<Cell<B>> = [],
-  // The bytes that writes accepted.
+  // The bytes that writes accepted. They come from the offers, and not from the queue.
   sent: List<Cell<B>> = [],
   // The buffers that went in, and those that came back.
   added: List<B> = [],
@@ -76,14 +76,14 @@ pub spec fn History.then(self, call: Call<B>) -> History<B> {
         offer: if size > @offer.size { @queue.waiting[..size] } else { @offer },
       }
     }
-    :advance(count) => if not 0 <= count <= @queue.waiting.size {
+    :advance(count) => if not @queue.can_advance(count) {
       self
     } else {
       History {
         ..self,
         queue: @queue.advance(count),
         offer: [],
-        sent: @sent + @queue.waiting[..count],
+        sent: @sent + @offer[..min(count, @offer.size)],
       }
     }
     :cancel(id) => if not @queue.can_cancel(id) {
@@ -131,6 +131,11 @@ pub proof fn keeps_the_rules<B: Buffer>(calls: [Call<B>]) {
 
   // What the caller is writing is still the next bytes, whatever it has added or canceled since.
   claim now.offer.is_prefix_of(now.queue.waiting)
+
+  // It can report any part of that as sent, and no more.
+  claim every count: Int {
+    now.queue.can_advance(count) == (0 <= count <= now.offer.size)
+  }
 
   // The peer never gets part of a canceled message, even from a write that's under way.
   claim every cell in now.sent + now.offer { not now.canceled.has(cell.message) }

@@ -77,6 +77,8 @@ pub spec fn Model.offer(self, size: Int) -> Model<B> {
   Model { ..self, offered: max(@offered, size) }
 }
 
+pub spec fn Model.can_advance(self, count: Int) -> Bool { 0 <= count <= @offered }
+
 // A borrowed buffer becomes free just as its last byte is sent. Any open offer ends.
 pub spec fn Model.advance(self, count: Int) -> Model<B> {
   if not 0 <= count <= @waiting.size { return self }

@@ -41,6 +41,7 @@ Numbered is Buffer {
 }
 
 type Small = Int where 0 <= it <= 12
+type Count = Int where -1 <= it <= 12
 type Limit = Int where 1 <= it <= 8
 
 type Step =
@@ -48,7 +49,8 @@ type Step =
   | add(Small)
   | finish
   | offer(Small, Small?)
-  | advance(Small)
+  | advance(Count)
+  | offer_and_advance(Small)
   | write(Small, Small)
   | cancel(Small)
 
@@ -98,6 +100,10 @@ fn Pair.run(edit self, step: Step) {
     }
     :offer(max_slices, max_bytes) => @offer(max_slices, max_bytes)
     :advance(count) => @advance(count)
+    :offer_and_advance(count) => {
+      @offer(count, count)
+      @advance(count)
+    }
     :write(max_slices, room) => @write(max_slices, room)
     :cancel(age) => if age < @ids.size {
       message = @ids.size - 1 - age
@@ -136,8 +142,9 @@ fn Pair.check_waiting(edit self) {
 }
 
 fn Pair.advance(edit self, count: Int) {
-  if count > @plain.waiting().size {
-    expect @queue.advance(count) fails gather.BadCount { .. }
+  available = @plain.offer.size
+  if not 0 <= count <= available {
+    expect @queue.advance(count) fails gather.BadCount { count, available }
     return
   }
 
@@ -190,7 +197,7 @@ fn Pair.check_free(edit self) {
 
 fn Pair.drain(edit self) {
   @run(:finish)
-  while not @queue.is_empty() { @run(:advance(min(@queue.size, 12))) }
+  while not @queue.is_empty() { @run(:offer_and_advance(min(@queue.size, 12))) }
   expect @lent.is_empty()
 }
 
@@ -219,7 +226,8 @@ test "it agrees over a long run" (seed: u32, copy_below: Limit, chunk_size: Limi
     for _ in 0..rng.below(4) { pair.run(:cancel(rng.below(13))) }
     pair.run(:offer(rng.below(5), rng.below(13)))
     if rng.below(3) == 0 { continue }
-    pair.run(:advance(rng.below(pace + 1)))
+    count = rng.below(pace + 1)
+    pair.run(if rng.below(3) == 0 { :advance(count) } else { :offer_and_advance(count) })
   }
 
   pair.drain()

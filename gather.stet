@@ -37,7 +37,7 @@ pub data Options {
   chunk_size: Int = 16 * 1024,
 } where copy_below >= 1 and chunk_size >= 1
 
-// A write was said to have accepted a negative number of bytes, or more than there were.
+// A write was said to have accepted a negative number of bytes, or more than were offered.
 pub data BadCount { count: Int, available: Int }
 
 BadCount is Shown {
@@ -153,8 +153,8 @@ pub fn Queue.slices<B: Buffer, R: Owned, E>(
   start(slices)
 }
 
-// Records that a write accepted the first `count` bytes, and ends the open offer. If it fails,
-// nothing has changed.
+// Records that a write accepted the first `count` bytes of the open offer, and ends that offer. So
+// `advance(0)` gives one up. If it fails, nothing has changed.
 pub fn Queue.advance(edit self, count: Int) fails BadCount {
   spec before = (old self).model()
 
@@ -167,7 +167,15 @@ pub fn Queue.advance(edit self, count: Int) fails BadCount {
   claim if succeeds { @size == old @size - count } else { identical(self, old self) }
   claim if succeeds { identical(@model(), before.advance(count)) }
 
-  if not 0 <= count <= @size { fail BadCount { count, available: @size } }
+  if not 0 <= count <= @offered { fail BadCount { count, available: @offered } }
+  @pass(count)
+}
+
+// Counts bytes as sent, once the caller has checked that they were offered.
+fn Queue.pass(edit self, count: Int) {
+  proved require 0 <= count <= @size
+  claim @size == old @size - count and identical(@model(), (old self).model().advance(count))
+
   @offered = 0
 
   // The connection is full, so the queue may wait a while, and others can use its spare memory.
@@ -178,8 +186,9 @@ pub fn Queue.advance(edit self, count: Int) fails BadCount {
 }
 
 // Makes one write: it offers slices to `send`, advances by the number of bytes that `send` says
-// were accepted, and returns that number. `send` isn't called if there's nothing to offer. If
-// `send` fails, or returns a count that's impossible for the offer, the queue stays as it was.
+// were accepted, and returns that number. That ends any open offer too. If there's nothing to
+// offer, `send` isn't called. Then, or if `send` fails, or returns a count that's impossible for
+// what it was offered, the queue stays as it was.
 pub fn Queue.write<B: Buffer, E>(
   edit self,
   max_slices: Size,
@@ -218,7 +227,7 @@ pub fn Queue.write<B: Buffer, E>(
   slices = if many.is_empty() { few[..filled] } else { many[..] }
   count = @call_send(slices, max_slices, max_bytes, send)
   if not 0 <= count <= offered { fail BadCount { count, available: offered } }
-  @advance(count)
+  @pass(count)
   count
 }
 

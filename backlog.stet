@@ -1,11 +1,11 @@
 // All that a queue holds: the stream, and where its messages and holes are. What's waiting is the
 // stream from its front on, less the holes and the draft, which is the message that's being built.
 
-part proofs/backlog, proofs/backlog_cancel, proofs/backlog_walk
+part proofs/backlog, proofs/backlog_cancel, proofs/backlog_offer, proofs/backlog_walk
 
 import ./chunks { slack }
 import ./gather { Buffer }
-import ./messages { Entry, Hole, Messages, is_below }
+import ./messages { Entry, Hole, Messages, is_below, numbers_rise }
 import ./model { Cell, Model, buffers_in, bytes_in }
 import ./stream {
   Item, Label, Mark, Span, Stream, basics, cells_in, copied_cells, copied_items, first_item,
@@ -202,7 +202,7 @@ internal inline fn Backlog.next_slice(self, edit offer: Offer) -> [u8] {
   proved require @is_valid()
     and @has_offer(offer)
     and 0 < offer.left <= offer.size <= @model().waiting.size
-  claim @has_offer(offer) and offer.size == old offer.size
+  claim @has_offer(offer) and @has_reached(offer) and offer.size == old offer.size
   claim 0 < result.size <= old offer.left and offer.left == old offer.left - result.size
   claim result == bytes_in(@model().waiting[offer.size - old offer.left..offer.size - offer.left])
 
@@ -222,7 +222,11 @@ internal inline fn Backlog.next_slice(self, edit offer: Offer) -> [u8] {
   copied = @copied_run(offer.at, proof_only(offer.loan_sent), offer.next_hole, offer.left)
   if copied > 0 {
     slice = @stream.chunks.slice(offer.at.copied, offer.at.copied + copied)
-    proof pass_copied(self, offer.at, slice.size)
+    proof {
+      pass_copied(self, offer.at, slice.size - 1)
+      pass_copied(self, offer.at, slice.size)
+    }
+
     offer.at.copied += slice.size
     offer.left -= slice.size
     slice
@@ -240,6 +244,18 @@ internal inline fn Backlog.next_slice(self, edit offer: Offer) -> [u8] {
 
 // The number of the first message that starts beyond all that an offer has given.
 internal fn Backlog.message_after(self, offer: Offer) -> Size {
+  proved require @is_valid()
+    and @has_reached(offer)
+    and 0 < offer.size - offer.left <= @model().waiting.size
+  claim result <= @model().next_id and is_split(@model().waiting, offer.size - offer.left, result)
+
+  spec index = @record_at(offer.at.index() - 1, @messages.count()) + 1
+  proof {
+    parts(self)
+    prove @messages.has_below(index, offer.at.index())
+    offer_splits(self, offer, index)
+  }
+
   @messages.first_number_from(offer.at.rank())
 }
 

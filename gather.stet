@@ -2,7 +2,7 @@
 
 pub module
 
-import ./backlog { Backlog, Offer }
+import ./backlog { Backlog, Offer, cancel_keeps_split, draft_has_next_id, is_split }
 import ./model { Model, bytes_in }
 
 // Something that holds bytes, which the queue can keep until it has written them. A `List<u8>` and
@@ -66,6 +66,9 @@ pub unique type Queue<B: Buffer> {
   claim @offered <= @size == @model().waiting.size
   claim every method { @copy_below == old @copy_below }
   claim @copy_below >= 1 and @backlog.is_valid()
+  claim @offered == 0
+    or (@first_unoffered <= @model().next_id
+      and is_split(@model().waiting, @offered, @first_unoffered))
 
 // The bytes and buffers that it holds, as plain lists. The claims below are stated in these terms.
 internal spec fn Queue.model(self) -> Model<B> { Model { ..@backlog.model(), offered: @offered } }
@@ -122,6 +125,8 @@ pub inline fn Queue.finish(edit self) -> ignorable MessageId {
   claim identical(@model(), (old self).model().finish())
   claim result.number == (old self).model().next_id
 
+  proof draft_has_next_id(@backlog)
+
   @size += @backlog.draft_size()
   MessageId { number: @backlog.finish() }
 }
@@ -141,6 +146,7 @@ pub fn Queue.slices<B: Buffer, R: Owned, E>(
   wanted = offer.left
   while offer.left > 0 and slices.size < max_slices {
     invariant @has_offered(slices, offer, max_bytes) and slices.size <= max_slices
+    invariant offer.left == wanted or @backlog.has_reached(offer)
 
     slices.push(@backlog.next_slice(edit offer))
   }
@@ -256,6 +262,10 @@ pub fn Queue.cancel(edit self, id: MessageId) -> Bool {
   claim if result { @size < old @size } else { identical(self, old self) }
 
   if @offered > 0 and id.number < @first_unoffered { return false }
+  proof if @offered > 0 {
+    cancel_keeps_split(@model().waiting, @offered, @first_unoffered, id.number)
+  }
+
   removed = @backlog.cancel(id.number) else return false
   @size -= removed
   true

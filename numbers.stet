@@ -78,9 +78,33 @@ internal fn Numbers.at(self, index: Size) -> Size {
   proved require index < @size
   claim result == @list[index]
 
-  group = @groups[@groups.partition_point(later => later.index <= index) - 1]
+  at = @groups.partition_point(later => later.index <= index) - 1
+  group = @groups[at]
+  proof group_is_listed(@groups, at)
+  prove group.index <= index < group.index + first_members(group.block, group.members, 64).size
+
   var rest = group.members
-  for _ in group.index..index { rest &= rest - 1 }
+  spec var bits = 0
+  for passed in group.index..index {
+    invariant 0 <= bits <= 64
+    invariant every bit in 0..64 {
+      has_bit(rest, bit) == (bit >= bits and has_bit(group.members, bit))
+    }
+
+    invariant passed == group.index + first_members(group.block, group.members, bits).size
+
+    spec bit = rest.trailing_zeros()
+    proof no_members(group.block, group.members, bits, bit)
+    rest &= rest - 1
+    spec bits = bit + 1
+  }
+
+  proof {
+    no_members(group.block, group.members, bits, rest.trailing_zeros())
+    prove rest != 0
+    member_is_listed(group.block, group.members, rest.trailing_zeros(), 64)
+  }
+
   64 * group.block + rest.trailing_zeros()
 }
 

@@ -6,6 +6,10 @@ spec fn History.has_the_bytes(self) -> Bool {
   identical(@sent + @queue.waiting, @finished.filter(cell => not @canceled.has(cell.message)))
 }
 
+spec fn History.has_the_offer(self) -> Bool {
+  @queue.offered == @offer.size and @offer.is_prefix_of(@queue.waiting)
+}
+
 spec fn History.has_fresh_ids(self) -> Bool {
   (every id in @canceled { id < @queue.next_id })
     and (every cell in @finished { cell.message < @queue.next_id })
@@ -25,6 +29,7 @@ spec fn starts_are_first<B: Buffer>(cells: [Cell<B>]) -> Bool {
 
 spec fn History.is_faithful(self) -> Bool {
   @has_the_bytes()
+    and @has_the_offer()
     and @has_fresh_ids()
     and starts_are_first(@finished)
     and is_permutation(@returned + @queue.owed(), @added)
@@ -37,8 +42,19 @@ proof fn is_always_faithful<B: Buffer>(calls: [Call<B>]) {
   if calls.size > 0 {
     earlier = calls[..calls.size - 1]
     is_always_faithful(earlier)
+    keeps_the_offer(history_of(earlier), calls[calls.size - 1])
     keeps_the_bytes(history_of(earlier), calls[calls.size - 1])
     keeps_the_buffers(history_of(earlier), calls[calls.size - 1])
+  }
+}
+
+proof fn keeps_the_offer<B: Buffer>(before: History<B>, call: Call<B>) {
+  require before.has_the_offer()
+  claim before.then(call).has_the_offer()
+
+  if call is :cancel(id) and before.queue.can_cancel(id) {
+    prove identical(before.queue.waiting, before.offer + before.queue.waiting[before.offer.size..])
+    prove identical(before.offer.filter(cell => cell.message != id), before.offer)
   }
 }
 
@@ -46,6 +62,7 @@ proof fn keeps_the_bytes<B: Buffer>(before: History<B>, call: Call<B>) {
   spec now = before.then(call)
 
   require before.has_the_bytes(), before.has_fresh_ids(), starts_are_first(before.finished)
+  require before.has_the_offer()
 
   claim now.has_the_bytes() and now.has_fresh_ids() and starts_are_first(now.finished)
 

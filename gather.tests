@@ -368,3 +368,32 @@ test "there's no offer until one is taken, and a new message isn't part of it" {
   queue.advance(3)
   expect queue.is_empty()
 }
+
+test "write doesn't try again when the connection accepts nothing" {
+  var queue = Queue<Text>.new(), calls = 0
+  queue.send("abc")
+  accepted = queue.write(16, _ => {
+    calls += 1
+    if calls == 1 { 0 } else { 3 }
+  })
+
+  expect calls == 1 and accepted == 0 and queue.size == 3
+}
+
+test "write calls the connection once, whatever that returns or if it fails" {
+  var queue = Queue<Text>.new(Options { chunk_size: 1 }), calls = 0
+  queue.send("abcdefghijklmno")
+  _ = queue.offer(each(0, 2))
+
+  // Over 12 slices don't fit on the stack. With no answer, the connection fails.
+  max_slices = each(3, 13, 99)
+  answer: Int? = each(none, -1, 0, 1, 3, 13, 15, 16)
+  _ = queue.write(max_slices, _ => {
+    calls += 1
+    answer else fail Reset {}
+  }) catch _ {
+    0
+  }
+
+  expect calls == 1
+}

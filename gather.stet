@@ -203,7 +203,8 @@ pub fn Queue.write<B: Buffer, E>(
 ) -> ignorable Int fails E | BadCount {
   spec has_nothing = old @size == 0 or max_slices == 0 or max_bytes == 0
 
-  // What `send` is given is stated on `call_send`, and proved.stet covers what it returns.
+  // What `send` is given is stated on `call_send`. proved.stet covers how often it's called, and
+  // what it returns.
   claim if succeeds { @size == old @size - result } else { identical(self, old self) }
   claim if has_nothing { succeeds and result == 0 and identical(self, old self) }
   claim if succeeds and not has_nothing { identical(@model(), (old self).model().advance(result)) }

@@ -52,15 +52,13 @@ pub fn write(
   spec has_nothing = old queue.size == 0 or max_slices == 0 or max_bytes == 0
 
   // `send` is called once, with the next bytes and within the caller's limits, if there are any.
-  claim before Queue<List<u8>>.call_send(_, slices, _, _, _) {
-    (old queue).model().is_offer(slices, max_slices, max_bytes)
-  }
+  claim before to_peer(slices, _) { (old queue).model().is_offer(slices, max_slices, max_bytes) }
 
-  claim Queue.call_send.calls.size == Int(not has_nothing)
+  claim to_peer.calls.size == Int(not has_nothing)
   claim if has_nothing { succeeds and result == 0 }
 
   // The result is what `send` returns, unless that's impossible for the offer.
-  claim every Queue<List<u8>>.call_send(_, slices, _, _, _) returned count {
+  claim every to_peer(slices, _) returned count {
     if 0 <= count <= slices.sum(slice => slice.size) {
       succeeds and result == count
     } else {
@@ -68,7 +66,12 @@ pub fn write(
     }
   }
 
-  claim if Queue.call_send failed _ { fails SendFailed }
+  claim if to_peer failed _ { fails SendFailed }
 
-  queue.write(max_slices, max_bytes, send)
+  queue.write(max_slices, max_bytes, slices => to_peer(slices, send))
+}
+
+// The queue can only reach `send` through this, so the claims above see every call that it makes.
+fn to_peer(slices: [[u8]], send: fn([[u8]]) -> Int fails SendFailed) -> Int fails SendFailed {
+  send(slices)
 }

@@ -1,5 +1,6 @@
 // Runs the built queue at a real size, and watches the process's peak memory.
 import gather { Options, Queue }
+import random
 import unix
 
 const mebibyte = 1 << 20
@@ -144,6 +145,37 @@ fn drain_a_long_backlog() {
   check(written == 2_000_000, "a quarter of the messages are written")
 }
 
+// Timeouts cancel messages near the front and far behind it, while each write is under way.
+fn cancel_during_writes() {
+  var queue = Queue<List<u8>>.new(), peer = List<u8>(), rng = random.new(1)
+  ids = List.filled_by(2_000_000, n => {
+    queue.add_copy(u32(n).le_bytes())
+    queue.finish()
+  })
+
+  var is_canceled = List.filled(ids.size, false)
+  while not queue.is_empty() {
+    offer = queue.slices(16, 100, slices => concat(slices))
+    front = Int(peer.le32(peer.size / 4 * 4 - 4) else 0)
+    for reach in [30, 30, ids.size, ids.size, ids.size, ids.size] {
+      n = front + rng.below(min(reach, ids.size - front))
+      if queue.cancel(ids[n]) { is_canceled[n] = true }
+    }
+
+    count = rng.below(offer.size + 1)
+    peer.extend(offer[..count])
+    queue.advance(count)
+  }
+
+  var expected = List<u8>()
+  for n in 0..ids.size {
+    if not is_canceled[n] { expected.put_le32(u32(n)) }
+  }
+
+  check(peer == expected, "the peer gets exactly the uncanceled messages")
+  check(is_canceled.count(is_gone => is_gone) > 100_000, "many messages were canceled")
+}
+
 // Returns the least time, of three tries, to drain 16 MB by writes that accept 1,460 bytes and
 // nothing in turn.
 fn time_to_drain_by_turns(options: Options) -> Duration {
@@ -188,6 +220,7 @@ fn main() {
   stay_idle_after_many_chunks()
   offer_across_a_long_hole()
   drain_a_long_backlog()
+  cancel_during_writes()
   drain_large_chunks()
   send_a_huge_body()
 }

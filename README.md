@@ -40,10 +40,10 @@ and test/socket.stet writes to a real socket.
 | `add_copy(bytes)` | Copies a piece of any size into the message that's being built. |
 | `add(take buffer)` | Adds a buffer to it. One shorter than `copy_below` is copied, and any other is borrowed. |
 | `finish()` | Ends the message, so that it can be written, and returns its id. |
-| `cancel(id)` | Removes the message if none of it has been sent, and returns whether it did. |
+| `cancel(id)` | Removes the message if none of it has been sent or is in the open offer, and returns whether it did. |
 | `write(max_slices, max_bytes, send)` | Offers slices to `send`, and advances by the count that it returns. `max_bytes` is optional. |
 | `slices(max_slices, max_bytes, start)` | The first half of `write`. It offers slices to `start`, and returns what that does. |
-| `advance(count)` | The second half. An impossible count fails with `BadCount`. |
+| `advance(count)` | The second half. It takes a count from 0 to the open offer's size, and fails with `BadCount` for any other. |
 | `next_free()` | Returns a buffer that the queue is done with. Call it until it returns none. |
 | `size`, `is_empty()` | How many bytes are waiting. The queue has no limit, so slow your producer by this. |
 | `close()` | Drops what's unwritten, and returns every buffer that hasn't come back. |
@@ -52,17 +52,32 @@ A buffer can be a `List<u8>`, a `Text`, or a `Frozen` of either, which lets many
 To tag a buffer with its pool, or to send a part of one, give your own type the `Buffer` trait. Its
 `contents` can't use ports. Keep its bytes in a List or a Box, since moving an array copies it.
 
-Three things are up to you:
+If a write completes later, start it in `slices`, and call `advance` when it's done:
+
+```stet
+queue.slices(16, slices => connection.start_write(slices))
+// Messages can be added and canceled while the write is under way.
+queue.advance(accepted)
+```
+
+The slices only last as long as the closure, but their bytes are the *open offer* until an `advance`
+succeeds, or a `write`'s `send` returns a possible count. Until then, a message with a byte in it
+can't be canceled, so give up an offer that you only looked at with `advance(0)`. Calling `slices`
+again starts at the same byte, and the longest of those offers is the open one. With none open,
+`advance` only takes 0.
+
+Four things are up to you:
 - Write the `take` in `add(take body)`. Without it, Stet copies a body that you use again.
-- Don't cancel between a write and its `advance`, since the queue doesn't yet know what was sent.
-  With `write`, you can't.
+- Report each write's count before you start another, since that would start at the same byte.
 - Use an id only with the queue that returned it. In another, it names a different message.
+- Call `close` if you want your buffers back. A queue that's dropped without it reports none.
 
 ## Speed
 A write's work depends on what it's offered and what it passes, and not on the backlog behind that.
-That's on average, since the records of sent messages are dropped in batches.
+That's on average, since the records of sent messages are dropped in batches. `slices` also makes a
+binary search of those records, to find where its offer ends.
 
-A queue that's drained, and whose buffers have come back, takes about 350 bytes and keeps at most 256
+A queue that's drained, and whose buffers have come back, takes about 375 bytes and keeps at most 256
 more. When a write accepts nothing, a queue with one chunk and at most 16 KiB left in it gives up
 that chunk's spare room, so report such a write too. It won't again until more copied bytes have gone.
 
@@ -89,17 +104,19 @@ queue alone:
 
 ## What's proved, and what's tested
 model.stet describes a queue as plain lists of bytes and buffers, in about 100 lines. The claims in
-gather.stet prove that each call does just what the model does, in any queue. history.stet proves
-SPEC.md's three rules of the model, in terms of the pieces that you added, for any series of calls.
-So these are proved:
+gather.stet and proved.stet prove that each call does just what the model does, in any queue.
+history.stet proves SPEC.md's three rules of the model, in terms of the pieces that you added and
+the offers that you took, for any series of calls. So these are proved:
 - The bytes that were sent, and then those that are waiting, are exactly the uncanceled messages, in
   order. `add_copy` and `add` keep their bytes, `finish` makes just those wait, and `size` counts them.
+- The open offer stays the next waiting bytes, whatever is added or canceled before its `advance`.
 - `slices` offers the next waiting bytes, in slices that aren't empty. It keeps to both limits, and
   unless it runs out of slices, it offers as many bytes as `size` and `max_bytes` allow.
 - `write` hands `send` an offer of which all that is true too, and advances by the count that it returns.
-- `advance` refuses just the counts that are negative or over `size`.
-- `cancel` succeeds just if the message's first byte is still waiting, and then removes that message
-  and nothing else. No byte of a canceled message is ever sent.
+- `advance` refuses just the counts that are negative or over the open offer's size, which it gives
+  as `available`. Any other count ends the offer.
+- `cancel` succeeds just if the message's first byte is still waiting and none of it is in the open
+  offer, and then removes that message and nothing else. No byte of a canceled message is ever sent.
 - A borrowed buffer becomes free just as its last byte is sent or its message is canceled, and a short
   one as it's added. `next_free` and `close` return each one once, in the order that it became free.
 - `add` puts none of a long buffer in the chunks, and doesn't free it.
@@ -110,17 +127,17 @@ Where the proofs stop:
   it's only tested that no call panics or runs forever.
 - A buffer's bytes are whatever its `contents` returns. proved.stet proves that those are all the
   bytes of a `List<u8>`, a Text or a Frozen of either. For your own type, that's up to you.
-- proved.stet proves that `write` calls `send` once if there's anything to offer, and that its count
-  is the one that `send` returned, unless that's impossible. That's only for buffers of `List<u8>`.
-- The claims about `send` are on `call_send`, the one-line helper that calls it. They wouldn't see a
-  call that went round that.
-- "Sent" means what `advance` or `send` told the queue, and an id means its number. The three things
+- proved.stet proves that `write` calls `send` once if there's anything to offer, whatever it returns
+  or if it fails, and otherwise never. It also proves that `write`'s count is the one that `send`
+  returned, and that it fails if that's impossible for the offer. That's only for buffers of `List<u8>`.
+- "Sent" means what `advance` or `send` told the queue, and an id means its number. The four things
   that are up to you, above, aren't checked.
 
 Only tested:
 - Where slices are cut, and so that short pieces share one and a long buffer has its own.
   tests/plain.tests compares that with a slow version at real sizes. tests/model.tests checks SPEC.md's
   rules against another, which shares nothing with model.stet.
+- That `slices` passes on what its closure returns or fails with.
 - That nothing copies a large body. test/no_copies.stet checks that by peak memory through a cancel,
   the closing of holes, `close` and a shared Frozen, and test/large.stet for a send of 512 MiB.
 - Memory and speed. tests/memory.tests checks that sent and canceled bytes don't pile up, with any

@@ -6,7 +6,7 @@ import unix
 
 const queue_count = 10_000
 
-// README.md allows a drained queue about 350 bytes and 256 more. The rest is for the allocator.
+// README.md allows a drained queue about 375 bytes and 256 more. The rest is for the allocator.
 const most_per_queue = 700
 
 fn peak_memory() -> Int {

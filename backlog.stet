@@ -5,7 +5,7 @@ part proofs/backlog, proofs/backlog_cancel, proofs/backlog_offer, proofs/backlog
 
 import ./chunks { slack }
 import ./gather { Buffer }
-import ./messages { Entry, Hole, Messages, is_below, numbers_rise }
+import ./messages { Entry, Hole, Messages, is_below }
 import ./model { Cell, Model, buffers_in, bytes_in }
 import ./stream {
   Item, Label, Mark, Span, Stream, basics, cells_in, copied_cells, copied_items, first_item,

@@ -81,6 +81,8 @@ internal fn Numbers.at(self, index: Size) -> Size {
   at = @groups.partition_point(later => later.index <= index) - 1
   group = @groups[at]
   proof group_is_listed(@groups, at)
+
+  // The number is in this group, so it's the lowest member once the earlier ones are cleared.
   prove group.index <= index < group.index + first_members(group.block, group.members, 64).size
 
   var rest = group.members
@@ -101,7 +103,6 @@ internal fn Numbers.at(self, index: Size) -> Size {
 
   proof {
     no_members(group.block, group.members, bits, rest.trailing_zeros())
-    prove rest != 0
     member_is_listed(group.block, group.members, rest.trailing_zeros(), 64)
   }
 

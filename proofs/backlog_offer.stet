@@ -27,15 +27,9 @@ proof fn offer_splits<B: Buffer>(backlog: Backlog<B>, offer: Offer, index: Int) 
 
   claim number <= backlog.messages.next_number and is_split(backlog.model().waiting, size, number)
 
-  unfold backlog.has_reached(offer)
-  parts(backlog)
-  numbers_rise(backlog.messages)
   (items, front, rank, draft) =
     (backlog.items(), backlog.front(), offer.at.index(), backlog.draft())
-  prove every at in front..rank { items[at].label.message < number } by {
-    covered(backlog, at)
-    if index < backlog.messages.count() { entry_fits(backlog, index) }
-  }
+  prove every at in front..rank { items[at].label.message < number }
 
   prove every at in rank..draft {
     not items[at].label.is_first or items[at].label.message >= number
@@ -43,7 +37,6 @@ proof fn offer_splits<B: Buffer>(backlog: Backlog<B>, offer: Offer, index: Int) 
     covered(backlog, at)
   }
 
-  split_items(items, front, rank - 1, draft)
   first_item(items, rank - 1, draft)
   cells_split(
     items[front..rank - 1],
@@ -67,9 +60,6 @@ proof fn cells_split<B: Buffer>(
   require 0 < size - cells_in(earlier).size <= last.cells().size
 
   claim is_split(cells_in(earlier) + last.cells() + cells_in(later), size, number)
-
-  prove every cell in cells_in(earlier) { cell.message < number }
-  prove every cell in cells_in(later) { not cell.is_first or cell.message >= number }
 }
 
 // Canceling a message from `number` on leaves the first `size` cells where they are.
@@ -79,12 +69,6 @@ internal proof fn cancel_keeps_split<B: Buffer>(cells: [Cell<B>], size: Int, num
   require 0 <= size <= cells.size, is_split(cells, size, number), id >= number
 
   claim size <= kept.size and is_split(kept, size, number)
-
-  rest = cells[size..].filter(cell => cell.message != id)
-  prove identical(cells, cells[..size] + cells[size..])
-  prove identical(cells[..size].filter(cell => cell.message != id), cells[..size])
-  prove identical(kept, cells[..size] + rest)
-  prove every cell in rest { not cell.is_first or cell.message >= number }
 }
 
 internal proof fn draft_has_next_id<B: Buffer>(backlog: Backlog<B>) {
@@ -92,5 +76,4 @@ internal proof fn draft_has_next_id<B: Buffer>(backlog: Backlog<B>) {
   claim every cell in backlog.model().draft { cell.message == backlog.model().next_id }
 
   unfold backlog.is_sound()
-  cells_keep_labels(backlog.items()[backlog.draft()..], backlog.messages.next_number, true)
 }

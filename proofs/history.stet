@@ -53,7 +53,6 @@ proof fn keeps_the_offer<B: Buffer>(before: History<B>, call: Call<B>) {
   claim before.then(call).has_the_offer()
 
   if call is :cancel(id) and before.queue.can_cancel(id) {
-    prove identical(before.queue.waiting, before.offer + before.queue.waiting[before.offer.size..])
     prove identical(before.offer.filter(cell => cell.message != id), before.offer)
   }
 }

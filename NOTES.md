@@ -1,10 +1,7 @@
 # Notes
 
 ## Open questions
-- Is it all right that `slices` hands its offer to a closure? The ticket has it return the bytes, but
-  remembering them is an edit, and Stet doesn't let a call that edits a value return a borrow of it.
-  So every caller of `slices` has to pass one. The other ways are to return copies, which breaks
-  rule 4, or to have one call that opens the offer and another that reads it.
+None.
 
 ## Rules that must always hold
 1. My peer gets exactly the bytes of the messages that I didn't cancel, in order, however the
@@ -15,16 +12,21 @@
 4. My large bodies are never copied.
 5. A write is never offered more than I allowed, and is offered something if a message is waiting
    and my limits aren't 0.
-6. The queue's memory follows the most that I've had waiting at once, however much I've sent or
-   canceled in all.
+6. The queue's memory follows the most that I've had waiting at once, and the most receipts that I've
+   been owed at once, however much I've sent, canceled or collected in all.
 7. A byte never counts as sent unless it was offered to me.
 8. One `write` calls `send` at most once.
+9. Each tagged message gets exactly one receipt, and I'm never told that it was sent while a byte of
+   it wasn't.
+10. A dropped receipt's two counts are exact, so if both are 0, I can resend that message without my
+    peer getting any of it twice.
+11. Tags, markers and asking change neither the bytes that my peer gets nor when my buffers come back.
 
 ## Other rules
 - To borrow a buffer means that the caller moves it in, and gets it back when it's free.
 - Writing the `take` in `add(take body)` is up to the caller.
 - An id is only good for the queue that returned it.
-- A queue that's dropped without `close` reports no buffers.
+- A queue that's dropped without being closed reports no buffers and no receipts.
 - A buffer's `contents` can't use ports.
 - A short buffer is free as soon as it's added, and a canceled message's buffers as it's canceled.
   So buffers come back in the order that they became free, and not the order that they were added.
@@ -32,6 +34,7 @@
 - An empty message counts as sent at once, so `cancel` returns false for it. It also returns false
   for a message that was canceled before.
 - To give up on a message that's half built, finish it and cancel it.
+- `slices` hands its offer to a closure, and doesn't return it.
 - No slice is empty, and `write` doesn't call `send` when it has nothing to offer. `slices` still
   calls its closure then, with no slices.
 - If `send` fails, nothing counts as sent. A `send` that got some bytes out has to return that count.
@@ -40,3 +43,16 @@
 - `finish` panics if over 2^56 bytes would be waiting, which takes millions of views of a huge buffer.
 - Sent bytes are freed a chunk at a time, or as a large chunk grows, and canceled ones in batches. So
   a queue that never empties may hold some tens of KiB of them, or a few times its longest backlog.
+- A tag is any Int, and may repeat. An untagged message gets no receipt.
+- A receipt is *sent* just as the message's last byte counts as sent, and *canceled* just as its
+  cancel succeeds. Its buffers are free by then. Receipts are kept, in the order that they arose,
+  until they're collected, and those of one write are in the messages' order.
+- A tagged message with no bytes is a marker. It's *sent* as soon as no byte of an earlier message is
+  waiting, after those messages' receipts. It can't be canceled, and its status is always *over*.
+- A message is *waiting* if a cancel would succeed, *on offer* if none of it is sent and some is in
+  the open offer, *partly sent* if some is sent and some isn't, and otherwise *over*.
+- `close_with_receipts` returns the receipts that had arisen, and then a *dropped* one for each other
+  tagged message, in order. A half-built message gets none. `close` discards receipts.
+- A `write` that fails, or whose count is refused, opens no offer. So its bytes are in neither of a
+  dropped receipt's counts.
+- Writing, canceling and asking may search the backlog, but don't walk through it.

@@ -35,6 +35,8 @@ pub type Messages {
   edges: Bits = Bits.new(),
   // The numbers of the first records. Those of the others count up to `next_number` with no gaps.
   numbers: Numbers = Numbers.new(),
+  // The number of the last record that was trimmed or closed up. Its message may be partly sent.
+  pub readonly last_dropped: Size = 0,
   // The holes that start before this have been passed, and have no edges.
   pub readonly holes_from: ProofOnly<Mark> = proof_only(Mark {}),
 }
@@ -162,8 +164,14 @@ internal fn Messages.first_number_from(self, rank: Int) -> Size {
   proved require @is_valid()
   claim any index in 0..@count() + 1 { @has_below(index, rank) and result == @number_at(index) }
 
-  index = @count_below(rank)
-  if index < @numbers.size { @numbers.at(index) } else { @next_number - (@records.size - index) }
+  @number_of(@count_below(rank))
+}
+
+// The number of the last message that starts below this rank, even if its record has been dropped.
+internal fn Messages.last_number_below(self, rank: Int) -> Size {
+  proved require @is_valid()
+
+  @number_before(@count_below(rank))
 }
 
 // Drops the messages that start below this rank, but only once they're over half of the records.
@@ -213,6 +221,7 @@ internal fn Messages.close_holes<B: Buffer>(
   claim has_moved(old from, old to, from, to, old @end.index())
 
   passed = @count_below(rank)
+  @last_dropped = @number_before(passed)
   @store_numbers()
   spec before = self
   prove before.is_ready(passed, from, to) by { same_entries(old self, before, passed, from, to) }
@@ -302,6 +311,14 @@ fn Messages.count_below(self, rank: Int) -> Size {
 
 inline fn Messages.start_of(self, index: Size) -> Mark { @records.get(index)?.start() else @end }
 
+fn Messages.number_of(self, index: Size) -> Size {
+  if index < @numbers.size { @numbers.at(index) } else { @next_number - (@records.size - index) }
+}
+
+fn Messages.number_before(self, index: Size) -> Size {
+  if index == 0 { @last_dropped } else { @number_of(index - 1) }
+}
+
 inline fn Messages.hole_from(self, index: Size) -> Hole? {
   proved require @is_valid() and index <= @count() + 1 and not @in_hole(index - 1)
   claim @is_next_hole(index, result)
@@ -327,6 +344,7 @@ fn Messages.drop_first(edit self, count: Size) {
   proved require @is_valid() and count <= @count() and not @in_hole(count - 1)
   claim @is_valid() and @holes_from == old @holes_from and @keeps(old self, count)
 
+  @last_dropped = @number_before(count)
   @records.remove_range(0, count)
   @numbers = @numbers.filter(index => index >= count)
   prove every end in 0..old @numbers.size + 1 {

@@ -42,3 +42,10 @@ test "a rank gives the next message's number, though empty messages leave gaps i
   ranks = [70, 99, 100, 101, 102, 103, 104]
   expect ranks.map(rank => messages.first_number_from(rank)) == [70, 99, 102, 104, 105, 105, 106]
 }
+
+test "a message's number is still known once its record has been trimmed" {
+  var messages = one_byte_messages(100)
+  for end in [100, 100, 110, 110, 111] { _ = messages.add(Mark { copied: end }) }
+  if each(false, true) { messages.trim(105) }
+  expect [105, 110, 111].map(rank => messages.last_number_below(rank)) == [102, 102, 104]
+}

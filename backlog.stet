@@ -188,6 +188,21 @@ internal fn Backlog.close(take self) -> List<B> {
 // It's too late to cancel a message that starts at a lower rank than this.
 fn Backlog.untouched(self) -> Int { @stream.front.rank() + Int(@loan_sent > 0) }
 
+// Whether a message has bytes, and they're all still waiting.
+internal fn Backlog.is_untouched(self, number: Size) -> Bool {
+  proved require @is_valid()
+
+  @messages.find_untouched(number, @untouched()) is not none
+}
+
+// The number of the message that the next byte is in, or if none is waiting, of the draft.
+internal fn Backlog.front_message(self) -> Size {
+  proved require @is_valid()
+
+  if @stream.front == @messages.end { return @messages.next_number }
+  @messages.last_number_below(@stream.front.rank() + 1)
+}
+
 // Starts an offer of the first `size` bytes that are waiting.
 internal inline fn Backlog.start_offer(self, size: Int) -> Offer {
   proved require @is_valid() and 0 <= size <= @model().waiting.size

@@ -44,10 +44,21 @@ BadCount is Shown {
   fn text(self) -> Text { "a write can't have accepted {@count} of {@available} bytes" }
 }
 
-// Names a message, for `cancel`. Nothing ties it to its queue, so use it only with that one.
+// Names a message. Nothing ties it to its queue, so use it only with that one.
 pub type MessageId { number: Size }
 
 pub MessageId is Equal
+
+// Where a message stands.
+pub type Status =
+  // A cancel would succeed now.
+  | waiting
+  // None of it is sent, and some is in the open offer.
+  | on_offer
+  // Some of it is sent and some isn't, whatever is on offer.
+  | partly_sent
+  // It has no byte left to send, because it was sent, canceled or empty.
+  | over
 
 // `write` keeps this many slices on the stack, and only allocates for a longer offer.
 const few_slices = 12
@@ -262,7 +273,7 @@ pub fn Queue.cancel(edit self, id: MessageId) -> Bool {
   claim identical(@model(), (old self).model().cancel(id.number))
   claim if result { @size < old @size } else { identical(self, old self) }
 
-  if @offered > 0 and id.number < @first_unoffered { return false }
+  if @offer_reaches(id) { return false }
   proof if @offered > 0 {
     cancel_keeps_split(@model().waiting, @offered, @first_unoffered, id.number)
   }
@@ -270,6 +281,17 @@ pub fn Queue.cancel(edit self, id: MessageId) -> Bool {
   removed = @backlog.cancel(id.number) else return false
   @size -= removed
   true
+}
+
+// Where a message stands, however old it is.
+pub fn Queue.status(self, id: MessageId) -> Status {
+  if @backlog.is_untouched(id.number) {
+    if @offer_reaches(id) { :on_offer } else { :waiting }
+  } else if @size > 0 and id.number == @backlog.front_message() {
+    :partly_sent
+  } else {
+    :over
+  }
 }
 
 // Returns a buffer that the queue has finished with, in the order that they became free. The queue
@@ -287,6 +309,11 @@ pub fn Queue.close(take self) -> List<B> {
   claim identical(result, (old self).model().owed())
 
   (take @backlog).close()
+}
+
+// Whether there's an open offer that doesn't end before this message.
+inline fn Queue.offer_reaches(self, id: MessageId) -> Bool {
+  @offered > 0 and id.number < @first_unoffered
 }
 
 inline fn Queue.start_offer(self, max_bytes: Size?) -> Offer {

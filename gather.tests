@@ -397,3 +397,35 @@ test "write calls the connection once, whatever that returns or if it fails" {
 
   expect calls == 1
 }
+
+fn Queue.statuses(self, ids: [MessageId]) -> List<Status> { ids.map(id => @status(id)) }
+
+test "a message is waiting, on offer, partly sent and then over, whether it's copied or borrowed" {
+  var queue = small_queue()
+  queue.add(each("abc", "BODY"))
+  ids = [queue.finish(), queue.finish(), queue.send("next"), queue.send("last")]
+  expect queue.statuses(ids) == [:waiting, :over, :waiting, :waiting]
+  _ = queue.offer(9, 1)
+  expect queue.statuses(ids) == [:on_offer, :over, :waiting, :waiting]
+  queue.advance(1)
+  _ = queue.offer(9, 4)
+  expect queue.statuses(ids) == [:partly_sent, :over, :on_offer, :waiting]
+  expect queue.cancel(ids[3])
+  queue.accept(queue.size - 4)
+  expect queue.statuses(ids) == [:over, :over, :waiting, :over]
+  queue.accept(4)
+  expect queue.statuses(ids) == [:over, :over, :over, :over]
+}
+
+test "a partly sent message is known after the records before it are trimmed or holes are closed" {
+  var queue = Queue<Text>.new(Options { chunk_size: 16 })
+  ids = List.filled_by(100, _ => queue.send("ab"))
+  queue.accept(each(21, 161))
+  partly_sent = 99 - queue.size / 2
+  for id in ids[partly_sent + 2..] {
+    expect queue.cancel(id)
+    expect queue.statuses(ids[partly_sent - 1..][..3]) == [:over, :partly_sent, :waiting]
+  }
+
+  expect queue.backlog.messages.held() < 5
+}

@@ -103,12 +103,8 @@ internal fn Messages.cancel(edit self, number: Size, untouched: Int) -> Span? {
   }
 
   proof numbers_rise(self)
-  if number >= @next_number { return none }
-  var index = @records.size - (@next_number - number)
-  if index < @numbers.size { index = try @numbers.find(number) }
-  prove @number_at(index) == number
+  index = try @find_untouched(number, untouched)
   record = @records[index]
-  if record.is_canceled() or record.start().rank() < untouched { return none }
   @records[index].packed |= 1
 
   // The flag doesn't disturb the mark.
@@ -118,6 +114,21 @@ internal fn Messages.cancel(edit self, number: Size, untouched: Int) -> Span? {
   prove every other: Int { @start_at(other) == (old self).start_at(other) }
 
   Span { start: record.start(), end: @start_of(index + 1) }
+}
+
+// The index of a message's record, unless it's canceled, has none or starts at a rank below
+// `untouched`.
+internal inline fn Messages.find_untouched(self, number: Size, untouched: Int) -> Size? {
+  proved require @is_valid()
+
+  proof numbers_rise(self)
+  if number >= @next_number { return none }
+  var index = @records.size - (@next_number - number)
+  if index < @numbers.size { index = try @numbers.find(number) }
+  prove @number_at(index) == number
+  record = @records[index]
+  if record.is_canceled() or record.start().rank() < untouched { return none }
+  index
 }
 
 internal inline fn Messages.first_hole(self) -> Hole? {

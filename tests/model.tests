@@ -1,5 +1,5 @@
 // Runs the queue beside a plain version, which is written from SPEC.md and shares none of its code.
-import gather { Buffer, MessageId, Options, Queue }
+import gather { Buffer, MessageId, Options, Queue, Status }
 import random
 
 // The plain version keeps each unsent byte, with its message and the buffer that it's borrowed
@@ -31,6 +31,12 @@ fn Plain.cancel(edit self, message: Int) -> Bool {
   if @offer.any(cell => cell.message == message) { return false }
   @cells.retain(cell => cell.message != message)
   true
+}
+
+fn Plain.status(self, message: Int) -> Status {
+  if not @cells.any(cell => cell.message == message) { return :over }
+  if @started.has(message) { return :partly_sent }
+  if @offer.any(cell => cell.message == message) { :on_offer } else { :waiting }
 }
 
 // It can't be copied, so the queue has to return the very one that it was given.
@@ -114,6 +120,7 @@ fn Pair.run(edit self, step: Step) {
   expect @queue.size == @plain.waiting().size and @queue.is_empty() == @plain.waiting().is_empty()
   @check_waiting()
   @check_free()
+  for message, id in @ids { expect @queue.status(id) == @plain.status(message) }
 }
 
 fn Pair.offer(edit self, max_slices: Size, max_bytes: Size?) {

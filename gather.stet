@@ -4,6 +4,7 @@ pub module
 
 import ./backlog { Backlog, Offer, cancel_keeps_split, draft_has_next_id, is_split }
 import ./model { Model, bytes_in }
+import ./receipts { Receipts, Tagged }
 
 // Something that holds bytes, which the queue can keep until it has written them. A `List<u8>` and
 // a Text are buffers, and so is a Frozen buffer, which many queues can send at once.
@@ -45,7 +46,7 @@ BadCount is Shown {
 }
 
 // Names a message. Nothing ties it to its queue, so use it only with that one.
-pub type MessageId { number: Size }
+pub type MessageId { internal number: Size }
 
 pub MessageId is Equal
 
@@ -60,6 +61,14 @@ pub type Status =
   // It has no byte left to send, because it was sent, canceled or empty.
   | over
 
+// What became of a tagged message, which had `size` bytes.
+pub data Receipt { id: MessageId, tag: Int, size: Size, outcome: Outcome }
+
+pub type Outcome =
+  // Its last byte counted as sent. For a marker, no byte of an earlier message was left waiting.
+  | sent
+  | canceled
+
 // `write` keeps this many slices on the stack, and only allocates for a longer offer.
 const few_slices = 12
 
@@ -73,6 +82,7 @@ pub unique type Queue<B: Buffer> {
   // message whose number is below `first_unoffered`.
   offered: Size = 0,
   first_unoffered: Size = 0,
+  receipts: Receipts = Receipts.new(),
 }
   claim @offered <= @size == @model().waiting.size
   claim every method { @copy_below == old @copy_below }
@@ -142,6 +152,18 @@ pub inline fn Queue.finish(edit self) -> ignorable MessageId {
   MessageId { number: @backlog.finish() }
 }
 
+// Like `finish`, but the message gets one receipt, which has this tag. Tags may repeat.
+//
+// If it has no bytes then it's a marker, which counts as sent as soon as no byte of an earlier
+// message is waiting.
+pub fn Queue.finish_tagged(edit self, tag: Int) -> ignorable MessageId {
+  size = @backlog.draft_size()
+  id = @finish()
+  @receipts.add(Tagged { id, tag, size })
+  if @size == 0 { @settle() }
+  id
+}
+
 // Calls `start` with the next bytes to write, as much of them as fits both limits, and returns what
 // it does. No slice is empty, though there may be none. proved.stet states what `start` is given.
 //
@@ -200,6 +222,12 @@ fn Queue.pass(edit self, count: Int) {
 
   @size -= count
   if @size > 0 { @backlog.advance_partly(count) } else { @backlog.drain() }
+  @settle()
+}
+
+// Gives a `sent` receipt to each tagged message that no waiting byte is in or before.
+inline fn Queue.settle(edit self) {
+  if @receipts.has_pending() { @receipts.send_below(@backlog.front_message()) }
 }
 
 // Makes one write: it offers slices to `send`, advances by the number of bytes that `send` says
@@ -280,6 +308,11 @@ pub fn Queue.cancel(edit self, id: MessageId) -> Bool {
 
   removed = @backlog.cancel(id.number) else return false
   @size -= removed
+  if @receipts.has_pending() {
+    @receipts.cancel(id.number)
+    @settle()
+  }
+
   true
 }
 
@@ -303,8 +336,12 @@ pub fn Queue.next_free(edit self) -> B? {
   @backlog.next_free()
 }
 
+// Returns a receipt, in the order that they arose. Its message's buffers are already free. The
+// queue holds each one until it's returned, so call this until it returns none.
+pub fn Queue.next_receipt(edit self) -> Receipt? { @receipts.next() }
+
 // Gives up on whatever wasn't written, as when the connection has closed, and returns every buffer
-// that `next_free` hasn't. Just dropping the queue drops those buffers too.
+// that `next_free` hasn't. Just dropping the queue drops those buffers too. It discards receipts.
 pub fn Queue.close(take self) -> List<B> {
   claim identical(result, (old self).model().owed())
 

@@ -203,6 +203,14 @@ internal fn Backlog.front_message(self) -> Size {
   @messages.last_number_below(@stream.front.rank() + 1)
 }
 
+// How many bytes of the front message are waiting.
+internal fn Backlog.front_size(self) -> Int {
+  proved require @is_valid() and @model().waiting.size > 0
+
+  end = @messages.first_start_from(@stream.front.rank() + 1)
+  @stream.size_of(Span { start: @stream.front, end }) - @loan_sent
+}
+
 // Starts an offer of the first `size` bytes that are waiting.
 internal inline fn Backlog.start_offer(self, size: Int) -> Offer {
   proved require @is_valid() and 0 <= size <= @model().waiting.size

@@ -68,6 +68,9 @@ pub type Outcome =
   // Its last byte counted as sent. For a marker, no byte of an earlier message was left waiting.
   | sent
   | canceled
+  // The queue was closed when this many of its bytes were sent, and this many more were in the open
+  // offer. The peer may have any of those.
+  | dropped(sent: Size, on_offer: Size)
 
 // `write` keeps this many slices on the stack, and only allocates for a longer offer.
 const few_slices = 12
@@ -346,6 +349,31 @@ pub fn Queue.close(take self) -> List<B> {
   claim identical(result, (old self).model().owed())
 
   (take @backlog).close()
+}
+
+// Like `close`, but also returns every receipt that's owed. Those that had arisen come first, and
+// then a `dropped` one for each other tagged message, in order.
+pub fn Queue.close_with_receipts(take self) -> (List<B>, List<Receipt>) {
+  var queue = take self
+  var (receipts, pending) = queue.receipts.take_all()
+
+  // Each message is measured as it's skipped. The open offer ends where this many bytes are left.
+  beyond_offer = queue.size - queue.offered
+  for message in pending {
+    queue.skip_to(message.id.number)
+    left = queue.size
+    queue.skip_to(message.id.number + 1)
+    unsent = left - queue.size
+    on_offer = min(max(left - beyond_offer, 0), unsent)
+    receipts.push(message.receipt(:dropped(sent: message.size - unsent, on_offer)))
+  }
+
+  (queue.close(), receipts)
+}
+
+// Gives up on the messages whose numbers are below this one. Their buffers become free in order.
+fn Queue.skip_to(edit self, number: Int) {
+  while @size > 0 and @backlog.front_message() < number { @pass(@backlog.front_size()) }
 }
 
 // Whether there's an open offer that doesn't end before this message.

@@ -57,3 +57,9 @@ internal fn Receipts.next(edit self) -> Receipt? {
   if owed.ready.is_empty() and owed.pending.is_empty() { @owed = none }
   receipt
 }
+
+// Takes out the receipts that are ready, and the messages that have none yet.
+internal fn Receipts.take_all(edit self) -> (List<Receipt>, List<Tagged>) {
+  owed = @owed.take() else return ([], [])
+  (owed.ready.into_list(), owed.pending.values())
+}

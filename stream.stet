@@ -112,6 +112,17 @@ internal fn Stream.loan_bytes(self, at: Mark) -> [u8] {
   buffer.contents()
 }
 
+// How many bytes a span has, if none of it is canceled.
+internal fn Stream.size_of(self, span: Span) -> Int {
+  var size = span.end.copied - span.start.copied
+  for number in span.start.loans..span.end.loans {
+    buffer = @loans.at(number).buffer else panic("a canceled loan is in a hole")
+    size += buffer.contents().size
+  }
+
+  size
+}
+
 // Moves the front on, which frees the buffers that it passes.
 internal inline fn Stream.pass(edit self, to: Mark) {
   proved require @is_valid() and @has_mark(to)

@@ -108,3 +108,50 @@ test "a tag can be any Int, and a half-built message doesn't hold up a marker" {
   accept(edit queue, 1)
   expect collect(edit queue) == [receipt(ids[0], tag, 1, :sent), receipt(ids[1], tag, 0, :sent)]
 }
+
+test "closing gives the receipts that had arisen, and then says how far each other message got" {
+  var queue = Queue<Text>.new(), ids = List<MessageId>()
+  for at, text in ["aa", "bbbb", "", "ccc"] { ids.push(send(edit queue, text, at + 1)) }
+  queue.add(body)
+  ids.push(queue.finish_tagged(5))
+  queue.add_copy("x")
+  accept(edit queue, 3)
+  expect offer(edit queue, 4) == "bbbc"
+  expect statuses(queue, ids) == [:over, :partly_sent, :over, :on_offer, :waiting]
+  (buffers, receipts) = queue.close_with_receipts()
+  expect buffers == [body]
+  expect receipts == [
+    receipt(ids[0], 1, 2, :sent),
+    receipt(ids[1], 2, 4, :dropped(sent: 1, on_offer: 3)),
+    receipt(ids[2], 3, 0, :dropped(sent: 0, on_offer: 0)),
+    receipt(ids[3], 4, 3, :dropped(sent: 0, on_offer: 1)),
+    receipt(ids[4], 5, 600, :dropped(sent: 0, on_offer: 0)),
+  ]
+}
+
+test "an offer that was given up isn't counted in a dropped receipt" {
+  var queue = Queue<Text>.new()
+  ids = [send(edit queue, "abc", 1), send(edit queue, "def", 2)]
+  expect offer(edit queue) == "abcdef" and statuses(queue, ids) == [:on_offer, :on_offer]
+  queue.advance(0)
+  expect statuses(queue, ids) == [:waiting, :waiting]
+  (buffers, receipts) = queue.close_with_receipts()
+  expect buffers == []
+  expect receipts == [receipt(ids[0], 1, 3, :dropped(0, 0)), receipt(ids[1], 2, 3, :dropped(0, 0))]
+}
+
+test "a dropped receipt's counts pass over untagged and canceled messages, and split a body" {
+  var queue = Queue<Text>.new(), ids = List<MessageId>()
+  for tag in 0..4 {
+    queue.add_copy("head")
+    queue.add(body)
+    ids.push(if tag == 1 { queue.finish() } else { queue.finish_tagged(tag) })
+  }
+
+  expect queue.cancel(ids[2])
+  accept(edit queue, 104)
+  expect offer(edit queue, 500 + 604 + 14).size == 1118
+  (buffers, receipts) = queue.close_with_receipts()
+  expect buffers.size == 4
+  expect receipts.map(each => each.outcome) == [:canceled, :dropped(104, 500), :dropped(0, 14)]
+}

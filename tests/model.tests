@@ -1,41 +1,92 @@
 // Runs the queue beside a plain version, which is written from SPEC.md and shares none of its code.
-import gather { Buffer, MessageId, Options, Queue, Status }
+import gather { Buffer, MessageId, Options, Outcome, Queue, Receipt, Status }
 import random
 
 // The plain version keeps each unsent byte, with its message and the buffer that it's borrowed
 // from.
 data Cell { byte: u8, message: Int, buffer: Int? }
 
+data Tagged { message: Int, id: MessageId, tag: Int, size: Size }
+
+fn Tagged.receipt(self, outcome: Outcome) -> Receipt {
+  Receipt { id: @id, tag: @tag, size: @size, outcome }
+}
+
 type Plain {
   cells: List<Cell> = [],
   // Messages are numbered from 0, so this is also the number of the one that's being built.
   finished: Int = 0,
-  // The messages that have had a byte sent.
-  started: Set<Int> = Set(),
+  // The message of each byte that has been sent.
+  sent: List<Int> = [],
   // The open offer, as it was when it was made.
   offer: List<Cell> = [],
+  // The tagged messages that have no receipt yet, and the receipts that haven't been collected.
+  tagged: List<Tagged> = [],
+  receipts: List<Receipt> = [],
 }
 
 fn Plain.waiting(self) -> List<Cell> { @cells.filter(cell => cell.message < @finished) }
 
 fn Plain.needs(self, buffer: Int) -> Bool { @cells.any(cell => cell.buffer == buffer) }
 
+fn Plain.finish(edit self, id: MessageId, tag: Int?) {
+  size = @cells.count(cell => cell.message == @finished)
+  if tag is some(given) {
+    @tagged.push(Tagged { message: @finished, id, tag: given, size })
+  }
+
+  @finished += 1
+  @send_markers()
+}
+
+fn Plain.give_receipt(edit self, message: Int, outcome: Outcome) {
+  if @tagged.find_where(tagged => tagged.message == message) is some(at) {
+    @receipts.push(@tagged.remove(at).receipt(outcome))
+  }
+}
+
+fn Plain.send_markers(edit self) {
+  for marker in @tagged.filter(tagged => tagged.size == 0) {
+    if not @cells.any(cell => cell.message < marker.message) {
+      @give_receipt(marker.message, :sent)
+    }
+  }
+}
+
 fn Plain.advance(edit self, count: Int) {
-  for cell in @cells[..count] { @started.add(cell.message) }
-  @cells.remove_range(0, count)
+  for _ in 0..count {
+    message = @cells.remove(0).message
+    @sent.push(message)
+    if not @cells.any(cell => cell.message == message) { @give_receipt(message, :sent) }
+    @send_markers()
+  }
+
   @offer = []
 }
 
 fn Plain.cancel(edit self, message: Int) -> Bool {
-  if @started.has(message) or not @cells.any(cell => cell.message == message) { return false }
+  if @sent.has(message) or not @cells.any(cell => cell.message == message) { return false }
   if @offer.any(cell => cell.message == message) { return false }
   @cells.retain(cell => cell.message != message)
+  @give_receipt(message, :canceled)
+  @send_markers()
   true
+}
+
+fn Plain.receipts_at_close(self) -> List<Receipt> {
+  @receipts + @tagged.map(
+    tagged => tagged.receipt(
+      :dropped(
+        sent: @sent.count(message => message == tagged.message),
+        on_offer: @offer.count(cell => cell.message == tagged.message),
+      )
+    )
+  )
 }
 
 fn Plain.status(self, message: Int) -> Status {
   if not @cells.any(cell => cell.message == message) { return :over }
-  if @started.has(message) { return :partly_sent }
+  if @sent.has(message) { return :partly_sent }
   if @offer.any(cell => cell.message == message) { :on_offer } else { :waiting }
 }
 
@@ -54,6 +105,8 @@ type Step =
   | add_copy(Small)
   | add(Small)
   | finish
+  | finish_tagged(Int)
+  | collect(Small)
   | offer(Small, Small?)
   | advance(Count)
   | offer_and_advance(Small)
@@ -100,10 +153,9 @@ fn Pair.run(edit self, step: Step) {
       @lent[number] = bytes
       @queue.add(Numbered { number, bytes })
     }
-    :finish => {
-      @ids.push(@queue.finish())
-      @plain.finished += 1
-    }
+    :finish => @finish(none)
+    :finish_tagged(tag) => @finish(tag)
+    :collect(most) => @collect(most)
     :offer(max_slices, max_bytes) => @offer(max_slices, max_bytes)
     :advance(count) => @advance(count)
     :offer_and_advance(count) => {
@@ -121,6 +173,20 @@ fn Pair.run(edit self, step: Step) {
   @check_waiting()
   @check_free()
   for message, id in @ids { expect @queue.status(id) == @plain.status(message) }
+}
+
+fn Pair.finish(edit self, tag: Int?) {
+  id = if tag is some(given) { @queue.finish_tagged(given) } else { @queue.finish() }
+  @ids.push(id)
+  @plain.finish(id, tag)
+}
+
+fn Pair.collect(edit self, most: Int) {
+  for _ in 0..min(most, @plain.receipts.size) {
+    expect @queue.next_receipt() == @plain.receipts.remove(0)
+  }
+
+  if @plain.receipts.is_empty() { expect @queue.next_receipt() is none }
 }
 
 fn Pair.offer(edit self, max_slices: Size, max_bytes: Size?) {
@@ -205,7 +271,14 @@ fn Pair.check_free(edit self) {
 fn Pair.drain(edit self) {
   @run(:finish)
   while not @queue.is_empty() { @run(:offer_and_advance(min(@queue.size, 12))) }
-  expect @lent.is_empty()
+  @collect(Int.max_value())
+  expect @lent.is_empty() and @plain.tagged.is_empty()
+}
+
+fn Pair.close_with_receipts(take self) {
+  (buffers, receipts) = (take @queue).close_with_receipts()
+  expect buffers.map(buffer => buffer.number) == @lent.keys().sorted()
+  expect receipts == @plain.receipts_at_close()
 }
 
 test "it agrees with the plain version" (copy_below: Limit, chunk_size: Limit, steps: List<Step>) {
@@ -221,15 +294,26 @@ test "closing returns just the buffers that are still lent" (limit: Limit, steps
   expect numbers.sorted() == pair.lent.keys().sorted()
 }
 
+test "the second way to close returns the receipts too" (limit: Limit, steps: List<Step>) {
+  var pair = Pair(limit, 4)
+  for step in steps { pair.run(step) }
+  pair.close_with_receipts()
+}
+
 // Generated lists are short. These runs are long, and some of their connections can't keep up.
 test "it agrees over a long run" (seed: u32, copy_below: Limit, chunk_size: Limit, pace: Small) {
   var pair = Pair(copy_below, chunk_size), rng = random.new(seed)
+  tags_in_four = rng.below(5)
   for _ in 0..30 {
     for _ in 0..rng.below(4) {
       pair.run(if rng.below(2) == 0 { :add(rng.below(9)) } else { :add_copy(rng.below(5)) })
     }
 
-    if rng.below(4) > 0 { pair.run(:finish) }
+    if rng.below(4) > 0 {
+      pair.run(if rng.below(4) < tags_in_four { :finish_tagged(rng.below(3)) } else { :finish })
+    }
+
+    pair.collect(rng.below(3))
     for _ in 0..rng.below(4) { pair.run(:cancel(rng.below(13))) }
     pair.run(:offer(rng.below(5), rng.below(13)))
     if rng.below(3) == 0 { continue }
@@ -237,5 +321,5 @@ test "it agrees over a long run" (seed: u32, copy_below: Limit, chunk_size: Limi
     pair.run(if rng.below(3) == 0 { :advance(count) } else { :offer_and_advance(count) })
   }
 
-  pair.drain()
+  if each(false, true) { pair.close_with_receipts() } else { pair.drain() }
 }

@@ -1,6 +1,7 @@
 // Runs the queue beside a slow version that gives the same answer to every call. model.tests checks
 // what SPEC.md asks for. This also checks where slices are cut and the order that buffers come
-// back, and it's quick enough for real sizes and long backlogs.
+// back, and it's quick enough for real sizes and long backlogs. It knows nothing of tags, since
+// they mustn't change any of that.
 import gather { MessageId, Options, Queue }
 import random { Rng }
 
@@ -120,12 +121,19 @@ type Pair {
   rng: Rng,
   noise: List<u8>,
   ids: List<MessageId> = [],
+  has_tags: Bool,
 }
 
 fn Pair.new(seed: u32, options: Options = Options {}) -> Pair {
   var rng = random.new(seed)
   noise = rng.bytes(8192)
-  Pair { queue: Queue<List<u8>>.new(options), plain: Plain { options }, rng, noise }
+  Pair {
+    queue: Queue<List<u8>>.new(options),
+    plain: Plain { options },
+    rng,
+    noise,
+    has_tags: seed % 2 == 0,
+  }
 }
 
 fn Pair.add_copy(edit self, shortest: Int, longest: Int) {
@@ -143,7 +151,7 @@ fn Pair.add(edit self, shortest: Int, longest: Int) {
 }
 
 fn Pair.finish(edit self) -> ignorable Int {
-  id = @queue.finish()
+  id = if @has_tags and @rng.below(2) == 0 { @queue.finish_tagged(7) } else { @queue.finish() }
   expect not @ids.last_items(8).has(id)
   @ids.push(id)
   @plain.finished += 1
@@ -151,7 +159,8 @@ fn Pair.finish(edit self) -> ignorable Int {
 }
 
 fn Pair.cancel(edit self, message: Int) {
-  expect @queue.cancel(@ids[message]) == @plain.cancel(message)
+  is_waiting = @queue.status(@ids[message]) == :waiting
+  expect @queue.cancel(@ids[message]) == is_waiting and @plain.cancel(message) == is_waiting
 }
 
 fn Pair.write(edit self, max_slices: Size, room: Size) {
@@ -216,7 +225,7 @@ test "it agrees on a server's replies" (seed: u32) {
 
 // The stalls end now and then, so the front moves through what's left of old updates.
 test "it agrees on a long backlog whose updates are replaced" {
-  var pair = Pair(1, Options { copy_below: each(19, 512), chunk_size: each(50, 4096) })
+  var pair = Pair(each(1, 2), Options { copy_below: each(19, 512), chunk_size: each(50, 4096) })
   var held = List.filled_by(300, _ => pair.finish())
   for round in 1..3000 {
     slot = pair.rng.below(pair.rng.between(1, held.size))
@@ -250,7 +259,9 @@ test "it agrees on any calls, with any options" (seed: u32, pace: u8) {
   }
 
   lent = pair.plain.pieces.filter(piece => piece.is_borrowed and not piece.is_canceled)
-  expect (take pair.queue).close() == pair.plain.free + lent.map(piece => piece.bytes)
+  queue = take pair.queue
+  buffers = if pair.has_tags { queue.close_with_receipts().0 } else { queue.close() }
+  expect buffers == pair.plain.free + lent.map(piece => piece.bytes)
 }
 
 // An offer stays open for long enough that holes close, both inside it and beyond it.

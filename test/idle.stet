@@ -6,7 +6,7 @@ import unix
 
 const queue_count = 10_000
 
-// README.md allows a drained queue about 375 bytes and 256 more. The rest is for the allocator.
+// README.md allows a drained queue about 390 bytes and 256 more. The rest is for the allocator.
 const most_per_queue = 700
 
 fn peak_memory() -> Int {
@@ -22,7 +22,7 @@ fn accept(edit queue: Queue<List<u8>>, count: Size) {
   queue.advance(count)
 }
 
-fn drained_queue(edit rng: Rng, noise: [u8]) -> Queue<List<u8>> {
+fn drained_queue(edit rng: Rng, noise: [u8], has_tags: Bool) -> Queue<List<u8>> {
   var queue = Queue<List<u8>>.new(Options {
     copy_below: pick(edit rng, [1, 50, 512]),
     chunk_size: pick(edit rng, [16, 300, 16_384, Int.max_value()]),
@@ -36,7 +36,7 @@ fn drained_queue(edit rng: Rng, noise: [u8]) -> Queue<List<u8>> {
     match rng.below(8) {
       0 | 1 => queue.add_copy(piece)
       2 => queue.add(piece)
-      3..=5 => ids.push(queue.finish())
+      3..=5 => ids.push(if has_tags { queue.finish_tagged(0) } else { queue.finish() })
       6 => if rng.choice(ids) is some(id) { _ = queue.cancel(id) }
       else => accept(edit queue, min(rng.below(pace + 1), queue.size))
     }
@@ -55,22 +55,27 @@ fn drained_queue(edit rng: Rng, noise: [u8]) -> Queue<List<u8>> {
   }
 
   while queue.next_free() is not none {}
+  while queue.next_receipt() is not none {}
   queue
 }
 
-fn main() {
+fn weighed_queues(has_tags: Bool) -> List<Queue<List<u8>>> {
   var rng = random.new(1), queues = List<Queue<List<u8>>>()
   noise = rng.bytes(1000)
 
   // These leave the allocator with the memory that a busy spell needs.
-  for _ in 0..1000 { _ = drained_queue(edit rng, noise) }
+  for _ in 0..1000 { _ = drained_queue(edit rng, noise, has_tags) }
   before = peak_memory()
   queues.reserve_exact(queue_count)
-  for _ in 0..queue_count { queues.push(drained_queue(edit rng, noise)) }
+  for _ in 0..queue_count { queues.push(drained_queue(edit rng, noise, has_tags)) }
   each_keeps = (peak_memory() - before) / queues.size
   if each_keeps < 100 {
     panic("an earlier peak hides the queues, as it does under `stet run`")
   }
 
   if each_keeps > most_per_queue { panic("a drained queue keeps {each_keeps} bytes on average") }
+  queues
 }
+
+// The first queues are kept, or the second ones could hide in their memory.
+fn main() { _ = [false, true].map(has_tags => weighed_queues(has_tags)) }

@@ -1,7 +1,11 @@
 // All that a queue holds: the stream, and where its messages and holes are. What's waiting is the
 // stream from its front on, less the holes and the draft, which is the message that's being built.
 
-part proofs/backlog, proofs/backlog_cancel, proofs/backlog_offer, proofs/backlog_walk
+part proofs/backlog
+part proofs/backlog_cancel
+part proofs/backlog_front
+part proofs/backlog_offer
+part proofs/backlog_walk
 
 import ./chunks { slack }
 import ./gather { Buffer }
@@ -190,22 +194,54 @@ fn Backlog.untouched(self) -> Int { @stream.front.rank() + Int(@loan_sent > 0) }
 
 // Whether a message has bytes, and they're all still waiting.
 internal fn Backlog.is_untouched(self, number: Size) -> Bool {
-  proved require @is_valid()
+  spec waiting = @model().waiting
 
-  @messages.find_untouched(number, @untouched()) is not none
+  proved require @is_valid()
+  claim result == @model().can_cancel(number)
+
+  // Only the front message can be partly sent.
+  claim result or every cell in waiting { cell.message != number or waiting[0].message == number }
+
+  found = @messages.find_untouched(number, @untouched())
+  proof if found is some(index) {
+    has_a_first_cell(self, index)
+  } else {
+    has_a_record(self, number)
+    is_only_at_the_front(self, number)
+  }
+
+  found is not none
 }
 
 // The number of the message that the next byte is in, or if none is waiting, of the draft.
 internal fn Backlog.front_message(self) -> Size {
+  spec waiting = @model().waiting
+
   proved require @is_valid()
+  claim result == if waiting.size == 0 { @model().next_id } else { waiting[0].message }
+  claim every cell in waiting { cell.message >= result }
+
+  proof {
+    parts(self)
+    marks_are_ordered(@stream, @stream.front, @messages.end)
+  }
 
   if @stream.front == @messages.end { return @messages.next_number }
+  proof front_cells(self, @records_reached())
   @messages.last_number_below(@stream.front.rank() + 1)
 }
 
 // How many bytes of the front message are waiting.
 internal fn Backlog.front_size(self) -> Int {
-  proved require @is_valid() and @model().waiting.size > 0
+  spec waiting = @model().waiting
+
+  proved require @is_valid() and waiting.size > 0
+  claim starts_with_message(waiting, result, waiting[0].message)
+
+  proof {
+    parts(self)
+    front_cells(self, @records_reached())
+  }
 
   end = @messages.first_start_from(@stream.front.rank() + 1)
   @stream.size_of(Span { start: @stream.front, end }) - @loan_sent

@@ -321,6 +321,8 @@ pub fn Queue.cancel(edit self, id: MessageId) -> Bool {
 
 // Where a message stands, however old it is.
 pub fn Queue.status(self, id: MessageId) -> Status {
+  claim result == @model().status(id.number)
+
   if @backlog.is_untouched(id.number) {
     if @offer_reaches(id) { :on_offer } else { :waiting }
   } else if @size > 0 and id.number == @backlog.front_message() {

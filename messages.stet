@@ -120,6 +120,12 @@ internal fn Messages.cancel(edit self, number: Size, untouched: Int) -> Span? {
 // `untouched`.
 internal inline fn Messages.find_untouched(self, number: Size, untouched: Int) -> Size? {
   proved require @is_valid()
+  claim result is none or (result is some(index) and index < @count())
+  claim every index in 0..@count() {
+    entry = @entry(index)
+    (result is some(found) and found == index)
+      == (entry.number == number and not entry.is_canceled and entry.start.index() >= untouched)
+  }
 
   proof numbers_rise(self)
   if number >= @next_number { return none }
@@ -181,6 +187,9 @@ internal fn Messages.first_number_from(self, rank: Int) -> Size {
 // The number of the last message that starts below this rank, even if its record has been dropped.
 internal fn Messages.last_number_below(self, rank: Int) -> Size {
   proved require @is_valid()
+  claim any index in 0..@count() + 1 {
+    @has_below(index, rank) and result == @previous_number(index)
+  }
 
   @number_before(@count_below(rank))
 }
@@ -198,6 +207,8 @@ internal inline fn Messages.trim(edit self, rank: Int) {
   claim every index in 0..(old self).count() - @count() {
     (old self).start_at(index).index() < rank
   }
+
+  claim @last_dropped == (old self).previous_number((old self).count() - @count())
 
   if @records.size > few_records and @records[@records.size / 2].start().rank() < rank {
     @drop_first(@count_below(rank))
@@ -230,12 +241,15 @@ internal fn Messages.close_holes<B: Buffer>(
   claim every index in 0..@count() { not @is_canceled(index) and @entry(index).fits(to) }
   claim (old to).ends_at(@start_at(0)) and to.ends_at(@end) and is_below(to.items, @next_number)
   claim has_moved(old from, old to, from, to, old @end.index())
+  claim any passed in 0..(old self).count() + 1 {
+    (old self).has_below(passed, rank) and @last_dropped == (old self).previous_number(passed)
+  }
 
   passed = @count_below(rank)
-  @last_dropped = @number_before(passed)
   @store_numbers()
   spec before = self
   prove before.is_ready(passed, from, to) by { same_entries(old self, before, passed, from, to) }
+  @last_dropped = @number_before(passed)
   @numbers = @numbers.filter(index => (index >= passed) & (not @records[index].is_canceled()))
   prove every count in 0..before.count() + 1 {
     range_list(0, count)
@@ -323,10 +337,14 @@ fn Messages.count_below(self, rank: Int) -> Size {
 inline fn Messages.start_of(self, index: Size) -> Mark { @records.get(index)?.start() else @end }
 
 fn Messages.number_of(self, index: Size) -> Size {
+  claim result == @number_at(index)
+
   if index < @numbers.size { @numbers.at(index) } else { @next_number - (@records.size - index) }
 }
 
 fn Messages.number_before(self, index: Size) -> Size {
+  claim result == @previous_number(index)
+
   if index == 0 { @last_dropped } else { @number_of(index - 1) }
 }
 
@@ -354,6 +372,7 @@ fn Messages.store_numbers(edit self) {
 fn Messages.drop_first(edit self, count: Size) {
   proved require @is_valid() and count <= @count() and not @in_hole(count - 1)
   claim @is_valid() and @holes_from == old @holes_from and @keeps(old self, count)
+  claim @last_dropped == (old self).previous_number(count)
 
   @last_dropped = @number_before(count)
   @records.remove_range(0, count)

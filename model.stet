@@ -1,7 +1,7 @@
 // What a queue means, as plain lists. None of this is built. The claims in gather.stet say which of
 // these functions each of Queue's methods is proved to match.
 
-import ./gather { Buffer }
+import ./gather { Buffer, Status }
 
 // A byte that hasn't been sent.
 pub spec data Cell<B: Buffer> {
@@ -106,6 +106,16 @@ pub spec fn Model.cancel(self, id: Int) -> Model<B> {
     ..self,
     waiting: @waiting.filter(cell => cell.message != id),
     free: @free + buffers_in(@waiting.filter(cell => cell.message == id)),
+  }
+}
+
+pub spec fn Model.status(self, id: Int) -> Status {
+  if @can_cancel(id) { return :waiting }
+  if every cell in @waiting { cell.message != id } { return :over }
+  if any cell in @waiting { cell.message == id and cell.is_first } {
+    :on_offer
+  } else {
+    :partly_sent
   }
 }
 

@@ -114,8 +114,22 @@ internal fn Stream.loan_bytes(self, at: Mark) -> [u8] {
 
 // How many bytes a span has, if none of it is canceled.
 internal fn Stream.size_of(self, span: Span) -> Int {
+  proved require @is_valid() and @has_live(span)
+  claim result == cells_in(@items[span.start.index()..span.end.index()]).size
+
+  proof {
+    basics(self)
+    span_buffers(self, span.start, span.end)
+  }
+
   var size = span.end.copied - span.start.copied
   for number in span.start.loans..span.end.loans {
+    invariant size == span.end.copied - span.start.copied + @borrowed(span.start.loans, number)
+
+    prove holds_loan(@items[@after(number) + number], @loan(number).buffer) by {
+      unfold @is_valid()
+    }
+
     buffer = @loans.at(number).buffer else panic("a canceled loan is in a hole")
     size += buffer.contents().size
   }

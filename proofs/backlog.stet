@@ -90,7 +90,7 @@ spec fn Backlog.has_label(self, rank: Int) -> Bool {
       and item.label.is_first == (rank == @draft())
       and not item.is_canceled
   } else if rank < @messages.start_at(0).index() {
-    item.label.message < @messages.next_number
+    item.label.message == @messages.last_dropped < @messages.next_number
       and not item.is_canceled
       and (rank < @unsent() or not item.label.is_first)
   } else {
@@ -174,6 +174,7 @@ proof fn finished<B: Buffer>(before: Backlog<B>, now: Backlog<B>) {
   require before.is_valid(), identical(now.stream, before.stream), now.loan_sent == before.loan_sent
   require now.draft_borrowed == 0, messages.is_valid(), messages.holes_from == was.holes_from
   require messages.next_number == was.next_number + 1, now.stream.ends_at(messages.end)
+  require messages.last_dropped == was.last_dropped
   require messages.count() == was.count() + Int(messages.end != was.end)
   require every index in 0..was.count() { messages.entry(index) == was.entry(index) }
   require messages.end == was.end

@@ -77,6 +77,7 @@ spec fn Backlog.has_canceled(self, before: Backlog<B>, index: Int) -> Bool {
     and @messages.count() == before.messages.count()
     and @messages.end == before.messages.end
     and @messages.next_number == before.messages.next_number
+    and @messages.last_dropped == before.messages.last_dropped
     and every other in 0..@messages.count() {
       was = before.messages.entry(other)
       @messages.entry(other) == Entry { ..was, is_canceled: was.is_canceled or other == index }
@@ -187,6 +188,7 @@ proof fn partly_sent_items<B: Buffer>(backlog: Backlog<B>, passed: Int) {
   claim every rank in backlog.front()..start.index() {
     item = backlog.items()[rank]
     not item.is_canceled
+      and item.label.message == backlog.messages.previous_number(passed)
       and item.label.message < backlog.messages.number_at(passed)
       and (rank < backlog.unsent() or not item.label.is_first)
   } by {
@@ -215,6 +217,7 @@ proof fn closed_holes<B: Buffer>(
   require now.loan_sent == before.loan_sent, now.draft_borrowed == before.draft_borrowed
   require now.messages.is_valid(), now.messages.holes_from == Mark {}
   require now.messages.next_number == before.messages.next_number
+  require now.messages.last_dropped == before.messages.previous_number(passed)
   require every index in 0..now.messages.count() {
     not now.messages.is_canceled(index) and now.messages.entry(index).fits(moved)
   }

@@ -197,6 +197,8 @@ proof fn dropped_records<B: Buffer>(before: Backlog<B>, now: Backlog<B>) {
     or (now.front() == before.front() and now.loan_sent == before.loan_sent)
   require now.can_resume(now.front(), now.loan_sent),
     now.front() < now.draft() or now.messages.count() == 0
+  require now.front() == now.draft()
+    or now.messages.last_dropped == before.messages.previous_number(dropped)
 
   claim now.is_sound()
 

@@ -18,6 +18,11 @@ pub spec fn Messages.number_at(self, index: Int) -> Int {
   }
 }
 
+// The number of the message before the one at this index.
+pub spec fn Messages.previous_number(self, index: Int) -> Int {
+  if index <= 0 { @last_dropped } else { @number_at(index - 1) }
+}
+
 pub spec fn Messages.is_canceled(self, index: Int) -> Bool {
   0 <= index < @records.size and @records[index].is_canceled()
 }
@@ -72,6 +77,7 @@ pub spec fn Messages.keeps(self, before: Messages, dropped: Int) -> Bool {
     and @count() == before.count() - dropped
     and @end == before.end
     and @next_number == before.next_number
+    and (dropped > 0 or @last_dropped == before.last_dropped)
     and every index in 0..@count() { @entry(index) == before.entry(index + dropped) }
 }
 

@@ -2,9 +2,11 @@
 
 pub module
 
-import ./backlog { Backlog, Offer, cancel_keeps_split, draft_has_next_id, is_split }
-import ./model { Model, bytes_in }
-import ./receipts { Receipts, Tagged }
+import ./backlog {
+  Backlog, Offer, advance_keeps_owed, cancel_keeps_split, draft_has_next_id, is_split,
+}
+import ./model { Ledger, Model, bytes_in }
+import ./receipts { Receipts, Tagged, is_cut, size_between_cuts }
 
 // Something that holds bytes, which the queue can keep until it has written them. A `List<u8>` and
 // a Text are buffers, and so is a Frozen buffer, which many queues can send at once.
@@ -93,12 +95,20 @@ pub unique type Queue<B: Buffer> {
   claim @offered == 0
     or (@first_unoffered <= @model().next_id
       and is_split(@model().waiting, @offered, @first_unoffered))
+  claim every message in @ledger().pending { message.id.number < @model().next_id }
+  claim every pub method except [finish_tagged, advance, write, cancel, next_receipt] {
+    @ledger() == (old self).ledger()
+  }
 
 // The bytes and buffers that it holds, as plain lists. The claims below are stated in these terms.
 internal spec fn Queue.model(self) -> Model<B> { Model { ..@backlog.model(), offered: @offered } }
 
+// The receipts that it owes, in the same way.
+internal spec fn Queue.ledger(self) -> Ledger { @receipts.ledger() }
+
 pub fn Queue.new(options: Options = Options {}) -> Queue<B> {
   claim identical(result.model(), Model<B> {}) and result.copy_below == options.copy_below
+  claim result.ledger() == Ledger {}
 
   Queue { copy_below: options.copy_below, backlog: Backlog.new(options.chunk_size) }
 }
@@ -160,6 +170,13 @@ pub inline fn Queue.finish(edit self) -> ignorable MessageId {
 // If it has no bytes then it's a marker, which counts as sent as soon as no byte of an earlier
 // message is waiting.
 pub fn Queue.finish_tagged(edit self, tag: Int) -> ignorable MessageId {
+  spec before = (old self).model()
+
+  claim identical(@model(), before.finish()) and result.number == before.next_id
+  claim @size - old @size == before.draft.size
+  claim @ledger()
+    == (old self).ledger().finish(Tagged { id: result, tag, size: @size - old @size }, @model())
+
   size = @backlog.draft_size()
   id = @finish()
   @receipts.add(Tagged { id, tag, size })
@@ -208,6 +225,7 @@ pub fn Queue.advance(edit self, count: Int) fails BadCount {
 
   claim if succeeds { @size == old @size - count } else { identical(self, old self) }
   claim if succeeds { identical(@model(), before.advance(count)) }
+  claim if succeeds { @ledger() == (old self).ledger().advance(count, @model()) }
 
   if not 0 <= count <= @offered { fail BadCount { count, available: @offered } }
   @pass(count)
@@ -217,6 +235,7 @@ pub fn Queue.advance(edit self, count: Int) fails BadCount {
 fn Queue.pass(edit self, count: Int) {
   proved require 0 <= count <= @size
   claim @size == old @size - count and identical(@model(), (old self).model().advance(count))
+  claim @ledger() == (old self).ledger().advance(count, @model())
 
   @offered = 0
 
@@ -230,6 +249,9 @@ fn Queue.pass(edit self, count: Int) {
 
 // Gives a `sent` receipt to each tagged message that no waiting byte is in or before.
 inline fn Queue.settle(edit self) {
+  claim identical(self, Queue { ..old self, receipts: @receipts })
+  claim @ledger() == (old self).ledger().settle(@model())
+
   if @receipts.has_pending() { @receipts.send_below(@backlog.front_message()) }
 }
 
@@ -250,6 +272,7 @@ pub fn Queue.write<B: Buffer, E>(
   claim if succeeds { @size == old @size - result } else { identical(self, old self) }
   claim if has_nothing { succeeds and result == 0 and identical(self, old self) }
   claim if succeeds and not has_nothing { identical(@model(), (old self).model().advance(result)) }
+  claim if succeeds { @ledger() == (old self).ledger().advance(result, @model()) }
 
   if @size == 0 or max_slices == 0 or max_bytes == 0 { return 0 }
   var offer = @start_offer(max_bytes), few = ["".bytes; few_slices], filled = 0
@@ -303,6 +326,9 @@ pub fn Queue.cancel(edit self, id: MessageId) -> Bool {
   claim result == (old self).model().can_cancel(id.number)
   claim identical(@model(), (old self).model().cancel(id.number))
   claim if result { @size < old @size } else { identical(self, old self) }
+  claim if result {
+    @ledger() == (old self).ledger().cancel(id.number).settle(@model())
+  }
 
   if @offer_reaches(id) { return false }
   proof if @offered > 0 {
@@ -343,7 +369,12 @@ pub fn Queue.next_free(edit self) -> B? {
 
 // Returns a receipt, in the order that they arose. Its message's buffers are already free. The
 // queue holds each one until it's returned, so call this until it returns none.
-pub fn Queue.next_receipt(edit self) -> Receipt? { @receipts.next() }
+pub fn Queue.next_receipt(edit self) -> Receipt? {
+  claim result == (old self).ledger().ready.first()
+  claim @ledger() == (old self).ledger().next_receipt() and identical(@model(), (old self).model())
+
+  @receipts.next()
+}
 
 // Gives up on whatever wasn't written, as when the connection has closed, and returns every buffer
 // that `next_free` hasn't. Just dropping the queue drops those buffers too. It discards receipts.
@@ -356,15 +387,34 @@ pub fn Queue.close(take self) -> List<B> {
 // Like `close`, but also returns every receipt that's owed. Those that had arisen come first, and
 // then a `dropped` one for each other tagged message, in order.
 pub fn Queue.close_with_receipts(take self) -> (List<B>, List<Receipt>) {
+  spec before = (old self).model()
+
+  claim identical(result.0, before.owed())
+  claim (old self).ledger().closes_with(result.1, before)
+
   var queue = take self
   var (receipts, pending) = queue.receipts.take_all()
 
   // Each message is measured as it's skipped. The open offer ends where this many bytes are left.
   beyond_offer = queue.size - queue.offered
-  for message in pending {
+  for at, message in pending {
+    spec skipped = before.waiting.size - queue.size
+
+    invariant 0 <= skipped and identical(queue.model().waiting, before.waiting[skipped..])
+    invariant identical(queue.model().owed(), before.owed())
+    invariant at == pending.size
+      or every cell in before.waiting[..skipped] { cell.message < pending[at].id.number }
+    invariant Ledger { ..(old self).ledger(), pending: pending[..at] }.closes_with(receipts, before)
+
     queue.skip_to(message.id.number)
     left = queue.size
     queue.skip_to(message.id.number + 1)
+    proof {
+      (start, end) = (before.waiting.size - left, before.waiting.size - queue.size)
+      size_between_cuts(before.waiting, start, end, message.id.number, before.waiting.size)
+      size_between_cuts(before.waiting, start, end, message.id.number, before.offered)
+    }
+
     unsent = left - queue.size
     on_offer = min(max(left - beyond_offer, 0), unsent)
     receipts.push(message.receipt(:dropped(sent: message.size - unsent, on_offer)))
@@ -375,7 +425,22 @@ pub fn Queue.close_with_receipts(take self) -> (List<B>, List<Receipt>) {
 
 // Gives up on the messages whose numbers are below this one. Their buffers become free in order.
 fn Queue.skip_to(edit self, number: Int) {
-  while @size > 0 and @backlog.front_message() < number { @pass(@backlog.front_size()) }
+  spec before = (old self).model()
+
+  claim is_cut(before.waiting, old @size - @size, number)
+  claim identical(@model().waiting, before.waiting[old @size - @size..])
+  claim identical(@model().owed(), before.owed())
+
+  while @size > 0 and @backlog.front_message() < number {
+    invariant @size <= old @size
+      and identical(@model().waiting, before.waiting[old @size - @size..])
+    invariant every cell in before.waiting[..old @size - @size] { cell.message < number }
+    invariant identical(@model().owed(), before.owed())
+
+    count = @backlog.front_size()
+    proof advance_keeps_owed(@model(), count)
+    @pass(count)
+  }
 }
 
 // Whether there's an open offer that doesn't end before this message.

@@ -1,7 +1,8 @@
 // What a queue means, as plain lists. None of this is built. The claims in gather.stet say which of
 // these functions each of Queue's methods is proved to match.
 
-import ./gather { Buffer, Status }
+import ./gather { Buffer, Receipt, Status }
+import ./receipts { Tagged }
 
 // A byte that hasn't been sent.
 pub spec data Cell<B: Buffer> {
@@ -16,6 +17,11 @@ pub spec data Cell<B: Buffer> {
 pub spec fn bytes_in<B: Buffer>(cells: [Cell<B>]) -> [u8] { cells.map(cell => cell.byte) }
 
 pub spec fn buffers_in<B: Buffer>(cells: [Cell<B>]) -> [B] { cells.filter_map(cell => cell.buffer) }
+
+// How many of the cells are of this message.
+pub spec fn size_in<B: Buffer>(cells: [Cell<B>], id: Int) -> Int {
+  cells.count(cell => cell.message == id)
+}
 
 // The cells for a piece of a message.
 pub spec fn cells_of<B: Buffer>(
@@ -125,3 +131,69 @@ pub spec fn Model.next_free(self) -> Model<B> {
 
 // Every buffer that has yet to come back, which is what `close` returns.
 pub spec fn Model.owed(self) -> [B] { @free + buffers_in(@waiting) + buffers_in(@draft) }
+
+// The receipts that the caller is owed. A Model has no tags, so they can't change what it does.
+pub spec data Ledger {
+  // The tagged messages that have no receipt yet, in order.
+  pending: List<Tagged> = [],
+  // The receipts that have arisen and haven't been collected, in that order.
+  ready: List<Receipt> = [],
+}
+
+pub spec fn is_in_order(messages: [Tagged]) -> Bool {
+  every later in 0..messages.size {
+    every at in 0..later { messages[at].id.number < messages[later].id.number }
+  }
+}
+
+// Whether no byte of this message, or of an earlier one, is waiting.
+pub spec fn Model.has_passed(self, id: Int) -> Bool {
+  every cell in @waiting { cell.message > id }
+}
+
+// Here and below, `queue` is the queue as the call leaves it.
+pub spec fn Ledger.settle<B: Buffer>(self, queue: Model<B>) -> Ledger {
+  passed = @pending.filter(message => queue.has_passed(message.id.number))
+  Ledger {
+    pending: @pending.filter(message => not queue.has_passed(message.id.number)),
+    ready: @ready + passed.map(message => message.receipt(:sent)),
+  }
+}
+
+// A marker is sent at once if nothing is waiting.
+pub spec fn Ledger.finish<B: Buffer>(self, message: Tagged, queue: Model<B>) -> Ledger {
+  added = Ledger { ..self, pending: @pending + [message] }
+  if queue.waiting.size == 0 { added.settle(queue) } else { added }
+}
+
+pub spec fn Ledger.advance<B: Buffer>(self, count: Int, queue: Model<B>) -> Ledger {
+  if count == 0 { self } else { @settle(queue) }
+}
+
+// This is for a cancel that succeeds, and comes before a `settle` for the markers that it frees.
+pub spec fn Ledger.cancel(self, id: Int) -> Ledger {
+  canceled = @pending.filter(message => message.id.number == id)
+  Ledger {
+    pending: @pending.filter(message => message.id.number != id),
+    ready: @ready + canceled.map(message => message.receipt(:canceled)),
+  }
+}
+
+pub spec fn Ledger.next_receipt(self) -> Ledger {
+  Ledger { ..self, ready: @ready[min(1, @ready.size)..] }
+}
+
+// Whether these are the receipts that closing the queue gives.
+pub spec fn Ledger.closes_with<B: Buffer>(self, receipts: [Receipt], queue: Model<B>) -> Bool {
+  receipts.size == @ready.size + @pending.size
+    and receipts[..@ready.size] == @ready
+    and every at, message in @pending { queue.drops(message, receipts[@ready.size + at]) }
+}
+
+pub spec fn Model.drops(self, message: Tagged, receipt: Receipt) -> Bool {
+  offer = @waiting[..min(max(@offered, 0), @waiting.size)]
+  receipt == message.receipt(receipt.outcome)
+    and receipt.outcome is :dropped(sent, on_offer)
+    and sent == message.size - size_in(@waiting, message.id.number)
+    and on_offer == size_in(offer, message.id.number)
+}

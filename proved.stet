@@ -34,6 +34,7 @@ pub fn slices<B: Buffer>(
 
   // Those bytes are then in the open offer, even if `start` fails, and nothing else has changed.
   claim identical(queue.model(), (old queue).model().offer(size_of(offers[0])))
+  claim queue.ledger() == (old queue).ledger()
 
   queue.slices(max_slices, max_bytes, slices => {
     offers.push(slices.map(slice => slice.list()))

@@ -1,28 +1,33 @@
 // SPEC.md's rules, for any series of calls. They're stated on what a caller has put in and got out,
 // so they would catch a mistake in model.stet, which the queue's own claims would share.
 
-part proofs/history, proofs/history_pieces
+part proofs/history, proofs/history_pieces, proofs/history_receipts
 
-import ./gather { Buffer }
-import ./model { Cell, Model, buffers_in, bytes_in, cells_of }
+import ./gather { Buffer, Receipt }
+import ./model { Cell, Ledger, Model, buffers_in, bytes_in, cells_of, is_in_order, size_in }
+import ./receipts { Tagged }
 
 // A call that changes a queue. `add` is an `add_copy` and an `add_free`, or else an `add_loan`,
 // which is never of an empty buffer. `write` is a `slices` and an `advance`, or changes nothing.
+// `finish_tagged` comes with the id that it returns, and the number of bytes that `size` grows by.
 pub spec type Call<B: Buffer> =
   | add_copy(List<u8>)
   | add_free(B)
   | add_loan(B)
   | finish
+  | finish_tagged(Tagged)
   | slices(Int)
   | advance(Int)
   | cancel(Int)
   | next_free
+  | next_receipt
 
 // What one call added to a message, and the buffer that it lies in, if that's borrowed.
 pub spec data Piece<B: Buffer> { bytes: List<u8>, message: Int, loan: B? }
 
 pub spec data History<B: Buffer> {
   queue: Model<B> = Model<B> {},
+  ledger: Ledger = Ledger {},
   // What the caller added, how many messages it finished, and the ids that `cancel` accepted.
   pieces: List<Piece<B>> = [],
   messages: Int = 0,
@@ -36,6 +41,18 @@ pub spec data History<B: Buffer> {
   // The buffers that went in, and those that came back.
   added: List<B> = [],
   returned: List<B> = [],
+  // The messages that were tagged, and the receipts that came back.
+  tagged: List<Tagged> = [],
+  collected: List<Receipt> = [],
+}
+
+spec fn History.finish(self) -> History<B> {
+  History {
+    ..self,
+    queue: @queue.finish(),
+    messages: @messages + 1,
+    finished: @finished + @queue.draft,
+  }
 }
 
 pub spec fn History.then(self, call: Call<B>) -> History<B> {
@@ -61,11 +78,16 @@ pub spec fn History.then(self, call: Call<B>) -> History<B> {
         added: @added + [buffer],
       }
     }
-    :finish => History {
-      ..self,
-      queue: @queue.finish(),
-      messages: @messages + 1,
-      finished: @finished + @queue.draft,
+    :finish => @finish()
+    :finish_tagged(message) => if message.id.number != @queue.next_id
+        or message.size != @queue.draft.size {
+      self
+    } else {
+      History {
+        ..@finish(),
+        ledger: @ledger.finish(message, @queue.finish()),
+        tagged: @tagged + [message],
+      }
     }
     :slices(size) => if not 0 <= size <= @queue.waiting.size {
       self
@@ -82,6 +104,7 @@ pub spec fn History.then(self, call: Call<B>) -> History<B> {
       History {
         ..self,
         queue: @queue.advance(count),
+        ledger: @ledger.advance(count, @queue.advance(count)),
         offer: [],
         sent: @sent + @offer[..min(count, @offer.size)],
       }
@@ -89,12 +112,22 @@ pub spec fn History.then(self, call: Call<B>) -> History<B> {
     :cancel(id) => if not @queue.can_cancel(id) {
       self
     } else {
-      History { ..self, queue: @queue.cancel(id), canceled: @canceled + [id] }
+      History {
+        ..self,
+        queue: @queue.cancel(id),
+        ledger: @ledger.cancel(id).settle(@queue.cancel(id)),
+        canceled: @canceled + [id],
+      }
     }
     :next_free => History {
       ..self,
       queue: @queue.next_free(),
       returned: @returned + @queue.free[..min(1, @queue.free.size)],
+    }
+    :next_receipt => History {
+      ..self,
+      ledger: @ledger.next_receipt(),
+      collected: @collected + @ledger.ready[..min(1, @ledger.ready.size)],
     }
   }
 }
@@ -171,5 +204,85 @@ pub proof fn keeps_the_rules<B: Buffer>(calls: [Call<B>]) {
     if piece.bytes.size > 0 {
       start_is_kept(now, piece.message, now.canceled + [now.messages])
     }
+  }
+}
+
+// The message that a receipt is for.
+spec fn subject(receipt: Receipt) -> Tagged {
+  Tagged { id: receipt.id, tag: receipt.tag, size: receipt.size }
+}
+
+// The queue could be closed after any call, and `closing` is the receipts that it would then give.
+pub proof fn keeps_the_receipts<B: Buffer>(calls: [Call<B>], closing: [Receipt]) {
+  spec now = history_of(calls)
+  spec receipts = now.collected + closing
+
+  require now.ledger.closes_with(closing, now.queue)
+
+  // Each tagged message gets exactly one receipt, with its id, tag and size, and no other gets any.
+  claim is_permutation(receipts.map(subject), now.tagged) and is_in_order(now.tagged)
+  claim every message in now.tagged {
+    message.size == bytes_of(now.pieces.filter(piece => piece.message == message.id.number)).size
+  }
+
+  // Each one is true. A message that's sent or canceled has its receipt before the queue is closed.
+  claim every receipt in receipts {
+    id = receipt.id.number
+    is_behind = every cell in now.queue.waiting { cell.message > id }
+    match receipt.outcome {
+      :sent => size_in(now.sent, id) == receipt.size and is_behind and not now.canceled.has(id)
+      :canceled => now.canceled.has(id)
+      :dropped(sent, on_offer) => sent == size_in(now.sent, id)
+        and on_offer == size_in(now.offer, id)
+        and not is_behind
+        and not now.canceled.has(id)
+    }
+  }
+
+  // If both counts are 0, the peer can't have any of the message, even from a write that's under
+  // way.
+  claim every receipt in receipts {
+    if receipt.outcome is :dropped(0, 0) {
+      every cell in now.sent + now.offer { cell.message != receipt.id.number }
+    }
+  }
+
+  is_always_faithful(calls)
+  always_has_the_receipts(calls)
+  prove every message in now.tagged {
+    message.size == bytes_of(now.pieces.filter(piece => piece.message == message.id.number)).size
+  } by {
+    has_its_size(calls, message.id.number)
+  }
+
+  closing_has_the_rest(now, closing)
+  prove every receipt in receipts { now.is_true(receipt) } by {
+    prove receipts.map(subject).has(subject(receipt))
+    prove now.tagged.has(subject(receipt))
+    sent_or_waiting(now, receipt.id.number)
+  }
+}
+
+// A message's status is what the caller can tell from the bytes that it has sent and been offered.
+pub proof fn keeps_the_status<B: Buffer>(calls: [Call<B>], id: Int) {
+  spec now = history_of(calls)
+  spec is_begun = any cell in now.sent { cell.message == id }
+  spec is_offered = any cell in now.offer { cell.message == id }
+  spec has_more = any cell in now.queue.waiting { cell.message == id }
+
+  claim match now.queue.status(id) {
+    :waiting => now.queue.can_cancel(id) and has_more and not is_begun and not is_offered
+    :on_offer => is_offered and not is_begun
+    :partly_sent => is_begun and has_more
+    :over => not has_more
+  }
+
+  is_always_faithful(calls)
+  every_cell_has_a_start(calls)
+  prove starts_are_first(now.sent + now.queue.waiting)
+  if has_more {
+    prove now.has_start(id)
+    kept_cells(now)
+    start_is_kept(now, id, now.canceled + [now.queue.next_id])
   }
 }

@@ -1,0 +1,45 @@
+// A connection is lost while a write is under way. The receipts say which replies are safe to
+// resend, and a marker says when the new connection can hang up.
+import gather { Queue }
+
+const hang_up = -1
+
+fn main() {
+  // A reply's tag is its place in this list.
+  replies: List<Frozen<Text>> = ["a", "b", "c", "d"].map(letter => Frozen.of(letter.repeat(1000)))
+  var lost = Queue<Frozen<Text>>.new()
+  for tag, reply in replies {
+    lost.add(reply)
+    lost.finish_tagged(tag)
+  }
+
+  // One write accepts 1,200 bytes, and the next never completes. Leave its offer open, since
+  // `advance(0)` would say that the peer got none of it.
+  lost.write(16, _ => 1200)
+  lost.slices(16, 1000, _ => {})
+
+  var queue = Queue<Frozen<Text>>.new()
+  (_, receipts) = lost.close_with_receipts()
+  for receipt in receipts {
+    match receipt.outcome {
+      :sent | :canceled => Console.print("reply {receipt.tag}: {receipt.outcome}")
+      :dropped(0, 0) => {
+        queue.add(replies[receipt.tag])
+        queue.finish_tagged(receipt.tag)
+      }
+      :dropped(sent, on_offer) => {
+        Console.print("reply {receipt.tag}: the peer may have {sent + on_offer} bytes")
+      }
+    }
+  }
+
+  queue.finish_tagged(hang_up)
+  loop {
+    queue.write(16, slices => slices.sum(slice => slice.size))
+    while queue.next_free() is not none {}
+    while queue.next_receipt() is some(receipt) {
+      if receipt.tag == hang_up { return Console.print("hanging up") }
+      Console.print("reply {receipt.tag}: {receipt.outcome} on the new connection")
+    }
+  }
+}

@@ -34,6 +34,21 @@ fn short_replies(count: Int, batch: Int, room: Int) -> Int {
   total
 }
 
+fn tagged_replies(count: Int, batch: Int) -> Int {
+  var queue = Bodies.new(), total = 0
+  for _ in 0..count / batch {
+    for tag in 0..batch {
+      add_headers(edit queue)
+      queue.finish_tagged(tag)
+    }
+
+    _ = drain(edit queue, 1 << 30)
+    while queue.next_receipt() is some(receipt) { total += receipt.size }
+  }
+
+  total
+}
+
 // Sixteen bodies go round between a pool and the queue.
 fn long_replies(count: Int, body_size: Int) -> Int {
   var queue = Bodies.new(), pool = List.filled(16, List.filled(body_size, u8(7))), total = 0
@@ -110,6 +125,7 @@ fn main() {
   time("headers only, one to a write", 16_000_000, n => short_replies(n, 1, 1 << 30))
   time("headers only, 16 to a write", 16_000_000, n => short_replies(n, 16, 1 << 30))
   time("  copied into one list", 16_000_000, n => flat_replies(n, 0))
+  time("  with tags and receipts", 16_000_000, n => tagged_replies(n, 16))
   time("headers only, a million behind, slow writes", 16_000_000, n => {
     short_replies(n, 1_000_000, 1460)
   })

@@ -99,6 +99,16 @@ fn use_one_queue() {
     close(take queue)
     check_no_copy("closing the queue")
   }
+
+  // The body is skipped on the way to the marker, unless it's in the draft.
+  for place in Place.all {
+    var queue = Queue<List<u8>>.new(options)
+    _ = fill(edit queue, new_body(), place)
+    if place is not :draft { queue.finish_tagged(1) }
+    (buffers, _) = queue.close_with_receipts()
+    check(buffers is [body] and is_whole(body), "closing with receipts returns the body")
+    check_no_copy("closing with receipts")
+  }
 }
 
 fn share_among_queues() {

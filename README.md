@@ -2,7 +2,8 @@
 
 An outgoing byte queue for a connection that accepts only some bytes at a time. It copies short
 pieces together into shared chunks, writes long ones from where they lie, resumes exactly where a
-partial write stopped, and gives each buffer back when it's done with it.
+partial write stopped, and gives each buffer back when it's done with it. It can also tell you what
+became of each message.
 
 Add it to your project with `stet add PATH/TO/THIS/FOLDER local/gather`.
 
@@ -40,16 +41,20 @@ and test/socket.stet writes to a real socket.
 | `add_copy(bytes)` | Copies a piece of any size into the message that's being built. |
 | `add(take buffer)` | Adds a buffer to it. One shorter than `copy_below` is copied, and any other is borrowed. |
 | `finish()` | Ends the message, so that it can be written, and returns its id. |
+| `finish_tagged(tag)` | The same, and the message gets one receipt, with this tag. A tag is any Int, and may repeat. |
+| `status(id)` | Says where any message stands, tagged or not, however old. |
 | `cancel(id)` | Removes the message if none of it has been sent or is in the open offer, and returns whether it did. |
 | `write(max_slices, max_bytes, send)` | Offers slices to `send`, and advances by the count that it returns. `max_bytes` is optional. |
 | `slices(max_slices, max_bytes, start)` | The first half of `write`. It offers slices to `start`, and returns what that does. |
 | `advance(count)` | The second half. It takes a count from 0 to the open offer's size, and fails with `BadCount` for any other. |
 | `next_free()` | Returns a buffer that the queue is done with. Call it until it returns none. |
+| `next_receipt()` | Returns a receipt, in the order that they arose. Call it until it returns none. |
 | `size`, `is_empty()` | How many bytes are waiting. The queue has no limit, so slow your producer by this. |
-| `close()` | Drops what's unwritten, and returns every buffer that hasn't come back. |
+| `close()` | Drops what's unwritten, and returns every buffer that hasn't come back. It discards receipts. |
+| `close_with_receipts()` | Returns those buffers, and every receipt that you're owed. |
 
 A buffer can be a `List<u8>`, a `Text`, or a `Frozen` of either, which lets many queues send one body.
-To tag a buffer with its pool, or to send a part of one, give your own type the `Buffer` trait. Its
+To mark a buffer with its pool, or to send a part of one, give your own type the `Buffer` trait. Its
 `contents` can't use ports. Keep its bytes in a List or a Box, since moving an array copies it.
 
 If a write completes later, start it in `slices`, and call `advance` when it's done:
@@ -70,16 +75,63 @@ Four things are up to you:
 - Write the `take` in `add(take body)`. Without it, Stet copies a body that you use again.
 - Report each write's count before you start another, since that would start at the same byte.
 - Use an id only with the queue that returned it. In another, it names a different message.
-- Call `close` if you want your buffers back. A queue that's dropped without it reports none.
+- Close the queue if you want your buffers or receipts. One that's just dropped reports none.
+
+## What became of a message
+A tagged message gets one `Receipt`, with its `id`, `tag`, `size` and `outcome`. Its buffers are free
+by then. The queue keeps receipts until you collect them, whether or not you collect buffers.
+
+| Outcome | When it arises |
+|-|-|
+| `:sent` | As its last byte counts as sent. One write's receipts are in the messages' order. |
+| `:canceled` | As its `cancel` succeeds. |
+| `:dropped(sent, on_offer)` | At `close_with_receipts`, after those that had arisen, and in the messages' order. `sent` of its bytes were sent, and `on_offer` more were in the open offer. A half-built message gets none. |
+
+A tagged message with no bytes is a *marker*, which tells you when you can hang up. It's `:sent` as
+soon as no byte of an earlier message is waiting, which may be at once, and its receipt follows
+theirs. It can't be canceled.
+
+| `status(id)` | What it means |
+|-|-|
+| `:waiting` | A `cancel` would succeed now. |
+| `:on_offer` | None of it is sent, and some is in the open offer. |
+| `:partly_sent` | Some of it is sent and some isn't, whatever is on offer. |
+| `:over` | It has no byte left to send, because it was sent, canceled or empty. A marker is always over. |
+
+When a connection is lost, a message whose two counts are 0 is safe to resend. Here each reply was
+queued on `lost` with its place in `replies` as its tag. demo/resend.stet is the whole program.
+
+```stet
+var queue = Queue<Frozen<Text>>.new()
+(_, receipts) = lost.close_with_receipts()
+for receipt in receipts {
+  match receipt.outcome {
+    :sent | :canceled => Console.print("reply {receipt.tag}: {receipt.outcome}")
+    :dropped(0, 0) => {
+      queue.add(replies[receipt.tag])
+      queue.finish_tagged(receipt.tag)
+    }
+    :dropped(sent, on_offer) => {
+      Console.print("reply {receipt.tag}: the peer may have {sent + on_offer} bytes")
+    }
+  }
+}
+```
+
+The counts come from what you told the queue. So if a write never completes, leave its offer open,
+since `advance(0)` says that none of it went. A `write` whose `send` fails counts nothing either. If
+yours can fail after it got some bytes out, and can't say how many, make it in `slices`.
 
 ## Speed
 A write's work depends on what it's offered and what it passes, and not on the backlog behind that.
 That's on average, since the records of sent messages are dropped in batches. `slices` also makes a
-binary search of those records, to find where its offer ends.
+binary search of those records, to find where its offer ends. So does `status`, and so does a write or
+a cancel while a tagged message has no receipt yet.
 
-A queue that's drained, and whose buffers have come back, takes about 375 bytes and keeps at most 256
-more. When a write accepts nothing, a queue with one chunk and at most 16 KiB left in it gives up
-that chunk's spare room, so report such a write too. It won't again until more copied bytes have gone.
+A queue that's drained, and whose buffers and receipts have come back, takes about 390 bytes and
+keeps at most 256 more. When a write accepts nothing, a queue with one chunk and at most 16 KiB left
+in it gives up that chunk's spare room, so report such a write too. It won't again until more copied
+bytes have gone.
 
 bench/server.stet runs a busy server's load on 10,000 queues. These times include making up the load,
 and no system calls. They're from a shared machine, which was nearly twice as fast when it was quiet.
@@ -98,15 +150,17 @@ queue alone:
 |-|-|
 | no body, one reply to a write | 55 ns |
 | no body, 16 replies to a write | 20 ns, where copying into one list takes 2 |
+| the same, with a tag and a receipt for each | 50 ns |
 | a 4 KiB body | 50 ns, where copying into one list takes 115 |
 | a 1 MiB body | 50 ns, where copying into one list takes 270,000 |
 | no body, a million queued and 3 in 4 canceled at random | 180 ns |
 
 ## What's proved, and what's tested
-model.stet describes a queue as plain lists of bytes and buffers, in about 100 lines. The claims in
-gather.stet and proved.stet prove that each call does just what the model does, in any queue.
-history.stet proves SPEC.md's three rules of the model, in terms of the pieces that you added and
-the offers that you took, for any series of calls. So these are proved:
+model.stet describes a queue as plain lists of bytes, buffers and receipts, in about 200 lines. The
+claims in gather.stet and proved.stet prove that each call does just what the model does, in any
+queue. history.stet proves SPEC.md's three rules of the model, and those on receipts and statuses, in
+terms of the pieces that you added and the offers that you took, for any series of calls. So these
+are proved, for tagged messages too:
 - The bytes that were sent, and then those that are waiting, are exactly the uncanceled messages, in
   order. `add_copy` and `add` keep their bytes, `finish` makes just those wait, and `size` counts them.
 - The open offer stays the next waiting bytes, whatever is added or canceled before its `advance`.
@@ -121,6 +175,15 @@ the offers that you took, for any series of calls. So these are proved:
   one as it's added. `next_free` and `close` return each one once, in the order that it became free.
 - `add` puts none of a long buffer in the chunks, and doesn't free it.
 - An `advance`, a `write` or a `cancel` that fails or is refused changes nothing.
+- Each tagged message gets exactly one receipt, with its id, tag and size, once you've collected them
+  or closed with `close_with_receipts`. No other message gets one.
+- A receipt says `:sent` just when all of the message is sent and no byte of an earlier one is waiting,
+  and `:canceled` just when its cancel succeeded. It's there when that call returns. Receipts come in
+  the order that they arose: a canceled message's first, and one call's others in the messages' order.
+- A `:dropped` receipt's counts are just the message's bytes that were sent, and those in the open offer.
+- `status` gives the answer in the table above.
+- Tags and markers change neither the bytes nor when buffers become free, and both ways to close
+  return the same buffers.
 
 Where the proofs stop:
 - They're about calls that return. Indexes and sums that aren't proved are checked at run time, and
@@ -136,14 +199,15 @@ Where the proofs stop:
 Only tested:
 - Where slices are cut, and so that short pieces share one and a long buffer has its own.
   tests/plain.tests compares that with a slow version at real sizes. tests/model.tests checks SPEC.md's
-  rules against another, which shares nothing with model.stet.
+  rules, receipts and statuses against another, which shares nothing with model.stet.
 - That `slices` passes on what its closure returns or fails with.
 - That nothing copies a large body. test/no_copies.stet checks that by peak memory through a cancel,
-  the closing of holes, `close` and a shared Frozen, and test/large.stet for a send of 512 MiB.
+  the closing of holes, both ways to close and a shared Frozen, and test/large.stet for a send of
+  512 MiB.
 - Memory and speed. tests/memory.tests checks that sent and canceled bytes don't pile up, with any
   options, and test/idle.stet that drained queues are small, whatever they did before.
   test/large.stet checks both at real sizes, and that a long backlog doesn't slow a write, even with
-  a large `chunk_size`.
+  a large `chunk_size`. test/receipts.stet does that for tagged messages.
 
 The lemmas are in proofs/, and `stet doc FILE --code` prints a file without its proofs. Your program
 only has to prove any of this again if its own claims rely on it.

@@ -221,11 +221,6 @@ internal fn Backlog.front_message(self) -> Size {
   claim result == if waiting.size == 0 { @model().next_id } else { waiting[0].message }
   claim every cell in waiting { cell.message >= result }
 
-  proof {
-    parts(self)
-    marks_are_ordered(@stream, @stream.front, @messages.end)
-  }
-
   if @stream.front == @messages.end { return @messages.next_number }
   proof front_cells(self, @records_reached())
   @messages.last_number_below(@stream.front.rank() + 1)

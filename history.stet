@@ -280,9 +280,5 @@ pub proof fn keeps_the_status<B: Buffer>(calls: [Call<B>], id: Int) {
   is_always_faithful(calls)
   every_cell_has_a_start(calls)
   prove starts_are_first(now.sent + now.queue.waiting)
-  if has_more {
-    prove now.has_start(id)
-    kept_cells(now)
-    start_is_kept(now, id, now.canceled + [now.queue.next_id])
-  }
+  if has_more { start_is_kept(now, id, now.canceled + [now.queue.next_id]) }
 }

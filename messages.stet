@@ -102,7 +102,6 @@ internal fn Messages.cancel(edit self, number: Size, untouched: Int) -> Span? {
     was.number == number and not was.is_canceled and was.start.index() >= untouched
   }
 
-  proof numbers_rise(self)
   index = try @find_untouched(number, untouched)
   record = @records[index]
   @records[index].packed |= 1
@@ -127,11 +126,9 @@ internal inline fn Messages.find_untouched(self, number: Size, untouched: Int) -
       == (entry.number == number and not entry.is_canceled and entry.start.index() >= untouched)
   }
 
-  proof numbers_rise(self)
   if number >= @next_number { return none }
   var index = @records.size - (@next_number - number)
   if index < @numbers.size { index = try @numbers.find(number) }
-  prove @number_at(index) == number
   record = @records[index]
   if record.is_canceled() or record.start().rank() < untouched { return none }
   index

@@ -28,8 +28,6 @@ proof fn front_cells<B: Buffer>(backlog: Backlog<B>, index: Int) {
   parts(backlog)
   item_at(backlog.stream, backlog.stream.front)
   first_item(items, front, end.index())
-  split_items(items, front, end.index(), draft)
-  prove backlog.loan_sent < own.size
   cells_start_with(items[front..end.index()], items[end.index()..draft], backlog.loan_sent, number)
 }
 
@@ -49,14 +47,9 @@ proof fn front_items<B: Buffer>(backlog: Backlog<B>, index: Int) {
       item.label.message > number
     }
   } by {
-    covered(backlog, rank)
     covered(backlog, backlog.front())
-    at = backlog.record_at(rank, backlog.messages.count())
-    if at >= 0 { entry_fits(backlog, at) }
   }
 
-  parts(backlog)
-  covered(backlog, backlog.front())
   if index < backlog.messages.count() { entry_fits(backlog, index) }
   prove end.index() <= backlog.messages.start_at(backlog.messages.count()).index()
 }
@@ -71,9 +64,6 @@ proof fn cells_start_with<B: Buffer>(own: [Item<B>], later: [Item<B>], sent: Int
     cells_in(own).size - sent,
     number,
   )
-
-  prove every cell in cells_in(own) { cell.message == number }
-  prove every cell in cells_in(later) { cell.message > number }
 }
 
 // A record that can be canceled has its first byte waiting.
@@ -88,16 +78,12 @@ proof fn has_a_first_cell<B: Buffer>(backlog: Backlog<B>, index: Int) {
 
   (items, front, start, draft) =
     (backlog.items(), backlog.front(), entry.start.index(), backlog.draft())
-  parts(backlog)
   entry_fits(backlog, index)
   can_cancel_span(backlog, index, Span { start: entry.start, end: entry.end })
   if backlog.loan_sent > 0 { first_item(items, front, start) }
-  split_items(items, front, start, draft)
   item_at(backlog.stream, entry.start)
   first_item(items, start, draft)
-  prove entry.fits_item(items[start], start)
   at = backlog.cells(front, start).size - backlog.loan_sent
-  prove 0 <= at < backlog.model().waiting.size
   prove identical(backlog.model().waiting[at], items[start].cells()[0])
 }
 
@@ -110,7 +96,6 @@ proof fn is_only_at_the_front<B: Buffer>(backlog: Backlog<B>, number: Int) {
 
   claim every cell in waiting { cell.message != number or waiting[0].message == number }
 
-  parts(backlog)
   if backlog.front() < backlog.draft() {
     index = backlog.records_reached()
     front_cells(backlog, index)

@@ -212,6 +212,4 @@ proof fn dropped_records<B: Buffer>(before: Backlog<B>, now: Backlog<B>) {
 internal proof fn advance_keeps_owed<B: Buffer>(model: Model<B>, count: Int) {
   require 0 <= count <= model.waiting.size
   claim identical(model.advance(count).owed(), model.owed())
-
-  prove identical(model.waiting, model.waiting[..count] + model.waiting[count..])
 }

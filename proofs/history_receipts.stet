@@ -104,8 +104,6 @@ proof fn keeps_the_tags<B: Buffer>(before: History<B>, call: Call<B>) {
   claim before.then(call).has_the_tags()
 
   prove size_in(before.finished, before.queue.next_id) == 0
-  prove size_in(before.queue.draft, before.queue.next_id) == before.queue.draft.size
-  prove every message in before.tagged { size_in(before.queue.draft, message.id.number) == 0 }
 }
 
 proof fn keeps_the_outcomes<B: Buffer>(before: History<B>, call: Call<B>) {
@@ -166,8 +164,6 @@ proof fn closing_has_the_rest<B: Buffer>(now: History<B>, closing: [Receipt]) {
   }
 
   dropped = closing[now.ledger.ready.size..]
-  prove receipts == now.arisen() + dropped
-  prove every at, receipt in dropped { now.queue.drops(now.ledger.pending[at], receipt) }
   prove dropped.map(subject) == now.ledger.pending
 }
 
@@ -197,15 +193,5 @@ proof fn every_cell_has_a_start<B: Buffer>(calls: [Call<B>]) {
     every_cell_has_a_start(earlier)
     is_always_faithful(earlier)
     has_its_starts(earlier)
-    keeps_a_start_for_every_cell(history_of(earlier), calls[calls.size - 1])
   }
-}
-
-proof fn keeps_a_start_for_every_cell<B: Buffer>(before: History<B>, call: Call<B>) {
-  spec now = before.then(call)
-
-  require before.has_starts(), before.has_fresh_ids()
-  require every cell in before.finished { before.has_start(cell.message) }
-
-  claim every cell in now.finished { now.has_start(cell.message) }
 }

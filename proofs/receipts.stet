@@ -5,12 +5,6 @@ part of receipts
 proof fn one_has_the_number(pending: [Tagged], message: Tagged) {
   require is_in_order(pending), pending.has(message)
   claim pending.filter(other => other.id.number == message.id.number) == [message]
-
-  if pending.find(message) is some(at) {
-    prove pending == pending[..at] + [message] + pending[at + 1..]
-    filter_none(pending[..at], other => other.id.number == message.id.number)
-    filter_none(pending[at + 1..], other => other.id.number == message.id.number)
-  }
 }
 
 // Whether just the first `size` cells are of messages below `number`.
@@ -29,10 +23,6 @@ internal proof fn size_between_cuts<B: Buffer>(
   require is_cut(cells, start, id), is_cut(cells, end, id + 1), 0 <= size <= cells.size
   decreases size
   claim start <= end and size_in(cells[..size], id) == min(max(size - start, 0), end - start)
-
-  prove start <= end by {
-    if end < start { prove cells[end].message < id }
-  }
 
   if size > 0 { size_between_cuts(cells, start, end, id, size - 1) }
 }

@@ -43,16 +43,6 @@ None.
 - `finish` panics if over 2^56 bytes would be waiting, which takes millions of views of a huge buffer.
 - Sent bytes are freed a chunk at a time, or as a large chunk grows, and canceled ones in batches. So
   a queue that never empties may hold some tens of KiB of them, or a few times its longest backlog.
-- A tag is any Int, and may repeat. An untagged message gets no receipt.
-- A receipt is *sent* just as the message's last byte counts as sent, and *canceled* just as its
-  cancel succeeds. Its buffers are free by then. Receipts are kept, in the order that they arose,
-  until they're collected, and those of one write are in the messages' order.
-- A tagged message with no bytes is a marker. It's *sent* as soon as no byte of an earlier message is
-  waiting, after those messages' receipts. It can't be canceled, and its status is always *over*.
-- A message is *waiting* if a cancel would succeed, *on offer* if none of it is sent and some is in
-  the open offer, *partly sent* if some is sent and some isn't, and otherwise *over*.
-- `close_with_receipts` returns the receipts that had arisen, and then a *dropped* one for each other
-  tagged message, in order. A half-built message gets none. `close` discards receipts.
 - A `write` that fails, or whose count is refused, opens no offer. So its bytes are in neither of a
   dropped receipt's counts.
 - Writing, canceling and asking may search the backlog, but don't walk through it.

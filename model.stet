@@ -151,7 +151,8 @@ pub spec fn Model.has_passed(self, id: Int) -> Bool {
   every cell in @waiting { cell.message > id }
 }
 
-// Here and below, `queue` is the queue as the call leaves it.
+// Sends the messages that have been passed. Here and in the next two, `queue` is the queue as the
+// call leaves it.
 pub spec fn Ledger.settle<B: Buffer>(self, queue: Model<B>) -> Ledger {
   passed = @pending.filter(message => queue.has_passed(message.id.number))
   Ledger {

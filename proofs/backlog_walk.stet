@@ -100,6 +100,7 @@ proof fn hole_is_ahead<B: Buffer>(backlog: Backlog<B>, from: Int, rank: Int, nex
     }
 
     // Taking the stretch before the hole, the hole and its end in turn keeps the search short.
+    prove messages.start_at(hole.after).index() <= messages.start_at(messages.count()).index()
     prove hole.start.index() < hole.end.index() <= backlog.draft() <= backlog.items().size
     prove is_live(backlog.items(), rank, hole.start.index())
     prove every at in hole.start.index()..hole.end.index() { backlog.items()[at].is_canceled }

@@ -21,6 +21,8 @@ None.
 10. A dropped receipt's two counts are exact, so if both are 0, I can resend that message without my
     peer getting any of it twice.
 11. Tags, markers and asking change neither the bytes that my peer gets nor when my buffers come back.
+12. Shedding never cancels a message once the queue is within the limit.
+13. The count that shedding returns is exactly how many messages it canceled.
 
 ## Other rules
 - To borrow a buffer means that the caller moves it in, and gets it back when it's free.
@@ -45,4 +47,8 @@ None.
   a queue that never empties may hold some tens of KiB of them, or a few times its longest backlog.
 - A `write` that fails, or whose count is refused, opens no offer. So its bytes are in neither of a
   dropped receipt's counts.
-- Writing, canceling and asking may search the backlog, but don't walk through it.
+- Writing, canceling, shedding and asking may search the backlog, but don't walk through it.
+- Shedding cancels whole messages, oldest first, and only when it's called. A shed message counts as
+  canceled in every way. Empty messages and a half-built one are neither shed nor counted.
+- By rule 2, shedding passes over a message that's partly sent or in the open offer, and goes on to
+  later ones. Its unsent bytes still count as waiting, so the queue can stay over the limit.

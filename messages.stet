@@ -134,6 +134,17 @@ internal inline fn Messages.find_untouched(self, number: Size, untouched: Int) -
   index
 }
 
+// The lowest number from `from` on that `find_untouched` would find, if there is one.
+internal fn Messages.next_untouched(self, from: Size, untouched: Int) -> Size? {
+  var index = max(@count_below(untouched), @count_numbered_below(from))
+  if index < @records.size and @records[index].is_canceled() {
+    index = @edges.first_from(index + 1) else panic("a hole has two edges")
+  }
+
+  if index == @records.size { return none }
+  @number_of(index)
+}
+
 internal inline fn Messages.first_hole(self) -> Hole? {
   proved require @is_valid()
   claim @is_next_hole(0, result)
@@ -329,6 +340,12 @@ fn Messages.count_below(self, rank: Int) -> Size {
 
   // A proof knows nothing of a search whose test might overflow, as `rank()` might.
   @records.partition_point(record => i128(record.copied) + record.start().loans < rank)
+}
+
+fn Messages.count_numbered_below(self, number: Size) -> Size {
+  if number >= @next_number { return @records.size }
+  count = @records.size - (@next_number - number)
+  if count < @numbers.size { @numbers.count_below(number) } else { count }
 }
 
 inline fn Messages.start_of(self, index: Size) -> Mark { @records.get(index)?.start() else @end }

@@ -49,3 +49,14 @@ test "a message's number is still known once its record has been trimmed" {
   if each(false, true) { messages.trim(105) }
   expect [105, 110, 111].map(rank => messages.last_number_below(rank)) == [102, 102, 104]
 }
+
+test "the next untouched message is found past holes, gaps and those that have been started" {
+  var messages = one_byte_messages(200)
+  for end in [200, 200, 201, 202] { _ = messages.add(Mark { copied: end }) }
+  for number in 80..190 { expect messages.cancel(number, 0) is not none }
+  for number in [199, 203] { expect messages.cancel(number, 0) is not none }
+  expect [0, 79, 80, 150, 199, 201].map(from => messages.next_untouched(from, 70))
+    == [70, 79, 190, 190, 202, 202]
+  expect [203, 204, 999].all(from => messages.next_untouched(from, 70) is none)
+  expect messages.next_untouched(0, 80) == 190 and messages.next_untouched(0, 201) is none
+}

@@ -74,6 +74,15 @@ internal fn Numbers.find(self, number: Size) -> Size? {
   group.index + (group.members & (bit - 1)).count_ones()
 }
 
+// How many of the numbers are below this one, which needn't be in the list.
+internal fn Numbers.count_below(self, number: Size) -> Size {
+  block = number / 64
+  at = @groups.partition_point(group => group.block < block)
+  group = @groups.get(at) else return @size
+  if group.block > block { return group.index }
+  group.index + (group.members & ((u64(1) << (number % 64)) - 1)).count_ones()
+}
+
 internal fn Numbers.at(self, index: Size) -> Size {
   proved require index < @size
   claim result == @list[index]

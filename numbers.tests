@@ -5,6 +5,7 @@ fn expect_same(numbers: Numbers, list: [Int]) {
   for number in 0..(list.last() else 0) + 130 {
     is_member = list.get(index) == number
     expect numbers.find(number) == if is_member { index } else { none }
+    expect numbers.count_below(number) == index
     index += Int(is_member)
   }
 }

@@ -213,6 +213,11 @@ internal fn Backlog.is_untouched(self, number: Size) -> Bool {
   found is not none
 }
 
+// The lowest number from `from` on whose message is untouched, if there is one.
+internal fn Backlog.next_untouched(self, from: Size) -> Size? {
+  @messages.next_untouched(from, @untouched())
+}
+
 // The number of the message that the next byte is in, or if none is waiting, of the draft.
 internal fn Backlog.front_message(self) -> Size {
   spec waiting = @model().waiting

@@ -96,7 +96,7 @@ pub unique type Queue<B: Buffer> {
     or (@first_unoffered <= @model().next_id
       and is_split(@model().waiting, @offered, @first_unoffered))
   claim every message in @ledger().pending { message.id.number < @model().next_id }
-  claim every pub method except [finish_tagged, advance, write, cancel, next_receipt] {
+  claim every pub method except [finish_tagged, advance, write, cancel, shed, next_receipt] {
     @ledger() == (old self).ledger()
   }
 
@@ -343,6 +343,22 @@ pub fn Queue.cancel(edit self, id: MessageId) -> Bool {
   }
 
   true
+}
+
+// Cancels messages, oldest first, until at most `limit` bytes are waiting, and returns how many it
+// canceled. It passes over any that `cancel` would refuse. So if a message is partly sent or in the
+// open offer, `size` may stay over the limit.
+pub fn Queue.shed(edit self, limit: Int) -> ignorable Size {
+  require limit >= 0
+
+  var count = 0, from = if @offered > 0 { @first_unoffered } else { 0 }
+  while @size > limit and @backlog.next_untouched(from) is some(number) {
+    if not @cancel(MessageId { number }) { panic("it's untouched, and beyond the open offer") }
+    count += 1
+    from = number + 1
+  }
+
+  count
 }
 
 // Where a message stands, however old it is.

@@ -5,7 +5,7 @@ import gather { MessageId, Options, Queue }
 import random
 
 // What becomes of a message once newer ones have been queued behind it.
-type Fate = sent | canceled | either
+type Fate = sent | canceled | either | shed
 
 // Takes an offer of just this many bytes, and advances past it.
 fn accept(edit queue: Queue<List<u8>>, count: Size) {
@@ -19,7 +19,7 @@ test "memory follows the most that was waiting, with any options" (seed: u32) {
   copy_below = [1, 512, Int.max_value()][rng.below(3)]
   var queue = Queue<List<u8>>.new(Options { copy_below, chunk_size })
   noise = rng.bytes(3000)
-  fate = Fate.all[rng.below(3)]
+  fate = Fate.all[rng.below(4)]
   backlog = rng.between(1, 8)
 
   // A message that's partly sent keeps the front from moving past canceled ones.
@@ -38,6 +38,8 @@ test "memory follows the most that was waiting, with any options" (seed: u32) {
       id = ids.remove(rng.below(ids.size - 1))
       if fate is :sent or (fate is :either and rng.below(2) == 0) {
         accept(edit queue, max(queue.size - rng.between(1, 1000 * backlog), 0))
+      } else if fate is :shed {
+        queue.shed(rng.below(3000 * backlog))
       } else {
         _ = queue.cancel(id)
       }

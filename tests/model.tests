@@ -73,6 +73,15 @@ fn Plain.cancel(edit self, message: Int) -> Bool {
   true
 }
 
+fn Plain.shed(edit self, limit: Int) -> Int {
+  var count = 0
+  for message in 0..@finished {
+    if @waiting().size > limit and @cancel(message) { count += 1 }
+  }
+
+  count
+}
+
 fn Plain.receipts_at_close(self) -> List<Receipt> {
   @receipts + @tagged.map(
     tagged => tagged.receipt(
@@ -112,6 +121,7 @@ type Step =
   | offer_and_advance(Small)
   | write(Small, Small)
   | cancel(Small)
+  | shed(Small)
 
 type Pair {
   queue: Queue<Numbered>,
@@ -166,6 +176,10 @@ fn Pair.run(edit self, step: Step) {
     :cancel(age) => if age < @ids.size {
       message = @ids.size - 1 - age
       expect @queue.cancel(@ids[message]) == @plain.cancel(message)
+    }
+    :shed(excess) => {
+      limit = max(@queue.size - excess, 0)
+      expect @queue.shed(limit) == @plain.shed(limit)
     }
   }
 
@@ -316,6 +330,7 @@ test "it agrees over a long run" (seed: u32, copy_below: Limit, chunk_size: Limi
     pair.collect(rng.below(3))
     for _ in 0..rng.below(4) { pair.run(:cancel(rng.below(13))) }
     pair.run(:offer(rng.below(5), rng.below(13)))
+    if seed % 2 == 0 and rng.below(3) == 0 { pair.run(:shed(rng.below(13))) }
     if rng.below(3) == 0 { continue }
     count = rng.below(pace + 1)
     pair.run(if rng.below(3) == 0 { :advance(count) } else { :offer_and_advance(count) })

@@ -115,6 +115,22 @@ fn Plain.cancel(edit self, message: Int) -> Bool {
   true
 }
 
+fn Plain.size(self) -> Int {
+  @bytes_before(@pieces.partition_point(piece => piece.message < @finished))
+}
+
+fn Plain.shed(edit self, limit: Int) -> Int {
+  var count = 0, size = @size()
+  for message in @started..@finished {
+    if size > limit and @cancel(message) {
+      count += 1
+      size = @size()
+    }
+  }
+
+  count
+}
+
 type Pair {
   queue: Queue<List<u8>>,
   plain: Plain,
@@ -161,6 +177,10 @@ fn Pair.finish(edit self) -> ignorable Int {
 fn Pair.cancel(edit self, message: Int) {
   is_waiting = @queue.status(@ids[message]) == :waiting
   expect @queue.cancel(@ids[message]) == is_waiting and @plain.cancel(message) == is_waiting
+}
+
+fn Pair.shed(edit self, limit: Int) {
+  expect @queue.shed(limit) == @plain.shed(limit) and @queue.size == @plain.size()
 }
 
 fn Pair.write(edit self, max_slices: Size, room: Size) {
@@ -276,6 +296,27 @@ test "it agrees on cancels while a write is under way" (seed: u32) {
       0..=2 => pair.offer(rng.below(200), rng.below(pair.queue.size + 2))
       3 => pair.advance(rng.below(2) * rng.below(pair.queue.size + 1))
       else => pair.take_free(1)
+    }
+  }
+
+  pair.drain()
+}
+
+// Holes close and records are trimmed in the middle of a shed, with or without an open offer.
+test "it agrees on a feed that's shed" (seed: u32) {
+  var rng = random.new(seed)
+  var pair = Pair(seed, Options { copy_below: 20, chunk_size: [7, 64, 600][rng.below(3)] })
+  limit = [30, 300, 3000][rng.below(3)]
+  for _ in 0..300 {
+    for _ in 0..rng.below(3) { pair.add(0, 30) }
+    if rng.below(8) > 0 { pair.finish() }
+    pair.shed(if rng.below(100) == 0 { rng.below(limit) } else { limit })
+    match rng.below(40) {
+      0 | 1 => pair.offer(rng.below(200), rng.below(pair.queue.size + 2))
+      2 => pair.advance(rng.below(2) * rng.below(pair.queue.size + 1))
+      3 => pair.write(8, rng.below(40))
+      4..=9 if not pair.ids.is_empty() => pair.cancel(rng.below(pair.ids.size))
+      else => pair.take_free(2)
     }
   }
 

@@ -112,6 +112,22 @@ fn cancel_at_random(count: Int) -> Int {
   drain(edit queue, 1460)
 }
 
+// The connection is stalled, and each reply pushes out the oldest of those that it holds.
+fn shed_replies(count: Int, held: Int, is_partly_sent: Bool) -> Int {
+  var queue = Bodies.new()
+  add_headers(edit queue)
+  queue.finish()
+  limit = held * queue.size
+  queue.write(64, _ => Int(is_partly_sent))
+  for _ in 0..count {
+    add_headers(edit queue)
+    queue.finish()
+    queue.shed(limit)
+  }
+
+  drain(edit queue, 1460)
+}
+
 fn time<E>(name: Str, count: Int, run: fn(Int) -> Int fails E) {
   start = Clock.monotonic()
   bytes = run(count)
@@ -139,4 +155,6 @@ fn main() {
   time("  1,460 bytes and then none, by turns", 50_000, n => copied_replies(n, 1 << 16, 1460))
   time("  10 bytes and then none, by turns", 500, n => copied_replies(n, 1 << 16, 10))
   time("a million behind, 3 in 4 canceled at random", 1_000_000, n => cancel_at_random(n))
+  time("10,000 behind, shed after each", 5_000_000, n => shed_replies(n, 10_000, false))
+  time("  with the first partly sent", 5_000_000, n => shed_replies(n, 10_000, true))
 }

@@ -9,7 +9,7 @@ part proofs/backlog_walk
 
 import ./chunks { slack }
 import ./gather { Buffer }
-import ./messages { Entry, Hole, Messages, is_below }
+import ./messages { Entry, Hole, Messages, is_below, numbers_rise }
 import ./model { Cell, Model, buffers_in, bytes_in }
 import ./stream {
   Item, Label, Mark, Span, Stream, basics, cells_in, copied_cells, copied_items, first_item,
@@ -215,7 +215,25 @@ internal fn Backlog.is_untouched(self, number: Size) -> Bool {
 
 // The lowest number from `from` on whose message is untouched, if there is one.
 internal fn Backlog.next_untouched(self, from: Size) -> Size? {
-  @messages.next_untouched(from, @untouched())
+  proved require @is_valid()
+  claim if result is some(number) {
+    from <= number < @model().next_id and @model().can_cancel(number)
+  }
+
+  claim every id in from..(result else @model().next_id) { not @model().can_cancel(id) }
+
+  proof {
+    parts(self)
+    numbers_rise(@messages)
+  }
+
+  found = @messages.next_untouched(from, @untouched())
+  proof if found is some(number) { has_a_first_cell(self, @chosen(number, @messages.count())) }
+  prove every id in from..(found else @model().next_id) { not @model().can_cancel(id) } by {
+    has_a_record(self, id)
+  }
+
+  found
 }
 
 // The number of the message that the next byte is in, or if none is waiting, of the draft.

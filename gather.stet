@@ -5,7 +5,7 @@ pub module
 import ./backlog {
   Backlog, Offer, advance_keeps_owed, cancel_keeps_split, draft_has_next_id, is_split,
 }
-import ./model { Ledger, Model, bytes_in }
+import ./model { Ledger, Model, Shedding, bytes_in, shed_skips }
 import ./receipts { Receipts, Tagged, is_cut, size_between_cuts }
 
 // Something that holds bytes, which the queue can keep until it has written them. A `List<u8>` and
@@ -349,15 +349,35 @@ pub fn Queue.cancel(edit self, id: MessageId) -> Bool {
 // canceled. It passes over any that `cancel` would refuse. So if a message is partly sent or in the
 // open offer, `size` may stay over the limit.
 pub fn Queue.shed(edit self, limit: Int) -> ignorable Size {
+  spec start = Shedding { queue: (old self).model(), ledger: (old self).ledger() }
+  spec end = start.shed(limit, start.queue.next_id)
+
   require limit >= 0
+  claim identical(@model(), end.queue) and @ledger() == end.ledger and result == end.ids.size
+  claim if old @size <= limit { result == 0 and identical(self, old self) }
 
   var count = 0, from = if @offered > 0 { @first_unoffered } else { 0 }
+  proof shed_skips(start, limit, 0, from)
   while @size > limit and @backlog.next_untouched(from) is some(number) {
+    spec done = start.shed(limit, from)
+
+    invariant 0 <= from <= @model().next_id == start.queue.next_id
+    invariant @offered == 0 or @first_unoffered <= from
+    invariant identical(@model(), done.queue)
+      and @ledger() == done.ledger
+      and count == done.ids.size
+    invariant old @size > limit or (count == 0 and identical(self, old self))
+
+    proof shed_skips(start, limit, from, number)
+
+    // The claims only cover calls that return, so this rules out the panic.
+    prove @model().can_cancel(number)
     if not @cancel(MessageId { number }) { panic("it's untouched, and beyond the open offer") }
     count += 1
     from = number + 1
   }
 
+  proof shed_skips(start, limit, from, start.queue.next_id)
   count
 }
 

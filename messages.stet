@@ -136,9 +136,25 @@ internal inline fn Messages.find_untouched(self, number: Size, untouched: Int) -
 
 // The lowest number from `from` on that `find_untouched` would find, if there is one.
 internal fn Messages.next_untouched(self, from: Size, untouched: Int) -> Size? {
+  proved require @is_valid() and @holes_from.index() <= untouched
+  claim if result is some(number) {
+    number >= from and any index in 0..@count() {
+      @number_at(index) == number and @entry(index).is_untouched(untouched)
+    }
+  }
+
+  claim every index in 0..@count() {
+    if @number_at(index) >= from and @entry(index).is_untouched(untouched) {
+      result is some(number) and number <= @number_at(index)
+    }
+  }
+
+  proof numbers_rise(self)
   var index = max(@count_below(untouched), @count_numbered_below(from))
   if index < @records.size and @records[index].is_canceled() {
-    index = @edges.first_from(index + 1) else panic("a hole has two edges")
+    after = @edges.first_from(index + 1) else panic("a hole has two edges")
+    proof no_edges(self, index + 1, after)
+    index = after
   }
 
   if index == @records.size { return none }
@@ -343,6 +359,10 @@ fn Messages.count_below(self, rank: Int) -> Size {
 }
 
 fn Messages.count_numbered_below(self, number: Size) -> Size {
+  proved require @is_valid()
+  claim result <= @count()
+  claim every index in 0..@count() { (index < result) == (@number_at(index) < number) }
+
   if number >= @next_number { return @records.size }
   count = @records.size - (@next_number - number)
   if count < @numbers.size { @numbers.count_below(number) } else { count }

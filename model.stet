@@ -1,6 +1,8 @@
 // What a queue means, as plain lists. None of this is built. The claims in gather.stet say which of
 // these functions each of Queue's methods is proved to match.
 
+part proofs/model
+
 import ./gather { Buffer, Receipt, Status }
 import ./receipts { Tagged }
 
@@ -182,6 +184,20 @@ pub spec fn Ledger.cancel(self, id: Int) -> Ledger {
 
 pub spec fn Ledger.next_receipt(self) -> Ledger {
   Ledger { ..self, ready: @ready[min(1, @ready.size)..] }
+}
+
+// A queue that's being shed, and the ids of the messages that have been so far.
+pub spec data Shedding<B: Buffer> { queue: Model<B>, ledger: Ledger, ids: List<Int> = [] }
+
+// Tries to cancel each message below `end` in turn, if more than `limit` bytes are waiting by then.
+pub spec fn Shedding.shed(self, limit: Int, end: Int) -> Shedding<B> {
+  decreases end
+
+  if end <= 0 { return self }
+  (earlier, id) = (@shed(limit, end - 1), end - 1)
+  if earlier.queue.waiting.size <= limit or not earlier.queue.can_cancel(id) { return earlier }
+  queue = earlier.queue.cancel(id)
+  Shedding { queue, ledger: earlier.ledger.cancel(id).settle(queue), ids: earlier.ids + [id] }
 }
 
 // Whether these are the receipts that closing the queue gives.

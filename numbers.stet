@@ -76,8 +76,18 @@ internal fn Numbers.find(self, number: Size) -> Size? {
 
 // How many of the numbers are below this one, which needn't be in the list.
 internal fn Numbers.count_below(self, number: Size) -> Size {
+  claim result <= @size and every index in 0..@size { (index < result) == (@list[index] < number) }
+
   block = number / 64
   at = @groups.partition_point(group => group.block < block)
+  prove every earlier in list_of(@groups[..at]) { earlier < 64 * block }
+  proof if at < @groups.size {
+    group_is_listed(@groups, at)
+    counts_members(block, @groups[at].members, number % 64)
+    members_below(block, @groups[at].members, number % 64, 64)
+    prove every later in list_of(@groups[at + 1..]) { later >= 64 * (block + 1) }
+  }
+
   group = @groups.get(at) else return @size
   if group.block > block { return group.index }
   group.index + (group.members & ((u64(1) << (number % 64)) - 1)).count_ones()

@@ -4,6 +4,10 @@ part of messages
 
 pub spec data Entry { start: Mark, end: Mark, number: Int, is_canceled: Bool }
 
+pub spec fn Entry.is_untouched(self, untouched: Int) -> Bool {
+  not @is_canceled and @start.index() >= untouched
+}
+
 pub spec fn Messages.count(self) -> Int { @records.size }
 
 pub spec fn Messages.start_at(self, index: Int) -> Mark {

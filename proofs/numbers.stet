@@ -35,6 +35,20 @@ proof fn member_is_listed(block: Int, members: u64, bit: Int, bits: Int) {
   }
 }
 
+proof fn members_below(block: Int, members: u64, bit: Int, bits: Int) {
+  spec count = first_members(block, members, bit).size
+
+  require 0 <= bit <= bits
+  decreases bits
+
+  claim count <= first_members(block, members, bits).size
+  claim every at, number in first_members(block, members, bits) {
+    (at < count) == (number < 64 * block + bit)
+  }
+
+  if bit < bits { members_below(block, members, bit, bits - 1) }
+}
+
 proof fn counts_members(block: Int, members: u64, bits: Int) {
   require 0 <= bits < 64
   claim first_members(block, members, bits).size == (members & ((u64(1) <<% bits) - 1)).count_ones()

@@ -1,15 +1,19 @@
 // SPEC.md's rules, for any series of calls. They're stated on what a caller has put in and got out,
 // so they would catch a mistake in model.stet, which the queue's own claims would share.
 
-part proofs/history, proofs/history_pieces, proofs/history_receipts
+part proofs/history, proofs/history_pieces, proofs/history_receipts, proofs/history_shed
 
 import ./gather { Buffer, Receipt }
-import ./model { Cell, Ledger, Model, buffers_in, bytes_in, cells_of, is_in_order, size_in }
+import ./model {
+  Cell, Ledger, Model, Shedding, buffers_in, bytes_in, cells_of, is_in_order, size_in,
+}
+import ./numbers { is_rising }
 import ./receipts { Tagged }
 
 // A call that changes a queue. `add` is an `add_copy` and an `add_free`, or else an `add_loan`,
 // which is never of an empty buffer. `write` is a `slices` and an `advance`, or changes nothing.
 // `finish_tagged` comes with the id that it returns, and the number of bytes that `size` grows by.
+// `shed` is a series of cancels, as `keeps_the_limit` shows.
 pub spec type Call<B: Buffer> =
   | add_copy(List<u8>)
   | add_free(B)
@@ -281,4 +285,45 @@ pub proof fn keeps_the_status<B: Buffer>(calls: [Call<B>], id: Int) {
   every_cell_has_a_start(calls)
   prove starts_are_first(now.sent + now.queue.waiting)
   if has_more { start_is_kept(now, id, now.canceled + [now.queue.next_id]) }
+}
+
+// How many bytes are waiting, apart from those of these messages.
+spec fn size_without<B: Buffer>(queue: Model<B>, ids: [Int]) -> Int {
+  queue.waiting.filter(cell => not ids.has(cell.message)).size
+}
+
+spec fn cancels<B: Buffer>(ids: [Int]) -> [Call<B>] { ids.map(id => Call<B>.cancel(id)) }
+
+// The queue could be shed after any call, and it would then return the size of `ids`.
+pub proof fn keeps_the_limit<B: Buffer>(calls: [Call<B>], limit: Int) {
+  spec before = history_of(calls)
+  spec start = Shedding { queue: before.queue, ledger: before.ledger }
+  spec shed = start.shed(limit, before.queue.next_id)
+  spec ids = shed.ids
+  spec now = history_of(calls + cancels<B>(ids))
+
+  // It's just as if the caller had canceled those messages, so the rules above hold after it too.
+  claim identical(now.queue, shed.queue) and now.ledger == shed.ledger
+  claim now.canceled == before.canceled + ids
+
+  // The count is exact. Each is a different message, which was waiting and not yet started or
+  // offered. All of its bytes have gone, and no others have.
+  claim is_rising(ids) and every id in ids { before.queue.can_cancel(id) }
+  claim identical(now.queue.waiting, before.queue.waiting.filter(cell => not ids.has(cell.message)))
+  claim identical(now.queue.draft, before.queue.draft) and now.queue.offered == before.queue.offered
+
+  // None of them was canceled once the queue was within the limit.
+  claim every at in 0..ids.size { size_without(before.queue, ids[..at]) > limit }
+
+  // A message that could have been canceled only stays if it's newer than them all, and the queue
+  // is within the limit.
+  claim every kept in 0..before.queue.next_id {
+    if before.queue.can_cancel(kept) and not ids.has(kept) {
+      now.queue.waiting.size <= limit and every id in ids { id < kept }
+    }
+  }
+
+  sheds_by_canceling(calls, limit, before.queue.next_id)
+  sheds_whole_messages(start, limit, before.queue.next_id)
+  sheds_just_enough(start, limit, before.queue.next_id)
 }

@@ -48,7 +48,4 @@ None.
 - A `write` that fails, or whose count is refused, opens no offer. So its bytes are in neither of a
   dropped receipt's counts.
 - Writing, canceling, shedding and asking may search the backlog, but don't walk through it.
-- Shedding cancels whole messages, oldest first, and only when it's called. A shed message counts as
-  canceled in every way. Empty messages and a half-built one are neither shed nor counted.
-- By rule 2, shedding passes over a message that's partly sent or in the open offer, and goes on to
-  later ones. Its unsent bytes still count as waiting, so the queue can stay over the limit.
+- `shed` panics if its limit is negative.

@@ -3,7 +3,7 @@
 An outgoing byte queue for a connection that accepts only some bytes at a time. It copies short
 pieces together into shared chunks, writes long ones from where they lie, resumes exactly where a
 partial write stopped, and gives each buffer back when it's done with it. It can also tell you what
-became of each message.
+became of each message, and shed the oldest ones when a peer falls behind.
 
 Add it to your project with `stet add PATH/TO/THIS/FOLDER local/gather`.
 
@@ -44,12 +44,13 @@ and test/socket.stet writes to a real socket.
 | `finish_tagged(tag)` | The same, and the message gets one receipt, with this tag. A tag is any Int, and may repeat. |
 | `status(id)` | Says where any message stands, tagged or not, however old. |
 | `cancel(id)` | Removes the message if none of it has been sent or is in the open offer, and returns whether it did. |
+| `shed(limit)` | Cancels the oldest messages until at most `limit` bytes are waiting, or no more can be canceled. Returns how many it canceled. |
 | `write(max_slices, max_bytes, send)` | Offers slices to `send`, and advances by the count that it returns. `max_bytes` is optional. |
 | `slices(max_slices, max_bytes, start)` | The first half of `write`. It offers slices to `start`, and returns what that does. |
 | `advance(count)` | The second half. It takes a count from 0 to the open offer's size, and fails with `BadCount` for any other. |
 | `next_free()` | Returns a buffer that the queue is done with. Call it until it returns none. |
 | `next_receipt()` | Returns a receipt, in the order that they arose. Call it until it returns none. |
-| `size`, `is_empty()` | How many bytes are waiting. The queue has no limit, so slow your producer by this. |
+| `size`, `is_empty()` | How many bytes are waiting. The queue has no limit, so slow your producer by this, or shed. |
 | `close()` | Drops what's unwritten, and returns every buffer that hasn't come back. It discards receipts. |
 | `close_with_receipts()` | Returns those buffers, and every receipt that you're owed. |
 
@@ -84,7 +85,7 @@ by then. The queue keeps receipts until you collect them, whether or not you col
 | Outcome | When it arises |
 |-|-|
 | `:sent` | As its last byte counts as sent. One write's receipts are in the messages' order. |
-| `:canceled` | As its `cancel` succeeds. |
+| `:canceled` | As its `cancel` succeeds, or it's shed. |
 | `:dropped(sent, on_offer)` | At `close_with_receipts`, after those that had arisen, and in the messages' order. `sent` of its bytes were sent, and `on_offer` more were in the open offer. A half-built message gets none. |
 
 A tagged message with no bytes is a *marker*, which tells you when you can hang up. It's `:sent` as
@@ -122,11 +123,36 @@ The counts come from what you told the queue. So if a write never completes, lea
 since `advance(0)` says that none of it went. A `write` whose `send` fails counts nothing either. If
 yours can fail after it got some bytes out, and can't say how many, make it in `slices`.
 
+## Shedding
+If a new update is worth more than an old one, call `shed` after each. It cancels whole messages,
+tagged or not, oldest first, and stops as soon as `size` is within the limit. The limit is 0 or more,
+and is for that call only. demo/feed.stet is the whole program.
+
+```stet
+queue.add_copy("price {price};")
+queue.finish()
+missed += queue.shed(30)
+```
+
+- It's just as if you'd canceled each one in turn. Its buffers become free, it's `:over`, and if it's
+  tagged, its receipt says `:canceled`.
+- A message that's partly sent or in the open offer can't be canceled, so `shed` passes over it and
+  goes on to later ones. Its unsent bytes still count, so `size` can stay over the limit.
+- The newest update is shed too if the limit has no room for it, so allow for your largest one and
+  for what's being written.
+- Markers and other empty messages aren't shed or counted. A half-built message is left alone, and
+  doesn't count toward the limit.
+
 ## Speed
 A write's work depends on what it's offered and what it passes, and not on the backlog behind that.
 That's on average, since the records of sent messages are dropped in batches. `slices` also makes a
 binary search of those records, to find where its offer ends. So does `status`, and so does a write or
 a cancel while a tagged message has no receipt yet.
+
+`shed` only compares two numbers if the queue is within the limit. Otherwise it makes two binary
+searches and a cancel for each message that goes. Behind a message that can't be shed, canceled bytes
+are reclaimed as after any cancel: the rest are copied together once half of the memory is wasted. So
+one call in many takes longer, and the average doesn't grow with what's copied.
 
 A queue that's drained, and whose buffers and receipts have come back, takes about 390 bytes and
 keeps at most 256 more. When a write accepts nothing, a queue with one chunk and at most 16 KiB left
@@ -154,13 +180,14 @@ queue alone:
 | a 4 KiB body | 50 ns, where copying into one list takes 115 |
 | a 1 MiB body | 50 ns, where copying into one list takes 270,000 |
 | no body, a million queued and 3 in 4 canceled at random | 180 ns |
+| no body, 10,000 queued and the oldest shed for each | 260 ns, or 360 behind one that's partly sent |
 
 ## What's proved, and what's tested
-model.stet describes a queue as plain lists of bytes, buffers and receipts, in about 200 lines. The
+model.stet describes a queue as plain lists of bytes, buffers and receipts, in about 220 lines. The
 claims in gather.stet and proved.stet prove that each call does just what the model does, in any
-queue. history.stet proves SPEC.md's three rules of the model, and those on receipts and statuses, in
-terms of the pieces that you added and the offers that you took, for any series of calls. So these
-are proved, for tagged messages too:
+queue. history.stet proves SPEC.md's three rules of the model, and those on receipts, statuses and
+shedding, in terms of the pieces that you added and the offers that you took, for any series of
+calls. So these are proved, for tagged messages too:
 - The bytes that were sent, and then those that are waiting, are exactly the uncanceled messages, in
   order. `add_copy` and `add` keep their bytes, `finish` makes just those wait, and `size` counts them.
 - The open offer stays the next waiting bytes, whatever is added or canceled before its `advance`.
@@ -171,6 +198,9 @@ are proved, for tagged messages too:
   as `available`. Any other count ends the offer.
 - `cancel` succeeds just if the message's first byte is still waiting and none of it is in the open
   offer, and then removes that message and nothing else. No byte of a canceled message is ever sent.
+- `shed` does just what canceling some messages would, oldest first, and returns exactly how many.
+  It cancels none once the queue is within the limit. It only leaves a message that could be canceled
+  if that's newer than all those and the queue is within the limit.
 - A borrowed buffer becomes free just as its last byte is sent or its message is canceled, and a short
   one as it's added. `next_free` and `close` return each one once, in the order that it became free.
 - `add` puts none of a long buffer in the chunks, and doesn't free it.
@@ -180,6 +210,7 @@ are proved, for tagged messages too:
 - A receipt says `:sent` just when all of the message is sent and no byte of an earlier one is waiting,
   and `:canceled` just when its cancel succeeded. It's there when that call returns. Receipts come in
   the order that they arose: a canceled message's first, and one call's others in the messages' order.
+  Here a `shed` counts as a `cancel` for each message.
 - A `:dropped` receipt's counts are just the message's bytes that were sent, and those in the open offer.
 - `status` gives the answer in the table above.
 - Tags and markers change neither the bytes nor when buffers become free, and both ways to close
@@ -199,7 +230,7 @@ Where the proofs stop:
 Only tested:
 - Where slices are cut, and so that short pieces share one and a long buffer has its own.
   tests/plain.tests compares that with a slow version at real sizes. tests/model.tests checks SPEC.md's
-  rules, receipts and statuses against another, which shares nothing with model.stet.
+  rules, receipts, statuses and shedding against another, which shares nothing with model.stet.
 - That `slices` passes on what its closure returns or fails with.
 - That nothing copies a large body. test/no_copies.stet checks that by peak memory through a cancel,
   the closing of holes, both ways to close and a shared Frozen, and test/large.stet for a send of
@@ -207,7 +238,8 @@ Only tested:
 - Memory and speed. tests/memory.tests checks that sent and canceled bytes don't pile up, with any
   options, and test/idle.stet that drained queues are small, whatever they did before.
   test/large.stet checks both at real sizes, and that a long backlog doesn't slow a write, even with
-  a large `chunk_size`. test/receipts.stet does that for tagged messages.
+  a large `chunk_size`. test/receipts.stet does that for tagged messages, and test/shed.stet for
+  shedding.
 
 The lemmas are in proofs/, and `stet doc FILE --code` prints a file without its proofs. Your program
 only has to prove any of this again if its own claims rely on it.

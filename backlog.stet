@@ -9,7 +9,7 @@ part proofs/backlog_walk
 
 import ./chunks { slack }
 import ./gather { Buffer }
-import ./messages { Entry, Hole, Messages, is_below, numbers_rise }
+import ./messages { Entry, Hole, Messages, is_below }
 import ./model { Cell, Model, buffers_in, bytes_in }
 import ./stream {
   Item, Label, Mark, Span, Stream, basics, cells_in, copied_cells, copied_items, first_item,
@@ -222,11 +222,7 @@ internal fn Backlog.next_untouched(self, from: Size) -> Size? {
 
   claim every id in from..(result else @model().next_id) { not @model().can_cancel(id) }
 
-  proof {
-    parts(self)
-    numbers_rise(@messages)
-  }
-
+  proof parts(self)
   found = @messages.next_untouched(from, @untouched())
   proof if found is some(number) { has_a_first_cell(self, @chosen(number, @messages.count())) }
   prove every id in from..(found else @model().next_id) { not @model().can_cancel(id) } by {

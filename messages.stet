@@ -149,7 +149,6 @@ internal fn Messages.next_untouched(self, from: Size, untouched: Int) -> Size? {
     }
   }
 
-  proof numbers_rise(self)
   var index = max(@count_below(untouched), @count_numbered_below(from))
   if index < @records.size and @records[index].is_canceled() {
     after = @edges.first_from(index + 1) else panic("a hole has two edges")

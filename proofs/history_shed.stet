@@ -23,8 +23,6 @@ proof fn sheds_by_canceling<B: Buffer>(calls: [Call<B>], limit: Int, end: Int) {
       )
       one_more_call(calls + cancels<B>(earlier), Call<B>.cancel(end - 1))
     }
-  } else {
-    prove identical(calls + cancels<B>(shed.ids), calls)
   }
 }
 
@@ -70,7 +68,6 @@ proof fn cancel_leaves_others<B: Buffer>(queue: Model<B>, id: Int, other: Int) {
   if queue.can_cancel(id) {
     offer = queue.waiting[..min(max(queue.offered, 0), queue.waiting.size)]
     prove identical(offer.filter(cell => cell.message != id), offer)
-    prove offer.is_prefix_of(queue.cancel(id).waiting)
   }
 }
 

@@ -152,7 +152,7 @@ a cancel while a tagged message has no receipt yet.
 `shed` only compares two numbers if the queue is within the limit. Otherwise it makes two binary
 searches and a cancel for each message that goes. Behind a message that can't be shed, canceled bytes
 are reclaimed as after any cancel: the rest are copied together once half of the memory is wasted. So
-one call in many takes longer, and the average doesn't grow with what's copied.
+one call in many takes longer, but on average a call copies about as many bytes as it sheds.
 
 A queue that's drained, and whose buffers and receipts have come back, takes about 390 bytes and
 keeps at most 256 more. When a write accepts nothing, a queue with one chunk and at most 16 KiB left

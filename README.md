@@ -183,49 +183,55 @@ queue alone:
 | no body, 10,000 queued and the oldest shed for each | 260 ns, or 360 behind one that's partly sent |
 
 ## What's proved, and what's tested
-model.stet describes a queue as plain lists of bytes, buffers and receipts, in about 220 lines. The
-claims in gather.stet and proved.stet prove that each call does just what the model does, in any
-queue. history.stet proves SPEC.md's three rules of the model, and those on receipts, statuses and
-shedding, in terms of the pieces that you added and the offers that you took, for any series of
-calls. So these are proved, for tagged messages too:
-- The bytes that were sent, and then those that are waiting, are exactly the uncanceled messages, in
-  order. `add_copy` and `add` keep their bytes, `finish` makes just those wait, and `size` counts them.
-- The open offer stays the next waiting bytes, whatever is added or canceled before its `advance`.
+These rules are proved for any series of calls, whether or not the messages are tagged.
+
+Bytes:
+- The bytes that were sent, followed by those that are waiting, are exactly the finished messages that
+  weren't canceled, in order. `size` is how many are waiting.
 - `slices` offers the next waiting bytes, in slices that aren't empty. It keeps to both limits, and
   unless it runs out of slices, it offers as many bytes as `size` and `max_bytes` allow.
-- `write` hands `send` an offer of which all that is true too, and advances by the count that it returns.
-- `advance` refuses just the counts that are negative or over the open offer's size, which it gives
-  as `available`. Any other count ends the offer.
-- `cancel` succeeds just if the message's first byte is still waiting and none of it is in the open
-  offer, and then removes that message and nothing else. No byte of a canceled message is ever sent.
-- `shed` does just what canceling some messages would, oldest first, and returns exactly how many.
-  It cancels none once the queue is within the limit. It only leaves a message that could be canceled
-  if that's newer than all those and the queue is within the limit.
-- A borrowed buffer becomes free just as its last byte is sent or its message is canceled, and a short
-  one as it's added. `next_free` and `close` return each one once, in the order that it became free.
-- `add` puts none of a long buffer in the chunks, and doesn't free it.
+- The open offer stays the next waiting bytes, whatever you add, cancel or shed before its `advance`.
+- `advance` takes any count from 0 to the open offer's size, and ends the offer. It refuses any other,
+  and gives that size as `available`.
+- `write` advances by the count that it returns. More is proved if your buffers are `List<u8>`: it
+  calls `send` once, with an offer that keeps the rules for `slices`, or never if there's nothing to
+  offer. It returns `send`'s count, or fails if that's impossible. For a Text, a Frozen or your own
+  type, the same code runs, but that part isn't proved.
 - An `advance`, a `write` or a `cancel` that fails or is refused changes nothing.
-- Each tagged message gets exactly one receipt, with its id, tag and size, once you've collected them
-  or closed with `close_with_receipts`. No other message gets one.
-- A receipt says `:sent` just when all of the message is sent and no byte of an earlier one is waiting,
-  and `:canceled` just when its cancel succeeded. It's there when that call returns. Receipts come in
-  the order that they arose: a canceled message's first, and one call's others in the messages' order.
-  Here a `shed` counts as a `cancel` for each message.
-- A `:dropped` receipt's counts are just the message's bytes that were sent, and those in the open offer.
+
+Canceling and shedding:
+- `cancel` succeeds exactly when the message has bytes waiting, and none of it is sent or in the open
+  offer. It removes that message and nothing else, and no byte of it is ever sent.
+- `shed` goes through the messages that could be canceled, oldest first, and cancels each just as
+  `cancel` would. It stops as soon as the queue is within the limit, and not before unless none are
+  left. It returns exactly how many it canceled.
+
+Buffers:
+- A long buffer is borrowed, and becomes free as its last byte is sent or its message is canceled. A
+  short one is copied, and is free as it's added.
+- Each buffer comes back once. `next_free` returns them in the order that they became free, and either
+  way to close returns all the rest.
+- Tags and markers change neither the bytes nor when buffers become free.
+
+Receipts and statuses:
+- Each tagged message gets exactly one receipt, with its id, tag and size, if you collect them all or
+  close with `close_with_receipts`. No other message gets one.
+- A `:sent` receipt arises as soon as all of the message is sent and no byte of an earlier one is
+  waiting. A `:canceled` one arises as the message is canceled or shed.
+- Receipts come in the order that they arose. One write's are in the messages' order, and a canceled
+  message's comes before those of any markers that were waiting for it.
+- A `:dropped` receipt's counts are exactly the message's bytes that were sent, and those in the open
+  offer.
 - `status` gives the answer in the table above.
-- Tags and markers change neither the bytes nor when buffers become free, and both ways to close
-  return the same buffers.
 
 Where the proofs stop:
+- "Sent" means what `advance` or `send` told the queue. If a `send` gets some bytes out and then fails,
+  the queue doesn't know. It may then cancel that message, or report it as `:dropped(0, 0)`.
+- The four things that are up to you, above, aren't checked.
 - They're about calls that return. Indexes and sums that aren't proved are checked at run time, and
   it's only tested that no call panics or runs forever.
-- A buffer's bytes are whatever its `contents` returns. proved.stet proves that those are all the
-  bytes of a `List<u8>`, a Text or a Frozen of either. For your own type, that's up to you.
-- proved.stet proves that `write` calls `send` once if there's anything to offer, whatever it returns
-  or if it fails, and otherwise never. It also proves that `write`'s count is the one that `send`
-  returned, and that it fails if that's impossible for the offer. That's only for buffers of `List<u8>`.
-- "Sent" means what `advance` or `send` told the queue, and an id means its number. The four things
-  that are up to you, above, aren't checked.
+- A buffer's bytes are whatever its `contents` returns. That's proved to be all the bytes of a
+  `List<u8>`, a Text or a Frozen of either. For your own type, it's up to you.
 
 Only tested:
 - Where slices are cut, and so that short pieces share one and a long buffer has its own.
@@ -241,5 +247,8 @@ Only tested:
   a large `chunk_size`. test/receipts.stet does that for tagged messages, and test/shed.stet for
   shedding.
 
-The lemmas are in proofs/, and `stet doc FILE --code` prints a file without its proofs. Your program
-only has to prove any of this again if its own claims rely on it.
+model.stet describes a queue as plain lists of bytes, buffers and receipts. The claims in gather.stet
+and proved.stet tie each call to that model, and history.stet proves the rules of the model, in terms
+of the pieces that you added and the offers that you took. The lemmas are in proofs/, and
+`stet doc FILE --code` prints a file without its proofs. Your program only has to prove any of this
+again if its own claims rely on it.

@@ -49,3 +49,51 @@ README.md or NOTES.md names each of these, and each could hurt a user. I ran the
 6. **Should the other three things that are "up to you" be checked?** A `write` while an earlier one
    is under way offers the same bytes again. `add(body)` without `take` copies a body that's used
    again, and a queue that's dropped without being closed gives no buffers or receipts back.
+
+## 2027-01-07, a second review, at 78e32e6
+One bug, which loses data on a real socket for a caller who follows README.md. The code hasn't changed
+since the review above, so its bug and its six questions still stand.
+
+### What I tried
+All from a separate program, and where the first review didn't look.
+- 200 loopback connections, each with three producers and a writer that shared one queue, with cancels
+  and sheds during writes, and peers that hung up. The peers' bytes agreed with all 240,000 receipts.
+- Hanging up at a marker, with and without a shed or cancels before it.
+- 1,500 random rounds of calls, each repeated 200,000 times behind 100 and 200,000 pieces, including
+  one huge message and a huge half-built one. I timed ten slow ones again with up to 800,000, and
+  a call's average cost grew far more slowly than the backlog.
+- Buffers that are a borrow, a part of a Frozen, a variant or a value with a cleanup, a queue moved
+  through a Map, and one queue piped into another. A 200 MiB body in the Frozen or the variant wasn't
+  copied, and each cleanup ran once.
+- The demos and both benchmarks, which are about as fast as README.md says.
+
+### Bug: hanging up at a marker after a shed can lose thousands of `:sent` messages
+- **Input.** Queue 100,000 tagged updates of 64 copied bytes. Write them to a loopback socket as
+  test/socket.stet does, by `write(1, …)` and `Net.write_some`, while the peer doesn't read. When a write
+  accepts 0, call `shed(0)` and queue a marker. When the marker's receipt says `:sent`, hang up with
+  `Net.shutdown` or `Net.close`. Then have the peer read to the end.
+- **Right answer.** The peer gets every update whose receipt says `:sent`, and a clean end. README.md
+  says that a marker "tells you when you can hang up", and neither the peer nor the network failed.
+- **What it did.** 6,032 receipts said `:sent`. The peer got 1,792 updates, and then its connection was
+  reset. The sender saw no error. It was the same on every run, and with cancels in place of the shed.
+- **Who meets it.** A caller whose last write was cut short exactly between two messages, and who drops
+  the rest. Here that write took 9,216 bytes of 16,384. It happened with updates of 1, 2, 8, 16, 32, 64,
+  128 and 256 bytes, and not with 7 or 100, or with borrowed ones of 1,024 or 4,096. Nothing was lost
+  without the shed, or with one more message before the marker. The queue's own counts were right, so
+  no claim is broken. `stet doc Net.write_some` has the socket's side of it.
+
+### For the owner to decide
+The numbers go on from the list above. I ran each of these.
+
+7. **Should a reply that fails halfway be joined to the next one?** Add "PRICE gold ", and fail before
+   `finish`. Then queue "PRICE tin 5;". The peer is offered "PRICE gold PRICE tin 5;" as one message.
+   Finishing and canceling the first prevents that, but only NOTES.md says so.
+8. **Should markers be able to fill memory in a feed that's shed?** Behind a partly sent message, I
+   queued 5 million updates, with a marker and `shed(1000)` after each, and collected every receipt that
+   came. `size` ended at 996, and the program took 156 MiB, where it took under 1 without the markers.
+9. **Should a write ask a buffer for its `contents` every time?** With a `contents` that looks for a
+   closing zero byte, a 20 MiB body took 27 s in writes of 1,460 bytes, against 7 ms with a plain one.
+   A comment in gather.stet says that it's asked at each write, but README.md doesn't.
+10. **Should README.md's resend example allow for markers?** One that's still waiting at the close is
+    `:dropped(0, 0)`, like a reply that's safe to resend. The example then looks up `replies[receipt.tag]`,
+    and demo/resend.stet's marker has the tag -1.

@@ -1,0 +1,66 @@
+// Stalls a real loopback socket, gives up on what's waiting, and hangs up as README.md says to.
+import gather { MessageId, Queue }
+import net { Conn }
+import tasks
+import ../demo/connection { connect_to_self, hang_up, read_to_end, write_some }
+
+type Bodies = Queue<List<u8>>
+
+fn update(tag: Int, size: Size) -> List<u8> {
+  List.filled_by(size, at => u8.wrap(tag >> (at % 4 * 8)))
+}
+
+// Hangs up while the peer reads. It has to get just the updates whose receipts say sent, and a
+// clean end.
+fn check_hanging_up(take queue: Bodies, take conn: Conn, peer: Conn, name: Str) {
+  var bodies = take queue
+  (_, received) = tasks.limit_waits(
+    60s,
+    () => tasks.all(
+      () => {
+        hang_up(edit bodies, conn)
+        Net.close(conn)
+      },
+      () => {
+        bytes = read_to_end(peer) catch _ { panic("{name}: the peer's connection was reset") }
+        Net.shutdown(peer)
+        bytes
+      },
+    ),
+  )
+
+  var expected = List<u8>()
+  for receipt in bodies.close_with_receipts().1 {
+    if receipt.outcome is :dropped(_, _) { panic("{name}: an update was left in the queue") }
+    if receipt.outcome is :sent { expected.append(update(receipt.tag, receipt.size)) }
+  }
+
+  if received != expected {
+    panic("{name}: {expected.size} bytes were sent, and the peer got {received.size}")
+  }
+}
+
+fn give_up_on_a_stalled_feed(size: Size, is_shed: Bool) {
+  (conn, peer) = connect_to_self()
+  var queue = Bodies.new(), ids = List<MessageId>()
+  for tag in 0..100_000 {
+    queue.add_copy(update(tag, size))
+    ids.push(queue.finish_tagged(tag))
+  }
+
+  while write_some(edit queue, conn) > 0 {}
+  if queue.is_empty() { panic("the socket never stalled") }
+  if is_shed {
+    queue.shed(0)
+  } else {
+    for id in ids { _ = queue.cancel(id) }
+  }
+
+  check_hanging_up(queue, conn, peer, "updates of {size} bytes")
+}
+
+fn main() {
+  for size in [64, 100, 256] {
+    for is_shed in [true, false] { give_up_on_a_stalled_feed(size, is_shed) }
+  }
+}

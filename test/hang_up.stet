@@ -1,6 +1,7 @@
 // Stalls a real loopback socket, gives up on what's waiting, and hangs up as README.md says to.
 import gather { MessageId, Queue }
 import net { Conn }
+import random
 import tasks
 import ../demo/connection { connect_to_self, hang_up, read_to_end, write_some }
 
@@ -59,7 +60,43 @@ fn give_up_on_a_stalled_feed(size: Size, is_shed: Bool) {
   check_hanging_up(queue, conn, peer, "updates of {size} bytes")
 }
 
+// What the peer has done on its own side before it starts to read.
+type Peer = is_silent | has_sent | has_ended
+
+// The last write may stop anywhere, and anything may be shed or canceled after it.
+fn hang_up_after_any_calls(seed: Int) {
+  (conn, peer) = connect_to_self()
+  var queue = Bodies.new(), ids = List<MessageId>(), rng = random.new(seed)
+  usual_size = [16, 64, 100, 256, 1024, 4096][rng.below(6)]
+  is_mixed = rng.below(4) == 0
+  backlog = [0, 10_000, 1_000_000, 1_000_000][rng.below(4)]
+  while queue.size < backlog {
+    queue.add(update(ids.size, if is_mixed { rng.below(2 * usual_size) } else { usual_size }))
+    ids.push(queue.finish_tagged(ids.size))
+  }
+
+  while write_some(edit queue, conn) > 0 and rng.below(100) > 0 {}
+  if rng.below(4) == 0 { queue.add_copy("half built") }
+  for _ in 0..rng.below(4) {
+    match rng.below(4) {
+      0 => queue.shed(0)
+      1 => queue.shed(rng.below(20_000))
+      2 => for id in ids.last_items(rng.below(2 * ids.size + 1)) { _ = queue.cancel(id) }
+      else => _ = write_some(edit queue, conn)
+    }
+  }
+
+  match Peer.all[rng.below(3)] {
+    :is_silent => {}
+    :has_sent => peer.add("never read")
+    :has_ended => Net.shutdown(peer)
+  }
+
+  check_hanging_up(queue, conn, peer, "seed {seed}")
+}
+
 fn main() {
+  for seed in 0..300 { hang_up_after_any_calls(seed) }
   for size in [64, 100, 256] {
     for is_shed in [true, false] { give_up_on_a_stalled_feed(size, is_shed) }
   }

@@ -23,6 +23,8 @@ None.
 11. Tags, markers and asking change neither the bytes that my peer gets nor when my buffers come back.
 12. Shedding never cancels a message once the queue is within the limit.
 13. The count that shedding returns is exactly how many messages it canceled.
+14. If I hang up as README.md says, and neither my peer nor the network fails, my peer gets every
+    message whose receipt says sent.
 
 ## Other rules
 - To borrow a buffer means that the caller moves it in, and gets it back when it's free.

@@ -88,9 +88,9 @@ by then. The queue keeps receipts until you collect them, whether or not you col
 | `:canceled` | As its `cancel` succeeds, or it's shed. |
 | `:dropped(sent, on_offer)` | At `close_with_receipts`, after those that had arisen, and in the messages' order. `sent` of its bytes were sent, and `on_offer` more were in the open offer. A half-built message gets none. |
 
-A tagged message with no bytes is a *marker*, which tells you when you can hang up. It's `:sent` as
-soon as no byte of an earlier message is waiting, which may be at once, and its receipt follows
-theirs. It can't be canceled.
+A tagged message with no bytes is a *marker*. It's `:sent` as soon as no byte of an earlier message
+is waiting, which may be at once, and its receipt follows theirs. It can't be canceled. It doesn't
+promise that your peer has those messages, or that it's safe to [hang up](#hanging-up).
 
 | `status(id)` | What it means |
 |-|-|
@@ -142,6 +142,54 @@ missed += queue.shed(30)
   for what's being written.
 - Markers and other empty messages aren't shed or counted. A half-built message is left alone, and
   doesn't count toward the limit.
+
+## Hanging up
+`:sent` only means that your socket accepted the bytes, and the queue can't see what it does next.
+Stet's socket resets the connection if you hang up after a write that was cut short, or close it with
+input unread. Your peer then loses messages that were `:sent`, and you see no error. If you shed or
+cancel the rest of a short write, the queue is empty and a marker is `:sent`, but the socket still
+counts that write as unfinished.
+
+So end with a closing message, which makes the last write a whole one. Then shut down, read to the
+end, and only then close. This is safe after any shed or cancel: unless the peer or the network
+fails, the peer gets every `:sent` message, the closing one and a clean end. demo/connection.stet has
+this code.
+
+```stet
+// Writes one slice without waiting, and returns how many bytes the socket accepted.
+pub fn write_some<B: Buffer>(edit queue: Queue<B>, conn: Conn) -> Int {
+  queue.write(1, slices => {
+    :sent(count) = Net.write_some(conn, slices[0]) else fail ConnectionLost {}
+    count
+  })
+}
+
+// Sends what's waiting and then `goodbye`, and returns once it's safe to close the connection.
+pub fn hang_up<B: Buffer>(edit queue: Queue<B>, conn: Conn, goodbye: [u8]) {
+  require not goodbye.is_empty()
+
+  _ = queue.cancel(queue.finish())  // This drops a half-built message, if there is one.
+  queue.add_copy(goodbye)
+  queue.finish()
+  while not queue.is_empty() {
+    if write_some(edit queue, conn) > 0 { continue }
+    :ready(_) = Net.wait_for_any([], [conn.id()]) else fail ConnectionLost {}
+  }
+
+  Net.shutdown(conn)
+  while conn.next() is not none {}
+}
+```
+
+Its limits:
+- Your protocol needs a message that the peer expects or ignores at the end. One byte is enough.
+- Nothing may shed or cancel that message, or write to the socket, once it's queued. And it has to go
+  by `Net.write_some`, since a short `Net.write` doesn't finish an earlier write.
+- Report the count of any earlier write first. If you can't, treat the connection as lost.
+- It discards what the peer still sends, and waits for the peer to read and to end its own side. Put
+  it in `tasks.limit_waits` to bound that. If it fails or runs out of time, nothing is promised.
+- It doesn't tell you that the peer has acted on a message. Only a reply can.
+- It's for Stet's plain TCP sockets. For TLS or another kind of connection, follow its own rules.
 
 ## Speed
 A write's work depends on what it's offered and what it passes, and not on the backlog behind that.
@@ -237,6 +285,8 @@ Only tested:
 - Where slices are cut, and so that short pieces share one and a long buffer has its own.
   tests/plain.tests compares that with a slow version at real sizes. tests/model.tests checks SPEC.md's
   rules, receipts, statuses and shedding against another, which shares nothing with model.stet.
+- Hanging up. test/hang_up.stet runs the code above on a real loopback socket, after short writes,
+  sheds and cancels.
 - That `slices` passes on what its closure returns or fails with.
 - That nothing copies a large body. test/no_copies.stet checks that by peak memory through a cancel,
   the closing of holes, both ways to close and a shared Frozen, and test/large.stet for a send of

@@ -168,7 +168,7 @@ pub inline fn Queue.finish(edit self) -> ignorable MessageId {
 // Like `finish`, but the message gets one receipt, which has this tag. Tags may repeat.
 //
 // If it has no bytes then it's a marker, which counts as sent as soon as no byte of an earlier
-// message is waiting.
+// message is waiting. That doesn't make it safe to hang up, and README.md says what does.
 pub fn Queue.finish_tagged(edit self, tag: Int) -> ignorable MessageId {
   spec before = (old self).model()
 

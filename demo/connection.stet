@@ -22,19 +22,26 @@ pub fn write_some<B: Buffer>(edit queue: Queue<B>, conn: Conn) -> Int {
   })
 }
 
-pub fn hang_up<B: Buffer>(edit queue: Queue<B>, conn: Conn) {
-  // A marker is sent as soon as the queue is empty.
+// Sends what's waiting and then `goodbye`, and returns once it's safe to close the connection.
+pub fn hang_up<B: Buffer>(edit queue: Queue<B>, conn: Conn, goodbye: [u8]) {
+  require not goodbye.is_empty()
+
+  _ = queue.cancel(queue.finish())  // This drops a half-built message, if there is one.
+  queue.add_copy(goodbye)
+  queue.finish()
   while not queue.is_empty() {
     if write_some(edit queue, conn) > 0 { continue }
     :ready(_) = Net.wait_for_any([], [conn.id()]) else fail ConnectionLost {}
   }
 
   Net.shutdown(conn)
+  while conn.next() is not none {}
 }
 
-// What the peer does. It fails if the connection is reset.
+// What the peer does: it reads everything, and then ends its own side. It fails on a reset.
 pub fn read_to_end(peer: Conn) -> List<u8> {
   var received = List<u8>()
   while peer.next() is some(bytes) { received.extend(bytes) }
+  Net.shutdown(peer)
   received
 }

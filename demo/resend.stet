@@ -1,8 +1,8 @@
 // A connection is lost while a write is under way. The receipts say which replies are safe to
-// resend, and a marker says when the new connection can hang up.
+// resend on a new one.
 import gather { Queue }
-
-const hang_up = -1
+import tasks
+import ./connection { connect_to_self, hang_up, read_to_end }
 
 fn main() {
   // A reply's tag is its place in this list.
@@ -33,13 +33,11 @@ fn main() {
     }
   }
 
-  queue.finish_tagged(hang_up)
-  loop {
-    queue.write(16, slices => slices.sum(slice => slice.size))
-    while queue.next_free() is not none {}
-    while queue.next_receipt() is some(receipt) {
-      if receipt.tag == hang_up { return Console.print("hanging up") }
-      Console.print("reply {receipt.tag}: {receipt.outcome} on the new connection")
-    }
+  (conn, peer) = connect_to_self()
+  (_, received) = tasks.all(() => hang_up(edit queue, conn, "bye"), () => read_to_end(peer))
+  while queue.next_receipt() is some(receipt) {
+    Console.print("reply {receipt.tag}: {receipt.outcome} on the new connection")
   }
+
+  Console.print("hung up, and the peer got {received.size} bytes")
 }

@@ -1,6 +1,7 @@
+import fake_net
 import system { FakeLog, FakeStdout }
 
-test "only the reply that the peer can't have any of is resent" {
+test "only the reply that the peer can't have any of is resent" with fake_net {
   var stdout = FakeStdout.new()
   code = with Console = edit stdout, Log = FakeLog.new() { main() }
   expect code == 0
@@ -9,6 +10,6 @@ test "only the reply that the peer can't have any of is resent" {
     "reply 1: the peer may have 1000 bytes",
     "reply 2: the peer may have 200 bytes",
     "reply 3: sent on the new connection",
-    "hanging up",
+    "hung up, and the peer got 1003 bytes",
   ]
 }

@@ -7,26 +7,24 @@ import ../demo/connection { connect_to_self, hang_up, read_to_end, write_some }
 
 type Bodies = Queue<List<u8>>
 
+const goodbye = "."
+
 fn update(tag: Int, size: Size) -> List<u8> {
   List.filled_by(size, at => u8.wrap(tag >> (at % 4 * 8)))
 }
 
-// Hangs up while the peer reads. It has to get just the updates whose receipts say sent, and a
-// clean end.
+// Hangs up while the peer reads. It has to get just the updates whose receipts say sent, the
+// goodbye and a clean end.
 fn check_hanging_up(take queue: Bodies, take conn: Conn, peer: Conn, name: Str) {
   var bodies = take queue
   (_, received) = tasks.limit_waits(
     60s,
     () => tasks.all(
       () => {
-        hang_up(edit bodies, conn)
+        hang_up(edit bodies, conn, goodbye)
         Net.close(conn)
       },
-      () => {
-        bytes = read_to_end(peer) catch _ { panic("{name}: the peer's connection was reset") }
-        Net.shutdown(peer)
-        bytes
-      },
+      () => read_to_end(peer) catch _ { panic("{name}: the peer's connection was reset") },
     ),
   )
 
@@ -36,6 +34,7 @@ fn check_hanging_up(take queue: Bodies, take conn: Conn, peer: Conn, name: Str) 
     if receipt.outcome is :sent { expected.append(update(receipt.tag, receipt.size)) }
   }
 
+  expected.extend(goodbye)
   if received != expected {
     panic("{name}: {expected.size} bytes were sent, and the peer got {received.size}")
   }

@@ -267,9 +267,13 @@ pub fn Queue.write<B: Buffer, E>(
 ) -> ignorable Int fails E | BadCount {
   spec has_nothing = old @size == 0 or max_slices == 0 or max_bytes == 0
 
-  // What `send` is given is stated on `call_send`. proved.stet covers how often it's called, and
-  // what it returns.
-  claim if succeeds { @size == old @size - result } else { identical(self, old self) }
+  // What `send` is given is stated on `call_send`. proved.stet covers how often it's called, what
+  // it returns, and how long the offer is that a failure leaves open.
+  claim if succeeds { @size == old @size - result } else { @size == old @size and @offered > 0 }
+  claim if fails {
+    identical(@model(), (old self).model().offer(@offered)) and @ledger() == (old self).ledger()
+  }
+
   claim if has_nothing { succeeds and result == 0 and identical(self, old self) }
   claim if succeeds and not has_nothing { identical(@model(), (old self).model().advance(result)) }
   claim if succeeds { @ledger() == (old self).ledger().advance(result, @model()) }

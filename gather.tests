@@ -13,6 +13,13 @@ fn Queue.accept(edit self, count: Size) {
   @advance(count)
 }
 
+// All that's waiting, for a test that mustn't open an offer or end one by looking.
+pub fn peek<B: Buffer>(queue: Queue<B>) -> List<List<u8>> {
+  var slices = List<List<u8>>(), offer = queue.start_offer(none)
+  while offer.left > 0 { slices.push(queue.backlog.next_slice(edit offer)) }
+  slices
+}
+
 fn Queue.all_free(edit self) -> List<B> {
   var buffers = List<B>()
   while @next_free() is some(buffer) { buffers.push(buffer) }
@@ -242,7 +249,7 @@ test "write offers what slices does, whether that fits on the stack or not" {
 
 data Reset {}
 
-test "a write that fails, or accepts more than it was offered, changes nothing" {
+test "a write that fails, or accepts more than it was offered, sends nothing" {
   var queue = small_queue()
   queue.send("abcdef")
   expect queue.write(9, _ => { fail Reset {} }) fails Reset {}

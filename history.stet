@@ -11,7 +11,8 @@ import ./numbers { is_rising }
 import ./receipts { Tagged }
 
 // A call that changes a queue. `add` is an `add_copy` and an `add_free`, or else an `add_loan`,
-// which is never of an empty buffer. `write` is a `slices` and an `advance`, or changes nothing.
+// which is never of an empty buffer. `write` is a `slices` and an `advance`, or just a `slices` if
+// it fails, or changes nothing if it has nothing to offer.
 // `finish_tagged` comes with the id that it returns, and the number of bytes that `size` grows by.
 // `shed` is a series of cancels, as `keeps_the_limit` shows.
 pub spec type Call<B: Buffer> =

@@ -42,6 +42,15 @@ pub fn slices<B: Buffer>(
   })
 }
 
+// Whether it's just as if `slices` had made this offer. The peer may have any of its bytes, so none
+// of their messages can be canceled.
+spec fn is_left_open<B: Buffer>(slices: [[u8]], before: Queue<B>, now: Queue<B>) -> Bool {
+  size = slices.sum(slice => slice.size)
+  identical(now.model(), before.model().offer(size)) and every at, cell in before.model().waiting {
+    at >= size or not now.model().can_cancel(cell.message)
+  }
+}
+
 // A proof can only follow the calls of `send` for a known type of buffer, since an unknown one's
 // `contents` might write to another queue.
 pub fn write(
@@ -68,6 +77,10 @@ pub fn write(
   }
 
   claim if to_peer failed _ { fails SendFailed }
+
+  // Either way, a failure leaves the offer open.
+  claim every to_peer(slices, _) returned _ { succeeds or is_left_open(slices, old queue, queue) }
+  claim every to_peer(slices, _) failed _ { is_left_open(slices, old queue, queue) }
 
   queue.write(max_slices, max_bytes, slices => to_peer(slices, send))
 }

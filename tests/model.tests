@@ -110,6 +110,8 @@ type Small = Int where 0 <= it <= 12
 type Count = Int where -1 <= it <= 12
 type Limit = Int where 1 <= it <= 8
 
+type Fault = reset | negative | too_many
+
 type Step =
   | add_copy(Small)
   | add(Small)
@@ -120,6 +122,7 @@ type Step =
   | advance(Count)
   | offer_and_advance(Small)
   | write(Small, Small)
+  | fail_write(Small, Small?, Fault)
   | cancel(Small)
   | shed(Small)
 
@@ -173,6 +176,7 @@ fn Pair.run(edit self, step: Step) {
       @advance(count)
     }
     :write(max_slices, room) => @write(max_slices, room)
+    :fail_write(max_slices, max_bytes, fault) => @fail_write(max_slices, max_bytes, fault)
     :cancel(age) => if age < @ids.size {
       message = @ids.size - 1 - age
       expect @queue.cancel(@ids[message]) == @plain.cancel(message)
@@ -205,23 +209,17 @@ fn Pair.collect(edit self, most: Int) {
 
 fn Pair.offer(edit self, max_slices: Size, max_bytes: Size?) {
   slices = @queue.slices(max_slices, max_bytes, offer => offer.map(slice => slice.list()))
+  @open_offer(slices, max_slices, max_bytes)
+}
+
+fn Pair.open_offer(edit self, slices: [List<u8>], max_slices: Size, max_bytes: Size?) {
   @check_offer(slices, max_slices, max_bytes)
   size = slices.sum(slice => slice.size)
   if size > @plain.offer.size { @plain.offer = @plain.waiting()[..size] }
 }
 
-data Reset {}
-
-// A write that fails shows all that's waiting, and doesn't open an offer or end one.
-fn Pair.check_waiting(edit self) {
-  var slices = List<List<u8>>()
-  _ = @queue.write(1 << 20, offer => {
-    slices = offer.map(slice => slice.list())
-    fail Reset {}
-  }) catch Reset {} {
-    0
-  }
-
+fn Pair.check_waiting(self) {
+  slices = gather.peek(@queue)
   @check_offer(slices, 1 << 20, none)
 
   // What the caller is writing is still what an `advance` would count as sent.
@@ -250,6 +248,31 @@ fn Pair.write(edit self, max_slices: Size, room: Size) {
   expect wire == @plain.waiting()[..count].map(cell => cell.byte)
   expect count >= min(min(max_slices, room), @plain.waiting().size)
   if max_slices > 0 and not @plain.waiting().is_empty() { @plain.advance(count) }
+}
+
+data Reset {}
+
+// The peer may have got any of what `send` was given, so that's on offer.
+fn Pair.fail_write(edit self, max_slices: Size, max_bytes: Size?, fault: Fault) {
+  var slices = List<List<u8>>()
+  accepted: Int? = @queue.write(max_slices, max_bytes, offer => {
+    slices = offer.map(slice => slice.list())
+    match fault {
+      :reset => fail Reset {}
+      :negative => -1
+      :too_many => concat(offer).size + 1
+    }
+  }) catch e {
+    match e {
+      Reset(_) => expect fault is :reset
+      gather.BadCount(bad) => expect fault is not :reset and bad.available == slices.join([]).size
+    }
+
+    none
+  }
+
+  expect accepted == if slices.is_empty() { some(0) } else { none }
+  @open_offer(slices, max_slices, max_bytes)
 }
 
 fn Pair.check_offer(self, slices: [List<u8>], max_slices: Size, max_bytes: Size?) {
@@ -330,6 +353,10 @@ test "it agrees over a long run" (seed: u32, copy_below: Limit, chunk_size: Limi
     pair.collect(rng.below(3))
     for _ in 0..rng.below(4) { pair.run(:cancel(rng.below(13))) }
     pair.run(:offer(rng.below(5), rng.below(13)))
+    if rng.below(4) == 0 {
+      pair.run(:fail_write(rng.below(13), none, Fault.all[rng.below(3)]))
+    }
+
     if seed % 2 == 0 and rng.below(3) == 0 { pair.run(:shed(rng.below(13))) }
     if rng.below(3) == 0 { continue }
     count = rng.below(pace + 1)

@@ -196,9 +196,18 @@ fn Pair.write(edit self, max_slices: Size, room: Size) {
   if not offer.is_empty() { @end_offer(count) }
 }
 
+// Opens an offer by `slices`, or by a write whose count is refused.
 fn Pair.offer(edit self, max_slices: Size, max_bytes: Size) {
   offer = @plain.slices(max_slices).join([]).first_items(max_bytes).list()
-  expect @queue.slices(max_slices, max_bytes, slices => concat(slices)) == offer
+  if offer.is_empty() or @rng.below(2) == 0 {
+    expect @queue.slices(max_slices, max_bytes, slices => concat(slices)) == offer
+  } else {
+    expect @queue.write(max_slices, max_bytes, slices => {
+      expect concat(slices) == offer
+      -1
+    }) fails gather.BadCount { count: -1, available: offer.size }
+  }
+
   @plain.offered = max(@plain.offered, offer.size)
 }
 

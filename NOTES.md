@@ -25,6 +25,8 @@ None.
 13. The count that shedding returns is exactly how many messages it canceled.
 14. If I hang up as README.md says, and neither my peer nor the network fails, my peer gets every
     message whose receipt says sent.
+15. Until I give a possible count, a byte that I was offered can't be canceled or called safe to
+    resend, however my write fails.
 
 ## Other rules
 - To borrow a buffer means that the caller moves it in, and gets it back when it's free.
@@ -41,13 +43,10 @@ None.
 - `slices` hands its offer to a closure, and doesn't return it.
 - No slice is empty, and `write` doesn't call `send` when it has nothing to offer. `slices` still
   calls its closure then, with no slices.
-- If `send` fails, nothing counts as sent. A `send` that got some bytes out has to return that count.
 - An offer is open even if the closure that `slices` gave it to fails, since a write may have begun.
 - `write` checks a count against its own offer, even if a longer one is open.
 - `finish` panics if over 2^56 bytes would be waiting, which takes millions of views of a huge buffer.
 - Sent bytes are freed a chunk at a time, or as a large chunk grows, and canceled ones in batches. So
   a queue that never empties may hold some tens of KiB of them, or a few times its longest backlog.
-- A `write` that fails, or whose count is refused, opens no offer. So its bytes are in neither of a
-  dropped receipt's counts.
 - Writing, canceling, shedding and asking may search the backlog, but don't walk through it.
 - `shed` panics if its limit is negative.

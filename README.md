@@ -72,9 +72,14 @@ can't be canceled, so give up an offer that you only looked at with `advance(0)`
 again starts at the same byte, and the longest of those offers is the open one. With none open,
 `advance` only takes 0.
 
+If a `write`'s `send` fails, or returns an impossible count, the write fails and nothing counts as
+sent. But your peer may have some of what `send` was offered, so that's left as an open offer, just as
+by `slices`. End it with `advance` if you learn how many bytes went, or else close the queue.
+
 Four things are up to you:
 - Write the `take` in `add(take body)`. Without it, Stet copies a body that you use again.
-- Report each write's count before you start another, since that would start at the same byte.
+- Report each write's count before you start another, even if it failed, since the next one would
+  start at the same byte.
 - Use an id only with the queue that returned it. In another, it names a different message.
 - Close the queue if you want your buffers or receipts. One that's just dropped reports none.
 
@@ -119,9 +124,8 @@ for receipt in receipts {
 }
 ```
 
-The counts come from what you told the queue. So if a write never completes, leave its offer open,
-since `advance(0)` says that none of it went. A `write` whose `send` fails counts nothing either. If
-yours can fail after it got some bytes out, and can't say how many, make it in `slices`.
+The counts come from what you told the queue. So if a write fails or never completes, leave its offer
+open, since `advance(0)` says that none of it went.
 
 ## Shedding
 If a new update is worth more than an old one, call `shed` after each. It cancels whole messages,
@@ -245,7 +249,9 @@ Bytes:
   calls `send` once, with an offer that keeps the rules for `slices`, or never if there's nothing to
   offer. It returns `send`'s count, or fails if that's impossible. For a Text, a Frozen or your own
   type, the same code runs, but that part isn't proved.
-- An `advance`, a `write` or a `cancel` that fails or is refused changes nothing.
+- A `write` that fails, for either reason, leaves what it offered as the open offer, unless a longer
+  one is open, and changes nothing else. One that has nothing to offer changes nothing.
+- An `advance` or a `cancel` that's refused changes nothing.
 
 Canceling and shedding:
 - `cancel` succeeds exactly when the message has bytes waiting, and none of it is sent or in the open
@@ -273,8 +279,8 @@ Receipts and statuses:
 - `status` gives the answer in the table above.
 
 Where the proofs stop:
-- "Sent" means what `advance` or `send` told the queue. If a `send` gets some bytes out and then fails,
-  the queue doesn't know. It may then cancel that message, or report it as `:dropped(0, 0)`.
+- "Sent" means what `advance` or `send` told the queue. If you report fewer bytes than went, it may
+  cancel their message, or report it as `:dropped(0, 0)`.
 - The four things that are up to you, above, aren't checked.
 - They're about calls that return. Indexes and sums that aren't proved are checked at run time, and
   it's only tested that no call panics or runs forever.

@@ -257,8 +257,10 @@ inline fn Queue.settle(edit self) {
 
 // Makes one write: it offers slices to `send`, advances by the number of bytes that `send` says
 // were accepted, and returns that number. That ends any open offer too. If there's nothing to
-// offer, `send` isn't called. Then, or if `send` fails, or returns a count that's impossible for
-// what it was offered, the queue stays as it was.
+// offer, `send` isn't called, and the queue stays as it was.
+//
+// If `send` fails, or returns a count that's impossible for what it was offered, nothing counts as
+// sent. But the peer may have some of those bytes, so they're left on offer, as after `slices`.
 pub fn Queue.write<B: Buffer, E>(
   edit self,
   max_slices: Size,
@@ -284,6 +286,7 @@ pub fn Queue.write<B: Buffer, E>(
   while offer.left > 0 and filled < min(max_slices, few_slices) {
     invariant 0 <= filled <= min(max_slices, few_slices)
       and @has_offered(few[..filled], offer, max_bytes)
+    invariant filled == 0 or @backlog.has_reached(offer)
 
     few[filled] = @backlog.next_slice(edit offer)
     filled += 1
@@ -294,6 +297,7 @@ pub fn Queue.write<B: Buffer, E>(
     many.extend(few)
     while offer.left > 0 and many.size < max_slices {
       invariant 0 < many.size <= max_slices and @has_offered(many, offer, max_bytes)
+      invariant @backlog.has_reached(offer)
 
       many.push(@backlog.next_slice(edit offer))
     }
@@ -301,8 +305,23 @@ pub fn Queue.write<B: Buffer, E>(
 
   offered = wanted - offer.left
   slices = if many.is_empty() { few[..filled] } else { many[..] }
-  count = @call_send(slices, max_slices, max_bytes, send)
-  if not 0 <= count <= offered { fail BadCount { count, available: offered } }
+  spec given = slices.sum(slice => slice.size)
+  count = {
+    accepted = @call_send(slices, max_slices, max_bytes, send)
+    if not 0 <= accepted <= offered { fail BadCount { count: accepted, available: offered } }
+    accepted
+  } catch e {
+    // Opening an offer takes a search, which a write that succeeds is spared.
+    if offered > @offered {
+      @offered = offered
+      @first_unoffered = @backlog.message_after(offer)
+    }
+
+    // No claim here can name what `send` was given, so this states the rule for every buffer type.
+    prove identical(@model(), (old self).model().offer(given))
+    fail e
+  }
+
   @pass(count)
   count
 }

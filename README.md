@@ -104,23 +104,28 @@ promise that your peer has those messages, or that it's safe to [hang up](#hangi
 | `:partly_sent` | Some of it is sent and some isn't, whatever is on offer. |
 | `:over` | It has no byte left to send, because it was sent, canceled or empty. A marker is always over. |
 
-When a connection is lost, a message whose two counts are 0 is safe to resend. Here each reply was
-queued on `lost` with its place in `replies` as its tag. demo/resend.stet is the whole program.
+When a connection is lost, a reply whose two counts are 0 is safe to resend. demo/resend.stet is the
+whole program.
 
 ```stet
-var queue = Queue<Frozen<Text>>.new()
-(_, receipts) = lost.close_with_receipts()
-for receipt in receipts {
-  match receipt.outcome {
-    :sent | :canceled => Console.print("reply {receipt.tag}: {receipt.outcome}")
-    :dropped(0, 0) => {
-      queue.add(replies[receipt.tag])
-      queue.finish_tagged(receipt.tag)
-    }
-    :dropped(sent, on_offer) => {
-      Console.print("reply {receipt.tag}: the peer may have {sent + on_offer} bytes")
+// Each reply was queued on `lost` with its place in `replies` as its tag.
+fn resend(take lost: Queue<Frozen<Text>>, replies: [Frozen<Text>]) -> Queue<Frozen<Text>> {
+  var queue = Queue<Frozen<Text>>.new()
+  (_, receipts) = lost.close_with_receipts()
+  for receipt in receipts {
+    match receipt.outcome {
+      :sent | :canceled => Console.print("reply {receipt.tag}: {receipt.outcome}")
+      :dropped(0, 0) => {
+        queue.add(replies[receipt.tag])
+        queue.finish_tagged(receipt.tag)
+      }
+      :dropped(sent, on_offer) => {
+        Console.print("reply {receipt.tag}: the peer may have {sent + on_offer} bytes")
+      }
     }
   }
+
+  queue
 }
 ```
 

@@ -4,20 +4,8 @@ import gather { Queue }
 import tasks
 import ./connection { connect_to_self, hang_up, read_to_end }
 
-fn main() {
-  // A reply's tag is its place in this list.
-  replies: List<Frozen<Text>> = ["a", "b", "c", "d"].map(letter => Frozen.of(letter.repeat(1000)))
-  var lost = Queue<Frozen<Text>>.new()
-  for tag, reply in replies {
-    lost.add(reply)
-    lost.finish_tagged(tag)
-  }
-
-  // One write accepts 1,200 bytes, and the next never completes. Leave its offer open, since
-  // `advance(0)` would say that the peer got none of it.
-  lost.write(16, _ => 1200)
-  lost.slices(16, 1000, _ => {})
-
+// Each reply was queued on `lost` with its place in `replies` as its tag.
+fn resend(take lost: Queue<Frozen<Text>>, replies: [Frozen<Text>]) -> Queue<Frozen<Text>> {
   var queue = Queue<Frozen<Text>>.new()
   (_, receipts) = lost.close_with_receipts()
   for receipt in receipts {
@@ -33,6 +21,23 @@ fn main() {
     }
   }
 
+  queue
+}
+
+fn main() {
+  replies: List<Frozen<Text>> = ["a", "b", "c", "d"].map(letter => Frozen.of(letter.repeat(1000)))
+  var lost = Queue<Frozen<Text>>.new()
+  for tag, reply in replies {
+    lost.add(reply)
+    lost.finish_tagged(tag)
+  }
+
+  // One write accepts 1,200 bytes, and the next never completes. Leave its offer open, since
+  // `advance(0)` would say that the peer got none of it.
+  lost.write(16, _ => 1200)
+  lost.slices(16, 1000, _ => {})
+
+  var queue = resend(lost, replies)
   (conn, peer) = connect_to_self()
   (_, received) = tasks.all(() => hang_up(edit queue, conn, "bye"), () => read_to_end(peer))
   while queue.next_receipt() is some(receipt) {

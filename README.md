@@ -108,11 +108,14 @@ When a connection is lost, a reply whose two counts are 0 is safe to resend. dem
 whole program.
 
 ```stet
-// Each reply was queued on `lost` with its place in `replies` as its tag.
+// Each reply was queued on `lost` with its place in `replies` as its tag. Any other message is a
+// marker or has no tag.
 fn resend(take lost: Queue<Frozen<Text>>, replies: [Frozen<Text>]) -> Queue<Frozen<Text>> {
   var queue = Queue<Frozen<Text>>.new()
   (_, receipts) = lost.close_with_receipts()
   for receipt in receipts {
+    // A marker has no bytes and isn't a reply, whatever its tag.
+    if receipt.size == 0 { continue }
     match receipt.outcome {
       :sent | :canceled => Console.print("reply {receipt.tag}: {receipt.outcome}")
       :dropped(0, 0) => {
@@ -298,6 +301,7 @@ Only tested:
   rules, receipts, statuses and shedding against another, which shares nothing with model.stet.
 - Hanging up. test/hang_up.stet runs the code above on a real loopback socket, after short writes,
   sheds and cancels.
+- The resend example, in demo/resend.tests.
 - That `slices` passes on what its closure returns or fails with.
 - That nothing copies a large body. test/no_copies.stet checks that by peak memory through a cancel,
   the closing of holes, both ways to close and a shared Frozen, and test/large.stet for a send of

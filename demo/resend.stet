@@ -4,11 +4,14 @@ import gather { Queue }
 import tasks
 import ./connection { connect_to_self, hang_up, read_to_end }
 
-// Each reply was queued on `lost` with its place in `replies` as its tag.
+// Each reply was queued on `lost` with its place in `replies` as its tag. Any other message is a
+// marker or has no tag.
 fn resend(take lost: Queue<Frozen<Text>>, replies: [Frozen<Text>]) -> Queue<Frozen<Text>> {
   var queue = Queue<Frozen<Text>>.new()
   (_, receipts) = lost.close_with_receipts()
   for receipt in receipts {
+    // A marker has no bytes and isn't a reply, whatever its tag.
+    if receipt.size == 0 { continue }
     match receipt.outcome {
       :sent | :canceled => Console.print("reply {receipt.tag}: {receipt.outcome}")
       :dropped(0, 0) => {
@@ -31,6 +34,8 @@ fn main() {
     lost.add(reply)
     lost.finish_tagged(tag)
   }
+
+  lost.finish_tagged(-1)  // This is a marker.
 
   // One write accepts 1,200 bytes, and the next never completes. Leave its offer open, since
   // `advance(0)` would say that the peer got none of it.

@@ -56,3 +56,30 @@ test "memory follows the most that was waiting, with any options" (seed: u32) {
     }
   }
 }
+
+// README.md allows a drained queue about 390 bytes and 256 more.
+fn is_small(queue: Queue<List<u8>>) -> Bool {
+  (bytes.memory_size(queue) else panic("a queue can be measured")) <= 650
+}
+
+test "a drained queue is small, though its canceled bodies came back before the rest was written" {
+  rounds = each(100, 1000, 50_000)
+  has_tags = each(false, true)
+  var queue = Queue<List<u8>>.new()
+  short = List.filled(200, u8('c'))
+  for _ in 0..rounds {
+    queue.add_copy(short)
+    if has_tags { queue.finish_tagged(1) } else { queue.finish() }
+    queue.add(List.filled(600, u8('b')))
+    id = if has_tags { queue.finish_tagged(2) } else { queue.finish() }
+    expect queue.cancel(id)
+  }
+
+  for _ in 0..rounds { expect queue.next_free() is not none }
+  while not queue.is_empty() { queue.write(16, slices => slices.sum(slice => slice.size)) }
+  if has_tags {
+    for _ in 0..2 * rounds { expect queue.next_receipt() is not none }
+  }
+
+  expect is_small(queue)
+}

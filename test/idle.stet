@@ -1,5 +1,6 @@
 // Gives many queues a random busy spell each, drains them, and weighs what's left by the process's
 // peak memory. That sees a list's spare capacity too, which no count inside the queue would.
+import bytes
 import gather { MessageId, Options, Queue }
 import random { Rng }
 import unix
@@ -10,8 +11,12 @@ const queue_count = 10_000
 const most_per_queue = 700
 
 fn peak_memory() -> Int {
-  :ok(_, _, bytes) = Process.resource_usage() else panic("can't read the peak memory")
-  bytes
+  :ok(_, _, peak) = Process.resource_usage() else panic("can't read the peak memory")
+  peak
+}
+
+fn estimate(queue: Queue<List<u8>>) -> Int {
+  bytes.memory_size(queue) else panic("a queue can be measured")
 }
 
 fn pick(edit rng: Rng, choices: [Int]) -> Int { choices[rng.below(choices.size)] }
@@ -28,15 +33,21 @@ fn drained_queue(edit rng: Rng, noise: [u8], has_tags: Bool) -> Queue<List<u8>> 
     chunk_size: pick(edit rng, [16, 300, 16_384, Int.max_value()]),
   })
 
-  var ids = List<MessageId>()
+  var ids = List<MessageId>(), buffers = 0, receipts = 0
   longest = pick(edit rng, [3, 100, 1000])
   pace = pick(edit rng, [0, 10, 1000])
   for _ in 0..rng.below(1000) {
     piece = noise[..rng.below(longest + 1)]
     match rng.below(8) {
       0 | 1 => queue.add_copy(piece)
-      2 => queue.add(piece)
-      3..=5 => ids.push(if has_tags { queue.finish_tagged(0) } else { queue.finish() })
+      2 => {
+        queue.add(piece)
+        buffers += 1
+      }
+      3..=5 => {
+        ids.push(if has_tags { queue.finish_tagged(0) } else { queue.finish() })
+        receipts += Int(has_tags)
+      }
       6 => if rng.choice(ids) is some(id) { _ = queue.cancel(id) }
       else => accept(edit queue, min(rng.below(pace + 1), queue.size))
     }
@@ -50,12 +61,18 @@ fn drained_queue(edit rng: Rng, noise: [u8], has_tags: Bool) -> Queue<List<u8>> 
     for id in ids { _ = queue.cancel(id) }
   }
 
+  // What's free by now may be collected before the last writes.
+  if rng.below(2) == 0 {
+    while buffers > 0 and queue.next_free() is not none { buffers -= 1 }
+  }
+
   while not queue.is_empty() {
     accept(edit queue, if way == 2 { min(queue.size, 500) } else { queue.size })
   }
 
-  while queue.next_free() is not none {}
-  while queue.next_receipt() is not none {}
+  // It only asks for what it's owed, so the queue gets no later call to tidy up in.
+  for _ in 0..buffers { _ = queue.next_free() else panic("a buffer is owed") }
+  for _ in 0..receipts { _ = queue.next_receipt() else panic("a receipt is owed") }
   queue
 }
 
@@ -74,6 +91,10 @@ fn weighed_queues(has_tags: Bool) -> List<Queue<List<u8>>> {
   }
 
   if each_keeps > most_per_queue { panic("a drained queue keeps {each_keeps} bytes on average") }
+
+  // An average could hide a few large ones.
+  most = estimate(Queue.new()) + 256
+  if queues.any(queue => estimate(queue) > most) { panic("a drained queue isn't small") }
   queues
 }
 

@@ -51,16 +51,17 @@ test "memory follows the most that was waiting, with any options" (seed: u32) {
     }
 
     while queue.next_free() is not none {}
-    if round % 20 == 0 {
-      expect (bytes.memory_size(queue) else panic("a queue can be measured")) < 4 * most + 64 * 1024
-    }
+    if round % 20 == 0 { expect size_of(queue) < 4 * most + 64 * 1024 }
   }
 }
 
-// README.md allows a drained queue about 390 bytes and 256 more.
-fn is_small(queue: Queue<List<u8>>) -> Bool {
-  (bytes.memory_size(queue) else panic("a queue can be measured")) <= 650
+fn size_of(queue: Queue<List<u8>>) -> Int {
+  bytes.memory_size(queue) else panic("a queue can be measured")
 }
+
+// README.md allows a drained queue 256 bytes more than a new one's 390, which this estimates
+// at 448.
+fn is_small(queue: Queue<List<u8>>) -> Bool { size_of(queue) <= size_of(Queue.new()) + 256 }
 
 test "a drained queue is small, though its canceled bodies came back before the rest was written" {
   rounds = each(100, 1000, 50_000)
@@ -82,4 +83,64 @@ test "a drained queue is small, though its canceled bodies came back before the 
   }
 
   expect is_small(queue)
+}
+
+type Few = Int where 0 <= it <= 40
+
+type Step =
+  | queue_messages(count: Few, bodies: Few, is_tagged: Bool)
+  | cancel_every(Few)
+  | shed(Few)
+  | write(Few)
+  | collect_buffers(Few)
+  | collect_receipts(Few)
+
+// It counts what it's owed, and only asks while it is owed something.
+type Caller {
+  queue: Queue<List<u8>>,
+  ids: List<MessageId> = [],
+  buffers: Int = 0,
+  receipts: Int = 0,
+}
+
+fn Caller.run(edit self, step: Step) {
+  match step {
+    :queue_messages(count, bodies, is_tagged) => for at in 0..count {
+      @queue.add(List.filled(if at < bodies { 600 } else { 20 }, u8('m')))
+      @ids.push(if is_tagged { @queue.finish_tagged(at) } else { @queue.finish() })
+      @buffers += 1
+      @receipts += Int(is_tagged)
+    }
+    :cancel_every(gap) => for at, id in @ids {
+      if at % (gap % 4 + 1) == gap / 4 % 2 { _ = @queue.cancel(id) }
+    }
+    :shed(parts) => @queue.shed(@queue.size * parts / 40)
+    :write(parts) => accept(edit @queue, @queue.size * parts / 40)
+    :collect_buffers(parts) => for _ in 0..@buffers * parts / 40 {
+      @buffers -= Int(@queue.next_free() is not none)
+    }
+    :collect_receipts(parts) => for _ in 0..@receipts * parts / 40 {
+      @receipts -= Int(@queue.next_receipt() is not none)
+    }
+  }
+
+  if @queue.is_empty() and @buffers == 0 and @receipts == 0 { expect is_small(@queue) }
+}
+
+test "a drained queue is small once all has come back, in any order" (
+  steps: List<Step>,
+  is_shed: Bool,
+  is_collected_first: Bool,
+) {
+  var caller = Caller { queue: Queue<List<u8>>.new() }
+  for step in steps { caller.run(step) }
+  collect: List<Step> = [:collect_buffers(40), :collect_receipts(40)]
+  if is_collected_first {
+    for step in collect { caller.run(step) }
+  }
+
+  caller.run(if is_shed { :shed(0) } else { :write(40) })
+  caller.run(:write(40))
+  for step in collect { caller.run(step) }
+  expect caller.queue.is_empty() and caller.buffers == 0 and caller.receipts == 0
 }

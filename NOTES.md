@@ -27,6 +27,8 @@ None.
     message whose receipt says sent.
 15. Until I give a possible count, a byte that I was offered can't be canceled or called safe to
     resend, however my write fails.
+16. A drained queue whose buffers and receipts have all come back is small, whatever it did before,
+    and with no further call from me.
 
 ## Other rules
 - To borrow a buffer means that the caller moves it in, and gets it back when it's free.

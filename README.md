@@ -214,10 +214,11 @@ searches and a cancel for each message that goes. Behind a message that can't be
 are reclaimed as after any cancel: the rest are copied together once half of the memory is wasted. So
 one call in many takes longer, but on average a call copies about as many bytes as it sheds.
 
-A queue that's drained, and whose buffers and receipts have come back, takes about 390 bytes and
-keeps at most 256 more. When a write accepts nothing, a queue with one chunk and at most 16 KiB left
-in it gives up that chunk's spare room, so report such a write too. It won't again until more copied
-bytes have gone.
+A queue with nothing waiting or half built, and whose buffers and receipts have come back, takes about
+390 bytes and keeps at most 256 more. That holds in whatever order they came back, and needs no
+further call. When a write accepts nothing, a queue with one chunk and at most 16 KiB left in it gives
+up that chunk's spare room, so report such a write too. It won't again until more copied bytes have
+gone.
 
 bench/server.stet runs a busy server's load on 10,000 queues. These times include making up the load,
 and no system calls. They're from a shared machine, which was nearly twice as fast when it was quiet.
@@ -307,7 +308,7 @@ Only tested:
   the closing of holes, both ways to close and a shared Frozen, and test/large.stet for a send of
   512 MiB.
 - Memory and speed. tests/memory.tests checks that sent and canceled bytes don't pile up, with any
-  options, and test/idle.stet that drained queues are small, whatever they did before.
+  options. It and test/idle.stet check that drained queues are small, whatever they did before.
   test/large.stet checks both at real sizes, and that a long backlog doesn't slow a write, even with
   a large `chunk_size`. test/receipts.stet does that for tagged messages, and test/shed.stet for
   shedding.

@@ -387,7 +387,7 @@ internal inline fn Backlog.advance_partly(edit self, count: Int) {
   @drop_passed()
 }
 
-// Passes all that's waiting, without walking through it.
+// Passes all that's waiting, without walking through its messages.
 internal inline fn Backlog.drain(edit self) {
   proved require @is_valid()
   claim @is_valid()
@@ -471,7 +471,8 @@ fn Backlog.skip_first_hole(edit self, hole: Hole) {
   proof moved_on(old self, self)
 }
 
-// Drops the chunks that are behind the front, and the messages that it's too late to cancel.
+// Drops the chunks and canceled loans that are behind the front, and the messages that it's too
+// late to cancel.
 fn Backlog.drop_passed(edit self) {
   proved require @is_valid()
   claim @is_valid() and identical(@model(), (old self).model())

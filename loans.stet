@@ -69,7 +69,28 @@ internal inline fn Loans.next_free(edit self, passed: Int) -> B? {
   claim @keeps(old self, passed)
   claim is_popped((old self).returnable(passed), result, @returnable(passed))
 
-  if @free.is_empty() { @pop_passed(passed) } else { pop_and_shrink(edit @free) }
+  if not @free.is_empty() { return pop_and_shrink(edit @free) }
+  buffer = @pop_passed(passed)
+  @drop_canceled(passed)
+  buffer
+}
+
+// Drops the empty places that the front has passed, up to the first buffer. It's called as the
+// front moves and as a buffer goes back, since a caller who has all of its buffers may never ask
+// again.
+internal inline fn Loans.drop_canceled(edit self, passed: Int) {
+  proved require @can_pass(passed)
+  claim @keeps(old self, passed) and identical(@returnable(passed), (old self).returnable(passed))
+
+  while @first < passed and @held[0].buffer is none {
+    invariant @keeps(old self, passed)
+      and identical(@returnable(passed), (old self).returnable(passed))
+
+    spec held = @held.items()
+    _ = pop_and_shrink(edit @held)
+    @first += 1
+    prove identical(held[..passed - @first + 1], [held[0]] + @held.items()[..passed - @first])
+  }
 }
 
 // Takes out the loans that aren't free. The next one that's added here has the number 0.

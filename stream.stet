@@ -156,9 +156,12 @@ internal inline fn Stream.pass(edit self, to: Mark) {
 internal inline fn Stream.drop_passed(edit self) {
   proved require @is_valid()
   claim @is_like(old self) and identical(@items, old @items)
-  claim identical(@loans, old @loans) and @chunks.added == old @chunks.added
+  claim identical(@free(), (old self).free()) and @chunks.added == old @chunks.added
+  claim @loans_end() == (old self).loans_end()
 
   @chunks.drop_before(@front.copied)
+  @loans.drop_canceled(@front.loans)
+  proof same_loans(old self, self)
 }
 
 internal inline fn Stream.shrink(edit self) {

@@ -50,5 +50,9 @@ None.
 - `finish` panics if over 2^56 bytes would be waiting, which takes millions of views of a huge buffer.
 - Sent bytes are freed a chunk at a time, or as a large chunk grows, and canceled ones in batches. So
   a queue that never empties may hold some tens of KiB of them, or a few times its longest backlog.
-- Writing, canceling, shedding and asking may search the backlog, but don't walk through it.
+- Writing, canceling and shedding are only cheap on average. One `shed` or `cancel` goes through the
+  whole backlog once canceled messages are half of its memory, whether they're behind one that can't
+  be shed or were canceled by hand. With a million 100-byte updates kept, that takes roughly 30 to
+  100 ms. Otherwise the slowest takes about 5 ms there, plus up to 500 ns for each message that goes.
+- Asking may search the backlog, but doesn't walk through it.
 - `shed` panics if its limit is negative.

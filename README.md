@@ -206,13 +206,25 @@ Its limits:
 ## Speed
 A write's work depends on what it's offered and what it passes, and not on the backlog behind that.
 That's on average, since the records of sent messages are dropped in batches. `slices` also makes a
-binary search of those records, to find where its offer ends. So does `status`, and so does a write or
-a cancel while a tagged message has no receipt yet.
+binary search of those records, to find where its offer ends. So do `status` and a write that
+fails, and so does any write or cancel while a tagged message has no receipt yet.
 
 `shed` only compares two numbers if the queue is within the limit. Otherwise it makes two binary
-searches and a cancel for each message that goes. Behind a message that can't be shed, canceled bytes
-are reclaimed as after any cancel: the rest are copied together once half of the memory is wasted. So
-one call in many takes longer, but on average a call copies about as many bytes as it sheds.
+searches and a cancel for each message that goes. That's cheap on average, but **one `shed` or `cancel`
+can take time in proportion to the whole backlog:**
+- Canceled messages leave holes wherever an earlier message is still waiting. That happens behind one
+  that's partly sent or on offer, and whenever you cancel any but the oldest. Once holes are half of
+  the memory, the call that finds them so goes through every message that stays, and copies their
+  copied bytes together. That takes roughly 50 ns a message, and 0.3 ms for each copied MB.
+- With no holes, a call sometimes moves the records of those messages, at roughly 5 ns each.
+- A `shed` that cancels many messages at once takes roughly 200 to 500 ns for each.
+
+| The slowest call, in bench/slowest.stet | 10,000 updates of 100 bytes kept | A million kept |
+|-|-|-|
+| Shedding after each update, with no holes | 0.1 ms | 5 ms |
+| Shedding or canceling behind a message that can't be shed | 2 ms | 30 to 100 ms |
+| With no such message, and every other update canceled by hand | 2 ms | 30 to 100 ms |
+| Shedding them all at once | 2 to 5 ms | 250 to 550 ms |
 
 A queue with nothing waiting or half built, and whose buffers and receipts have come back, takes about
 390 bytes and keeps at most 256 more. That holds in whatever order they came back, and needs no

@@ -344,7 +344,7 @@ inline fn Queue.call_send<B: Buffer, E>(
 
 // Takes a message out of the queue, and frees its buffers. It returns false, and changes nothing,
 // if any of the message has been sent or is in the open offer, if it was canceled before, or if it
-// has no bytes.
+// has no bytes. It's cheap on average, but one call in many goes through the whole backlog.
 pub fn Queue.cancel(edit self, id: MessageId) -> Bool {
   claim result == (old self).model().can_cancel(id.number)
   claim identical(@model(), (old self).model().cancel(id.number))
@@ -370,7 +370,7 @@ pub fn Queue.cancel(edit self, id: MessageId) -> Bool {
 
 // Cancels messages, oldest first, until at most `limit` bytes are waiting, and returns how many it
 // canceled. It passes over any that `cancel` would refuse. So if a message is partly sent or in the
-// open offer, `size` may stay over the limit.
+// open offer, `size` may stay over the limit. Like `cancel`, it's only cheap on average.
 pub fn Queue.shed(edit self, limit: Int) -> ignorable Size {
   spec start = Shedding { queue: (old self).model(), ledger: (old self).ledger() }
   spec end = start.shed(limit, start.queue.next_id)

@@ -83,9 +83,6 @@ internal inline fn Loans.drop_canceled(edit self, passed: Int) {
   claim @keeps(old self, passed) and identical(@returnable(passed), (old self).returnable(passed))
 
   while @first < passed and @held[0].buffer is none {
-    invariant @keeps(old self, passed)
-      and identical(@returnable(passed), (old self).returnable(passed))
-
     spec held = @held.items()
     _ = pop_and_shrink(edit @held)
     @first += 1

@@ -195,8 +195,8 @@ pub fn hang_up<B: Buffer>(edit queue: Queue<B>, conn: Conn, goodbye: [u8]) {
 
 Its limits:
 - Your protocol needs a message that the peer expects or ignores at the end. One byte is enough.
-- Nothing may shed or cancel that message, or write to the socket, once it's queued. And it has to go
-  by `Net.write_some`, since a short `Net.write` doesn't finish an earlier write.
+- Once it's queued, nothing may shed or cancel it, and no other code may write. And it has to go
+  by `Net.write_some`, since a few bytes sent by `Net.write` leave the earlier write unfinished.
 - Report the count of any earlier write first. If you can't, treat the connection as lost.
 - It discards what the peer still sends, and waits for the peer to read and to end its own side. Put
   it in `tasks.limit_waits` to bound that. If it fails or runs out of time, nothing is promised.

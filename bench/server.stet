@@ -4,10 +4,9 @@
 // is the queues' own and not the pool's.
 import gather { Buffer, MessageId, Queue }
 import random { Rng }
-import unix
+import ../test/support { mebibyte, peak_memory }
 
 const connections = 10_000
-const mebibyte = 1 << 20
 const body_sizes = [4096, 8192, 16_384, 32_768, 65_536, mebibyte]
 const write_limits = [1460, 16_384, 65_536]
 
@@ -103,8 +102,7 @@ fn Server.replace_updates(edit self, edit queue: Queue<B>, held: Int, rounds: In
 fn time<E>(name: Str, run: fn() fails E) {
   start = Clock.monotonic()
   run()
-  :ok(_, _, peak) = Process.resource_usage() else panic("can't read the peak memory")
-  Log.line("{name}: {(Clock.monotonic() - start).ms()} ms, peak {peak / mebibyte} MiB")
+  Log.line("{name}: {(Clock.monotonic() - start).ms()} ms, peak {peak_memory() / mebibyte} MiB")
 }
 
 fn run<B: Buffer>(new_body: fn(Int) -> B) {

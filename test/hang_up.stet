@@ -1,11 +1,10 @@
 // Stalls a real loopback socket, gives up on what's waiting, and hangs up as README.md says to.
-import gather { MessageId, Queue }
+import gather { MessageId }
 import net { Conn }
 import random
 import tasks
 import ../demo/connection { connect_to_self, hang_up, read_to_end, write_some }
-
-type Bodies = Queue<List<u8>>
+import ./support { Bodies }
 
 const goodbye = "."
 

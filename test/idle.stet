@@ -1,31 +1,15 @@
 // Gives many queues a random busy spell each, drains them, and weighs what's left by the process's
 // peak memory. That sees a list's spare capacity too, which no count inside the queue would.
-import bytes
 import gather { MessageId, Options, Queue }
 import random { Rng }
-import unix
+import ./support { memory_of, offer_and_advance, peak_memory }
 
 const queue_count = 10_000
 
 // README.md allows a drained queue about 390 bytes and 256 more. The rest is for the allocator.
 const most_per_queue = 700
 
-fn peak_memory() -> Int {
-  :ok(_, _, peak) = Process.resource_usage() else panic("can't read the peak memory")
-  peak
-}
-
-fn estimate(queue: Queue<List<u8>>) -> Int {
-  bytes.memory_size(queue) else panic("a queue can be measured")
-}
-
 fn pick(edit rng: Rng, choices: [Int]) -> Int { choices[rng.below(choices.size)] }
-
-// Takes an offer of just this many bytes, and advances past it.
-fn accept(edit queue: Queue<List<u8>>, count: Size) {
-  queue.slices(count, count, _ => {})
-  queue.advance(count)
-}
 
 fn drained_queue(edit rng: Rng, noise: [u8], has_tags: Bool) -> Queue<List<u8>> {
   var queue = Queue<List<u8>>.new(Options {
@@ -49,7 +33,7 @@ fn drained_queue(edit rng: Rng, noise: [u8], has_tags: Bool) -> Queue<List<u8>> 
         receipts += Int(has_tags)
       }
       6 => if rng.choice(ids) is some(id) { _ = queue.cancel(id) }
-      else => accept(edit queue, min(rng.below(pace + 1), queue.size))
+      else => offer_and_advance(edit queue, min(rng.below(pace + 1), queue.size))
     }
   }
 
@@ -67,7 +51,7 @@ fn drained_queue(edit rng: Rng, noise: [u8], has_tags: Bool) -> Queue<List<u8>> 
   }
 
   while not queue.is_empty() {
-    accept(edit queue, if way == 2 { min(queue.size, 500) } else { queue.size })
+    offer_and_advance(edit queue, if way == 2 { min(queue.size, 500) } else { queue.size })
   }
 
   // It only asks for what it's owed, so the queue gets no later call to tidy up in.
@@ -93,8 +77,8 @@ fn weighed_queues(has_tags: Bool) -> List<Queue<List<u8>>> {
   if each_keeps > most_per_queue { panic("a drained queue keeps {each_keeps} bytes on average") }
 
   // An average could hide a few large ones.
-  most = estimate(Queue.new()) + 256
-  if queues.any(queue => estimate(queue) > most) { panic("a drained queue isn't small") }
+  most = memory_of(Queue.new()) + 256
+  if queues.any(queue => memory_of(queue) > most) { panic("a drained queue isn't small") }
   queues
 }
 

@@ -1,24 +1,7 @@
 // Runs the built queue at a real size, and watches the process's peak memory.
 import gather { Options, Queue }
 import random
-import unix
-
-const mebibyte = 1 << 20
-
-fn check(holds: Bool, what: Str) {
-  if not holds { panic("expected that {what}") }
-}
-
-fn peak_memory() -> Int {
-  :ok(_, _, bytes) = Process.resource_usage() else panic("can't read the peak memory")
-  bytes
-}
-
-// Takes an offer of just this many bytes, and advances past it.
-fn accept(edit queue: Queue<List<u8>>, count: Size) {
-  queue.slices(count, count, _ => {})
-  queue.advance(count)
-}
+import ./support { check, mebibyte, offer_and_advance, peak_memory }
 
 // Without reclaiming, these would hold about 700 MB.
 fn replace_updates_while_stalled(options: Options) {
@@ -26,7 +9,7 @@ fn replace_updates_while_stalled(options: Options) {
   update = List.filled(100, u8('u'))
   queue.add_copy("stalled")
   queue.finish()
-  accept(edit queue, 1)
+  offer_and_advance(edit queue, 1)
   var latest = [queue.finish(), queue.finish()]
   for round in 0..5_000_000 {
     queue.add_copy(update)
@@ -47,7 +30,7 @@ fn lag_behind(options: Options) {
   for _ in 0..5_000_000 {
     queue.add_copy(update)
     queue.finish()
-    accept(edit queue, update.size)
+    offer_and_advance(edit queue, update.size)
   }
 
   check(queue.size == 3, "three bytes are left")
@@ -64,7 +47,7 @@ fn stay_idle_after_a_burst() {
       queue.finish()
     }
 
-    accept(edit queue, queue.size)
+    offer_and_advance(edit queue, queue.size)
     while queue.next_free() is not none {}
   }
 
@@ -79,7 +62,7 @@ fn stay_idle_after_many_chunks() {
   for edit queue in queues {
     queue.add_copy(burst)
     queue.finish()
-    accept(edit queue, queue.size)
+    offer_and_advance(edit queue, queue.size)
   }
 
   check(peak_memory() < 32 * mebibyte, "idle queues don't hold memory for the chunks they had")

@@ -1,18 +1,12 @@
 // Takes a large body along each way through the built queue. One copy of it, however brief, would
 // double the process's peak memory.
 import gather { Buffer, Options, Queue }
-import unix
+import ./support { check, mebibyte, peak_memory }
 
-const mebibyte = 1 << 20
 const body_size = 64 * mebibyte
 
-fn check(holds: Bool, what: Str) {
-  if not holds { panic("expected that {what}") }
-}
-
 fn check_no_copy(way: Str) {
-  :ok(_, _, peak) = Process.resource_usage() else panic("can't read the peak memory")
-  check(body_size <= peak < body_size * 3 / 2, "{way} doesn't copy the body")
+  check(body_size <= peak_memory() < body_size * 3 / 2, "{way} doesn't copy the body")
 }
 
 fn new_body() -> List<u8> { List.filled_by(body_size, at => u8(1 + at % 251)) }

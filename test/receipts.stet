@@ -1,22 +1,11 @@
 // Runs tagged messages through the built queue at real sizes, and watches its memory and time.
-import bytes
-import gather { MessageId, Queue, Receipt }
+import gather { MessageId, Receipt }
 import random
-import unix
+import ./support { Bodies, check, mebibyte, memory_of, peak_memory }
 
-type Bodies = Queue<List<u8>>
-
-const mebibyte = 1 << 20
-
-fn check(holds: Bool, what: Str) {
-  if not holds { panic("expected that {what}") }
-}
-
-// The process's peak memory sees a list's spare capacity too, which the queue's own size may not.
 fn check_small(queue: Bodies) {
-  :ok(_, _, peak) = Process.resource_usage() else panic("can't read the peak memory")
-  size = bytes.memory_size(queue) else panic("a queue can be measured")
-  check(size < mebibyte and peak < 32 * mebibyte, "collected receipts don't hold memory")
+  size = memory_of(queue)
+  check(size < mebibyte and peak_memory() < 32 * mebibyte, "collected receipts don't hold memory")
 }
 
 fn stalled_queue() -> (Bodies, MessageId) {

@@ -1,26 +1,15 @@
 // Sheds a live feed on the built queue at real sizes, and watches its memory and time.
-import bytes
-import gather { Queue }
-import unix
+import ./support { Bodies, check, mebibyte, memory_of, peak_memory }
 
-type Bodies = Queue<List<u8>>
-
-const mebibyte = 1 << 20
 const update_size = 100
 const rounds = 5_000_000
 
 // What's ahead of the feed, and can't be shed.
 type Stall = nothing | partly_sent | on_offer
 
-fn check(holds: Bool, what: Str) {
-  if not holds { panic("expected that {what}") }
-}
-
-// The process's peak memory sees a list's spare capacity too, which the queue's own size may not.
 fn check_small(queue: Bodies) {
-  :ok(_, _, peak) = Process.resource_usage() else panic("can't read the peak memory")
-  size = bytes.memory_size(queue) else panic("a queue can be measured")
-  check(size < 8 * mebibyte and peak < 32 * mebibyte, "shed updates don't hold memory")
+  size = memory_of(queue)
+  check(size < 8 * mebibyte and peak_memory() < 32 * mebibyte, "shed updates don't hold memory")
 }
 
 fn update(round: Int) -> [u8; update_size] {

@@ -1,15 +1,10 @@
 // Sends replies through a real loopback socket, whose buffer fills and cuts the writes short.
 import gather { Queue }
-import net
 import random
+import ../demo/connection { connect_to_self }
 
 fn main() {
-  listener = net.listen("127.0.0.1", 0)
-  address = Sockets.local_address(listener)?.endpoint() else panic("a listener has an address")
-  port = net.Port.of(address.port) else panic("a u16 is a port")
-  :ok(client) = Net.connect("127.0.0.1", port) else panic("can't connect")
-  :ok(server) = Net.accept(listener) else panic("can't accept")
-
+  (server, client) = connect_to_self()
   var queue = Queue<List<u8>>.new(), expected = List<u8>(), rng = random.new(1)
   replies = 400
   for n in 0..replies {

@@ -1,17 +1,11 @@
 // Repeats a random round of calls for a long time, and checks that the queue's memory follows the
 // most that was waiting at once, and not all that went through it.
-import bytes
 import gather { MessageId, Options, Queue }
 import random
+import ../test/support { memory_of, offer_and_advance }
 
 // What becomes of a message once newer ones have been queued behind it.
 type Fate = sent | canceled | either | shed
-
-// Takes an offer of just this many bytes, and advances past it.
-fn accept(edit queue: Queue<List<u8>>, count: Size) {
-  queue.slices(count, count, _ => {})
-  queue.advance(count)
-}
 
 test "memory follows the most that was waiting, with any options" (seed: u32) {
   var rng = random.new(seed)
@@ -25,7 +19,7 @@ test "memory follows the most that was waiting, with any options" (seed: u32) {
   // A message that's partly sent keeps the front from moving past canceled ones.
   queue.add_copy("stalled")
   queue.finish()
-  accept(edit queue, [1, 7][rng.below(2)])
+  offer_and_advance(edit queue, [1, 7][rng.below(2)])
   is_writing = rng.below(2) == 0
 
   var ids = List<MessageId>(), most = 0
@@ -37,7 +31,7 @@ test "memory follows the most that was waiting, with any options" (seed: u32) {
     if ids.size > backlog {
       id = ids.remove(rng.below(ids.size - 1))
       if fate is :sent or (fate is :either and rng.below(2) == 0) {
-        accept(edit queue, max(queue.size - rng.between(1, 1000 * backlog), 0))
+        offer_and_advance(edit queue, max(queue.size - rng.between(1, 1000 * backlog), 0))
       } else if fate is :shed {
         queue.shed(rng.below(3000 * backlog))
       } else {
@@ -45,23 +39,19 @@ test "memory follows the most that was waiting, with any options" (seed: u32) {
       }
     }
 
-    if round % 7 == seed % 14 { accept(edit queue, 0) }
+    if round % 7 == seed % 14 { offer_and_advance(edit queue, 0) }
     if is_writing {
       queue.slices(1, 3, _ => {})
     }
 
     while queue.next_free() is not none {}
-    if round % 20 == 0 { expect size_of(queue) < 4 * most + 64 * 1024 }
+    if round % 20 == 0 { expect memory_of(queue) < 4 * most + 64 * 1024 }
   }
-}
-
-fn size_of(queue: Queue<List<u8>>) -> Int {
-  bytes.memory_size(queue) else panic("a queue can be measured")
 }
 
 // README.md allows a drained queue 256 bytes more than a new one's 390, which this estimates
 // at 448.
-fn is_small(queue: Queue<List<u8>>) -> Bool { size_of(queue) <= size_of(Queue.new()) + 256 }
+fn is_small(queue: Queue<List<u8>>) -> Bool { memory_of(queue) <= memory_of(Queue.new()) + 256 }
 
 test "a drained queue is small, though its canceled bodies came back before the rest was written" {
   rounds = each(100, 1000, 50_000)
@@ -115,7 +105,7 @@ fn Caller.run(edit self, step: Step) {
       if at % (gap % 4 + 1) == gap / 4 % 2 { _ = @queue.cancel(id) }
     }
     :shed(parts) => @queue.shed(@queue.size * parts / 40)
-    :write(parts) => accept(edit @queue, @queue.size * parts / 40)
+    :write(parts) => offer_and_advance(edit @queue, @queue.size * parts / 40)
     :collect_buffers(parts) => for _ in 0..@buffers * parts / 40 {
       @buffers -= Int(@queue.next_free() is not none)
     }

@@ -1,17 +1,5 @@
-fn Queue.offer(edit self, max_slices: Size = 99, max_bytes: Size? = none) -> List<Text> {
-  @slices(max_slices, max_bytes, slices => slices.map(slice => slice.utf8_lossy()))
-}
-
-fn Queue.send(edit self, text: Str) -> ignorable MessageId {
-  @add_copy(text)
-  @finish()
-}
-
-// Takes an offer of just this many bytes, and advances past it.
-fn Queue.accept(edit self, count: Size) {
-  @slices(count, count, _ => {})
-  @advance(count)
-}
+import ./test/support { offer_and_advance }
+import ./tests/helpers { Reset, all_free, body_of, enqueue, offer, statuses }
 
 // All that's waiting, for a test that mustn't open an offer or end one by looking.
 pub fn peek<B: Buffer>(queue: Queue<B>) -> List<List<u8>> {
@@ -20,60 +8,54 @@ pub fn peek<B: Buffer>(queue: Queue<B>) -> List<List<u8>> {
   slices
 }
 
-fn Queue.all_free(edit self) -> List<B> {
-  var buffers = List<B>()
-  while @next_free() is some(buffer) { buffers.push(buffer) }
-  buffers
-}
-
 // Buffers of four bytes or more are borrowed.
 fn small_queue() -> Queue<Text> { Queue<Text>.new(Options { copy_below: 4 }) }
 
 test "short pieces go out as one slice, even from several messages" {
   var queue = Queue<Text>.new()
   queue.add_copy("a: ")
-  queue.send("1;")
-  queue.send("b: 2;")
-  expect queue.offer() == ["a: 1;b: 2;"] and queue.size == 10
+  enqueue(edit queue, "1;")
+  enqueue(edit queue, "b: 2;")
+  expect offer(edit queue) == ["a: 1;b: 2;"] and queue.size == 10
 }
 
 test "a write resumes where the last one stopped" {
   var queue = Queue<Text>.new(Options { chunk_size: 4 })
-  queue.send("abcdefghij")
+  enqueue(edit queue, "abcdefghij")
   queue.advance(0)
-  expect queue.offer() == ["abcd", "efgh", "ij"]
+  expect offer(edit queue) == ["abcd", "efgh", "ij"]
   queue.advance(5)
-  expect queue.offer() == ["fgh", "ij"]
+  expect offer(edit queue) == ["fgh", "ij"]
   queue.advance(5)
-  expect queue.is_empty() and queue.offer().is_empty()
+  expect queue.is_empty() and offer(edit queue).is_empty()
 }
 
 test "an offer keeps to both limits" {
   var queue = Queue<Text>.new(Options { chunk_size: 4 })
-  queue.send("abcdefghij")
-  expect queue.offer(2) == ["abcd", "efgh"] and queue.offer(2, 5) == ["abcd", "e"]
-  expect queue.offer(0).is_empty() and queue.offer(2, 0).is_empty()
+  enqueue(edit queue, "abcdefghij")
+  expect offer(edit queue, 2) == ["abcd", "efgh"] and offer(edit queue, 2, 5) == ["abcd", "e"]
+  expect offer(edit queue, 0).is_empty() and offer(edit queue, 2, 0).is_empty()
 }
 
 test "a message isn't offered until it's finished" {
   var queue = Queue<Text>.new()
-  queue.send("one")
+  enqueue(edit queue, "one")
   queue.add_copy("tw")
-  expect queue.offer() == ["one"]
-  queue.accept(3)
+  expect offer(edit queue) == ["one"]
+  offer_and_advance(edit queue, 3)
   expect queue.is_empty()
-  queue.send("o")
-  expect queue.offer() == ["two"]
+  enqueue(edit queue, "o")
+  expect offer(edit queue) == ["two"]
 }
 
 test "an impossible count is refused, and changes nothing" {
   var queue = Queue<Text>.new()
-  queue.send("abc")
+  enqueue(edit queue, "abc")
   queue.add_copy("unfinished")
-  expect queue.offer() == ["abc"]
+  expect offer(edit queue) == ["abc"]
   count = each(Int.min_value(), -1, 4, Int.max_value())
   expect queue.advance(count) fails BadCount { available: 3, .. }
-  expect queue.offer() == ["abc"]
+  expect offer(edit queue) == ["abc"]
 }
 
 expect "{BadCount { count: 4, available: 3 }}" == "a write can't have accepted 4 of 3 bytes"
@@ -82,20 +64,21 @@ test "a buffer is copied below the limit, and borrowed from it on" {
   var queue = small_queue()
   for piece in ["<", "abc", "", "ABCD", "EFGHI", ">"] { queue.add(piece) }
   queue.finish()
-  expect queue.offer() == ["<abc", "ABCD", "EFGHI", ">"] and queue.backlog.stream.chunks.end() == 5
-  expect queue.all_free() == ["<", "abc", "", ">"]
+  expect offer(edit queue) == ["<abc", "ABCD", "EFGHI", ">"]
+    and queue.backlog.stream.chunks.end() == 5
+  expect all_free(edit queue) == ["<", "abc", "", ">"]
 }
 
 test "a borrowed buffer is free after its last byte, and only once" {
   var queue = small_queue()
   queue.add_copy("<")
   queue.add("BODY")
-  queue.send(">")
-  queue.accept(4)
-  expect queue.offer() == ["Y", ">"] and queue.next_free() is none
-  queue.accept(1)
-  expect queue.offer() == [">"] and queue.all_free() == ["BODY"]
-  queue.accept(1)
+  enqueue(edit queue, ">")
+  offer_and_advance(edit queue, 4)
+  expect offer(edit queue) == ["Y", ">"] and queue.next_free() is none
+  offer_and_advance(edit queue, 1)
+  expect offer(edit queue) == [">"] and all_free(edit queue) == ["BODY"]
+  offer_and_advance(edit queue, 1)
   expect queue.next_free() is none
 }
 
@@ -107,9 +90,9 @@ test "two queues send one Frozen buffer, each at its own pace" {
   fast.finish()
   slow.add(page)
   slow.finish()
-  fast.accept(4)
-  slow.accept(1)
-  expect fast.all_free() == [page] and slow.next_free() is none and slow.offer() == ["AGE"]
+  offer_and_advance(edit fast, 4)
+  offer_and_advance(edit slow, 1)
+  expect all_free(edit fast) == [page] and slow.next_free() is none and offer(edit slow) == ["AGE"]
 }
 
 data View { bytes: [u8] }
@@ -123,29 +106,29 @@ test "a buffer can be a view of bytes that outlive the queue" {
   var queue = Queue<View>.new(Options { copy_below: 1 })
   queue.add(View { bytes: file.bytes[2..6] })
   queue.finish()
-  expect queue.offer() == ["2345"]
+  expect offer(edit queue) == ["2345"]
 }
 
 test "a canceled message is left out, even from the middle of a chunk" {
   var queue = Queue<Text>.new()
-  ids = ["one ", "two ", "three"].map(text => queue.send(text))
+  ids = ["one ", "two ", "three"].map(text => enqueue(edit queue, text))
   expect queue.cancel(ids[1])
-  expect queue.offer() == ["one ", "three"] and queue.size == 9
+  expect offer(edit queue) == ["one ", "three"] and queue.size == 9
   expect not queue.cancel(ids[1])
-  queue.accept(5)
-  expect queue.offer() == ["hree"]
+  offer_and_advance(edit queue, 5)
+  expect offer(edit queue) == ["hree"]
 }
 
 test "one sent byte makes it too late to cancel, whether it was copied or borrowed" {
   var queue = small_queue()
-  queue.send("x")
+  enqueue(edit queue, "x")
   piece = each("abc", "BODY")
   queue.add(piece)
   id = queue.finish()
   sent = each(0, 1)
-  queue.accept(1 + sent)
+  offer_and_advance(edit queue, 1 + sent)
   expect queue.cancel(id) == (sent == 0)
-  expect queue.offer().join("") == if sent == 0 { "" } else { piece[1..] }
+  expect offer(edit queue).join("") == if sent == 0 { "" } else { piece[1..] }
 }
 
 test "canceling frees a message's buffers at once, and not again later" {
@@ -155,10 +138,10 @@ test "canceling frees a message's buffers at once, and not again later" {
   queue.add("SECOND")
   queue.add("THIRD")
   expect queue.cancel(queue.finish())
-  expect queue.all_free() == ["SECOND", "THIRD"]
-  queue.send("!")
-  queue.accept(6)
-  expect queue.all_free() == ["FIRST"] and queue.is_empty()
+  expect all_free(edit queue) == ["SECOND", "THIRD"]
+  enqueue(edit queue, "!")
+  offer_and_advance(edit queue, 6)
+  expect all_free(edit queue) == ["FIRST"] and queue.is_empty()
 }
 
 test "buffers come back in the order that they became free, however that happened" {
@@ -168,52 +151,52 @@ test "buffers come back in the order that they became free, however that happene
     queue.finish()
   })
 
-  queue.accept(4)
+  offer_and_advance(edit queue, 4)
   queue.add("a")
-  queue.accept(5)
+  offer_and_advance(edit queue, 5)
   expect queue.cancel(ids[3])
-  queue.accept(4)
-  expect queue.all_free() == ["SENT", "a", "LATER", "CANCELED", "LAST"]
+  offer_and_advance(edit queue, 4)
+  expect all_free(edit queue) == ["SENT", "a", "LATER", "CANCELED", "LAST"]
 }
 
 test "an old id, or an empty message's, cancels nothing" {
   var queue = small_queue()
-  sent = queue.send("a")
-  queue.accept(1)
+  sent = enqueue(edit queue, "a")
+  offer_and_advance(edit queue, 1)
   empty = queue.finish()
-  queue.send("b")
-  expect not queue.cancel(sent) and not queue.cancel(empty) and queue.offer() == ["b"]
+  enqueue(edit queue, "b")
+  expect not queue.cancel(sent) and not queue.cancel(empty) and offer(edit queue) == ["b"]
 }
 
 test "a stalled connection's memory doesn't grow as its updates are replaced" {
   var queue = Queue<Text>.new(Options { copy_below: 4, chunk_size: 256 })
   queue.add("STALLED")
   queue.finish()
-  queue.accept(2)
-  var latest = [queue.send("a"), queue.send("b")]
+  offer_and_advance(edit queue, 2)
+  var latest = [enqueue(edit queue, "a"), enqueue(edit queue, "b")]
   for round in 0..2000 {
     // The new update is still a draft when the old one is canceled.
     queue.add_copy("<{round}>")
     queue.add("BODY")
     expect queue.cancel(latest[round % 2])
     latest[round % 2] = queue.finish()
-    expect queue.all_free().size == Int(round >= 2)
+    expect all_free(edit queue).size == Int(round >= 2)
     expect queue.backlog.stream.chunks.held() < 100
       and queue.backlog.messages.held() < 10
       and queue.backlog.stream.loans.held.size < 10
   }
 
-  expect queue.offer() == ["ALLED", "<1998>", "BODY", "<1999>", "BODY"]
+  expect offer(edit queue) == ["ALLED", "<1998>", "BODY", "<1999>", "BODY"]
 }
 
 test "memory doesn't grow with what's been sent, even if the queue never empties" {
   var queue = Queue<Text>.new(Options { copy_below: 4, chunk_size: 16 })
-  queue.send("lag")
+  enqueue(edit queue, "lag")
   for _ in 0..2000 {
     queue.add("BODY")
-    queue.send("tail")
-    queue.accept(8)
-    expect queue.all_free().size == 1
+    enqueue(edit queue, "tail")
+    offer_and_advance(edit queue, 8)
+    expect all_free(edit queue).size == 1
     expect queue.backlog.stream.chunks.held() < 20
       and queue.backlog.messages.held() <= 16
       and queue.backlog.stream.loans.held.is_empty()
@@ -224,21 +207,21 @@ test "write advances by what the connection accepted" {
   var queue = small_queue(), wire = List<u8>()
   queue.add_copy("<")
   queue.add("BODY")
-  queue.send(">")
+  enqueue(edit queue, ">")
   accepted = queue.write(2, slices => {
     wire.extend(concat(slices)[..3])
     3
   })
 
-  expect accepted == 3 and wire == "<BO" and queue.offer() == ["DY", ">"]
+  expect accepted == 3 and wire == "<BO" and offer(edit queue) == ["DY", ">"]
 }
 
 test "write offers what slices does, whether that fits on the stack or not" {
   var queue = Queue<Text>.new(Options { chunk_size: 1 })
-  queue.send("abcdefghijklmno")
+  enqueue(edit queue, "abcdefghijklmno")
   max_slices = each(0, 11, 12, 13, 99)
   max_bytes = each(0, 11, 12, 13, 99)
-  expected = queue.offer(max_slices, max_bytes)
+  expected = offer(edit queue, max_slices, max_bytes)
   accepted = queue.write(max_slices, max_bytes, slices => {
     expect not slices.is_empty() and slices.map(slice => slice.utf8_lossy()) == expected
     slices.size
@@ -247,14 +230,12 @@ test "write offers what slices does, whether that fits on the stack or not" {
   expect accepted == expected.size
 }
 
-data Reset {}
-
 test "a write that fails, or accepts more than it was offered, sends nothing" {
   var queue = small_queue()
-  queue.send("abcdef")
+  enqueue(edit queue, "abcdef")
   expect queue.write(9, _ => { fail Reset {} }) fails Reset {}
   expect queue.write(9, 2, _ => each(-1, 3)) fails BadCount { available: 2, .. }
-  expect queue.offer() == ["abcdef"]
+  expect offer(edit queue) == ["abcdef"]
 }
 
 test "write doesn't call the connection with nothing" {
@@ -270,7 +251,7 @@ test "closing returns the buffers that are free, partly sent, waiting or in the 
   })
 
   queue.add("DRAFT")
-  queue.accept(5)
+  offer_and_advance(edit queue, 5)
   expect queue.cancel(ids[2])
   expect queue.close() == ["SENT", "CANCELED", "PARTLY", "WAITING", "DRAFT"]
 }
@@ -278,41 +259,39 @@ test "closing returns the buffers that are free, partly sent, waiting or in the 
 test "slices passes on what its closure returns or fails with, even if there's nothing to offer" {
   var queue = small_queue()
   expect queue.slices(9, slices => slices.size) == 0
-  queue.send("abc")
+  enqueue(edit queue, "abc")
   expect queue.slices(9, slices => slices[0].size) == 3
   expect queue.slices(9, _ => { fail Reset {} }) fails Reset {}
 }
 
 test "a message can't be canceled while it's in the open offer" {
   var queue = Queue<Text>.new()
-  (first, second) = (queue.send("first"), queue.send("SECOND"))
-  expect queue.offer(16) == ["firstSECOND"]
+  (first, second) = (enqueue(edit queue, "first"), enqueue(edit queue, "SECOND"))
+  expect offer(edit queue, 16) == ["firstSECOND"]
   expect not queue.cancel(first) and not queue.cancel(second) and queue.size == 11
   queue.advance(2)
   expect not queue.cancel(first) and queue.cancel(second)
-  expect queue.offer() == ["rst"]
+  expect offer(edit queue) == ["rst"]
 }
 
 test "the longest offer is the open one, and a message beyond it can be canceled" {
   var queue = Queue<Text>.new()
-  ids = ["aaa", "bbb", "ccc"].map(text => queue.send(text))
-  expect queue.offer(16, 3) == ["aaa"] and queue.cancel(ids[1])
-  expect queue.offer(16, 4).join("") == "aaac" and queue.offer(16, 1) == ["a"]
+  ids = ["aaa", "bbb", "ccc"].map(text => enqueue(edit queue, text))
+  expect offer(edit queue, 16, 3) == ["aaa"] and queue.cancel(ids[1])
+  expect offer(edit queue, 16, 4).join("") == "aaac" and offer(edit queue, 16, 1) == ["a"]
   expect not queue.cancel(ids[2])
   queue.advance(4)
-  expect queue.offer() == ["cc"]
+  expect offer(edit queue) == ["cc"]
 }
-
-fn body_of(letter: Str) -> Text { letter.repeat(600) }
 
 test "an offer that's given up lets its messages be canceled again" {
   var queue = Queue<Text>.new()
   queue.add(body_of("b"))
   id = queue.finish()
-  expect queue.offer(16) == [body_of("b")]
+  expect offer(edit queue, 16) == [body_of("b")]
   expect not queue.cancel(id) and queue.next_free() is none
   queue.advance(0)
-  expect queue.cancel(id) and queue.all_free() == [body_of("b")] and queue.size == 0
+  expect queue.cancel(id) and all_free(edit queue) == [body_of("b")] and queue.size == 0
 }
 
 test "closing returns every buffer, even if an offer is open" {
@@ -322,15 +301,15 @@ test "closing returns every buffer, even if an offer is open" {
     queue.finish()
   })
 
-  expect queue.offer(1) == [body_of("1")] and queue.cancel(ids[1])
+  expect offer(edit queue, 1) == [body_of("1")] and queue.cancel(ids[1])
   expect queue.close() == [body_of("2"), body_of("1")]
 }
 
 test "a write only ends the open offer if its count is possible" {
   var queue = Queue<Text>.new()
-  queue.send("abc")
-  second = queue.send("def")
-  expect queue.offer(16) == ["abcdef"]
+  enqueue(edit queue, "abc")
+  second = enqueue(edit queue, "def")
+  expect offer(edit queue, 16) == ["abcdef"]
   expect queue.write(16, _ => { fail Reset {} }) fails Reset {}
   expect not queue.cancel(second)
   expect queue.write(16, 2, _ => 3) fails BadCount { count: 3, available: 2 }
@@ -339,12 +318,12 @@ test "a write only ends the open offer if its count is possible" {
   expect not queue.cancel(second)
   expect queue.write(16, _ => 1) == 1
   expect queue.advance(1) fails BadCount { count: 1, available: 0 }
-  expect queue.cancel(second) and queue.offer() == ["bc"]
+  expect queue.cancel(second) and offer(edit queue) == ["bc"]
 }
 
 test "an offer is open even if the closure that was given it fails" {
   var queue = Queue<Text>.new()
-  id = queue.send("abc")
+  id = enqueue(edit queue, "abc")
   expect queue.slices(9, _ => { fail Reset {} }) fails Reset {}
   expect not queue.cancel(id)
 }
@@ -354,8 +333,8 @@ test "advance refuses a count that's beyond the offer, and leaves the offer open
   queue.add_copy("head")
   queue.add(body_of("b"))
   queue.finish()
-  queue.send("next")
-  expect queue.offer(1) == ["head"]
+  enqueue(edit queue, "next")
+  expect offer(edit queue, 1) == ["head"]
   expect queue.advance(604) fails BadCount { count: 604, available: 4 }
   expect queue.advance(5) fails BadCount { count: 5, available: 4 }
   expect queue.size == 608 and queue.next_free() is none
@@ -365,11 +344,11 @@ test "advance refuses a count that's beyond the offer, and leaves the offer open
 
 test "there's no offer until one is taken, and a new message isn't part of it" {
   var queue = Queue<Text>.new()
-  queue.send("abc")
+  enqueue(edit queue, "abc")
   expect queue.advance(1) fails BadCount { count: 1, available: 0 }
   queue.advance(0)
-  expect queue.offer(16) == ["abc"]
-  later = queue.send("def")
+  expect offer(edit queue, 16) == ["abc"]
+  later = enqueue(edit queue, "def")
   expect queue.advance(4) fails BadCount { count: 4, available: 3 }
   expect queue.cancel(later)
   queue.advance(3)
@@ -378,7 +357,7 @@ test "there's no offer until one is taken, and a new message isn't part of it" {
 
 test "write doesn't try again when the connection accepts nothing" {
   var queue = Queue<Text>.new(), calls = 0
-  queue.send("abc")
+  enqueue(edit queue, "abc")
   accepted = queue.write(16, _ => {
     calls += 1
     if calls == 1 { 0 } else { 3 }
@@ -389,8 +368,8 @@ test "write doesn't try again when the connection accepts nothing" {
 
 test "write calls the connection once, whatever that returns or if it fails" {
   var queue = Queue<Text>.new(Options { chunk_size: 1 }), calls = 0
-  queue.send("abcdefghijklmno")
-  _ = queue.offer(each(0, 2))
+  enqueue(edit queue, "abcdefghijklmno")
+  _ = offer(edit queue, each(0, 2))
 
   // Over 12 slices don't fit on the stack. With no answer, the connection fails.
   max_slices = each(3, 13, 99)
@@ -405,33 +384,31 @@ test "write calls the connection once, whatever that returns or if it fails" {
   expect calls == 1
 }
 
-fn Queue.statuses(self, ids: [MessageId]) -> List<Status> { ids.map(id => @status(id)) }
-
 test "a message is waiting, on offer, partly sent and then over, whether it's copied or borrowed" {
   var queue = small_queue()
   queue.add(each("abc", "BODY"))
-  ids = [queue.finish(), queue.finish(), queue.send("next"), queue.send("last")]
-  expect queue.statuses(ids) == [:waiting, :over, :waiting, :waiting]
-  _ = queue.offer(9, 1)
-  expect queue.statuses(ids) == [:on_offer, :over, :waiting, :waiting]
+  ids = [queue.finish(), queue.finish(), enqueue(edit queue, "next"), enqueue(edit queue, "last")]
+  expect statuses(queue, ids) == [:waiting, :over, :waiting, :waiting]
+  _ = offer(edit queue, 9, 1)
+  expect statuses(queue, ids) == [:on_offer, :over, :waiting, :waiting]
   queue.advance(1)
-  _ = queue.offer(9, 4)
-  expect queue.statuses(ids) == [:partly_sent, :over, :on_offer, :waiting]
+  _ = offer(edit queue, 9, 4)
+  expect statuses(queue, ids) == [:partly_sent, :over, :on_offer, :waiting]
   expect queue.cancel(ids[3])
-  queue.accept(queue.size - 4)
-  expect queue.statuses(ids) == [:over, :over, :waiting, :over]
-  queue.accept(4)
-  expect queue.statuses(ids) == [:over, :over, :over, :over]
+  offer_and_advance(edit queue, queue.size - 4)
+  expect statuses(queue, ids) == [:over, :over, :waiting, :over]
+  offer_and_advance(edit queue, 4)
+  expect statuses(queue, ids) == [:over, :over, :over, :over]
 }
 
 test "a partly sent message is known after the records before it are trimmed or holes are closed" {
   var queue = Queue<Text>.new(Options { chunk_size: 16 })
-  ids = List.filled_by(100, _ => queue.send("ab"))
-  queue.accept(each(21, 161))
+  ids = List.filled_by(100, _ => enqueue(edit queue, "ab"))
+  offer_and_advance(edit queue, each(21, 161))
   partly_sent = 99 - queue.size / 2
   for id in ids[partly_sent + 2..] {
     expect queue.cancel(id)
-    expect queue.statuses(ids[partly_sent - 1..][..3]) == [:over, :partly_sent, :waiting]
+    expect statuses(queue, ids[partly_sent - 1..][..3]) == [:over, :partly_sent, :waiting]
   }
 
   expect queue.backlog.messages.held() < 5

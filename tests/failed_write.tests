@@ -1,25 +1,9 @@
 // What a write leaves behind when `send` fails or returns an impossible count.
-import gather { BadCount, MessageId, Queue, Status }
-
-data Reset {}
-
-// The messages are tagged 1, 2 and so on.
-fn queue_of(texts: [Str]) -> (Queue<Text>, List<MessageId>) {
-  var queue = Queue<Text>.new(), ids = List<MessageId>()
-  for at, text in texts {
-    queue.add_copy(text)
-    ids.push(queue.finish_tagged(at + 1))
-  }
-
-  (queue, ids)
-}
-
-fn statuses(queue: Queue<Text>, ids: [MessageId]) -> List<Status> {
-  ids.map(id => queue.status(id))
-}
+import gather { BadCount, Queue }
+import ./helpers { Reset, body_of, queue_of, statuses }
 
 test "what a failed write was offered can't be canceled, and isn't safe to resend" {
-  var (queue, ids) = queue_of(["PAY 100;", "PAY 200;", "PAY 300;"])
+  var (queue, ids) = queue_of(["PAY 100;", "PAY 200;", "PAY 300;"], is_tagged: true)
   expect queue.write(16, 12, _ => { fail Reset {} }) fails Reset {}
   expect queue.size == 24 and statuses(queue, ids) == [:on_offer, :on_offer, :waiting]
   expect not queue.cancel(ids[0]) and not queue.cancel(ids[1])
@@ -29,7 +13,7 @@ test "what a failed write was offered can't be canceled, and isn't safe to resen
 }
 
 test "after an impossible count, shedding passes over the offer, and a later count ends it" {
-  var (queue, ids) = queue_of(["aaa", "bbb", "ccc"])
+  var (queue, ids) = queue_of(["aaa", "bbb", "ccc"], is_tagged: true)
   expect queue.write(16, 4, _ => -1) fails BadCount { count: -1, available: 4 }
   expect queue.shed(0) == 1 and queue.size == 6
   expect queue.advance(5) fails BadCount { count: 5, available: 4 }
@@ -39,7 +23,7 @@ test "after an impossible count, shedding passes over the offer, and a later cou
 }
 
 test "the longer of a failed write's offer and an earlier one is the open one" {
-  var (queue, ids) = queue_of(["abc", "def", "ghi"])
+  var (queue, ids) = queue_of(["abc", "def", "ghi"], is_tagged: true)
   queue.slices(16, 5, _ => {})
   expect queue.write(16, 2, _ => 3) fails BadCount { count: 3, available: 2 }
   expect queue.advance(6) fails BadCount { count: 6, available: 5 }
@@ -53,13 +37,13 @@ test "the longer of a failed write's offer and an earlier one is the open one" {
 
 test "a failed write keeps its body until the offer is given up, and an empty one opens none" {
   var queue = Queue<Text>.new()
-  queue.add("b".repeat(600))
+  queue.add(body_of("b"))
   id = queue.finish()
   expect queue.write(0, _ => { fail Reset {} }) == 0 and queue.status(id) == :waiting
   expect queue.write(16, _ => { fail Reset {} }) fails Reset {}
   expect not queue.cancel(id) and queue.next_free() is none
   queue.advance(0)
   expect queue.cancel(id)
-  expect queue.next_free() == "b".repeat(600)
+  expect queue.next_free() == body_of("b")
   expect queue.next_free() is none
 }

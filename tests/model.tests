@@ -1,6 +1,7 @@
 // Runs the queue beside a plain version, which is written from SPEC.md and shares none of its code.
 import gather { Buffer, MessageId, Options, Outcome, Queue, Receipt, Status }
 import random
+import ./helpers { Reset }
 
 // The plain version keeps each unsent byte, with its message and the buffer that it's borrowed
 // from.
@@ -249,8 +250,6 @@ fn Pair.write(edit self, max_slices: Size, room: Size) {
   expect count >= min(min(max_slices, room), @plain.waiting().size)
   if max_slices > 0 and not @plain.waiting().is_empty() { @plain.advance(count) }
 }
-
-data Reset {}
 
 // The peer may have got any of what `send` was given, so that's on offer.
 fn Pair.fail_write(edit self, max_slices: Size, max_bytes: Size?, fault: Fault) {

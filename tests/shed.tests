@@ -1,41 +1,20 @@
 // What shedding cancels and what it leaves, with the default options.
-import gather { MessageId, Outcome, Queue }
-
-fn send(edit queue: Queue<Text>, text: Str, tag: Int? = none) -> ignorable MessageId {
-  queue.add_copy(text)
-  if tag is some(given) { queue.finish_tagged(given) } else { queue.finish() }
-}
-
-fn queue_of(texts: [Str]) -> (Queue<Text>, List<MessageId>) {
-  var queue = Queue<Text>.new(), ids = List<MessageId>()
-  for text in texts { ids.push(send(edit queue, text)) }
-  (queue, ids)
-}
-
-fn accept(edit queue: Queue<Text>, count: Int) { expect queue.write(16, _ => count) == count }
-
-fn offer(edit queue: Queue<Text>, max_bytes: Size? = none) -> Text {
-  queue.slices(16, max_bytes, slices => concat(slices).utf8_lossy())
-}
+import gather { Outcome, Queue }
+import ./helpers { all_receipts, enqueue, offer_joined, queue_of, write_accepting }
 
 // The tag, size and outcome of each receipt that can be collected.
-fn collect(edit queue: Queue<Text>) -> List<(Int, Int, Outcome)> {
-  var receipts = List<(Int, Int, Outcome)>()
-  while queue.next_receipt() is some(receipt) {
-    receipts.push((receipt.tag, receipt.size, receipt.outcome))
-  }
-
-  receipts
+fn receipt_summaries(edit queue: Queue<Text>) -> List<(Int, Int, Outcome)> {
+  all_receipts(edit queue).map(receipt => (receipt.tag, receipt.size, receipt.outcome))
 }
 
 test "a queue within the limit is left as it is, and the limit is for one call only" {
   var queue = Queue<Text>.new()
   expect queue.shed(0) == 0
-  for text in ["aaa", "bb", "cccc"] { send(edit queue, text) }
+  for text in ["aaa", "bb", "cccc"] { enqueue(edit queue, text) }
   expect [Int.max_value(), 100, 9].map(limit => queue.shed(limit)) == [0, 0, 0]
   expect queue.shed(8) == 1 and queue.size == 6
-  send(edit queue, "ddd")
-  expect offer(edit queue) == "bbccccddd"
+  enqueue(edit queue, "ddd")
+  expect offer_joined(edit queue) == "bbccccddd"
 }
 
 test "whole messages are shed, and an empty one isn't counted" {
@@ -47,63 +26,64 @@ test "whole messages are shed, and an empty one isn't counted" {
 
 test "buffers and receipts arise a message at a time, oldest first" {
   var queue = Queue<Text>.new()
-  send(edit queue, "aa", 1)
+  enqueue(edit queue, "aa", 1)
   queue.add("x".repeat(600))
   queue.finish()
   queue.add_copy("head")
   queue.add("y".repeat(700))
   queue.finish_tagged(2)
-  send(edit queue, "cc", 3)
+  enqueue(edit queue, "cc", 3)
   expect queue.shed(2) == 3
   expect queue.next_free() == "x".repeat(600)
   expect queue.next_free() == "y".repeat(700)
   expect queue.next_free() is none
-  expect collect(edit queue) == [(1, 2, :canceled), (2, 704, :canceled)]
-  accept(edit queue, 2)
-  expect collect(edit queue) == [(3, 2, :sent)]
+  expect receipt_summaries(edit queue) == [(1, 2, :canceled), (2, 704, :canceled)]
+  write_accepting(edit queue, 2)
+  expect receipt_summaries(edit queue) == [(3, 2, :sent)]
 }
 
 test "a marker isn't shed, and is sent once the messages before it are" {
   var queue = Queue<Text>.new()
-  for at, text in ["aa", "", "bb", "cc", ""] { send(edit queue, text, at + 1) }
+  for at, text in ["aa", "", "bb", "cc", ""] { enqueue(edit queue, text, at + 1) }
   expect queue.shed(2) == 2
-  expect collect(edit queue) == [(1, 2, :canceled), (2, 0, :sent), (3, 2, :canceled)]
+  expect receipt_summaries(edit queue) == [(1, 2, :canceled), (2, 0, :sent), (3, 2, :canceled)]
   expect queue.shed(0) == 1
-  expect collect(edit queue) == [(4, 2, :canceled), (5, 0, :sent)]
+  expect receipt_summaries(edit queue) == [(4, 2, :canceled), (5, 0, :sent)]
 }
 
 test "sent, canceled and half-built messages are neither shed nor counted" {
   var (queue, ids) = queue_of(["aa", "bb", "cc", "dd"])
-  accept(edit queue, 2)
+  write_accepting(edit queue, 2)
   expect queue.cancel(ids[2])
   queue.add_copy("x")
   expect queue.shed(4) == 0
   expect queue.shed(0) == 2 and queue.is_empty()
-  send(edit queue, "y")
-  expect offer(edit queue) == "xy"
+  enqueue(edit queue, "y")
+  expect offer_joined(edit queue) == "xy"
 }
 
 test "a partly sent message is passed over, and still counts and holds up a marker" {
   var queue = Queue<Text>.new()
   queue.add("a".repeat(each(5, 600)))
   first = queue.finish_tagged(1)
-  for at, text in ["bb", "", "cc", "dd"] { send(edit queue, text, at + 2) }
-  accept(edit queue, queue.size - 9)
+  for at, text in ["bb", "", "cc", "dd"] { enqueue(edit queue, text, at + 2) }
+  write_accepting(edit queue, queue.size - 9)
   expect queue.shed(5) == 2 and queue.size == 5
   expect queue.shed(0) == 1 and queue.shed(0) == 0
-  expect collect(edit queue) == [(2, 2, :canceled), (4, 2, :canceled), (5, 2, :canceled)]
-  expect queue.status(first) == :partly_sent and offer(edit queue) == "aaa"
+  expect receipt_summaries(edit queue) == [(2, 2, :canceled), (4, 2, :canceled), (5, 2, :canceled)]
+  expect queue.status(first) == :partly_sent and offer_joined(edit queue) == "aaa"
   queue.advance(3)
-  expect collect(edit queue).map(((tag, _, outcome)) => (tag, outcome)) == [(1, :sent), (3, :sent)]
+  expect receipt_summaries(edit queue).map(((tag, _, outcome)) => (tag, outcome))
+    == [(1, :sent), (3, :sent)]
 }
 
 test "the open offer is passed over and stays open, until it's given up" {
   var (queue, ids) = queue_of(["aa", "bb", "cc", "dd"])
-  expect offer(edit queue, 3) == "aab"
+  expect offer_joined(edit queue, 3) == "aab"
   expect queue.shed(6) == 1
   expect ids.map(id => queue.status(id)) == [:on_offer, :on_offer, :over, :waiting]
   expect queue.shed(0) == 1 and queue.size == 4
   (accepted, count, left) = each((0, 2, ""), (1, 1, "a"), (2, 1, ""), (3, 0, "b"))
   queue.advance(accepted)
-  expect queue.shed(0) == count and offer(edit queue) == left
+  expect queue.shed(0) == count and offer_joined(edit queue) == left
 }

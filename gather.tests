@@ -230,14 +230,6 @@ test "write offers what slices does, whether that fits on the stack or not" {
   expect accepted == expected.size
 }
 
-test "a write that fails, or accepts more than it was offered, sends nothing" {
-  var queue = small_queue()
-  enqueue(edit queue, "abcdef")
-  expect queue.write(9, _ => { fail Reset {} }) fails Reset {}
-  expect queue.write(9, 2, _ => each(-1, 3)) fails BadCount { available: 2, .. }
-  expect offer(edit queue) == ["abcdef"]
-}
-
 test "write doesn't call the connection with nothing" {
   var queue = small_queue()
   expect queue.write(9, _ => { fail Reset {} }) == 0
@@ -305,22 +297,6 @@ test "closing returns every buffer, even if an offer is open" {
   expect queue.close() == [body_of("2"), body_of("1")]
 }
 
-test "a write only ends the open offer if its count is possible" {
-  var queue = Queue<Text>.new()
-  enqueue(edit queue, "abc")
-  second = enqueue(edit queue, "def")
-  expect offer(edit queue, 16) == ["abcdef"]
-  expect queue.write(16, _ => { fail Reset {} }) fails Reset {}
-  expect not queue.cancel(second)
-  expect queue.write(16, 2, _ => 3) fails BadCount { count: 3, available: 2 }
-  expect not queue.cancel(second)
-  expect queue.write(0, _ => 1) == 0 and queue.write(16, 0, _ => 1) == 0
-  expect not queue.cancel(second)
-  expect queue.write(16, _ => 1) == 1
-  expect queue.advance(1) fails BadCount { count: 1, available: 0 }
-  expect queue.cancel(second) and offer(edit queue) == ["bc"]
-}
-
 test "an offer is open even if the closure that was given it fails" {
   var queue = Queue<Text>.new()
   id = enqueue(edit queue, "abc")
@@ -364,24 +340,6 @@ test "write doesn't try again when the connection accepts nothing" {
   })
 
   expect calls == 1 and accepted == 0 and queue.size == 3
-}
-
-test "write calls the connection once, whatever that returns or if it fails" {
-  var queue = Queue<Text>.new(Options { chunk_size: 1 }), calls = 0
-  enqueue(edit queue, "abcdefghijklmno")
-  _ = offer(edit queue, each(0, 2))
-
-  // Over 12 slices don't fit on the stack. With no answer, the connection fails.
-  max_slices = each(3, 13, 99)
-  answer: Int? = each(none, -1, 0, 1, 3, 13, 15, 16)
-  _ = queue.write(max_slices, _ => {
-    calls += 1
-    answer else fail Reset {}
-  }) catch _ {
-    0
-  }
-
-  expect calls == 1
 }
 
 test "a message is waiting, on offer, partly sent and then over, whether it's copied or borrowed" {

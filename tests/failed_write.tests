@@ -1,6 +1,48 @@
 // What a write leaves behind when `send` fails or returns an impossible count.
-import gather { BadCount, Queue }
-import ./helpers { Reset, body_of, queue_of, statuses }
+import gather { BadCount, Options, Queue }
+import ./helpers { Reset, body_of, enqueue, offer, queue_of, statuses }
+
+test "a write that fails, or accepts more than it was offered, sends nothing" {
+  var queue = Queue<Text>.new(Options { copy_below: 4 })
+  enqueue(edit queue, "abcdef")
+  expect queue.write(9, _ => { fail Reset {} }) fails Reset {}
+  expect queue.write(9, 2, _ => each(-1, 3)) fails BadCount { available: 2, .. }
+  expect offer(edit queue) == ["abcdef"]
+}
+
+test "a write only ends the open offer if its count is possible" {
+  var queue = Queue<Text>.new()
+  enqueue(edit queue, "abc")
+  second = enqueue(edit queue, "def")
+  expect offer(edit queue, 16) == ["abcdef"]
+  expect queue.write(16, _ => { fail Reset {} }) fails Reset {}
+  expect not queue.cancel(second)
+  expect queue.write(16, 2, _ => 3) fails BadCount { count: 3, available: 2 }
+  expect not queue.cancel(second)
+  expect queue.write(0, _ => 1) == 0 and queue.write(16, 0, _ => 1) == 0
+  expect not queue.cancel(second)
+  expect queue.write(16, _ => 1) == 1
+  expect queue.advance(1) fails BadCount { count: 1, available: 0 }
+  expect queue.cancel(second) and offer(edit queue) == ["bc"]
+}
+
+test "write calls the connection once, whatever that returns or if it fails" {
+  var queue = Queue<Text>.new(Options { chunk_size: 1 }), calls = 0
+  enqueue(edit queue, "abcdefghijklmno")
+  _ = offer(edit queue, each(0, 2))
+
+  // Over 12 slices don't fit on the stack. With no answer, the connection fails.
+  max_slices = each(3, 13, 99)
+  answer: Int? = each(none, -1, 0, 1, 3, 13, 15, 16)
+  _ = queue.write(max_slices, _ => {
+    calls += 1
+    answer else fail Reset {}
+  }) catch _ {
+    0
+  }
+
+  expect calls == 1
+}
 
 test "what a failed write was offered can't be canceled, and isn't safe to resend" {
   var (queue, ids) = queue_of(["PAY 100;", "PAY 200;", "PAY 300;"], is_tagged: true)

@@ -310,7 +310,7 @@ Where the proofs stop:
 
 Only tested:
 - Where slices are cut, and so that short pieces share one and a long buffer has its own.
-  tests/plain.tests compares that with a slow version at real sizes. tests/model.tests checks SPEC.md's
+  tests/slice_cuts.tests compares that with a slow version at real sizes. tests/spec_rules.tests checks SPEC.md's
   rules, receipts, statuses and shedding against another, which shares nothing with model.stet.
 - Hanging up. test/hang_up.stet runs the code above on a real loopback socket, after short writes,
   sheds and cancels.

@@ -1,13 +1,13 @@
-// Runs the queue beside a slow version that gives the same answer to every call. model.tests checks
-// what SPEC.md asks for. This also checks where slices are cut and the order that buffers come
-// back, and it's quick enough for real sizes and long backlogs. It knows nothing of tags, since
-// they mustn't change any of that.
+// Checks where slices are cut and the order that buffers come back, which spec_rules.tests leaves
+// open. It runs the queue beside a slow version that goes a piece at a time, and is quick enough
+// for real sizes and long backlogs. That knows nothing of tags, since they mustn't change any of
+// it.
 import gather { MessageId, Options, Queue }
 import random { Rng }
 
 data Piece { message: Int, bytes: List<u8>, is_borrowed: Bool, is_canceled: Bool = false }
 
-type Plain {
+type SlowPieces {
   options: Options,
   pieces: List<Piece> = [],
   // How much of the first piece is sent, and where in its chunk the next copied byte is.
@@ -22,13 +22,13 @@ type Plain {
   free: List<List<u8>> = [],
 }
 
-fn Plain.add(edit self, bytes: [u8], is_borrowed: Bool) {
+fn SlowPieces.add(edit self, bytes: [u8], is_borrowed: Bool) {
   if not bytes.is_empty() {
     @pieces.push(Piece { message: @finished, bytes, is_borrowed })
   }
 }
 
-fn Plain.slices(self, max_slices: Size) -> List<List<u8>> {
+fn SlowPieces.slices(self, max_slices: Size) -> List<List<u8>> {
   var slices = List<List<u8>>(), offset = @offset, can_join = false
   for index, piece in @pieces {
     if piece.message == @finished or slices.size > max_slices { break }
@@ -54,7 +54,7 @@ fn Plain.slices(self, max_slices: Size) -> List<List<u8>> {
   slices
 }
 
-fn Plain.advance(edit self, count: Int) {
+fn SlowPieces.advance(edit self, count: Int) {
   var left = count, passed = 0
   for piece in @pieces {
     step = if piece.is_canceled { piece.bytes.size } else { min(left, piece.bytes.size - @sent) }
@@ -78,7 +78,7 @@ fn Piece.cost(self) -> Int {
   if @is_borrowed { 32 } else { @bytes.size }
 }
 
-fn Plain.reclaim(edit self) {
+fn SlowPieces.reclaim(edit self) {
   copied_sent = if @pieces[0].is_borrowed { 0 } else { @sent }
   var memory = min(@offset, 16_384) - copied_sent, counted = @started
   for piece in @pieces {
@@ -93,11 +93,11 @@ fn Plain.reclaim(edit self) {
   }
 }
 
-fn Plain.bytes_before(self, index: Size) -> Int {
+fn SlowPieces.bytes_before(self, index: Size) -> Int {
   @pieces[..index].sum(piece => if piece.is_canceled { 0 } else { piece.bytes.size }) - @sent
 }
 
-fn Plain.cancel(edit self, message: Int) -> Bool {
+fn SlowPieces.cancel(edit self, message: Int) -> Bool {
   start = @pieces.partition_point(piece => piece.message < message)
   end = @pieces.partition_point(piece => piece.message <= message)
   if message < @started or start == end or @pieces[start].is_canceled { return false }
@@ -115,11 +115,11 @@ fn Plain.cancel(edit self, message: Int) -> Bool {
   true
 }
 
-fn Plain.size(self) -> Int {
+fn SlowPieces.size(self) -> Int {
   @bytes_before(@pieces.partition_point(piece => piece.message < @finished))
 }
 
-fn Plain.shed(edit self, limit: Int) -> Int {
+fn SlowPieces.shed(edit self, limit: Int) -> Int {
   var count = 0, size = @size()
   for message in @started..@finished {
     if size > limit and @cancel(message) {
@@ -133,7 +133,7 @@ fn Plain.shed(edit self, limit: Int) -> Int {
 
 type Pair {
   queue: Queue<List<u8>>,
-  plain: Plain,
+  slow: SlowPieces,
   rng: Rng,
   noise: List<u8>,
   ids: List<MessageId> = [],
@@ -145,7 +145,7 @@ fn Pair.new(seed: u32, options: Options = Options {}) -> Pair {
   noise = rng.bytes(8192)
   Pair {
     queue: Queue<List<u8>>.new(options),
-    plain: Plain { options },
+    slow: SlowPieces { options },
     rng,
     noise,
     has_tags: seed % 2 == 0,
@@ -155,36 +155,36 @@ fn Pair.new(seed: u32, options: Options = Options {}) -> Pair {
 fn Pair.add_copy(edit self, shortest: Int, longest: Int) {
   bytes = @noise[@rng.below(256)..][..@rng.between(shortest, longest)]
   @queue.add_copy(bytes)
-  @plain.add(bytes, false)
+  @slow.add(bytes, false)
 }
 
 fn Pair.add(edit self, shortest: Int, longest: Int) {
   bytes = @noise[@rng.below(256)..][..@rng.between(shortest, longest)]
-  is_borrowed = bytes.size >= @plain.options.copy_below
+  is_borrowed = bytes.size >= @slow.options.copy_below
   @queue.add(bytes)
-  @plain.add(bytes, is_borrowed)
-  if not is_borrowed { @plain.free.push(bytes) }
+  @slow.add(bytes, is_borrowed)
+  if not is_borrowed { @slow.free.push(bytes) }
 }
 
 fn Pair.finish(edit self) -> ignorable Int {
   id = if @has_tags and @rng.below(2) == 0 { @queue.finish_tagged(7) } else { @queue.finish() }
   expect not @ids.last_items(8).has(id)
   @ids.push(id)
-  @plain.finished += 1
+  @slow.finished += 1
   @ids.size - 1
 }
 
 fn Pair.cancel(edit self, message: Int) {
   is_waiting = @queue.status(@ids[message]) == :waiting
-  expect @queue.cancel(@ids[message]) == is_waiting and @plain.cancel(message) == is_waiting
+  expect @queue.cancel(@ids[message]) == is_waiting and @slow.cancel(message) == is_waiting
 }
 
 fn Pair.shed(edit self, limit: Int) {
-  expect @queue.shed(limit) == @plain.shed(limit) and @queue.size == @plain.size()
+  expect @queue.shed(limit) == @slow.shed(limit) and @queue.size == @slow.size()
 }
 
 fn Pair.write(edit self, max_slices: Size, room: Size) {
-  offer = @plain.slices(max_slices)
+  offer = @slow.slices(max_slices)
   count = min(room, offer.sum(slice => slice.size))
   expect @queue.slices(max_slices, slices => slices.map(slice => slice.list())) == offer
   written = @queue.write(max_slices, slices => {
@@ -198,7 +198,7 @@ fn Pair.write(edit self, max_slices: Size, room: Size) {
 
 // Opens an offer by `slices`, or by a write whose count is refused.
 fn Pair.offer(edit self, max_slices: Size, max_bytes: Size) {
-  offer = @plain.slices(max_slices).join([]).first_items(max_bytes).list()
+  offer = @slow.slices(max_slices).join([]).first_items(max_bytes).list()
   if offer.is_empty() or @rng.below(2) == 0 {
     expect @queue.slices(max_slices, max_bytes, slices => concat(slices)) == offer
   } else {
@@ -208,28 +208,28 @@ fn Pair.offer(edit self, max_slices: Size, max_bytes: Size) {
     }) fails gather.BadCount { count: -1, available: offer.size }
   }
 
-  @plain.offered = max(@plain.offered, offer.size)
+  @slow.offered = max(@slow.offered, offer.size)
 }
 
 fn Pair.advance(edit self, room: Size) {
-  count = min(room, @plain.offered)
+  count = min(room, @slow.offered)
   @queue.advance(count)
   @end_offer(count)
 }
 
 fn Pair.end_offer(edit self, count: Size) {
-  @plain.advance(count)
-  @plain.offered = 0
+  @slow.advance(count)
+  @slow.offered = 0
 }
 
 fn Pair.take_free(edit self, most: Int) {
-  for _ in 0..min(most, @plain.free.size) { expect @queue.next_free() == @plain.free.remove(0) }
-  if @plain.free.is_empty() { expect @queue.next_free() is none }
+  for _ in 0..min(most, @slow.free.size) { expect @queue.next_free() == @slow.free.remove(0) }
+  if @slow.free.is_empty() { expect @queue.next_free() is none }
 }
 
 fn Pair.drain(edit self) {
   while not @queue.is_empty() { @write(64, 16_384) }
-  expect @plain.slices(1).is_empty()
+  expect @slow.slices(1).is_empty()
   @take_free(Int.max_value())
 }
 
@@ -287,10 +287,10 @@ test "it agrees on any calls, with any options" (seed: u32, pace: u8) {
     }
   }
 
-  lent = pair.plain.pieces.filter(piece => piece.is_borrowed and not piece.is_canceled)
+  lent = pair.slow.pieces.filter(piece => piece.is_borrowed and not piece.is_canceled)
   queue = take pair.queue
   buffers = if pair.has_tags { queue.close_with_receipts().0 } else { queue.close() }
-  expect buffers == pair.plain.free + lent.map(piece => piece.bytes)
+  expect buffers == pair.slow.free + lent.map(piece => piece.bytes)
 }
 
 // An offer stays open for long enough that holes close, both inside it and beyond it.

@@ -1,9 +1,10 @@
-// Runs the queue beside a plain version, which is written from SPEC.md and shares none of its code.
+// Checks SPEC.md's rules, receipts, statuses and shedding, by running the queue beside a slow
+// version that goes a byte at a time. That shares no code with the queue, or with model.stet.
 import gather { Buffer, MessageId, Options, Outcome, Queue, Receipt, Status }
 import random
 import ./helpers { Reset }
 
-// The plain version keeps each unsent byte, with its message and the buffer that it's borrowed
+// The slow version keeps each unsent byte, with its message and the buffer that it's borrowed
 // from.
 data Cell { byte: u8, message: Int, buffer: Int? }
 
@@ -13,7 +14,7 @@ fn Tagged.receipt(self, outcome: Outcome) -> Receipt {
   Receipt { id: @id, tag: @tag, size: @size, outcome }
 }
 
-type Plain {
+type SlowBytes {
   cells: List<Cell> = [],
   // Messages are numbered from 0, so this is also the number of the one that's being built.
   finished: Int = 0,
@@ -26,11 +27,11 @@ type Plain {
   receipts: List<Receipt> = [],
 }
 
-fn Plain.waiting(self) -> List<Cell> { @cells.filter(cell => cell.message < @finished) }
+fn SlowBytes.waiting(self) -> List<Cell> { @cells.filter(cell => cell.message < @finished) }
 
-fn Plain.needs(self, buffer: Int) -> Bool { @cells.any(cell => cell.buffer == buffer) }
+fn SlowBytes.needs(self, buffer: Int) -> Bool { @cells.any(cell => cell.buffer == buffer) }
 
-fn Plain.finish(edit self, id: MessageId, tag: Int?) {
+fn SlowBytes.finish(edit self, id: MessageId, tag: Int?) {
   size = @cells.count(cell => cell.message == @finished)
   if tag is some(given) {
     @tagged.push(Tagged { message: @finished, id, tag: given, size })
@@ -40,13 +41,13 @@ fn Plain.finish(edit self, id: MessageId, tag: Int?) {
   @send_markers()
 }
 
-fn Plain.give_receipt(edit self, message: Int, outcome: Outcome) {
+fn SlowBytes.give_receipt(edit self, message: Int, outcome: Outcome) {
   if @tagged.find_where(tagged => tagged.message == message) is some(at) {
     @receipts.push(@tagged.remove(at).receipt(outcome))
   }
 }
 
-fn Plain.send_markers(edit self) {
+fn SlowBytes.send_markers(edit self) {
   for marker in @tagged.filter(tagged => tagged.size == 0) {
     if not @cells.any(cell => cell.message < marker.message) {
       @give_receipt(marker.message, :sent)
@@ -54,7 +55,7 @@ fn Plain.send_markers(edit self) {
   }
 }
 
-fn Plain.advance(edit self, count: Int) {
+fn SlowBytes.advance(edit self, count: Int) {
   for _ in 0..count {
     message = @cells.remove(0).message
     @sent.push(message)
@@ -65,7 +66,7 @@ fn Plain.advance(edit self, count: Int) {
   @offer = []
 }
 
-fn Plain.cancel(edit self, message: Int) -> Bool {
+fn SlowBytes.cancel(edit self, message: Int) -> Bool {
   if @sent.has(message) or not @cells.any(cell => cell.message == message) { return false }
   if @offer.any(cell => cell.message == message) { return false }
   @cells.retain(cell => cell.message != message)
@@ -74,7 +75,7 @@ fn Plain.cancel(edit self, message: Int) -> Bool {
   true
 }
 
-fn Plain.shed(edit self, limit: Int) -> Int {
+fn SlowBytes.shed(edit self, limit: Int) -> Int {
   var count = 0
   for message in 0..@finished {
     if @waiting().size > limit and @cancel(message) { count += 1 }
@@ -83,7 +84,7 @@ fn Plain.shed(edit self, limit: Int) -> Int {
   count
 }
 
-fn Plain.receipts_at_close(self) -> List<Receipt> {
+fn SlowBytes.receipts_at_close(self) -> List<Receipt> {
   @receipts + @tagged.map(
     tagged => tagged.receipt(
       :dropped(
@@ -94,7 +95,7 @@ fn Plain.receipts_at_close(self) -> List<Receipt> {
   )
 }
 
-fn Plain.status(self, message: Int) -> Status {
+fn SlowBytes.status(self, message: Int) -> Status {
   if not @cells.any(cell => cell.message == message) { return :over }
   if @sent.has(message) { return :partly_sent }
   if @offer.any(cell => cell.message == message) { :on_offer } else { :waiting }
@@ -129,7 +130,7 @@ type Step =
 
 type Pair {
   queue: Queue<Numbered>,
-  plain: Plain = Plain {},
+  slow: SlowBytes = SlowBytes {},
   copy_below: Int,
   // The buffers that the queue hasn't returned, and what each held.
   lent: Map<Int, List<u8>> = Map(),
@@ -142,13 +143,13 @@ fn Pair.new(copy_below: Int, chunk_size: Int) -> Pair {
   Pair { queue: Queue<Numbered>.new(Options { copy_below, chunk_size }), copy_below }
 }
 
-// Makes bytes that differ from their neighbors, and queues them in the plain version.
+// Makes bytes that differ from their neighbors, and queues them in the slow version.
 fn Pair.make_piece(edit self, size: Int, buffer: Int?) -> List<u8> {
   var bytes = List<u8>()
   for _ in 0..size {
     @next_byte = @next_byte +% 1
     bytes.push(@next_byte)
-    @plain.cells.push(Cell { byte: @next_byte, message: @plain.finished, buffer })
+    @slow.cells.push(Cell { byte: @next_byte, message: @slow.finished, buffer })
   }
 
   @pieces_made += 1
@@ -180,32 +181,32 @@ fn Pair.run(edit self, step: Step) {
     :fail_write(max_slices, max_bytes, fault) => @fail_write(max_slices, max_bytes, fault)
     :cancel(age) => if age < @ids.size {
       message = @ids.size - 1 - age
-      expect @queue.cancel(@ids[message]) == @plain.cancel(message)
+      expect @queue.cancel(@ids[message]) == @slow.cancel(message)
     }
     :shed(excess) => {
       limit = max(@queue.size - excess, 0)
-      expect @queue.shed(limit) == @plain.shed(limit)
+      expect @queue.shed(limit) == @slow.shed(limit)
     }
   }
 
-  expect @queue.size == @plain.waiting().size and @queue.is_empty() == @plain.waiting().is_empty()
+  expect @queue.size == @slow.waiting().size and @queue.is_empty() == @slow.waiting().is_empty()
   @check_waiting()
   @check_free()
-  for message, id in @ids { expect @queue.status(id) == @plain.status(message) }
+  for message, id in @ids { expect @queue.status(id) == @slow.status(message) }
 }
 
 fn Pair.finish(edit self, tag: Int?) {
   id = if tag is some(given) { @queue.finish_tagged(given) } else { @queue.finish() }
   @ids.push(id)
-  @plain.finish(id, tag)
+  @slow.finish(id, tag)
 }
 
 fn Pair.collect(edit self, most: Int) {
-  for _ in 0..min(most, @plain.receipts.size) {
-    expect @queue.next_receipt() == @plain.receipts.remove(0)
+  for _ in 0..min(most, @slow.receipts.size) {
+    expect @queue.next_receipt() == @slow.receipts.remove(0)
   }
 
-  if @plain.receipts.is_empty() { expect @queue.next_receipt() is none }
+  if @slow.receipts.is_empty() { expect @queue.next_receipt() is none }
 }
 
 fn Pair.offer(edit self, max_slices: Size, max_bytes: Size?) {
@@ -216,7 +217,7 @@ fn Pair.offer(edit self, max_slices: Size, max_bytes: Size?) {
 fn Pair.open_offer(edit self, slices: [List<u8>], max_slices: Size, max_bytes: Size?) {
   @check_offer(slices, max_slices, max_bytes)
   size = slices.sum(slice => slice.size)
-  if size > @plain.offer.size { @plain.offer = @plain.waiting()[..size] }
+  if size > @slow.offer.size { @slow.offer = @slow.waiting()[..size] }
 }
 
 fn Pair.check_waiting(self) {
@@ -224,18 +225,18 @@ fn Pair.check_waiting(self) {
   @check_offer(slices, 1 << 20, none)
 
   // What the caller is writing is still what an `advance` would count as sent.
-  expect slices.join([]).starts_with(@plain.offer.map(cell => cell.byte))
+  expect slices.join([]).starts_with(@slow.offer.map(cell => cell.byte))
 }
 
 fn Pair.advance(edit self, count: Int) {
-  available = @plain.offer.size
+  available = @slow.offer.size
   if not 0 <= count <= available {
     expect @queue.advance(count) fails gather.BadCount { count, available }
     return
   }
 
   @queue.advance(count)
-  @plain.advance(count)
+  @slow.advance(count)
 }
 
 fn Pair.write(edit self, max_slices: Size, room: Size) {
@@ -246,9 +247,9 @@ fn Pair.write(edit self, max_slices: Size, room: Size) {
     wire.size
   })
 
-  expect wire == @plain.waiting()[..count].map(cell => cell.byte)
-  expect count >= min(min(max_slices, room), @plain.waiting().size)
-  if max_slices > 0 and not @plain.waiting().is_empty() { @plain.advance(count) }
+  expect wire == @slow.waiting()[..count].map(cell => cell.byte)
+  expect count >= min(min(max_slices, room), @slow.waiting().size)
+  if max_slices > 0 and not @slow.waiting().is_empty() { @slow.advance(count) }
 }
 
 // The peer may have got any of what `send` was given, so that's on offer.
@@ -275,7 +276,7 @@ fn Pair.fail_write(edit self, max_slices: Size, max_bytes: Size?, fault: Fault) 
 }
 
 fn Pair.check_offer(self, slices: [List<u8>], max_slices: Size, max_bytes: Size?) {
-  waiting = @plain.waiting()
+  waiting = @slow.waiting()
   allowed = waiting.first_items(max_bytes else waiting.size)
   var at = 0
   for slice in slices {
@@ -298,26 +299,26 @@ fn Pair.check_offer(self, slices: [List<u8>], max_slices: Size, max_bytes: Size?
 fn Pair.check_free(edit self) {
   while @queue.next_free() is some(buffer) {
     expect @lent.swap_remove(buffer.number) == buffer.bytes
-    expect not @plain.needs(buffer.number)
+    expect not @slow.needs(buffer.number)
   }
 
-  for number, _ in @lent { expect @plain.needs(number) }
+  for number, _ in @lent { expect @slow.needs(number) }
 }
 
 fn Pair.drain(edit self) {
   @run(:finish)
   while not @queue.is_empty() { @run(:offer_and_advance(min(@queue.size, 12))) }
   @collect(Int.max_value())
-  expect @lent.is_empty() and @plain.tagged.is_empty()
+  expect @lent.is_empty() and @slow.tagged.is_empty()
 }
 
 fn Pair.close_with_receipts(take self) {
   (buffers, receipts) = (take @queue).close_with_receipts()
   expect buffers.map(buffer => buffer.number) == @lent.keys().sorted()
-  expect receipts == @plain.receipts_at_close()
+  expect receipts == @slow.receipts_at_close()
 }
 
-test "it agrees with the plain version" (copy_below: Limit, chunk_size: Limit, steps: List<Step>) {
+test "it agrees with the slow version" (copy_below: Limit, chunk_size: Limit, steps: List<Step>) {
   var pair = Pair(copy_below, chunk_size)
   for step in steps { pair.run(step) }
   pair.drain()

@@ -1,5 +1,7 @@
 import ./test/support { offer_and_advance }
-import ./tests/helpers { Reset, all_free, body_of, enqueue, offer, statuses }
+import ./tests/helpers {
+  Reset, all_free, all_receipts, body_of, enqueue, offer, statuses, write_accepting,
+}
 
 // All that's waiting, for a test that mustn't open an offer or end one by looking.
 pub fn peek<B: Buffer>(queue: Queue<B>) -> List<List<u8>> {
@@ -48,6 +50,22 @@ test "a message isn't offered until it's finished" {
   expect offer(edit queue) == ["two"]
 }
 
+test "a half-built message is joined to the next, unless it's finished and canceled" {
+  var queue = Queue<Text>.new()
+  queue.add_copy("PRICE gold ")
+  id = enqueue(edit queue, "PRICE tin 5;", 1)
+  expect offer(edit queue) == ["PRICE gold PRICE tin 5;"]
+  queue.advance(23)
+  expect all_receipts(edit queue) == [Receipt { id, tag: 1, size: 23, outcome: :sent }]
+
+  queue.add_copy("PRICE gold ")
+  queue.add(body_of("b"))
+  expect queue.cancel(queue.finish())
+  expect all_free(edit queue) == [body_of("b")] and all_receipts(edit queue) == []
+  enqueue(edit queue, "PRICE tin 5;")
+  expect offer(edit queue) == ["PRICE tin 5;"]
+}
+
 test "an impossible count is refused, and changes nothing" {
   var queue = Queue<Text>.new()
   enqueue(edit queue, "abc")
@@ -67,6 +85,16 @@ test "a buffer is copied below the limit, and borrowed from it on" {
   expect offer(edit queue) == ["<abc", "ABCD", "EFGHI", ">"]
     and queue.backlog.stream.chunks.end() == 5
   expect all_free(edit queue) == ["<", "abc", "", ">"]
+}
+
+test "with the default options, 512 bytes are borrowed and a chunk has 16 KiB" {
+  var queue = Queue<Text>.new()
+  queue.add("a".repeat(511))
+  queue.add("b".repeat(512))
+  queue.add_copy("c".repeat(20_000))
+  queue.finish()
+  expect offer(edit queue).map(slice => slice.size) == [511, 512, 15_873, 4127]
+  expect all_free(edit queue) == ["a".repeat(511)]
 }
 
 test "a borrowed buffer is free after its last byte, and only once" {
@@ -93,6 +121,21 @@ test "two queues send one Frozen buffer, each at its own pace" {
   offer_and_advance(edit fast, 4)
   offer_and_advance(edit slow, 1)
   expect all_free(edit fast) == [page] and slow.next_free() is none and offer(edit slow) == ["AGE"]
+}
+
+test "a buffer that's added twice comes back after each time that it's sent" {
+  body = Frozen.of(body_of("b"))
+  var queue = Queue<Frozen<Text>>.new()
+  queue.add(body)
+  queue.add(body)
+  queue.finish()
+  expect all_free(edit queue) == []
+  for (count, returned) in [(599, 0), (1, 1), (599, 0), (1, 1)] {
+    write_accepting(edit queue, count)
+    expect all_free(edit queue) == List.filled(returned, body)
+  }
+
+  expect queue.close() == []
 }
 
 data View { bytes: [u8] }
@@ -166,6 +209,17 @@ test "an old id, or an empty message's, cancels nothing" {
   empty = queue.finish()
   enqueue(edit queue, "b")
   expect not queue.cancel(sent) and not queue.cancel(empty) and offer(edit queue) == ["b"]
+}
+
+test "holes that a write has passed still count toward closing the next ones" {
+  var queue = Queue<Text>.new(Options { chunk_size: 100 })
+  had_a_hole = each(false, true)
+  enqueue(edit queue, "x".repeat(500))
+  if had_a_hole { expect queue.cancel(enqueue(edit queue, "y".repeat(300))) }
+  write_accepting(edit queue, 500)
+  ids = ["a", "b", "c"].map(text => enqueue(edit queue, text))
+  expect queue.cancel(ids[1])
+  expect offer(edit queue).join("|") == if had_a_hole { "ac" } else { "a|c" }
 }
 
 test "a stalled connection's memory doesn't grow as its updates are replaced" {

@@ -1,10 +1,11 @@
 // Stalls a real loopback socket, gives up on what's waiting, and hangs up as README.md says to.
+import error
 import gather { MessageId }
 import net { Conn }
 import random
 import tasks
 import ../demo/connection { connect_to_self, hang_up, read_to_end, write_some }
-import ./support { Bodies }
+import ./support { Bodies, check }
 
 const goodbye = "."
 
@@ -93,7 +94,41 @@ fn hang_up_after_any_calls(seed: Int) {
   check_hanging_up(queue, conn, peer, "seed {seed}")
 }
 
+fn hang_up_with_a_half_built_message() {
+  (conn, peer) = connect_to_self()
+  var queue = Bodies.new()
+  body = List.filled(600, u8('b'))
+  queue.add_copy("abc")
+  queue.finish_tagged(1)
+  queue.finish_tagged(2)
+  queue.add_copy("half")
+  queue.add(body)
+  (_, received) = tasks.limit_waits(
+    60s,
+    () => tasks.all(() => hang_up(edit queue, conn, goodbye), () => read_to_end(peer)),
+  )
+
+  check(received == "abc.", "the peer gets none of the half-built message")
+  (buffers, receipts) = queue.close_with_receipts()
+  check(buffers == [body], "its body comes back once")
+  outcomes = receipts.map(receipt => (receipt.tag, receipt.outcome))
+  check(outcomes == [(1, :sent), (2, :sent)], "the message and the marker are sent")
+}
+
+fn time_out_on_a_peer_that_never_ends() {
+  (conn, peer) = connect_to_self()
+  var queue = Bodies.new()
+  tasks.limit_waits(100ms, () => hang_up(edit queue, conn, goodbye)) catch error.Error(e) {
+    check(e.cause is :timed_out, "hanging up fails with a timeout")
+    return Net.close(peer)
+  }
+
+  panic("it hung up, though the peer never ended its side")
+}
+
 fn main() {
+  hang_up_with_a_half_built_message()
+  time_out_on_a_peer_that_never_ends()
   for seed in 0..300 { hang_up_after_any_calls(seed) }
   for size in [64, 100, 256] {
     for is_shed in [true, false] { give_up_on_a_stalled_feed(size, is_shed) }

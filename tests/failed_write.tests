@@ -1,6 +1,6 @@
 // What a write leaves behind when `send` fails or returns an impossible count.
 import gather { BadCount, Options, Queue }
-import ./helpers { Reset, body_of, enqueue, offer, queue_of, statuses }
+import ./helpers { Reset, all_free, body_of, enqueue, offer, queue_of, statuses, write_accepting }
 
 test "a write that fails, or accepts more than it was offered, sends nothing" {
   var queue = Queue<Text>.new(Options { copy_below: 4 })
@@ -88,4 +88,29 @@ test "a failed write keeps its body until the offer is given up, and an empty on
   expect queue.cancel(id)
   expect queue.next_free() == body_of("b")
   expect queue.next_free() is none
+}
+
+test "a failed write's offer starts where the last write stopped, and a shed passes over it" {
+  var (queue, ids) = queue_of(["abcdef", "gh", "", "ij"], is_tagged: true)
+  write_accepting(edit queue, 2)
+  expect queue.write(16, 5, _ => { fail Reset {} }) fails Reset {}
+  expect statuses(queue, ids[..2]) == [:partly_sent, :on_offer]
+  expect queue.shed(0) == 1 and queue.size == 6
+  (_, receipts) = queue.close_with_receipts()
+  expect receipts.map(receipt => (receipt.tag, receipt.outcome))
+    == [(4, :canceled), (1, :dropped(2, 4)), (2, :dropped(0, 1)), (3, :dropped(0, 0))]
+}
+
+test "a failed write leaves all of its offer open, even one that doesn't fit on the stack" {
+  var queue = Queue<Text>.new()
+  ids = List.filled_by(20, _ => {
+    queue.add(body_of("b"))
+    queue.finish()
+  })
+
+  expect queue.write(13, _ => { fail Reset {} }) fails Reset {}
+  expect statuses(queue, ids[12..14]) == [:on_offer, :waiting]
+  expect queue.advance(7801) fails BadCount { count: 7801, available: 7800 }
+  queue.advance(7800)
+  expect all_free(edit queue).size == 13 and queue.size == 4200
 }

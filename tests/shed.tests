@@ -1,5 +1,7 @@
 // What shedding cancels and what it leaves, with the default options.
 import gather { Outcome, Queue }
+import sim
+import tasks
 import ./helpers { all_receipts, enqueue, offer_joined, queue_of, write_accepting }
 
 // The tag, size and outcome of each receipt that can be collected.
@@ -86,4 +88,25 @@ test "the open offer is passed over and stays open, until it's given up" {
   (accepted, count, left) = each((0, 2, ""), (1, 1, "a"), (2, 1, ""), (3, 0, "b"))
   queue.advance(accepted)
   expect queue.shed(0) == count and offer_joined(edit queue) == left
+}
+
+test "markers wait behind a stalled message, however many updates between them are shed" {
+  var (queue, _) = queue_of(["stalled"])
+  write_accepting(edit queue, 1)
+  for tag in 0..1000 {
+    enqueue(edit queue, "update")
+    queue.finish_tagged(tag)
+    expect queue.shed(6) == 1 and queue.size == 6 and queue.next_receipt() is none
+  }
+
+  write_accepting(edit queue, 6)
+  expect receipt_summaries(edit queue) == List.filled_by(1000, tag => (tag, 0, Outcome.sent))
+}
+
+test "a negative limit panics" {
+  sim.allow_panics(1)
+  expect tasks.isolated(() => {
+    var (queue, _) = queue_of(["a"])
+    queue.shed(-1)
+  }) fails tasks.StopReport { reason: :panic, .. }
 }

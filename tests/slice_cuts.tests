@@ -1,7 +1,6 @@
 // Checks where slices are cut and the order that buffers come back, which spec_rules.tests leaves
 // open. It runs the queue beside a slow version that goes a piece at a time, and is quick enough
-// for real sizes and long backlogs. That knows nothing of tags, since they mustn't change any of
-// it.
+// for real sizes and long backlogs. That knows nothing of tags, since they mustn't matter here.
 import gather { MessageId, Options, Queue }
 import random { Rng }
 

@@ -19,8 +19,8 @@ import ./stream {
 // About how many bytes it takes to keep track of a message or a loan.
 const record_size = 32
 
-// How far an offer has got, and how many of its `size` bytes are left.
-pub type Offer {
+// How far a walk through the first `size` waiting bytes has got, and how many of them are left.
+pub type Cursor {
   pub readonly size: ProofOnly<Int>,
   pub readonly left: Int,
   at: Mark,
@@ -261,75 +261,76 @@ internal fn Backlog.front_size(self) -> Int {
   @stream.size_of(Span { start: @stream.front, end }) - @loan_sent
 }
 
-// Starts an offer of the first `size` bytes that are waiting.
-internal inline fn Backlog.start_offer(self, size: Int) -> Offer {
+// Starts a walk through the first `size` bytes that are waiting.
+internal inline fn Backlog.start_cursor(self, size: Int) -> Cursor {
   proved require @is_valid() and 0 <= size <= @model().waiting.size
-  claim @has_offer(result) and result.size == size and result.left == size
+  claim @has_cursor(result) and result.size == size and result.left == size
 
   next_hole = @messages.first_hole()
   proof hole_is_ahead(self, 0, @front(), next_hole)
-  Offer { size: proof_only(size), left: size, at: @stream.front, loan_sent: @loan_sent, next_hole }
+  Cursor { size: proof_only(size), left: size, at: @stream.front, loan_sent: @loan_sent, next_hole }
 }
 
-internal inline fn Backlog.next_slice(self, edit offer: Offer) -> [u8] {
+internal inline fn Backlog.next_slice(self, edit cursor: Cursor) -> [u8] {
   proved require @is_valid()
-    and @has_offer(offer)
-    and 0 < offer.left <= offer.size <= @model().waiting.size
-  claim @has_offer(offer) and @has_reached(offer) and offer.size == old offer.size
-  claim 0 < result.size <= old offer.left and offer.left == old offer.left - result.size
-  claim result == bytes_in(@model().waiting[offer.size - old offer.left..offer.size - offer.left])
+    and @has_cursor(cursor)
+    and 0 < cursor.left <= cursor.size <= @model().waiting.size
+  claim @has_cursor(cursor) and @has_reached(cursor) and cursor.size == old cursor.size
+  claim 0 < result.size <= old cursor.left and cursor.left == old cursor.left - result.size
+  claim result
+    == bytes_in(@model().waiting[cursor.size - old cursor.left..cursor.size - cursor.left])
 
   proof parts(self)
 
-  if offer.next_hole is some(hole) and hole.start == offer.at {
+  if cursor.next_hole is some(hole) and hole.start == cursor.at {
     proof pass_hole(self, hole)
     next = @messages.hole_after(hole)
     proof hole_is_ahead(self, hole.after, hole.end.index(), next)
-    offer.at = copy hole.end
-    offer.next_hole = next
+    cursor.at = copy hole.end
+    cursor.next_hole = next
   }
 
-  spec rest = @unoffered(offer)
-  prove @is_place(offer.at, offer.loan_sent, offer.next_hole)
-    and identical(@rest(offer.at.index(), offer.loan_sent), rest)
-  copied = @copied_run(offer.at, proof_only(offer.loan_sent), offer.next_hole, offer.left)
+  spec rest = @unoffered(cursor)
+  prove @is_place(cursor.at, cursor.loan_sent, cursor.next_hole)
+    and identical(@rest(cursor.at.index(), cursor.loan_sent), rest)
+  copied = @copied_run(cursor.at, proof_only(cursor.loan_sent), cursor.next_hole, cursor.left)
   if copied > 0 {
-    slice = @stream.chunks.slice(offer.at.copied, offer.at.copied + copied)
+    slice = @stream.chunks.slice(cursor.at.copied, cursor.at.copied + copied)
     proof {
-      pass_copied(self, offer.at, slice.size - 1)
-      pass_copied(self, offer.at, slice.size)
+      pass_copied(self, cursor.at, slice.size - 1)
+      pass_copied(self, cursor.at, slice.size)
     }
 
-    offer.at.copied += slice.size
-    offer.left -= slice.size
+    cursor.at.copied += slice.size
+    cursor.left -= slice.size
     slice
   } else {
-    slice = @stream.loan_bytes(offer.at)[offer.loan_sent..].first_items(offer.left)
-    spec at = offer.at
-    proof pass_loan(self, at, offer.loan_sent)
-    offer.at.loans += 1
-    offer.loan_sent = 0
-    offer.left -= slice.size
+    slice = @stream.loan_bytes(cursor.at)[cursor.loan_sent..].first_items(cursor.left)
+    spec at = cursor.at
+    proof pass_loan(self, at, cursor.loan_sent)
+    cursor.at.loans += 1
+    cursor.loan_sent = 0
+    cursor.left -= slice.size
 
     slice
   }
 }
 
-// The number of the first message that starts beyond all that an offer has given.
-internal fn Backlog.message_after(self, offer: Offer) -> Size {
+// The number of the first message that starts beyond all that a cursor has given.
+internal fn Backlog.message_after(self, cursor: Cursor) -> Size {
   proved require @is_valid()
-    and @has_reached(offer)
-    and 0 < offer.size - offer.left <= @model().waiting.size
-  claim result <= @model().next_id and is_split(@model().waiting, offer.size - offer.left, result)
+    and @has_reached(cursor)
+    and 0 < cursor.size - cursor.left <= @model().waiting.size
+  claim result <= @model().next_id and is_split(@model().waiting, cursor.size - cursor.left, result)
 
-  spec index = @record_at(offer.at.index() - 1, @messages.count()) + 1
+  spec index = @record_at(cursor.at.index() - 1, @messages.count()) + 1
   proof {
     parts(self)
-    prove @messages.has_below(index, offer.at.index())
-    offer_splits(self, offer, index)
+    prove @messages.has_below(index, cursor.at.index())
+    offer_splits(self, cursor, index)
   }
 
-  @messages.first_number_from(offer.at.rank())
+  @messages.first_number_from(cursor.at.rank())
 }
 
 // How many copied bytes come between `at` and the next loan or hole, up to `limit`. If there are

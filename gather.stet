@@ -2,10 +2,9 @@
 
 pub module
 
-import ./backlog {
-  Backlog, Offer, advance_keeps_owed, cancel_keeps_split, draft_has_next_id, is_split,
-}
-import ./model { Ledger, Model, Shedding, bytes_in, shed_skips }
+import ./backlog { Backlog, advance_keeps_owed, cancel_keeps_split, draft_has_next_id, is_split }
+import ./model { Ledger, Model, Shedding, shed_skips }
+import ./offers { Offer }
 import ./receipts { Receipts, Tagged, is_cut, size_between_cuts }
 
 // Something that holds bytes, which the queue can keep until it has written them. A `List<u8>` and
@@ -73,9 +72,6 @@ pub type Outcome =
   // The queue was closed when this many of its bytes were sent, and this many more were in the open
   // offer. The peer may have any of those.
   | dropped(sent: Size, on_offer: Size)
-
-// `write` keeps this many slices on the stack, and only allocates for a longer offer.
-const few_slices = 12
 
 // It's unique because a copy of it would copy every body, and report each one free a second time.
 pub unique type Queue<B: Buffer> {
@@ -195,21 +191,13 @@ pub fn Queue.slices<B: Buffer, R: Owned, E>(
   max_bytes: Size? = none,
   start: fn([[u8]]) -> R fails E,
 ) -> R fails E {
-  var slices = List<[u8]>(), offer = @start_offer(max_bytes)
-  wanted = offer.left
-  while offer.left > 0 and slices.size < max_slices {
-    invariant @has_offered(slices, offer, max_bytes) and slices.size <= max_slices
-    invariant offer.left == wanted or @backlog.has_reached(offer)
-
-    slices.push(@backlog.next_slice(edit offer))
+  offer = Offer.new(@backlog, max_slices, @allowed(max_bytes))
+  if offer.size > @offered {
+    @offered = offer.size
+    @first_unoffered = @backlog.message_after(offer.end)
   }
 
-  if wanted - offer.left > @offered {
-    @offered = wanted - offer.left
-    @first_unoffered = @backlog.message_after(offer)
-  }
-
-  start(slices)
+  start(offer.slices())
 }
 
 // Records that a write accepted the first `count` bytes of the open offer, and ends that offer. So
@@ -281,30 +269,9 @@ pub fn Queue.write<B: Buffer, E>(
   claim if succeeds { @ledger() == (old self).ledger().advance(result, @model()) }
 
   if @size == 0 or max_slices == 0 or max_bytes == 0 { return 0 }
-  var offer = @start_offer(max_bytes), few = ["".bytes; few_slices], filled = 0
-  wanted = offer.left
-  while offer.left > 0 and filled < min(max_slices, few_slices) {
-    invariant 0 <= filled <= min(max_slices, few_slices)
-      and @has_offered(few[..filled], offer, max_bytes)
-    invariant filled == 0 or @backlog.has_reached(offer)
-
-    few[filled] = @backlog.next_slice(edit offer)
-    filled += 1
-  }
-
-  var many = List<[u8]>()
-  if offer.left > 0 and filled < max_slices {
-    many.extend(few)
-    while offer.left > 0 and many.size < max_slices {
-      invariant 0 < many.size <= max_slices and @has_offered(many, offer, max_bytes)
-      invariant @backlog.has_reached(offer)
-
-      many.push(@backlog.next_slice(edit offer))
-    }
-  }
-
-  offered = wanted - offer.left
-  slices = if many.is_empty() { few[..filled] } else { many[..] }
+  offer = Offer.new(@backlog, max_slices, @allowed(max_bytes))
+  offered = offer.size
+  slices = offer.slices()
   spec given = slices.sum(slice => slice.size)
   count = {
     accepted = @call_send(slices, max_slices, max_bytes, send)
@@ -314,7 +281,7 @@ pub fn Queue.write<B: Buffer, E>(
     // Opening an offer takes a search, which a write that succeeds is spared.
     if offered > @offered {
       @offered = offered
-      @first_unoffered = @backlog.message_after(offer)
+      @first_unoffered = @backlog.message_after(offer.end)
     }
 
     // No claim here can name what `send` was given, so this states the rule for every buffer type.
@@ -507,16 +474,5 @@ inline fn Queue.offer_reaches(self, id: MessageId) -> Bool {
   @offered > 0 and id.number < @first_unoffered
 }
 
-inline fn Queue.start_offer(self, max_bytes: Size?) -> Offer {
-  @backlog.start_offer(min(@size, max_bytes else @size))
-}
-
-// Whether these slices are what an offer has given so far.
-spec fn Queue.has_offered(self, slices: [[u8]], offer: Offer, max_bytes: Size?) -> Bool {
-  waiting = @model().waiting
-  @backlog.has_offer(offer)
-    and 0 <= offer.left <= offer.size == min(waiting.size, max_bytes else waiting.size)
-    and slices.sum(slice => slice.size) == offer.size - offer.left
-    and slices.flat_map(slice => slice) == bytes_in(waiting[..offer.size - offer.left])
-    and every slice in slices { slice.size > 0 }
-}
+// How many bytes an offer may have.
+inline fn Queue.allowed(self, max_bytes: Size?) -> Size { min(@size, max_bytes else @size) }

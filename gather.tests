@@ -5,9 +5,7 @@ import ./tests/helpers {
 
 // All that's waiting, for a test that mustn't open an offer or end one by looking.
 pub fn peek<B: Buffer>(queue: Queue<B>) -> List<List<u8>> {
-  var slices = List<List<u8>>(), offer = queue.start_offer(none)
-  while offer.left > 0 { slices.push(queue.backlog.next_slice(edit offer)) }
-  slices
+  Offer.new(queue.backlog, queue.size, queue.size).slices().map(slice => slice.list())
 }
 
 // Buffers of four bytes or more are borrowed.

@@ -9,26 +9,26 @@ pub spec fn is_split<B: Buffer>(cells: [Cell<B>], size: Int, number: Int) -> Boo
   }
 }
 
-// Whether the last byte that an offer has given is in the item just before its mark.
-pub spec fn Backlog.has_reached(self, offer: Offer) -> Bool {
+// Whether the last byte that a cursor has given is in the item just before its mark.
+pub spec fn Backlog.has_reached(self, cursor: Cursor) -> Bool {
   opaque
-  rank = offer.at.index()
+  rank = cursor.at.index()
   @front() < rank <= @draft()
-    and @rest(rank, 0).size <= @unoffered(offer).size < @rest(rank - 1, 0).size
+    and @rest(rank, 0).size <= @unoffered(cursor).size < @rest(rank - 1, 0).size
 }
 
-// `index` is that of the first record from the offer's mark on.
-proof fn offer_splits<B: Buffer>(backlog: Backlog<B>, offer: Offer, index: Int) {
+// `index` is that of the first record from the cursor's mark on.
+proof fn offer_splits<B: Buffer>(backlog: Backlog<B>, cursor: Cursor, index: Int) {
   spec number = backlog.messages.number_at(index)
-  spec size = offer.size - offer.left
+  spec size = cursor.size - cursor.left
 
-  require backlog.is_sound(), backlog.has_reached(offer), 0 < size <= backlog.model().waiting.size
-  require backlog.messages.has_below(index, offer.at.index())
+  require backlog.is_sound(), backlog.has_reached(cursor), 0 < size <= backlog.model().waiting.size
+  require backlog.messages.has_below(index, cursor.at.index())
 
   claim number <= backlog.messages.next_number and is_split(backlog.model().waiting, size, number)
 
   (items, front, rank, draft) =
-    (backlog.items(), backlog.front(), offer.at.index(), backlog.draft())
+    (backlog.items(), backlog.front(), cursor.at.index(), backlog.draft())
   prove every at in front..rank { items[at].label.message < number }
 
   prove every at in rank..draft {

@@ -33,17 +33,17 @@ spec fn Backlog.is_run(self, at: Mark, count: Int, next: Hole?) -> Bool {
     and if count == 0 { @stream.has_loan_at(at) } else { @stream.has_run(at, count) }
 }
 
-// The cells that an offer has yet to pass, if it had no limit.
-pub spec fn Backlog.unoffered(self, offer: Offer) -> [Cell<B>] {
+// The cells that a cursor has yet to pass, if it had no limit.
+pub spec fn Backlog.unoffered(self, cursor: Cursor) -> [Cell<B>] {
   waiting = @model().waiting
-  waiting[min(max(offer.size - offer.left, 0), waiting.size)..]
+  waiting[min(max(cursor.size - cursor.left, 0), waiting.size)..]
 }
 
-pub spec fn Backlog.has_offer(self, offer: Offer) -> Bool {
+pub spec fn Backlog.has_cursor(self, cursor: Cursor) -> Bool {
   opaque
-  offer.left == 0
-    or (@is_place(offer.at, offer.loan_sent, offer.next_hole)
-      and identical(@rest(offer.at.index(), offer.loan_sent), @unoffered(offer)))
+  cursor.left == 0
+    or (@is_place(cursor.at, cursor.loan_sent, cursor.next_hole)
+      and identical(@rest(cursor.at.index(), cursor.loan_sent), @unoffered(cursor)))
 }
 
 // The index of the record that covers a rank, or -1 if that's before them all.

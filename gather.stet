@@ -2,9 +2,9 @@
 
 pub module
 
-import ./backlog { Backlog, advance_keeps_owed, cancel_keeps_split, draft_has_next_id, is_split }
+import ./backlog { Backlog, advance_keeps_owed, cancel_keeps_split, draft_has_next_id }
 import ./model { Ledger, Model, Shedding, shed_skips }
-import ./offers { Offer }
+import ./offers { Offer, OpenOffer }
 import ./receipts { Receipts, Tagged, is_cut, size_between_cuts }
 
 // Something that holds bytes, which the queue can keep until it has written them. A `List<u8>` and
@@ -79,25 +79,22 @@ pub unique type Queue<B: Buffer> {
   pub readonly size: Size = 0,
   copy_below: Int,
   backlog: Backlog<B>,
-  // The size of the open offer, or 0 if there's none. While there is one, it's too late to cancel a
-  // message whose number is below `first_unoffered`.
-  offered: Size = 0,
-  first_unoffered: Size = 0,
+  open_offer: OpenOffer = OpenOffer.closed(),
   receipts: Receipts = Receipts.new(),
 }
-  claim @offered <= @size == @model().waiting.size
+  claim @open_offer.size <= @size == @model().waiting.size
   claim every method { @copy_below == old @copy_below }
   claim @copy_below >= 1 and @backlog.is_valid()
-  claim @offered == 0
-    or (@first_unoffered <= @model().next_id
-      and is_split(@model().waiting, @offered, @first_unoffered))
+  claim @open_offer.fits(@model())
   claim every message in @ledger().pending { message.id.number < @model().next_id }
   claim every pub method except [finish_tagged, advance, write, cancel, shed, next_receipt] {
     @ledger() == (old self).ledger()
   }
 
 // The bytes and buffers that it holds, as plain lists. The claims below are stated in these terms.
-internal spec fn Queue.model(self) -> Model<B> { Model { ..@backlog.model(), offered: @offered } }
+internal spec fn Queue.model(self) -> Model<B> {
+  Model { ..@backlog.model(), offered: @open_offer.size }
+}
 
 // The receipts that it owes, in the same way.
 internal spec fn Queue.ledger(self) -> Ledger { @receipts.ledger() }
@@ -192,11 +189,7 @@ pub fn Queue.slices<B: Buffer, R: Owned, E>(
   start: fn([[u8]]) -> R fails E,
 ) -> R fails E {
   offer = Offer.new(@backlog, max_slices, @allowed(max_bytes))
-  if offer.size > @offered {
-    @offered = offer.size
-    @first_unoffered = @backlog.message_after(offer.end)
-  }
-
+  @open_offer.cover(offer, @backlog)
   start(offer.slices())
 }
 
@@ -215,7 +208,7 @@ pub fn Queue.advance(edit self, count: Int) fails BadCount {
   claim if succeeds { identical(@model(), before.advance(count)) }
   claim if succeeds { @ledger() == (old self).ledger().advance(count, @model()) }
 
-  if not 0 <= count <= @offered { fail BadCount { count, available: @offered } }
+  if not 0 <= count <= @open_offer.size { fail BadCount { count, available: @open_offer.size } }
   @pass(count)
 }
 
@@ -225,7 +218,7 @@ fn Queue.pass(edit self, count: Int) {
   claim @size == old @size - count and identical(@model(), (old self).model().advance(count))
   claim @ledger() == (old self).ledger().advance(count, @model())
 
-  @offered = 0
+  @open_offer = OpenOffer.closed()
 
   // The connection is full, so the queue may wait a while, and others can use its spare memory.
   if count == 0 { return @backlog.shrink() }
@@ -259,9 +252,15 @@ pub fn Queue.write<B: Buffer, E>(
 
   // What `send` is given is stated on `call_send`. proved.stet covers how often it's called, what
   // it returns, and how long the offer is that a failure leaves open.
-  claim if succeeds { @size == old @size - result } else { @size == old @size and @offered > 0 }
+  claim if succeeds {
+    @size == old @size - result
+  } else {
+    @size == old @size and @open_offer.size > 0
+  }
+
   claim if fails {
-    identical(@model(), (old self).model().offer(@offered)) and @ledger() == (old self).ledger()
+    identical(@model(), (old self).model().offer(@open_offer.size))
+      and @ledger() == (old self).ledger()
   }
 
   claim if has_nothing { succeeds and result == 0 and identical(self, old self) }
@@ -279,10 +278,7 @@ pub fn Queue.write<B: Buffer, E>(
     accepted
   } catch e {
     // Opening an offer takes a search, which a write that succeeds is spared.
-    if offered > @offered {
-      @offered = offered
-      @first_unoffered = @backlog.message_after(offer.end)
-    }
+    @open_offer.cover(offer, @backlog)
 
     // No claim here can name what `send` was given, so this states the rule for every buffer type.
     prove identical(@model(), (old self).model().offer(given))
@@ -320,9 +316,9 @@ pub fn Queue.cancel(edit self, id: MessageId) -> Bool {
     @ledger() == (old self).ledger().cancel(id.number).settle(@model())
   }
 
-  if @offer_reaches(id) { return false }
-  proof if @offered > 0 {
-    cancel_keeps_split(@model().waiting, @offered, @first_unoffered, id.number)
+  if @open_offer.reaches(id.number) { return false }
+  proof if @open_offer.size > 0 {
+    cancel_keeps_split(@model().waiting, @open_offer.size, @open_offer.first_beyond, id.number)
   }
 
   removed = @backlog.cancel(id.number) else return false
@@ -346,13 +342,13 @@ pub fn Queue.shed(edit self, limit: Int) -> ignorable Size {
   claim identical(@model(), end.queue) and @ledger() == end.ledger and result == end.ids.size
   claim if old @size <= limit { result == 0 and identical(self, old self) }
 
-  var count = 0, from = if @offered > 0 { @first_unoffered } else { 0 }
+  var count = 0, from = @open_offer.first_beyond
   proof shed_skips(start, limit, 0, from)
   while @size > limit and @backlog.next_untouched(from) is some(number) {
     spec done = start.shed(limit, from)
 
     invariant 0 <= from <= @model().next_id == start.queue.next_id
-    invariant @offered == 0 or @first_unoffered <= from
+    invariant @open_offer.first_beyond <= from
     invariant identical(@model(), done.queue)
       and @ledger() == done.ledger
       and count == done.ids.size
@@ -376,7 +372,7 @@ pub fn Queue.status(self, id: MessageId) -> Status {
   claim result == @model().status(id.number)
 
   if @backlog.is_untouched(id.number) {
-    if @offer_reaches(id) { :on_offer } else { :waiting }
+    if @open_offer.reaches(id.number) { :on_offer } else { :waiting }
   } else if @size > 0 and id.number == @backlog.front_message() {
     :partly_sent
   } else {
@@ -422,7 +418,7 @@ pub fn Queue.close_with_receipts(take self) -> (List<B>, List<Receipt>) {
   var (receipts, pending) = queue.receipts.take_all()
 
   // Each message is measured as it's skipped. The open offer ends where this many bytes are left.
-  beyond_offer = queue.size - queue.offered
+  beyond_offer = queue.size - queue.open_offer.size
   for at, message in pending {
     spec skipped = before.waiting.size - queue.size
 
@@ -467,11 +463,6 @@ fn Queue.skip_to(edit self, number: Int) {
     proof advance_keeps_owed(@model(), count)
     @pass(count)
   }
-}
-
-// Whether there's an open offer that doesn't end before this message.
-inline fn Queue.offer_reaches(self, id: MessageId) -> Bool {
-  @offered > 0 and id.number < @first_unoffered
 }
 
 // How many bytes an offer may have.

@@ -1,15 +1,15 @@
-// The slices that a write is offered.
+// The slices that a write is offered, and what the queue remembers of them until it gets a count.
 
-import ./backlog { Backlog, Cursor }
+import ./backlog { Backlog, Cursor, is_split }
 import ./gather { Buffer }
-import ./model { bytes_in }
+import ./model { Model, bytes_in }
 
 // The next `size` waiting bytes, as slices that borrow from the backlog.
 pub type Offer {
   pub readonly size: Int,
   list: SliceList,
   // The cursor that gave the slices, as it was after the last one.
-  pub readonly end: Cursor,
+  end: Cursor,
 }
 
 // Offers the first `allowed` waiting bytes, or as many of them as fit in `max_slices` slices.
@@ -45,6 +45,38 @@ pub spec fn has_given<B: Buffer>(backlog: Backlog<B>, cursor: Cursor, slices: [[
     and slices.sum(slice => slice.size) == size
     and slices.flat_map(slice => slice) == bytes_in(backlog.model().waiting[..size])
     and every slice in slices { slice.size > 0 }
+}
+
+// The longest offer that the caller has had since it last gave a count. The peer may have any of
+// its bytes. If there's no such offer, both fields are 0.
+pub type OpenOffer {
+  pub readonly size: Size = 0,
+  // The first message that starts beyond it. It's too late to cancel one with a lower number.
+  pub readonly first_beyond: Size = 0,
+}
+
+internal fn OpenOffer.closed() -> OpenOffer { OpenOffer {} }
+
+// Grows to cover this offer, unless it does already. That takes a search of the backlog.
+internal inline fn OpenOffer.cover<B: Buffer>(edit self, offer: Offer, backlog: Backlog<B>) {
+  proved require backlog.is_valid() and @fits(backlog.model())
+  proved require has_given(backlog, offer.end, offer.slices())
+    and offer.size == offer.end.size - offer.end.left
+  claim @fits(backlog.model()) and @size == max(old @size, offer.size)
+
+  if offer.size > @size {
+    @size = offer.size
+    @first_beyond = backlog.message_after(offer.end)
+  }
+}
+
+// Whether it has a byte of this message, or of a later one.
+internal inline fn OpenOffer.reaches(self, number: Size) -> Bool { number < @first_beyond }
+
+// Whether its two fields agree about the bytes that are waiting.
+pub spec fn OpenOffer.fits<B: Buffer>(self, queue: Model<B>) -> Bool {
+  if @size == 0 { return @first_beyond == 0 }
+  @first_beyond <= queue.next_id and is_split(queue.waiting, @size, @first_beyond)
 }
 
 const few_slices = 12

@@ -208,7 +208,7 @@ pub fn Queue.advance(edit self, count: Int) fails BadCount {
   claim if succeeds { identical(@model(), before.advance(count)) }
   claim if succeeds { @ledger() == (old self).ledger().advance(count, @model()) }
 
-  if not 0 <= count <= @open_offer.size { fail BadCount { count, available: @open_offer.size } }
+  check_count(count, @open_offer.size)
   @pass(count)
 }
 
@@ -269,14 +269,8 @@ pub fn Queue.write<B: Buffer, E>(
 
   if @size == 0 or max_slices == 0 or max_bytes == 0 { return 0 }
   offer = Offer.new(@backlog, max_slices, @allowed(max_bytes))
-  offered = offer.size
-  slices = offer.slices()
-  spec given = slices.sum(slice => slice.size)
-  count = {
-    accepted = @call_send(slices, max_slices, max_bytes, send)
-    if not 0 <= accepted <= offered { fail BadCount { count: accepted, available: offered } }
-    accepted
-  } catch e {
+  spec given = offer.slices().sum(slice => slice.size)
+  count = @call_send(offer, max_slices, max_bytes, send) catch e {
     // Opening an offer takes a search, which a write that succeeds is spared.
     @open_offer.cover(offer, @backlog)
 
@@ -289,20 +283,28 @@ pub fn Queue.write<B: Buffer, E>(
   count
 }
 
-// A claim can't name the calls of a parameter, so `write` only calls `send` through this.
+// Returns how many of the offer's bytes `send` accepted. It fails if `send` does, or if that count
+// is impossible. A claim can't name the calls of a parameter, so `write` only calls `send` through
+// this.
 inline fn Queue.call_send<B: Buffer, E>(
   self,
-  slices: [[u8]],
+  offer: Offer,
   _max_slices: Size,
   _max_bytes: Size?,
   send: fn([[u8]]) -> Int fails E,
-) -> Int fails E {
+) -> Int fails E | BadCount {
   // `send` gets the next bytes, and never none or more than was allowed.
-  proved require @model().is_offer(slices, _max_slices, _max_bytes)
-  proved require 0 < slices.size <= _max_slices
-  proved require if _max_bytes is some(limit) { slices.sum(slice => slice.size) <= limit }
+  proved require @model().is_offer(offer.slices(), _max_slices, _max_bytes)
+  proved require 0 < offer.slices().size <= _max_slices
+  proved require if _max_bytes is some(limit) { offer.slices().sum(slice => slice.size) <= limit }
 
-  send(slices)
+  count = send(offer.slices())
+  check_count(count, offer.size)
+  count
+}
+
+inline fn check_count(count: Int, available: Int) fails BadCount {
+  if not 0 <= count <= available { fail BadCount { count, available } }
 }
 
 // Takes a message out of the queue, and frees its buffers. It returns false, and changes nothing,

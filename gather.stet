@@ -209,14 +209,25 @@ pub fn Queue.advance(edit self, count: Int) fails BadCount {
   claim if succeeds { @ledger() == (old self).ledger().advance(count, @model()) }
 
   check_count(count, @open_offer.size)
-  @pass(count)
+  @count_as_sent(count)
 }
 
 // Counts bytes as sent, once the caller has checked that they were offered.
-fn Queue.pass(edit self, count: Int) {
+fn Queue.count_as_sent(edit self, count: Int) {
   proved require 0 <= count <= @size
   claim @size == old @size - count and identical(@model(), (old self).model().advance(count))
   claim @ledger() == (old self).ledger().advance(count, @model())
+
+  @drop_front(count)
+  if count > 0 { @settle() }
+}
+
+// Takes the first `count` waiting bytes away, which frees their buffers and ends any open offer. It
+// gives no receipts, since only the caller knows whether they were sent.
+inline fn Queue.drop_front(edit self, count: Int) {
+  proved require 0 <= count <= @size
+  claim @size == old @size - count and identical(@model(), (old self).model().advance(count))
+  claim @ledger() == (old self).ledger()
 
   @open_offer = OpenOffer.closed()
 
@@ -225,7 +236,6 @@ fn Queue.pass(edit self, count: Int) {
 
   @size -= count
   if @size > 0 { @backlog.advance_partly(count) } else { @backlog.drain() }
-  @settle()
 }
 
 // Gives a `sent` receipt to each tagged message that no waiting byte is in or before.
@@ -279,7 +289,7 @@ pub fn Queue.write<B: Buffer, E>(
     fail e
   }
 
-  @pass(count)
+  @count_as_sent(count)
   count
 }
 
@@ -447,23 +457,24 @@ pub fn Queue.close_with_receipts(take self) -> (List<B>, List<Receipt>) {
   (queue.close(), receipts)
 }
 
-// Gives up on the messages whose numbers are below this one. Their buffers become free in order.
+// Gives up on the messages whose numbers are below this one. Their buffers become free in order,
+// and they get no receipts.
 fn Queue.skip_to(edit self, number: Int) {
   spec before = (old self).model()
 
   claim is_cut(before.waiting, old @size - @size, number)
   claim identical(@model().waiting, before.waiting[old @size - @size..])
-  claim identical(@model().owed(), before.owed())
+  claim identical(@model().owed(), before.owed()) and @ledger() == (old self).ledger()
 
   while @size > 0 and @backlog.front_message() < number {
     invariant @size <= old @size
       and identical(@model().waiting, before.waiting[old @size - @size..])
     invariant every cell in before.waiting[..old @size - @size] { cell.message < number }
-    invariant identical(@model().owed(), before.owed())
+    invariant identical(@model().owed(), before.owed()) and @ledger() == (old self).ledger()
 
     count = @backlog.front_size()
     proof advance_keeps_owed(@model(), count)
-    @pass(count)
+    @drop_front(count)
   }
 }
 

@@ -115,7 +115,7 @@ internal inline fn Backlog.cancel(edit self, number: Size) -> Int? {
   }
 
   proof parts(self)
-  span = @messages.cancel(number, @untouched()) else {
+  span = @messages.cancel(number, @unsent_rank()) else {
     proof has_a_record(self, number)
     return none
   }
@@ -189,8 +189,9 @@ internal fn Backlog.close(take self) -> List<B> {
   buffers
 }
 
-// It's too late to cancel a message that starts at a lower rank than this.
-fn Backlog.untouched(self) -> Int { @stream.front.rank() + Int(@loan_sent > 0) }
+// The rank of the first item that's wholly unsent. It's too late to cancel a message that starts
+// below it.
+fn Backlog.unsent_rank(self) -> Int { @stream.front.rank() + Int(@loan_sent > 0) }
 
 // Whether a message has bytes, and they're all still waiting.
 internal fn Backlog.is_untouched(self, number: Size) -> Bool {
@@ -202,7 +203,7 @@ internal fn Backlog.is_untouched(self, number: Size) -> Bool {
   // Only the front message can be partly sent.
   claim result or every cell in waiting { cell.message != number or waiting[0].message == number }
 
-  found = @messages.find_untouched(number, @untouched())
+  found = @messages.find_untouched(number, @unsent_rank())
   proof if found is some(index) {
     has_a_first_cell(self, index)
   } else {
@@ -223,7 +224,7 @@ internal fn Backlog.next_untouched(self, from: Size) -> Size? {
   claim every id in from..(result else @model().next_id) { not @model().can_cancel(id) }
 
   proof parts(self)
-  found = @messages.next_untouched(from, @untouched())
+  found = @messages.next_untouched(from, @unsent_rank())
   proof if found is some(number) { has_a_first_cell(self, @chosen(number, @messages.count())) }
   prove every id in from..(found else @model().next_id) { not @model().can_cancel(id) } by {
     has_a_record(self, id)
@@ -372,13 +373,13 @@ internal inline fn Backlog.advance_partly(edit self, count: Int) {
     }
 
     copied = @copied_run(@stream.front, proof_only(@loan_sent), hole, left)
-    passed = if copied > 0 { @advance_in_run(copied) } else { @advance_in_loan(left) }
+    sent = if copied > 0 { @advance_in_run(copied) } else { @advance_in_loan(left) }
     proof {
-      advances_add_up((old self).model(), count - left, passed)
+      advances_add_up((old self).model(), count - left, sent)
       front_is_live(self, hole)
     }
 
-    left -= passed
+    left -= sent
     if hole is some(reached) and reached.start == @stream.front {
       @skip_first_hole(reached)
       hole = @messages.first_hole()
@@ -484,7 +485,7 @@ fn Backlog.drop_passed(edit self) {
   }
 
   @stream.drop_passed()
-  if @stream.front == @messages.end { @messages.clear() } else { @messages.trim(@untouched()) }
+  if @stream.front == @messages.end { @messages.clear() } else { @messages.trim(@unsent_rank()) }
   proof dropped_records(old self, self)
 }
 
@@ -495,7 +496,7 @@ inline fn Backlog.is_mostly_holes(self) -> Bool {
   // They are if the messages' records take less than this.
   margin =
     2 * @wasted - @stream.chunks.held() - record_size * (@stream.loans.end() - @stream.front.loans)
-  margin > 0 and not @messages.has_at_least(margin.ceil_div(record_size), @untouched())
+  margin > 0 and not @messages.has_at_least(margin.ceil_div(record_size), @unsent_rank())
 }
 
 // Builds the stream again without its holes. Copied bytes are copied once more, but loans only
@@ -510,24 +511,25 @@ fn Backlog.close_holes(edit self) {
     draft_is_live(self)
   }
 
-  untouched = @untouched()
-  partly_sent = Span { start: @stream.front, end: @messages.first_start_from(untouched) }
+  unsent_rank = @unsent_rank()
+  partly_sent = Span { start: @stream.front, end: @messages.first_start_from(unsent_rank) }
   draft = Span { start: @messages.end, end: @stream.end() }
-  spec passed = @record_at(untouched - 1, @messages.count()) + 1
-  prove @messages.has_below(passed, untouched) and partly_sent.end == @messages.start_at(passed)
-  proof partly_sent_items(self, passed)
+  spec unsent_index = @record_at(unsent_rank - 1, @messages.count()) + 1
+  prove @messages.has_below(unsent_index, unsent_rank)
+    and partly_sent.end == @messages.start_at(unsent_index)
+  proof partly_sent_items(self, unsent_index)
 
   var from = @stream.split_off()
   from.move(partly_sent, edit @stream)
   proof basics(@stream)
-  prove every index in passed..@messages.count() { @messages.entry(index).fits(from) } by {
+  prove every index in unsent_index..@messages.count() { @messages.entry(index).fits(from) } by {
     entry_fits(old self, index)
   }
 
-  @messages.close_holes(untouched, edit from, edit @stream)
+  @messages.close_holes(unsent_rank, edit from, edit @stream)
   spec moved = @stream
   proof split_items(from.items, (old self).front(), partly_sent.end.index(), draft.start.index())
   from.move(draft, edit @stream)
   @wasted = 0
-  proof closed_holes(old self, self, passed, moved)
+  proof closed_holes(old self, self, unsent_index, moved)
 }

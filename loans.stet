@@ -1,6 +1,6 @@
 // The buffers that the queue holds, until they're given back. Loans are numbered in the order that
 // they're added. One that the front has passed is free where it lies, so a write never moves it.
-// The parameter `passed` is the number of the first loan that the front hasn't passed.
+// The parameter `front_loan` is the number of the first loan that the front hasn't passed.
 
 import ./gather { Buffer }
 
@@ -18,23 +18,25 @@ pub type Loans<B: Buffer> {
 
 internal fn Loans.new() -> Loans<B> { Loans {} }
 
-// The loans from `passed` on.
-pub spec fn Loans.lent(self, passed: Int) -> [Loan<B>] {
-  @held.items()[min(max(passed - @first, 0), @held.size)..]
+// The loans from `front_loan` on.
+pub spec fn Loans.lent(self, front_loan: Int) -> [Loan<B>] {
+  @held.items()[min(max(front_loan - @first, 0), @held.size)..]
 }
 
 // The buffers that `next_free` would return, in order.
-pub spec fn Loans.returnable(self, passed: Int) -> [B] {
-  @free.items() + buffers_of(@held.items()[..min(max(passed - @first, 0), @held.size)])
+pub spec fn Loans.returnable(self, front_loan: Int) -> [B] {
+  @free.items() + buffers_of(@held.items()[..min(max(front_loan - @first, 0), @held.size)])
 }
 
 pub spec fn buffers_of<B: Buffer>(loans: [Loan<B>]) -> [B] { loans.filter_map(loan => loan.buffer) }
 
-pub spec fn Loans.can_pass(self, passed: Int) -> Bool { @first <= passed <= @first + @held.size }
+pub spec fn Loans.can_pass(self, front_loan: Int) -> Bool {
+  @first <= front_loan <= @first + @held.size
+}
 
-// Whether the loans from `passed` on are the same ones as before, with the same numbers.
-pub spec fn Loans.keeps(self, before: Loans<B>, passed: Int) -> Bool {
-  @can_pass(passed) and identical(@lent(passed), before.lent(passed))
+// Whether the loans from `front_loan` on are the same ones as before, with the same numbers.
+pub spec fn Loans.keeps(self, before: Loans<B>, front_loan: Int) -> Bool {
+  @can_pass(front_loan) and identical(@lent(front_loan), before.lent(front_loan))
 }
 
 // The number that the next loan will have.
@@ -54,76 +56,80 @@ internal fn Loans.remove(edit self, number: Int) -> B {
 }
 
 // Makes a buffer free, after all those that are already.
-internal fn Loans.add_free(edit self, take buffer: B, passed: Int) {
-  proved require @can_pass(passed)
-  claim @keeps(old self, passed)
-  claim identical(@returnable(passed), (old self).returnable(passed) + [buffer])
+internal fn Loans.add_free(edit self, take buffer: B, front_loan: Int) {
+  proved require @can_pass(front_loan)
+  claim @keeps(old self, front_loan)
+  claim identical(@returnable(front_loan), (old self).returnable(front_loan) + [buffer])
 
-  @move_to_free(passed)
+  @move_to_free(front_loan)
   @free.push_back(buffer)
 }
 
 // Returns the buffer that has been free for longest.
-internal inline fn Loans.next_free(edit self, passed: Int) -> B? {
-  proved require @can_pass(passed)
-  claim @keeps(old self, passed)
-  claim is_popped((old self).returnable(passed), result, @returnable(passed))
+internal inline fn Loans.next_free(edit self, front_loan: Int) -> B? {
+  proved require @can_pass(front_loan)
+  claim @keeps(old self, front_loan)
+  claim is_popped((old self).returnable(front_loan), result, @returnable(front_loan))
 
   if not @free.is_empty() { return pop_and_shrink(edit @free) }
-  buffer = @pop_passed(passed)
-  @drop_canceled(passed)
+  buffer = @pop_passed(front_loan)
+  @drop_canceled(front_loan)
   buffer
 }
 
 // Drops the empty places that the front has passed, up to the first buffer. It's called as the
 // front moves and as a buffer goes back, since a caller who has all of its buffers may never ask
 // again.
-internal inline fn Loans.drop_canceled(edit self, passed: Int) {
-  proved require @can_pass(passed)
-  claim @keeps(old self, passed) and identical(@returnable(passed), (old self).returnable(passed))
+internal inline fn Loans.drop_canceled(edit self, front_loan: Int) {
+  proved require @can_pass(front_loan)
+  claim @keeps(old self, front_loan)
+    and identical(@returnable(front_loan), (old self).returnable(front_loan))
 
-  while @first < passed and @held[0].buffer is none {
+  while @first < front_loan and @held[0].buffer is none {
     spec held = @held.items()
     _ = pop_and_shrink(edit @held)
     @first += 1
-    prove identical(held[..passed - @first + 1], [held[0]] + @held.items()[..passed - @first])
+    prove identical(
+      held[..front_loan - @first + 1],
+      [held[0]] + @held.items()[..front_loan - @first],
+    )
   }
 }
 
 // Takes out the loans that aren't free. The next one that's added here has the number 0.
-internal fn Loans.split_off(edit self, passed: Int) -> Loans<B> {
-  proved require @can_pass(passed)
-  claim result.keeps(old self, passed) and @first == 0 and @held.size == 0
-  claim identical(@returnable(0), (old self).returnable(passed))
+internal fn Loans.split_off(edit self, front_loan: Int) -> Loans<B> {
+  proved require @can_pass(front_loan)
+  claim result.keeps(old self, front_loan) and @first == 0 and @held.size == 0
+  claim identical(@returnable(0), (old self).returnable(front_loan))
 
-  @move_to_free(passed)
+  @move_to_free(front_loan)
   Loans { held: replace(edit @held, Deque()), first: replace(edit @first, 0) }
 }
 
-inline fn Loans.move_to_free(edit self, passed: Int) {
-  proved require @can_pass(passed)
-  claim @keeps(old self, passed) and @first == passed
-  claim identical(@returnable(passed), (old self).returnable(passed))
+inline fn Loans.move_to_free(edit self, front_loan: Int) {
+  proved require @can_pass(front_loan)
+  claim @keeps(old self, front_loan) and @first == front_loan
+  claim identical(@returnable(front_loan), (old self).returnable(front_loan))
 
-  while @pop_passed(passed) is some(buffer) { @free.push_back(buffer) }
+  while @pop_passed(front_loan) is some(buffer) { @free.push_back(buffer) }
 }
 
-inline fn Loans.pop_passed(edit self, passed: Int) -> B? {
-  spec before = buffers_of((old @held).items()[..passed - old @first])
+inline fn Loans.pop_passed(edit self, front_loan: Int) -> B? {
+  spec before = buffers_of((old @held).items()[..front_loan - old @first])
 
-  proved require @can_pass(passed)
-  claim @keeps(old self, passed) and identical(@free, old @free)
-  claim is_popped(before, result, buffers_of(@held.items()[..passed - @first]))
-  claim result is not none or @first == passed
+  proved require @can_pass(front_loan)
+  claim @keeps(old self, front_loan) and identical(@free, old @free)
+  claim is_popped(before, result, buffers_of(@held.items()[..front_loan - @first]))
+  claim result is not none or @first == front_loan
 
-  while @first < passed {
-    invariant @keeps(old self, passed) and identical(@free, old @free)
-    invariant identical(before, buffers_of(@held.items()[..passed - @first]))
+  while @first < front_loan {
+    invariant @keeps(old self, front_loan) and identical(@free, old @free)
+    invariant identical(before, buffers_of(@held.items()[..front_loan - @first]))
 
     spec held = @held.items()
     loan = pop_and_shrink(edit @held) else panic("the front only passes loans that were added")
     @first += 1
-    prove identical(held[..passed - @first + 1], [loan] + @held.items()[..passed - @first])
+    prove identical(held[..front_loan - @first + 1], [loan] + @held.items()[..front_loan - @first])
     if take loan.buffer is some(buffer) { return buffer }
   }
 

@@ -82,15 +82,15 @@ internal inline fn Messages.add(edit self, end: Mark) -> Size {
 }
 
 // Cancels a message and returns where it is, unless it's canceled already, has no record or starts
-// at a rank below `untouched`.
-internal fn Messages.cancel(edit self, number: Size, untouched: Int) -> Span? {
-  proved require @is_valid() and @holes_from.index() <= untouched
+// below `rank`.
+internal fn Messages.cancel(edit self, number: Size, rank: Int) -> Span? {
+  proved require @is_valid() and @holes_from.index() <= rank
   claim @is_valid() and @holes_from == old @holes_from
   claim @count() == (old self).count() and @end == old @end and @next_number == old @next_number
   claim result is not none or identical(self, old self)
   claim every index in 0..@count() {
     was = (old self).entry(index)
-    is_chosen = was.number == number and not was.is_canceled and was.start.index() >= untouched
+    is_chosen = was.number == number and not was.is_canceled and was.start.index() >= rank
     @entry(index) == Entry { ..was, is_canceled: was.is_canceled or is_chosen }
       and if is_chosen {
         result is some(span) and span.start == was.start and span.end == was.end
@@ -99,10 +99,10 @@ internal fn Messages.cancel(edit self, number: Size, untouched: Int) -> Span? {
 
   claim result is none or any index in 0..@count() {
     was = (old self).entry(index)
-    was.number == number and not was.is_canceled and was.start.index() >= untouched
+    was.number == number and not was.is_canceled and was.start.index() >= rank
   }
 
-  index = try @find_untouched(number, untouched)
+  index = try @find_untouched(number, rank)
   record = @records[index]
   @records[index].packed |= 1
 
@@ -115,41 +115,40 @@ internal fn Messages.cancel(edit self, number: Size, untouched: Int) -> Span? {
   Span { start: record.start(), end: @start_of(index + 1) }
 }
 
-// The index of a message's record, unless it's canceled, has none or starts at a rank below
-// `untouched`.
-internal inline fn Messages.find_untouched(self, number: Size, untouched: Int) -> Size? {
+// The index of a message's record, unless it's canceled, has none or starts below `rank`.
+internal inline fn Messages.find_untouched(self, number: Size, rank: Int) -> Size? {
   proved require @is_valid()
   claim result is none or (result is some(index) and index < @count())
   claim every index in 0..@count() {
     entry = @entry(index)
     (result is some(found) and found == index)
-      == (entry.number == number and not entry.is_canceled and entry.start.index() >= untouched)
+      == (entry.number == number and not entry.is_canceled and entry.start.index() >= rank)
   }
 
   if number >= @next_number { return none }
   var index = @records.size - (@next_number - number)
   if index < @numbers.size { index = try @numbers.find(number) }
   record = @records[index]
-  if record.is_canceled() or record.start().rank() < untouched { return none }
+  if record.is_canceled() or record.start().rank() < rank { return none }
   index
 }
 
 // The lowest number from `from` on that `find_untouched` would find, if there is one.
-internal fn Messages.next_untouched(self, from: Size, untouched: Int) -> Size? {
-  proved require @is_valid() and @holes_from.index() <= untouched
+internal fn Messages.next_untouched(self, from: Size, rank: Int) -> Size? {
+  proved require @is_valid() and @holes_from.index() <= rank
   claim if result is some(number) {
     number >= from and any index in 0..@count() {
-      @number_at(index) == number and @entry(index).is_untouched(untouched)
+      @number_at(index) == number and @entry(index).is_untouched(rank)
     }
   }
 
   claim every index in 0..@count() {
-    if @number_at(index) >= from and @entry(index).is_untouched(untouched) {
+    if @number_at(index) >= from and @entry(index).is_untouched(rank) {
       result is some(number) and number <= @number_at(index)
     }
   }
 
-  var index = max(@count_below(untouched), @count_numbered_below(from))
+  var index = max(@count_below(rank), @count_numbered_below(from))
   if index < @records.size and @records[index].is_canceled() {
     after = @edges.first_from(index + 1) else panic("a hole has two edges")
     proof no_edges(self, index + 1, after)
@@ -256,46 +255,52 @@ internal fn Messages.close_holes<B: Buffer>(
   edit to: Stream<B>,
 ) {
   proved require @is_valid() and from.is_valid() and to.is_valid() and to.front == Mark {}
-  proved require any passed in 0..@count() + 1 {
-    @has_below(passed, rank) and @is_ready(passed, from, to)
+  proved require any unsent_index in 0..@count() + 1 {
+    @has_below(unsent_index, rank) and @is_ready(unsent_index, from, to)
   }
 
   claim @is_valid() and @holes_from == Mark {} and @next_number == old @next_number
   claim every index in 0..@count() { not @is_canceled(index) and @entry(index).fits(to) }
   claim (old to).ends_at(@start_at(0)) and to.ends_at(@end) and is_below(to.items, @next_number)
   claim has_moved(old from, old to, from, to, old @end.index())
-  claim any passed in 0..(old self).count() + 1 {
-    (old self).has_below(passed, rank) and @last_dropped == (old self).previous_number(passed)
+  claim any unsent_index in 0..(old self).count() + 1 {
+    (old self).has_below(unsent_index, rank)
+      and @last_dropped == (old self).previous_number(unsent_index)
   }
 
-  passed = @count_below(rank)
+  unsent_index = @count_below(rank)
   @store_numbers()
   spec before = self
-  prove before.is_ready(passed, from, to) by { same_entries(old self, before, passed, from, to) }
-  @last_dropped = @number_before(passed)
-  @numbers = @numbers.filter(index => (index >= passed) & (not @records[index].is_canceled()))
+  prove before.is_ready(unsent_index, from, to) by {
+    same_entries(old self, before, unsent_index, from, to)
+  }
+
+  @last_dropped = @number_before(unsent_index)
+  @numbers = @numbers.filter(index => (index >= unsent_index) & (not @records[index].is_canceled()))
   prove every count in 0..before.count() + 1 {
     range_list(0, count)
-        .filter(index => (index >= passed) & (not @records[index].is_canceled()))
+        .filter(index => (index >= unsent_index) & (not @records[index].is_canceled()))
         .map(index => before.numbers.list[index])
-      == before.live_numbers(passed, count)
+      == before.live_numbers(unsent_index, count)
   }
 
   @edges = Bits.new()
 
   // Finding 64 at a time saves a branch on each record, which would be hard to predict.
   var kept = 0, end = to.end()
-  spec var progress = Progress { next: passed, done: [] }
-  proof start_closing(before, passed, from, to)
-  for first in passed..@records.size by 64 {
+  spec var progress = Progress { next: unsent_index, done: [] }
+  proof start_closing(before, unsent_index, from, to)
+  for first in unsent_index..@records.size by 64 {
     invariant progress.next == min(first, before.count()) and @is_compacted(before, progress, kept)
-    invariant before.has_closed(passed, progress, old from, old to, from, to) and to.ends_at(end)
+    invariant before.has_closed(unsent_index, progress, old from, old to, from, to)
+      and to.ends_at(end)
 
     var waiting = uncanceled_bits(@records[first..].first_items(64))
     spec stop = min(first + 64, before.count())
     while waiting != 0 {
       invariant first <= progress.next <= stop and @is_compacted(before, progress, kept)
-      invariant before.has_closed(passed, progress, old from, old to, from, to) and to.ends_at(end)
+      invariant before.has_closed(unsent_index, progress, old from, old to, from, to)
+        and to.ends_at(end)
       invariant every bit in 0..64 {
         has_bit(waiting, bit)
           == (progress.next <= first + bit < stop and not before.is_canceled(first + bit))
@@ -306,11 +311,11 @@ internal fn Messages.close_holes<B: Buffer>(
         prove not has_bit(waiting, skipped - first)
       }
 
-      proof skip_canceled(before, passed, progress, index, old from, old to, from, to)
+      proof skip_canceled(before, unsent_index, progress, index, old from, old to, from, to)
       spec progress = Progress { ..progress, next: index }
       span = Span { start: @records[index].start(), end: @start_of(index + 1) }
       prove span.start == before.start_at(index) and span.end == before.start_at(index + 1)
-      proof can_move(before, passed, progress, old from, old to, from, to)
+      proof can_move(before, unsent_index, progress, old from, old to, from, to)
       spec (was_from, was_to, start) = (from, to, end)
       @records[kept] = Record.new(end)
       kept += 1
@@ -318,7 +323,18 @@ internal fn Messages.close_holes<B: Buffer>(
       end = to.end()
       spec entry = Entry { start, end, number: before.number_at(index), is_canceled: false }
 
-      proof move_live(before, passed, progress, entry, old from, old to, was_from, was_to, from, to)
+      proof move_live(
+        before,
+        unsent_index,
+        progress,
+        entry,
+        old from,
+        old to,
+        was_from,
+        was_to,
+        from,
+        to,
+      )
       spec progress = Progress { next: index + 1, done: progress.done + [entry] }
       waiting &= waiting - 1
     }
@@ -327,14 +343,14 @@ internal fn Messages.close_holes<B: Buffer>(
       prove not has_bit(waiting, skipped - first)
     }
 
-    proof skip_canceled(before, passed, progress, stop, old from, old to, from, to)
+    proof skip_canceled(before, unsent_index, progress, stop, old from, old to, from, to)
     spec progress = Progress { ..progress, next: stop }
   }
 
   @records.truncate(kept)
   @end = end
   @holes_from = proof_only(Mark {})
-  proof end_closing(before, self, passed, progress, old from, old to, from, to)
+  proof end_closing(before, self, unsent_index, progress, old from, old to, from, to)
 }
 
 inline fn uncanceled_bits(records: [Record]) -> u64 {

@@ -106,13 +106,13 @@ internal fn Numbers.at(self, index: Size) -> Size {
 
   var rest = group.members
   spec var bits = 0
-  for passed in group.index..index {
+  for rest_index in group.index..index {
     invariant 0 <= bits <= 64
     invariant every bit in 0..64 {
       has_bit(rest, bit) == (bit >= bits and has_bit(group.members, bit))
     }
 
-    invariant passed == group.index + first_members(group.block, group.members, bits).size
+    invariant rest_index == group.index + first_members(group.block, group.members, bits).size
 
     spec bit = rest.trailing_zeros()
     proof no_members(group.block, group.members, bits, bit)

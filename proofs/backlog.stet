@@ -64,10 +64,10 @@ spec fn Backlog.has_parts(self) -> Bool {
 // Whether each canceled message is either wholly passed, or in a hole that the front hasn't
 // entered.
 spec fn Backlog.has_holes_ahead(self) -> Bool {
-  passed = @messages.holes_from.index()
-  passed <= @front() and every index in 0..@messages.count() {
+  holes_from = @messages.holes_from.index()
+  holes_from <= @front() and every index in 0..@messages.count() {
     not @messages.is_canceled(index)
-      or @messages.start_at(index + 1).index() <= passed
+      or @messages.start_at(index + 1).index() <= holes_from
       or @messages.start_at(index).index() >= @unsent()
   }
 }

@@ -178,22 +178,22 @@ proof fn one_message<B: Buffer>(earlier: [Cell<B>], own: [Cell<B>], later: [Cell
 }
 
 // The items before the first message that can be canceled are what's left of a partly sent one.
-proof fn partly_sent_items<B: Buffer>(backlog: Backlog<B>, passed: Int) {
-  spec start = backlog.messages.start_at(passed)
+proof fn partly_sent_items<B: Buffer>(backlog: Backlog<B>, unsent_index: Int) {
+  spec start = backlog.messages.start_at(unsent_index)
 
-  require backlog.is_valid(), backlog.messages.has_below(passed, backlog.unsent())
+  require backlog.is_valid(), backlog.messages.has_below(unsent_index, backlog.unsent())
 
   claim backlog.unsent() <= start.index() <= backlog.draft() <= backlog.items().size
   claim backlog.stream.has_mark(start) and backlog.front() >= 0
   claim every rank in backlog.front()..start.index() {
     item = backlog.items()[rank]
     not item.is_canceled
-      and item.label.message == backlog.messages.previous_number(passed)
-      and item.label.message < backlog.messages.number_at(passed)
+      and item.label.message == backlog.messages.previous_number(unsent_index)
+      and item.label.message < backlog.messages.number_at(unsent_index)
       and (rank < backlog.unsent() or not item.label.is_first)
   } by {
     covered(backlog, rank)
-    if passed < backlog.messages.count() { entry_fits(backlog, passed) }
+    if unsent_index < backlog.messages.count() { entry_fits(backlog, unsent_index) }
   }
 
   prove start.index() <= backlog.messages.start_at(backlog.messages.count()).index()
@@ -203,21 +203,21 @@ proof fn partly_sent_items<B: Buffer>(backlog: Backlog<B>, passed: Int) {
 proof fn closed_holes<B: Buffer>(
   before: Backlog<B>,
   now: Backlog<B>,
-  passed: Int,
+  unsent_index: Int,
   moved: Stream<B>,
 ) {
-  spec head = before.items()[before.front()..before.messages.start_at(passed).index()]
+  spec head = before.items()[before.front()..before.messages.start_at(unsent_index).index()]
 
-  require before.is_valid(), before.messages.has_below(passed, before.unsent())
+  require before.is_valid(), before.messages.has_below(unsent_index, before.unsent())
   require 0
     <= before.front()
-    <= before.messages.start_at(passed).index()
+    <= before.messages.start_at(unsent_index).index()
     <= before.draft()
     <= before.items().size
   require now.loan_sent == before.loan_sent, now.draft_borrowed == before.draft_borrowed
   require now.messages.is_valid(), now.messages.holes_from == Mark {}
   require now.messages.next_number == before.messages.next_number
-  require now.messages.last_dropped == before.messages.previous_number(passed)
+  require now.messages.last_dropped == before.messages.previous_number(unsent_index)
   require every index in 0..now.messages.count() {
     not now.messages.is_canceled(index) and now.messages.entry(index).fits(moved)
   }
@@ -238,7 +238,7 @@ proof fn closed_holes<B: Buffer>(
 
   parts(before)
   basics(moved)
-  partly_sent_items(before, passed)
+  partly_sent_items(before, unsent_index)
   prove identical(now.items()[..now.draft()], moved.items)
   prove every rank in 0..head.size {
     identical(now.items()[rank], before.items()[before.front() + rank])

@@ -4,8 +4,8 @@ part of messages
 
 pub spec data Entry { start: Mark, end: Mark, number: Int, is_canceled: Bool }
 
-pub spec fn Entry.is_untouched(self, untouched: Int) -> Bool {
-  not @is_canceled and @start.index() >= untouched
+pub spec fn Entry.is_untouched(self, rank: Int) -> Bool {
+  not @is_canceled and @start.index() >= rank
 }
 
 pub spec fn Messages.count(self) -> Int { @records.size }
@@ -126,16 +126,16 @@ pub spec fn is_below<B: Buffer>(items: [Item<B>], number: Int) -> Bool {
   every item in items { item.label.message < number }
 }
 
-// Whether `from` starts with the message at `passed`, and `to` only has earlier ones.
+// Whether `from` starts with the message at `unsent_index`, and `to` only has earlier ones.
 pub spec fn Messages.is_ready<B: Buffer>(
   self,
-  passed: Int,
+  unsent_index: Int,
   from: Stream<B>,
   to: Stream<B>,
 ) -> Bool {
-  from.front == @start_at(passed)
-    and is_below(to.items, @number_at(passed))
-    and every index in passed..@count() { @entry(index).fits(from) }
+  from.front == @start_at(unsent_index)
+    and is_below(to.items, @number_at(unsent_index))
+    and every index in unsent_index..@count() { @entry(index).fits(from) }
 }
 
 // Whether the cells up to the rank `end` have gone from one stream to the other.
@@ -181,7 +181,7 @@ spec fn Messages.is_compacted(self, before: Messages, progress: Progress, kept: 
 
 spec fn Messages.has_closed<B: Buffer>(
   self,
-  passed: Int,
+  unsent_index: Int,
   progress: Progress,
   old_from: Stream<B>,
   old_to: Stream<B>,
@@ -190,14 +190,14 @@ spec fn Messages.has_closed<B: Buffer>(
 ) -> Bool {
   opaque
   done = progress.done
-  0 <= passed <= progress.next <= @count()
+  0 <= unsent_index <= progress.next <= @count()
     and @is_valid()
-    and @is_ready(passed, old_from, old_to)
+    and @is_ready(unsent_index, old_from, old_to)
     and old_from.is_valid()
     and to.front == Mark {}
     and has_moved(old_from, old_to, from, to, @start_at(progress.next).index())
     and is_below(to.items, @number_at(progress.next))
-    and done.map(entry => entry.number) == @live_numbers(passed, progress.next)
+    and done.map(entry => entry.number) == @live_numbers(unsent_index, progress.next)
     and (every entry in done {
       not entry.is_canceled and entry.fits(to) and entry.number < @number_at(progress.next)
     })
@@ -222,23 +222,35 @@ spec fn is_chain<B: Buffer>(entries: [Entry], before: Stream<B>, now: Stream<B>)
 proof fn same_entries<B: Buffer>(
   before: Messages,
   now: Messages,
-  passed: Int,
+  unsent_index: Int,
   from: Stream<B>,
   to: Stream<B>,
 ) {
-  require now.keeps(before, 0), 0 <= passed <= now.count(), now.is_valid(), before.is_valid()
-  claim if before.is_ready(passed, from, to) { now.is_ready(passed, from, to) }
+  require now.keeps(before, 0), 0 <= unsent_index <= now.count(), now.is_valid(), before.is_valid()
+  claim if before.is_ready(unsent_index, from, to) { now.is_ready(unsent_index, from, to) }
 }
 
-proof fn start_closing<B: Buffer>(messages: Messages, passed: Int, from: Stream<B>, to: Stream<B>) {
+proof fn start_closing<B: Buffer>(
+  messages: Messages,
+  unsent_index: Int,
+  from: Stream<B>,
+  to: Stream<B>,
+) {
   require messages.is_valid(), from.is_valid(), to.is_valid(), to.front == Mark {}
-  require 0 <= passed <= messages.count(), messages.is_ready(passed, from, to)
-  claim messages.has_closed(passed, Progress { next: passed, done: [] }, from, to, from, to)
+  require 0 <= unsent_index <= messages.count(), messages.is_ready(unsent_index, from, to)
+  claim messages.has_closed(
+    unsent_index,
+    Progress { next: unsent_index, done: [] },
+    from,
+    to,
+    from,
+    to,
+  )
 }
 
 proof fn skip_canceled<B: Buffer>(
   messages: Messages,
-  passed: Int,
+  unsent_index: Int,
   progress: Progress,
   next: Int,
   old_from: Stream<B>,
@@ -246,32 +258,32 @@ proof fn skip_canceled<B: Buffer>(
   from: Stream<B>,
   to: Stream<B>,
 ) {
-  require messages.has_closed(passed, progress, old_from, old_to, from, to)
+  require messages.has_closed(unsent_index, progress, old_from, old_to, from, to)
   require progress.next <= next <= messages.count()
   require every index in progress.next..next { messages.is_canceled(index) }
   decreases next - progress.next
-  claim messages.has_closed(passed, Progress { ..progress, next }, old_from, old_to, from, to)
+  claim messages.has_closed(unsent_index, Progress { ..progress, next }, old_from, old_to, from, to)
 
   if progress.next < next {
-    unfold messages.has_closed(passed, progress, old_from, old_to, from, to)
+    unfold messages.has_closed(unsent_index, progress, old_from, old_to, from, to)
     entry = messages.entry(progress.next)
     later = Progress { ..progress, next: progress.next + 1 }
     prove entry.fits(old_from)
     no_cells(from.items, entry.start.index(), entry.end.index())
-    skip_canceled(messages, passed, later, next, old_from, old_to, from, to)
+    skip_canceled(messages, unsent_index, later, next, old_from, old_to, from, to)
   }
 }
 
 proof fn can_move<B: Buffer>(
   messages: Messages,
-  passed: Int,
+  unsent_index: Int,
   progress: Progress,
   old_from: Stream<B>,
   old_to: Stream<B>,
   from: Stream<B>,
   to: Stream<B>,
 ) {
-  require messages.has_closed(passed, progress, old_from, old_to, from, to)
+  require messages.has_closed(unsent_index, progress, old_from, old_to, from, to)
   require progress.next < messages.count(), not messages.is_canceled(progress.next)
 
   spec entry = messages.entry(progress.next)
@@ -284,7 +296,7 @@ proof fn can_move<B: Buffer>(
 
 proof fn move_live<B: Buffer>(
   messages: Messages,
-  passed: Int,
+  unsent_index: Int,
   progress: Progress,
   entry: Entry,
   old_from: Stream<B>,
@@ -297,7 +309,7 @@ proof fn move_live<B: Buffer>(
   spec source = messages.entry(progress.next)
   spec later = Progress { next: progress.next + 1, done: progress.done + [entry] }
 
-  require messages.has_closed(passed, progress, old_from, old_to, was_from, was_to)
+  require messages.has_closed(unsent_index, progress, old_from, old_to, was_from, was_to)
   require progress.next < messages.count(), not source.is_canceled, not entry.is_canceled
   require entry.number == source.number, was_to.ends_at(entry.start), to.ends_at(entry.end)
   require from.follows(was_from), from.front == source.end, identical(from.items, was_from.items)
@@ -305,9 +317,9 @@ proof fn move_live<B: Buffer>(
   require 0 <= source.start.index() <= source.end.index() <= from.items.size
   require identical(to.items, was_to.items + from.items[source.start.index()..source.end.index()])
 
-  claim messages.has_closed(passed, later, old_from, old_to, from, to)
+  claim messages.has_closed(unsent_index, later, old_from, old_to, from, to)
 
-  unfold messages.has_closed(passed, progress, old_from, old_to, was_from, was_to)
+  unfold messages.has_closed(unsent_index, progress, old_from, old_to, was_from, was_to)
   basics(was_to)
   basics(to)
   numbers_rise(messages)
@@ -327,19 +339,19 @@ proof fn move_live<B: Buffer>(
 proof fn end_closing<B: Buffer>(
   before: Messages,
   now: Messages,
-  passed: Int,
+  unsent_index: Int,
   progress: Progress,
   old_from: Stream<B>,
   old_to: Stream<B>,
   from: Stream<B>,
   to: Stream<B>,
 ) {
-  require before.has_closed(passed, progress, old_from, old_to, from, to),
+  require before.has_closed(unsent_index, progress, old_from, old_to, from, to),
     progress.next == before.count()
   require now.count() == progress.done.size,
     now.next_number == before.next_number,
     to.ends_at(now.end)
-  require now.numbers.list == before.live_numbers(passed, before.count())
+  require now.numbers.list == before.live_numbers(unsent_index, before.count())
   require every index: Int { not now.edges.has(index) }
   require every index in 0..now.count() {
     now.start_at(index) == progress.done[index].start and not now.is_canceled(index)

@@ -309,10 +309,10 @@ spec fn Stream.has_gained(self, before: Stream<B>, from: Stream<B>, start: Mark,
     }
 }
 
-proof fn same_numbers<B: Buffer>(before: Loans<B>, now: Loans<B>, passed: Int) {
-  require before.can_pass(passed), now.keeps(before, passed)
+proof fn same_numbers<B: Buffer>(before: Loans<B>, now: Loans<B>, front_loan: Int) {
+  require before.can_pass(front_loan), now.keeps(before, front_loan)
   claim now.first + now.held.size == before.first + before.held.size
-  claim every number in passed..now.first + now.held.size {
+  claim every number in front_loan..now.first + now.held.size {
     identical(now.held[number - now.first], before.held[number - before.first])
   }
 }

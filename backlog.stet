@@ -7,7 +7,6 @@ part proofs/backlog_front
 part proofs/backlog_offer
 part proofs/backlog_walk
 
-import ./chunks { slack }
 import ./gather { Buffer }
 import ./messages { Entry, Hole, Messages, is_below }
 import ./model { Cell, Model, buffers_in, bytes_in }
@@ -15,9 +14,7 @@ import ./stream {
   Item, Label, Mark, Span, Stream, basics, cells_in, copied_cells, copied_items, first_item,
   is_live, item_at, marks_are_ordered, no_cells, run_cells, split_items, with_canceled,
 }
-
-// About how many bytes it takes to keep track of a message or a loan.
-const record_size = 32
+import ./waste { Waste }
 
 // How far a walk through the first `size` waiting bytes has got, and how many of them are left.
 pub type Cursor {
@@ -31,8 +28,7 @@ pub type Cursor {
 pub type Backlog<B: Buffer> {
   pub readonly stream: Stream<B>,
   pub readonly messages: Messages = Messages.new(),
-  // At least the memory that the holes tie up, as `is_mostly_holes` counts it.
-  wasted: Int = 0,
+  waste: Waste = Waste.zero(),
   // The next write starts at the stream's front, which is never in a hole. If a loan is there, this
   // many of its bytes have gone already.
   loan_sent: Int = 0,
@@ -124,8 +120,7 @@ internal inline fn Backlog.cancel(edit self, number: Size) -> Int? {
   proof can_cancel_span(old self, index, span)
 
   size = @stream.cancel(span)
-  @wasted += span.end.copied - span.start.copied
-  @wasted += record_size * (1 + span.end.loans - span.start.loans)
+  @waste.add(span)
   proof {
     canceled_is_sound(old self, self, index)
     canceled_cells(old self, self, index)
@@ -145,14 +140,14 @@ internal inline fn Backlog.cancel(edit self, number: Size) -> Int? {
     @drop_passed()
     proof parts(self)
     spec skipped = self
-    if @messages.first_hole() is none { @wasted = 0 }
+    if @messages.first_hole() is none { @waste = Waste.zero() }
     proof moved_on(skipped, self)
   }
 
   prove @is_valid() and identical(@model(), before.cancel(number))
 
   // The front never reaches the holes if the connection has stalled, so they're reclaimed here.
-  if @is_mostly_holes() { @close_holes() }
+  if @waste.is_worth_closing(@stream, @messages, @unsent_rank()) { @close_holes() }
   size
 }
 
@@ -489,16 +484,6 @@ fn Backlog.drop_passed(edit self) {
   proof dropped_records(old self, self)
 }
 
-// Waiting until the holes are half of the queue's own memory keeps a cancel's average cost low.
-inline fn Backlog.is_mostly_holes(self) -> Bool {
-  if @wasted <= min(@stream.chunks.chunk_size, slack) { return false }
-
-  // They are if the messages' records take less than this.
-  margin =
-    2 * @wasted - @stream.chunks.held() - record_size * (@stream.loans.end() - @stream.front.loans)
-  margin > 0 and not @messages.has_at_least(margin.ceil_div(record_size), @unsent_rank())
-}
-
 // Builds the stream again without its holes. Copied bytes are copied once more, but loans only
 // move.
 fn Backlog.close_holes(edit self) {
@@ -530,6 +515,6 @@ fn Backlog.close_holes(edit self) {
   spec moved = @stream
   proof split_items(from.items, (old self).front(), partly_sent.end.index(), draft.start.index())
   from.move(draft, edit @stream)
-  @wasted = 0
+  @waste = Waste.zero()
   proof closed_holes(old self, self, unsent_index, moved)
 }

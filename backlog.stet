@@ -110,6 +110,30 @@ internal inline fn Backlog.cancel(edit self, number: Size) -> Int? {
     identical(self, old self)
   }
 
+  (size, is_at_front) = try @make_hole(number)
+  if is_at_front { @skip_new_hole() }
+
+  // The front never reaches the holes if the connection has stalled, so they're reclaimed here.
+  if @waste.is_worth_closing(@stream, @messages, @unsent_rank()) { @close_holes() }
+  size
+}
+
+// Turns a message into a hole and frees its buffers, unless it's too late. Returns how many bytes
+// it had, and whether it was at the front.
+inline fn Backlog.make_hole(edit self, number: Size) -> (Int, Bool)? {
+  spec before = (old self).model()
+
+  proved require @is_valid()
+  claim @is_sound() and identical(@model(), before.cancel(number))
+  claim (result is not none) == before.can_cancel(number)
+  claim if result is some((size, is_at_front)) {
+    size > 0
+      and @model().waiting.size == before.waiting.size - size
+      and is_at_front == (not @is_live_at(@front()))
+  } else {
+    identical(self, old self)
+  }
+
   proof parts(self)
   span = @messages.cancel(number, @unsent_rank()) else {
     proof has_a_record(self, number)
@@ -129,26 +153,24 @@ internal inline fn Backlog.cancel(edit self, number: Size) -> Int? {
     prove identical(@model(), before.cancel(number))
   }
 
-  if span.start == @stream.front {
-    hole = @messages.first_hole() else panic("the message made a hole")
-    proof {
-      prove not @is_live_at(@front())
-      front_is_live(self, hole)
-    }
+  (size, span.start == @stream.front)
+}
 
-    @skip_first_hole(hole)
-    @drop_passed()
-    proof parts(self)
-    spec skipped = self
-    if @messages.first_hole() is none { @waste = Waste.zero() }
-    proof moved_on(skipped, self)
-  }
+// Moves the front past the hole that a cancel has just made there.
+inline fn Backlog.skip_new_hole(edit self) {
+  proved require @is_sound() and not @is_live_at(@front())
+  claim @is_valid() and identical(@model(), (old self).model())
 
-  prove @is_valid() and identical(@model(), before.cancel(number))
+  proof parts(self)
+  hole = @messages.first_hole() else panic("the message made a hole")
+  proof front_is_live(self, hole)
+  @skip_first_hole(hole)
+  @drop_passed()
 
-  // The front never reaches the holes if the connection has stalled, so they're reclaimed here.
-  if @waste.is_worth_closing(@stream, @messages, @unsent_rank()) { @close_holes() }
-  size
+  proof parts(self)
+  spec skipped = self
+  if @messages.first_hole() is none { @waste = Waste.zero() }
+  proof moved_on(skipped, self)
 }
 
 internal inline fn Backlog.next_free(edit self) -> B? {

@@ -35,6 +35,10 @@ pub type Backlog<B: Buffer> {
   // The borrowed bytes of the draft.
   draft_borrowed: Int = 0,
 }
+  // Each of these three moves the front, and its caller then drops what that has passed.
+  claim every method except [advance_in_run, advance_in_loan, skip_first_hole] {
+    if (old self).stream.is_swept() { @stream.is_swept() }
+  }
 
 internal fn Backlog.new(chunk_size: Int) -> Backlog<B> {
   require chunk_size >= 1
@@ -174,7 +178,7 @@ inline fn Backlog.skip_new_hole(edit self) {
 }
 
 internal inline fn Backlog.next_free(edit self) -> B? {
-  proved require @is_valid()
+  proved require @is_valid() and @stream.is_swept()
   claim @is_valid() and identical(@model(), (old self).model().next_free())
   claim identical(result, (old self).model().free.first())
 
@@ -197,8 +201,10 @@ internal fn Backlog.close(take self) -> List<B> {
 
   var buffers = List<B>()
   @stream.pass(@stream.end())
+  @stream.drop_passed()
   while @stream.next_free() is some(buffer) {
-    invariant @stream.is_valid() and identical(buffers + @stream.free(), (old self).model().owed())
+    invariant @stream.is_valid() and @stream.is_swept()
+    invariant identical(buffers + @stream.free(), (old self).model().owed())
 
     buffers.push(buffer)
   }
@@ -494,7 +500,7 @@ fn Backlog.skip_first_hole(edit self, hole: Hole) {
 // late to cancel.
 fn Backlog.drop_passed(edit self) {
   proved require @is_valid()
-  claim @is_valid() and identical(@model(), (old self).model())
+  claim @is_valid() and @stream.is_swept() and identical(@model(), (old self).model())
 
   proof {
     parts(self)

@@ -84,7 +84,7 @@ pub unique type Queue<B: Buffer> {
 }
   claim @open_offer.size <= @size == @model().waiting.size
   claim every method { @copy_below == old @copy_below }
-  claim @copy_below >= 1 and @backlog.is_valid()
+  claim @copy_below >= 1 and @backlog.is_valid() and @backlog.stream.is_swept()
   claim @open_offer.fits(@model())
   claim every message in @ledger().pending { message.id.number < @model().next_id }
   claim every pub method except [finish_tagged, advance, write, cancel, shed, next_receipt] {

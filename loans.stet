@@ -15,6 +15,7 @@ pub type Loans<B: Buffer> {
   // Buffers that became free before any that's in `held` did.
   pub readonly free: Deque<B> = Deque(),
 }
+  claim @first >= 0
 
 internal fn Loans.new() -> Loans<B> { Loans {} }
 
@@ -32,6 +33,11 @@ pub spec fn buffers_of<B: Buffer>(loans: [Loan<B>]) -> [B] { loans.filter_map(lo
 
 pub spec fn Loans.can_pass(self, front_loan: Int) -> Bool {
   @first <= front_loan <= @first + @held.size
+}
+
+// Whether `drop_empty` has nothing to do. That's so between a queue's calls.
+pub spec fn Loans.is_swept(self, front_loan: Int) -> Bool {
+  @first >= front_loan or (@held.size > 0 and @held[0].buffer is not none)
 }
 
 // Whether the loans from `front_loan` on are the same ones as before, with the same numbers.
@@ -58,7 +64,7 @@ internal fn Loans.remove(edit self, number: Int) -> B {
 // Makes a buffer free, after all those that are already.
 internal fn Loans.add_free(edit self, take buffer: B, front_loan: Int) {
   proved require @can_pass(front_loan)
-  claim @keeps(old self, front_loan)
+  claim @keeps(old self, front_loan) and @is_swept(front_loan)
   claim identical(@returnable(front_loan), (old self).returnable(front_loan) + [buffer])
 
   @move_to_free(front_loan)
@@ -67,33 +73,27 @@ internal fn Loans.add_free(edit self, take buffer: B, front_loan: Int) {
 
 // Returns the buffer that has been free for longest.
 internal inline fn Loans.next_free(edit self, front_loan: Int) -> B? {
-  proved require @can_pass(front_loan)
-  claim @keeps(old self, front_loan)
+  proved require @can_pass(front_loan) and @is_swept(front_loan)
+  claim @keeps(old self, front_loan) and @is_swept(front_loan)
   claim is_popped((old self).returnable(front_loan), result, @returnable(front_loan))
 
   if not @free.is_empty() { return pop_and_shrink(edit @free) }
+  if @first == front_loan { return none }
   buffer = @pop_passed(front_loan)
-  @drop_canceled(front_loan)
+  @drop_empty(front_loan)
   buffer
 }
 
 // Drops the empty places that the front has passed, up to the first buffer. It's called as the
-// front moves and as a buffer goes back, since a caller who has all of its buffers may never ask
-// again.
-internal inline fn Loans.drop_canceled(edit self, front_loan: Int) {
+// front moves and as a buffer goes back. So `next_free` never has to search, and a caller who has
+// all of its buffers needn't ask again.
+internal inline fn Loans.drop_empty(edit self, front_loan: Int) {
   proved require @can_pass(front_loan)
   claim @keeps(old self, front_loan)
     and identical(@returnable(front_loan), (old self).returnable(front_loan))
+  claim @is_swept(front_loan)
 
-  while @first < front_loan and @held[0].buffer is none {
-    spec held = @held.items()
-    _ = pop_and_shrink(edit @held)
-    @first += 1
-    prove identical(
-      held[..front_loan - @first + 1],
-      [held[0]] + @held.items()[..front_loan - @first],
-    )
-  }
+  while @first < front_loan and @held[0].buffer is none { _ = @pop_passed(front_loan) }
 }
 
 // Takes out the loans that aren't free. The next one that's added here has the number 0.
@@ -111,29 +111,23 @@ inline fn Loans.move_to_free(edit self, front_loan: Int) {
   claim @keeps(old self, front_loan) and @first == front_loan
   claim identical(@returnable(front_loan), (old self).returnable(front_loan))
 
-  while @pop_passed(front_loan) is some(buffer) { @free.push_back(buffer) }
+  while @first < front_loan {
+    if @pop_passed(front_loan) is some(buffer) { @free.push_back(buffer) }
+  }
 }
 
-inline fn Loans.pop_passed(edit self, front_loan: Int) -> B? {
-  spec before = buffers_of((old @held).items()[..front_loan - old @first])
+// Drops the first place, which the front has passed, and returns its buffer if it has one.
+inline fn Loans.pop_passed(edit self, _front_loan: Int) -> B? {
+  spec before = (old @held).items()[.._front_loan - old @first]
 
-  proved require @can_pass(front_loan)
-  claim @keeps(old self, front_loan) and identical(@free, old @free)
-  claim is_popped(before, result, buffers_of(@held.items()[..front_loan - @first]))
-  claim result is not none or @first == front_loan
+  proved require @can_pass(_front_loan) and @first < _front_loan
+  claim @keeps(old self, _front_loan) and identical(@free, old @free)
+  claim identical(result, before[0].buffer)
+  claim identical(before, [before[0]] + @held.items()[.._front_loan - @first])
 
-  while @first < front_loan {
-    invariant @keeps(old self, front_loan) and identical(@free, old @free)
-    invariant identical(before, buffers_of(@held.items()[..front_loan - @first]))
-
-    spec held = @held.items()
-    loan = pop_and_shrink(edit @held) else panic("the front only passes loans that were added")
-    @first += 1
-    prove identical(held[..front_loan - @first + 1], [loan] + @held.items()[..front_loan - @first])
-    if take loan.buffer is some(buffer) { return buffer }
-  }
-
-  none
+  loan = pop_and_shrink(edit @held) else panic("the front only passes loans that were added")
+  @first += 1
+  take loan.buffer
 }
 
 // Memory that's kept for a queue's next turn has left the cache by then, so it's quicker as well as

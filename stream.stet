@@ -23,6 +23,10 @@ pub type Stream<B: Buffer> {
   // What was added at each rank.
   pub readonly items: ProofOnly<List<Item<B>>> = proof_only([]),
 }
+  // Only moving the front can leave empty places behind it, and `drop_passed` then drops them.
+  claim every method except [pass, move] {
+    if (old self).is_swept() { @is_swept() }
+  }
 
 internal fn Stream.new(chunk_size: Int) -> Stream<B> {
   require chunk_size >= 1
@@ -85,7 +89,7 @@ internal inline fn Stream.add_free(edit self, take buffer: B) {
 }
 
 internal inline fn Stream.next_free(edit self) -> B? {
-  proved require @is_valid()
+  proved require @is_valid() and @is_swept()
   claim @is_like(old self) and identical(@items, old @items)
   claim is_popped((old self).free(), result, @free()) and identical(@chunks, old @chunks)
 
@@ -157,10 +161,10 @@ internal inline fn Stream.drop_passed(edit self) {
   proved require @is_valid()
   claim @is_like(old self) and identical(@items, old @items)
   claim identical(@free(), (old self).free()) and @chunks.added == old @chunks.added
-  claim @loans_end() == (old self).loans_end()
+  claim @loans_end() == (old self).loans_end() and @is_swept()
 
   @chunks.drop_before(@front.copied)
-  @loans.drop_canceled(@front.loans)
+  @loans.drop_empty(@front.loans)
   proof same_loans(old self, self)
 }
 

@@ -71,6 +71,8 @@ pub spec fn Mark.index(self) -> Int { @copied + @loans }
 
 pub spec fn Stream.free(self) -> [B] { @loans.returnable(@front.loans) }
 
+pub spec fn Stream.is_swept(self) -> Bool { @loans.is_swept(@front.loans) }
+
 // Whether the items from the front on are what the chunks and the loans hold.
 pub spec fn Stream.is_valid(self) -> Bool {
   opaque

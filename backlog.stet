@@ -118,7 +118,7 @@ internal inline fn Backlog.cancel(edit self, number: Size) -> Int? {
   if is_at_front { @skip_new_hole() }
 
   // The front never reaches the holes if the connection has stalled, so they're reclaimed here.
-  if @waste.is_worth_closing(@stream, @messages, @unsent_rank()) { @close_holes() }
+  if @waste.is_worth_closing(self) { @close_holes() }
   size
 }
 
@@ -214,7 +214,7 @@ internal fn Backlog.close(take self) -> List<B> {
 
 // The rank of the first item that's wholly unsent. It's too late to cancel a message that starts
 // below it.
-fn Backlog.unsent_rank(self) -> Int { @stream.front.rank() + Int(@loan_sent > 0) }
+internal fn Backlog.unsent_rank(self) -> Int { @stream.front.rank() + Int(@loan_sent > 0) }
 
 // Whether a message has bytes, and they're all still waiting.
 internal fn Backlog.is_untouched(self, number: Size) -> Bool {

@@ -1,10 +1,10 @@
 // How much memory a backlog's holes tie up, which decides when they're closed. Closing them joins
 // slices, so a change to these sums changes where slices are cut.
 
+import ./backlog { Backlog }
 import ./chunks { slack }
 import ./gather { Buffer }
-import ./messages { Messages }
-import ./stream { Span, Stream }
+import ./stream { Span }
 
 // About how many bytes it takes to keep track of a message or a loan.
 const record_size = 32
@@ -34,13 +34,9 @@ internal inline fn Waste.add(edit self, message: Span) {
 }
 
 // Whether it's over half of a backlog's cost. Waiting for that keeps a cancel's average time low.
-// Only the messages from `unsent_rank` on are counted.
-internal inline fn Waste.is_worth_closing<B: Buffer>(
-  self,
-  stream: Stream<B>,
-  messages: Messages,
-  unsent_rank: Int,
-) -> Bool {
+// Messages that it's too late to cancel aren't counted in that cost.
+internal inline fn Waste.is_worth_closing<B: Buffer>(self, backlog: Backlog<B>) -> Bool {
+  stream = backlog.stream
   if @bytes <= min(stream.chunks.chunk_size, slack) { return false }
   stream_cost = cost(stream.chunks.held(), stream.loans.end() - stream.front.loans, 0)
   if stream_cost >= 2 * @bytes { return false }
@@ -48,5 +44,5 @@ internal inline fn Waste.is_worth_closing<B: Buffer>(
   // Counting the messages would take a search. So this works out how many would bring the whole
   // cost to twice the waste, and asks whether there are that many.
   enough_messages = (2 * @bytes - stream_cost).ceil_div(record_size)
-  not messages.has_at_least(enough_messages, unsent_rank)
+  not backlog.messages.has_at_least(enough_messages, backlog.unsent_rank())
 }

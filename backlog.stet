@@ -1,5 +1,6 @@
 // All that a queue holds: the stream, and where its messages and holes are. What's waiting is the
 // stream from its front on, less the holes and the draft, which is the message that's being built.
+// DESIGN.md explains those words, and how the parts fit together.
 
 part proofs/backlog
 part proofs/backlog_cancel

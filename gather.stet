@@ -1,4 +1,5 @@
-// An outgoing byte queue for a connection that accepts only some bytes at a time.
+// An outgoing byte queue for a connection that accepts only some bytes at a time. README.md says
+// how to use it, and DESIGN.md how its parts fit together.
 
 pub module
 

@@ -70,7 +70,7 @@ internal inline fn OpenOffer.cover<B: Buffer>(edit self, offer: Offer, backlog: 
   }
 }
 
-// Whether it has a byte of this message, or of a later one.
+// Whether there's an open offer that doesn't end before this message.
 internal inline fn OpenOffer.reaches(self, number: Size) -> Bool { number < @first_beyond }
 
 // Whether its two fields agree about the bytes that are waiting.

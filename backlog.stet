@@ -80,7 +80,6 @@ internal inline fn Backlog.add_free(edit self, take buffer: B) {
   claim @is_valid() and identical(@model(), (old self).model().add_free(old buffer))
 
   @stream.add_free(buffer)
-  proof moved_on(old self, self)
 }
 
 internal inline fn Backlog.draft_size(self) -> Int {
@@ -155,7 +154,6 @@ inline fn Backlog.make_hole(edit self, number: Size) -> (Int, Bool)? {
     canceled_cells(old self, self, index)
     parts(self)
     marks_are_ordered(old @stream, @stream.front, span.start)
-    prove identical(@model(), before.cancel(number))
   }
 
   (size, span.start == @stream.front)
@@ -166,13 +164,11 @@ inline fn Backlog.skip_new_hole(edit self) {
   proved require @is_sound() and not @is_live_at(@front())
   claim @is_valid() and identical(@model(), (old self).model())
 
-  proof parts(self)
   hole = @messages.first_hole() else panic("the message made a hole")
   proof front_is_live(self, hole)
   @skip_first_hole(hole)
   @drop_passed()
 
-  proof parts(self)
   spec skipped = self
   if @messages.first_hole() is none { @waste = Waste.zero() }
   proof moved_on(skipped, self)
@@ -183,9 +179,7 @@ internal inline fn Backlog.next_free(edit self) -> B? {
   claim @is_valid() and identical(@model(), (old self).model().next_free())
   claim identical(result, (old self).model().free.first())
 
-  buffer = @stream.next_free()
-  proof moved_on(old self, self)
-  buffer
+  @stream.next_free()
 }
 
 // Returns every buffer that hasn't come back.
@@ -351,7 +345,6 @@ internal fn Backlog.message_after(self, cursor: Cursor) -> Size {
   spec index = @record_at(cursor.at.index() - 1, @messages.count()) + 1
   proof {
     parts(self)
-    prove @messages.has_below(index, cursor.at.index())
     offer_splits(self, cursor, index)
   }
 
@@ -368,8 +361,6 @@ fn Backlog.copied_run(self, at: Mark, sent: ProofOnly<Int>, next_hole: Hole?, li
   claim result <= limit and @is_run(at, result, next_hole) and (sent == 0 or result == 0)
 
   proof {
-    prove at.index() < @draft()
-
     // With no hole or loan to stop the run, it's `limit` that keeps it out of the draft.
     if next_hole is none and at.loans == @messages.end.loans {
       pass_copied(self, at, @draft() - at.index())
@@ -438,7 +429,6 @@ internal inline fn Backlog.shrink(edit self) {
   claim @is_valid() and identical(@model(), (old self).model())
 
   @stream.shrink()
-  proof moved_on(old self, self)
 }
 
 // Passes this many copied bytes, and returns that number.

@@ -110,7 +110,6 @@ internal fn Messages.cancel(edit self, number: Size, rank: Int) -> Span? {
   prove (record.packed | 1) >> 1 == record.packed >> 1 by bits
   @edges.toggle(index)
   @edges.toggle(index + 1)
-  prove every other: Int { @start_at(other) == (old self).start_at(other) }
 
   Span { start: record.start(), end: @start_of(index + 1) }
 }

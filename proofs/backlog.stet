@@ -136,12 +136,8 @@ proof fn added_items<B: Buffer>(before: Backlog<B>, now: Backlog<B>, added: [Ite
   claim now.is_valid() and identical(now.model().waiting, before.model().waiting)
   claim identical(now.model().draft, before.model().draft + cells_in(added))
 
-  unfold before.is_sound()
-  prove identical(now.items()[now.front()..now.draft()], before.items()[now.front()..now.draft()])
   prove identical(now.items()[now.draft()..], before.items()[now.draft()..] + added)
-  prove every index in 0..now.messages.count() { now.messages.entry(index).fits(now.stream) } by {
-    prove before.messages.entry(index).fits(before.stream)
-  }
+  prove every index in 0..now.messages.count() { now.messages.entry(index).fits(now.stream) }
 
   unfold now.is_sound()
 }

@@ -240,9 +240,6 @@ proof fn closed_holes<B: Buffer>(
   basics(moved)
   partly_sent_items(before, unsent_index)
   prove identical(now.items()[..now.draft()], moved.items)
-  prove every rank in 0..head.size {
-    identical(now.items()[rank], before.items()[before.front() + rank])
-  }
 
   prove every rank in 0..now.items().size { now.has_label(rank) }
 

@@ -79,7 +79,6 @@ proof fn has_a_first_cell<B: Buffer>(backlog: Backlog<B>, index: Int) {
   (items, front, start, draft) =
     (backlog.items(), backlog.front(), entry.start.index(), backlog.draft())
   entry_fits(backlog, index)
-  can_cancel_span(backlog, index, Span { start: entry.start, end: entry.end })
   if backlog.loan_sent > 0 { first_item(items, front, start) }
   item_at(backlog.stream, entry.start)
   first_item(items, start, draft)

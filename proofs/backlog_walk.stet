@@ -92,19 +92,11 @@ proof fn hole_is_ahead<B: Buffer>(backlog: Backlog<B>, from: Int, rank: Int, nex
   if next is some(hole) {
     entry_fits(backlog, hole.first)
     entry_fits(backlog, hole.after - 1)
-    prove messages.in_hole(hole.first) and rank <= hole.start.index()
     prove every at in rank..min(hole.end.index() + 1, backlog.draft()) {
       backlog.items()[at].is_canceled == (hole.start.index() <= at < hole.end.index())
     } by {
       covered(backlog, at)
     }
-
-    // Taking the stretch before the hole, the hole and its end in turn keeps the search short.
-    prove messages.start_at(hole.after).index() <= messages.start_at(messages.count()).index()
-    prove hole.start.index() < hole.end.index() <= backlog.draft() <= backlog.items().size
-    prove is_live(backlog.items(), rank, hole.start.index())
-    prove every at in hole.start.index()..hole.end.index() { backlog.items()[at].is_canceled }
-    prove backlog.is_live_at(hole.end.index())
   } else {
     prove every at in rank..backlog.draft() { not backlog.items()[at].is_canceled } by {
       covered(backlog, at)
@@ -205,9 +197,7 @@ proof fn dropped_records<B: Buffer>(before: Backlog<B>, now: Backlog<B>) {
 
   prove every index in 0..now.messages.count() { now.messages.entry(index).fits(now.stream) }
 
-  prove every rank in now.front()..now.items().size { now.has_label(rank) } by {
-    if rank < now.draft() { covered(before, rank) }
-  }
+  prove every rank in now.front()..now.items().size { now.has_label(rank) }
 }
 
 internal proof fn advance_keeps_owed<B: Buffer>(model: Model<B>, count: Int) {

@@ -361,6 +361,5 @@ proof fn end_closing<B: Buffer>(
   claim every index in 0..now.count() { now.entry(index).fits(to) }
   claim has_moved(old_from, old_to, from, to, before.end.index())
 
-  basics(to)
   prove every index in 0..now.count() { now.entry(index) == progress.done[index] }
 }

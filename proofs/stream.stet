@@ -204,7 +204,6 @@ internal proof fn span_buffers<B: Buffer>(stream: Stream<B>, start: Mark, end: M
     cells.size == end.copied - start.copied + stream.borrowed(start.loans, end.loans)
   }
 
-  marks_are_ordered(stream, start, end)
   if start.index() < end.index() {
     next = if stream.has_loan_at(start) {
       Mark { ..start, loans: start.loans + 1 }
@@ -260,8 +259,6 @@ proof fn same_loans<B: Buffer>(before: Stream<B>, now: Stream<B>) {
   require identical(now.items, before.items), now.chunks.added == before.chunks.added
   require now.chunks.kept_from <= now.front.copied
   claim now.follows(before)
-
-  same_numbers(before.loans, now.loans, now.front.loans)
 }
 
 pub spec fn Stream.has_live(self, span: Span) -> Bool {

@@ -97,6 +97,13 @@ proof fn hole_is_ahead<B: Buffer>(backlog: Backlog<B>, from: Int, rank: Int, nex
     } by {
       covered(backlog, at)
     }
+
+    // Taking the stretch before the hole, the hole and its end in turn keeps the search short.
+    prove messages.start_at(hole.after).index() <= messages.start_at(messages.count()).index()
+    prove hole.start.index() < hole.end.index() <= backlog.draft() <= backlog.items().size
+    prove is_live(backlog.items(), rank, hole.start.index())
+    prove every at in hole.start.index()..hole.end.index() { backlog.items()[at].is_canceled }
+    prove backlog.is_live_at(hole.end.index())
   } else {
     prove every at in rank..backlog.draft() { not backlog.items()[at].is_canceled } by {
       covered(backlog, at)

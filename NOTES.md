@@ -27,12 +27,14 @@ None.
     message whose receipt says sent.
 
 ## Other rules
-- To give up on a message that's half built, finish it and cancel it.
 - A buffer that's added twice, as a Frozen one can be, comes back twice.
 - `slices` calls its closure even when it has nothing to offer, with no slices.
 - An offer is open even if the closure that `slices` gave it to fails, since a write may have begun.
 - `write` checks a count against its own offer, even if a longer one is open.
+- A message that's half built when the queue is closed gets no receipt, and its buffers come back.
 - `shed` panics if its limit is negative.
 - `finish` panics if over 2^56 bytes would be waiting, which takes millions of views of a huge buffer.
 - Sent bytes are freed a chunk at a time, or as a large chunk grows, and canceled ones in batches. So
   a queue that never empties may hold some tens of KiB of them, or a few times its longest backlog.
+- When a write accepts nothing, a queue with one chunk and at most 16 KiB left in it gives up that
+  chunk's spare room. It won't again until more copied bytes have gone.

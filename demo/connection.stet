@@ -4,16 +4,6 @@ import net { Conn }
 
 pub data ConnectionLost {}
 
-// Returns the two ends of a new loopback connection.
-pub fn connect_to_self() -> (Conn, Conn) {
-  listener = net.listen("127.0.0.1", 0)
-  address = Sockets.local_address(listener)?.endpoint() else panic("a listener has an address")
-  port = net.Port.of(address.port) else panic("a u16 is a port")
-  peer = net.connect("127.0.0.1", port)
-  :ok(conn) = Net.accept(listener) else fail ConnectionLost {}
-  (conn, peer)
-}
-
 // Writes one slice without waiting, and returns how many bytes the socket accepted.
 pub fn write_some<B: Buffer>(edit queue: Queue<B>, conn: Conn) -> Int {
   queue.write(1, slices => {
@@ -36,6 +26,16 @@ pub fn hang_up<B: Buffer>(edit queue: Queue<B>, conn: Conn, goodbye: [u8]) {
 
   Net.shutdown(conn)
   while conn.next() is not none {}
+}
+
+// Returns the two ends of a new loopback connection.
+pub fn connect_to_self() -> (Conn, Conn) {
+  listener = net.listen("127.0.0.1", 0)
+  address = Sockets.local_address(listener)?.endpoint() else panic("a listener has an address")
+  port = net.Port.of(address.port) else panic("a u16 is a port")
+  peer = net.connect("127.0.0.1", port)
+  :ok(conn) = Net.accept(listener) else fail ConnectionLost {}
+  (conn, peer)
 }
 
 // What the peer does: it reads everything, and then ends its own side. It fails on a reset.

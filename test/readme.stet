@@ -6,7 +6,8 @@ const resend: Str = embed "../demo/resend.stet"
 fn check_example(name: Str, demo: Str) {
   block = readme.split_text("```").first_where(text => text.contains("fn {name}"))
   example = block?.strip_prefix("stet\n") else panic("README.md has no example of {name}")
-  if not demo.contains(example) { panic("README.md's {name} isn't the one in demo/") }
+  is_same = demo.contains(example.replace("import local/", "import "))
+  if not is_same { panic("README.md's {name} isn't the one in demo/") }
 }
 
 fn main() {
